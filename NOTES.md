@@ -1,0 +1,14 @@
+# Notes
+
+## Open questions about the spec
+- Does "adjacent" mean across a face only, or across edges and corners too? A step may go to any of the 26 cells that touch.
+- Does a bird count as its own flockmate? It doesn't, but another bird in the same cell does, at distance 0.
+
+## Rules that must always hold
+1. Decoding a key gives me back the coordinates that made it, and no two cells share a key.
+2. A step gives the key that I'd get by decoding, moving and encoding again. At the edge of the world I'm told so, and never land on the far side.
+3. A box search finds every bird in the box, once each, and no other.
+4. A neighbour search gives the birds that I'd get by checking every bird, nearest first.
+5. Of two birds that are equally far away, the one with the lower id always comes first.
+6. A query never allocates.
+7. Fifty thousand birds get through several frames in seconds.
