@@ -14,7 +14,12 @@ pub data Point { x: Coordinate, y: Coordinate, z: Coordinate }
 // Bits 3i, 3i + 1 and 3i + 2 of a key are bit i of x, y and z.
 pub type Key = u64 where it < 1 << 63
 
+// How far a step goes along one axis.
+pub type Offset = Int where -1 <= it <= 1
+
 const x_bits: u64 = 0x1249_2492_4924_9249
+const y_bits: u64 = x_bits << 1
+const z_bits: u64 = x_bits << 2
 
 pub fn encode(point: Point) -> Key {
   claim every i in 0..21 {
@@ -39,6 +44,40 @@ pub fn decode(key: Key) -> Point {
 
 pub proof fn decoding_undoes_encoding(point: Point) { claim decode(encode(point)) == point }
 
+// Returns the key of a cell that touches this one at a face, an edge or a corner, or none if the
+// step would leave the world. The key is never decoded.
+pub inline fn step(key: Key, dx: Offset = 0, dy: Offset = 0, dz: Offset = 0) -> Key? {
+  spec from = decode(key)
+
+  claim (result is not none) == is_in_world(from.x + dx, from.y + dy, from.z + dz)
+  claim if result is some(moved) {
+    decode(moved).x == from.x + dx
+      and decode(moved).y == from.y + dy
+      and decode(moved).z == from.z + dz
+  }
+
+  claim never allocates
+  claim never panics
+
+  x = try step_axis(key, x_bits, dx)
+  y = try step_axis(key, y_bits, dy)
+  z = try step_axis(key, z_bits, dz)
+  x | y | z
+}
+
+// Returns one axis's bits after the step. A borrow passes through the zeros between them, and a
+// carry does the same once those are filled with ones.
+inline fn step_axis(key: Key, axis_bits: u64, offset: Offset) -> u64? {
+  bits = key & axis_bits
+  if offset > 0 {
+    if bits == axis_bits { none } else { ((bits | ~axis_bits) +% 1) & axis_bits }
+  } else if offset < 0 {
+    if bits == 0 { none } else { (bits - 1) & axis_bits }
+  } else {
+    bits
+  }
+}
+
 // Moves bit i to bit 3i. Each line splits every group of bits in two, and pulls the halves apart.
 inline fn spread(coordinate: Coordinate) -> u64 {
   var n = u64(coordinate)
@@ -60,3 +99,7 @@ inline fn gather(bits: u64) -> Coordinate {
 }
 
 spec fn bit(n: u64, at: Int) -> Bool { 0 <= at < 64 and ((n >> at) & 1) == 1 }
+
+spec fn is_in_world(x: Int, y: Int, z: Int) -> Bool {
+  0 <= x < 1 << 21 and 0 <= y < 1 << 21 and 0 <= z < 1 << 21
+}
