@@ -5,6 +5,8 @@
 
 pub module
 
+part boxes
+
 // Three coordinates of 21 bits are the most that fit in a 64-bit key.
 pub const max_coordinate = (1 << 21) - 1
 
