@@ -1,45 +1,5 @@
 import random
 
-fn is_between(n: Int, a: Int, b: Int) -> Bool { a <= n <= b or b <= n <= a }
-
-// Checks every point, by its coordinates.
-fn plain_in_box(points: [Point], a: Point, b: Point) -> List<Size> {
-  var found = List<Size>()
-  for i, p in points {
-    if is_between(p.x, a.x, b.x) and is_between(p.y, a.y, b.y) and is_between(p.z, a.z, b.z) {
-      found.push(i)
-    }
-  }
-
-  found
-}
-
-// A cube of the world to scatter points in. A small one gives ties and shared cells.
-data Patch { start: Int, width: Int }
-
-// These lie at both ends of the world and across its middle, where the curve jumps farthest.
-const patches = [
-  Patch { start: 0, width: 3 },
-  Patch { start: (1 << 20) - 4, width: 8 },
-  Patch { start: (1 << 20) - 300, width: 700 },
-  Patch { start: (1 << 21) - 40, width: 40 },
-  Patch { start: 0, width: 1 << 21 },
-]
-
-fn Patch.pick(self, edit rng: random.Rng) -> Point {
-  at(
-    u32(@start + rng.below(@width)),
-    u32(@start + rng.below(@width)),
-    u32(@start + rng.below(@width)),
-  )
-}
-
-fn Patch.scatter(self, count: Size, edit rng: random.Rng) -> List<Point> {
-  var points = List<Point>()
-  for _ in 0..count { points.push(@pick(edit rng)) }
-  points
-}
-
 fn expect_same_as_plain(points: [Point], a: Point, b: Point) {
   sorted = points.sorted_by(point => encode(point))
   keys = sorted.map(point => encode(point))
