@@ -1,0 +1,79 @@
+import random
+
+// Measures every point, and sorts them all.
+fn plain_nearest(points: [Point], centre: Point, wanted: Size, except: Size?) -> List<Neighbour> {
+  var all = List<Neighbour>()
+  for id, p in points {
+    (dx, dy, dz) = (Int(p.x) - centre.x, Int(p.y) - centre.y, Int(p.z) - centre.z)
+    if except != id {
+      all.push(Neighbour { id, distance_squared: dx * dx + dy * dy + dz * dz })
+    }
+  }
+
+  all.sort_by(each => (each.distance_squared, each.id))
+  all.truncate(wanted)
+  all
+}
+
+fn Index.nearest_list(self, centre: Point, wanted: Size, except: Size? = none) -> List<Neighbour> {
+  var found = List.filled(wanted, Neighbour {})
+  count = @nearest(centre, edit found, except)
+  found.truncate(count)
+  found
+}
+
+test "the nearest come first, and a tie goes to the lower id" {
+  index = Index.new([at(9, 5, 5), at(5, 5, 7), at(5, 5, 5), at(3, 5, 5), at(5, 6, 5), at(5, 5, 5)])
+  expect index.nearest_list(at(5, 5, 5), 3, except: 2) == [
+    Neighbour { id: 5, distance_squared: 0 },
+    Neighbour { id: 4, distance_squared: 1 },
+    Neighbour { id: 1, distance_squared: 4 },
+  ]
+}
+
+test "when the points run out, the rest of the buffer is left alone" {
+  var found = [Neighbour { id: 99 }; 3]
+  expect Index.new([]).nearest(at(1, 2, 3), edit found) == 0
+  expect Index.new([at(1, 2, 3)]).nearest(at(1, 2, 3), edit found, except: 0) == 0
+  expect Index.new([at(1, 2, 3)]).nearest(at(1, 2, 3), edit found, except: 1) == 1
+  expect found.map(neighbour => neighbour.id) == [0, 99, 99]
+}
+
+test "a neighbour is found at the far corner of the world" {
+  top: Coordinate = max_coordinate
+  expect Index.new([at(top, top, top)]).nearest_list(at(0, 0, 0), 7)
+    == [Neighbour { id: 0, distance_squared: 3 * max_coordinate * max_coordinate }]
+}
+
+test "a search gives what checking every point does" (
+  points: List<Point>,
+  centre: Point,
+  wanted: u8,
+  except: u8?,
+) {
+  skipped = except.map(id => Size(id))
+  expect Index.new(points).nearest_list(centre, wanted, skipped)
+    == plain_nearest(points, centre, wanted, skipped)
+}
+
+test "birds find their flockmates, in a crowd or far apart" {
+  patch = each(patches)
+  wanted = each(1, 7, 40)
+  var rng = random.new(wanted)
+  points = patch.scatter(each(16, 17, 400), edit rng)
+  index = Index.new(points)
+  for id in 0..16 {
+    expect index.nearest_list(points[id], wanted, id)
+      == plain_nearest(points, points[id], wanted, id)
+  }
+}
+
+test "a search from outside a flock, or between two, is right" {
+  var rng = random.new(1)
+  points = each(patches).scatter(150, edit rng) + each(patches).scatter(5, edit rng)
+  index = Index.new(points)
+  for patch in patches {
+    centre = patch.pick(edit rng)
+    expect index.nearest_list(centre, 7) == plain_nearest(points, centre, 7, none)
+  }
+}
