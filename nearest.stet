@@ -69,8 +69,28 @@ inline fn Index.scan_box(self, radius: Size, edit search: Search, edit best: [Ne
       box_limit = search.limit
     }
 
-    b = seek(@last_keys, b + 1, box.next_key(@last_keys[b]) else return)
+    var from = @last_keys[b]
+    if b + 1 < @blocks.size and @last_keys[b + 1] == from and @is_cell_spent(b, search, best) {
+      from = Key.of(from + 1) else return
+    }
+
+    b = seek(@last_keys, b + 1, box.next_key(from) else return)
   }
+}
+
+// Whether the search can pass over the rest of the cell in which a full block ends. Those points
+// are as far away as the block's last one, and have higher ids. Without this, a flock that's all in
+// one cell would compare every pair.
+fn Index.is_cell_spent(self, b: Size, search: Search, best: [Neighbour]) -> Bool {
+  (cell, centre) = (decode(@last_keys[b]), search.centre)
+  (dx, dy, dz) = (Int(cell.x) - centre.x, Int(cell.y) - centre.y, Int(cell.z) - centre.z)
+  last = Neighbour {
+    id: @ids[(b + 1) * block_size - 1],
+    distance_squared: dx * dx + dy * dy + dz * dz,
+  }
+
+  last.distance_squared >= search.limit
+    or (search.count == best.size and not is_before(last, best[best.size - 1]))
 }
 
 inline fn Index.scan_block(self, b: Size, edit search: Search, edit best: [Neighbour]) {

@@ -77,3 +77,16 @@ test "a search from outside a flock, or between two, is right" {
     expect index.nearest_list(centre, 7) == plain_nearest(points, centre, 7, none)
   }
 }
+
+test "crowded cells give up their lowest ids, wherever they lie on the curve" {
+  // The cells are equally far from the first centre, and the last one has the world's last key.
+  top: Coordinate = max_coordinate
+  cells = [at(top - 2, top, top), at(top - 1, top - 1, top), at(top, top, top)]
+  run = each(1, 50)
+  points = List.filled_by(150, id => cells[2 - id / run % 3])
+  index = Index.new(points)
+  wanted = each(1, 7, 16, 60, 150)
+  for centre in [at(top - 1, top, top), cells[0], cells[2], at(0, 0, 0)] {
+    expect index.nearest_list(centre, wanted, 15) == plain_nearest(points, centre, wanted, 15)
+  }
+}
