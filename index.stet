@@ -11,7 +11,7 @@ pub type Index {
   last_keys: List<Key>,  // This has one key for each block, so it's small enough to stay in cache.
 } where keys.size == ids.size, blocks.size == last_keys.size
 
-const block_size = 16
+const block_size = 32
 
 // The coordinates of consecutive points, laid out so that vector instructions measure them at once.
 type Block { xs: [i32; block_size], ys: [i32; block_size], zs: [i32; block_size] }

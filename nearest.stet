@@ -53,8 +53,13 @@ inline fn Index.first_radius(self, key: Key, wanted: Size) -> Size {
 
   behind = if home - reach - 1 >= 0 { key - @last_keys[home - reach - 1] } else { past_every_key }
   cells = F64(min(ahead, behind)) * F64(wanted + 1) / F64(reach * block_size)
-  (0.75 * cells.cbrt()).to_int_clamped(0, max_coordinate)
+
+  // A ball of that many cells has a radius of 0.62 times their cube root.
+  (0.65 * rough_cube_root(cells)).to_int_clamped(0, max_coordinate)
 }
+
+// Divides the exponent by three, which is right to within 6% and far quicker than `cbrt`.
+inline fn rough_cube_root(n: F64) -> F64 { F64.from_bits(n.bits() / 3 + ((1023 * 2 / 3) << 52)) }
 
 const past_every_key: u64 = 1 << 63
 
@@ -103,7 +108,7 @@ inline fn Index.scan_block(self, b: Size, edit search: Search, edit best: [Neigh
   }
 
   var near =
-    u64(masks.bitmask_x16(k => (search.floor <= distances[k]) & (distances[k] < search.limit)))
+    u64(masks.bitmask_x32(k => (search.floor <= distances[k]) & (distances[k] < search.limit)))
   while near != 0 {
     k = masks.first_set_bit(near)
     near = masks.clear_first_set_bit(near)

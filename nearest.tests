@@ -60,7 +60,7 @@ test "birds find their flockmates, in a crowd or far apart" {
   patch = each(patches)
   wanted = each(1, 7, 40)
   var rng = random.new(wanted)
-  points = patch.scatter(each(16, 17, 400), edit rng)
+  points = patch.scatter(each(16, 17, 32, 33, 400), edit rng)
   index = Index.new(points)
   for id in 0..16 {
     expect index.nearest_list(points[id], wanted, id)
@@ -82,11 +82,11 @@ test "crowded cells give up their lowest ids, wherever they lie on the curve" {
   // The cells are equally far from the first centre, and the last one has the world's last key.
   top: Coordinate = max_coordinate
   cells = [at(top - 2, top, top), at(top - 1, top - 1, top), at(top, top, top)]
-  run = each(1, 50)
-  points = List.filled_by(150, id => cells[2 - id / run % 3])
+  run = each(1, 100)
+  points = List.filled_by(300, id => cells[2 - id / run % 3])
   index = Index.new(points)
-  wanted = each(1, 7, 16, 60, 150)
+  wanted = each(1, 7, 32, 120, 300)
   for centre in [at(top - 1, top, top), cells[0], cells[2], at(0, 0, 0)] {
-    expect index.nearest_list(centre, wanted, 15) == plain_nearest(points, centre, wanted, 15)
+    expect index.nearest_list(centre, wanted, 31) == plain_nearest(points, centre, wanted, 31)
   }
 }
