@@ -2,8 +2,28 @@
 
 part of morton
 
+import masks
+
+// This many keys are tested at once. Jumping over fewer would cost more than testing them does.
+const batch_size = 16
+
 // The positions of the keys that are in a box, in rising order. Loop over it with `for`.
-pub type Positions { keys: [Key], box: Box, from: Size } where from <= keys.size
+pub type Positions {
+  keys: [Key],
+  box: Box,
+  from: Size,  // The keys from here on haven't been tested.
+  batch_start: Size = 0,
+  matches: u64 = 0,  // Bit k is set if the key at batch_start + k has yet to be returned.
+} where from <= keys.size
+  claim marks_only_keys_in_box(@matches, @batch_start, @keys, @box)
+
+spec fn marks_only_keys_in_box(matches: u64, start: Int, keys: [Key], box: Box) -> Bool {
+  every k in 0..64 {
+    if has_bit(matches, k) {
+      0 <= start + k < keys.size and is_within(keys[start + k], box.low, box.high)
+    }
+  }
+}
 
 // Finds the keys that are in a box. They have to be sorted, as for any binary search, and may
 // repeat. Testing that would cost more than the search does, so if they aren't, some are missed.
@@ -15,30 +35,44 @@ pub fn positions_in_box(keys: [Key], box: Box) -> Positions {
 }
 
 pub Positions is Iterator {
-  fn next(edit self) -> Size? {
-    claim if result is some(at) {
-      old @from <= at < @keys.size and @box.has(@keys[at]) and @from == at + 1
-    }
-
+  inline fn next(edit self) -> Size? {
+    claim if result is some(at) { at < @keys.size and @box.has(@keys[at]) }
     claim never allocates
     claim never panics
     claim terminates
 
-    while @from < @keys.size {
-      decreases @keys.size - @from
+    if @matches == 0 { @find_batch() }
+    if @matches == 0 { return none }
+    at = @batch_start + masks.first_set_bit(@matches)
+    @matches = masks.clear_first_set_bit(@matches)
+    at
+  }
+}
 
-      at = @from
-      if @box.has(@keys[at]) {
-        @from = at + 1
-        return at
-      }
+// Moves on to the next batch that has a key in the box, if there is one.
+simd fn Positions.find_batch(edit self) {
+  (keys, box) = (@keys, @box)
+  var from = @from
+  while from < keys.size {
+    decreases keys.size - from
 
-      // The curve has wandered out, so jump to where it comes back.
-      @from = seek(@keys, at + 1, try @box.next_key(@keys[at]))
+    (start, end) = (from, min(from + batch_size, keys.size))
+    matches = if end == start + batch_size {
+      masks.bitmask_x16(k => is_within(keys[start + k], box.low, box.high))
+    } else {
+      masks.bitmask_x16(k => start + k < end and is_within(keys[start + k], box.low, box.high))
     }
 
-    none
+    // If the curve has wandered out, this jumps to where it comes back.
+    from = if box.next_key(keys[end - 1]) is some(next) { seek(keys, end, next) } else { keys.size }
+    if matches != 0 {
+      @batch_start = start
+      @matches = matches
+      break
+    }
   }
+
+  @from = from
 }
 
 // Returns the first position from `from` on whose key is at least `target`, or the list's size.
