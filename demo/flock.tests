@@ -1,0 +1,27 @@
+test "a small flock stays near the roost, and the falcon scares some of it" {
+  var flock = Flock.new(40, seed: 1), scares = 0
+  for _ in 0..200 { scares += flock.advance() }
+  expect flock.starlings.size == 40 and flock.starlings.all(bird => bird.position.length() < 150.0)
+  expect scares > 0
+}
+
+test "flockmates come to fly the same way" {
+  var flock = Flock.new(100, seed: 2)
+  before = agreement(flock)
+  for _ in 0..8 { _ = flock.advance() }
+  expect before < 0.92 and agreement(flock) > 0.95
+}
+
+// This is 1 if the birds all have the same heading, and near 0 if they have nothing in common.
+fn agreement(flock: Flock) -> F64 {
+  var total = vector(0.0, 0.0, 0.0)
+  for bird in flock.starlings { total = total.plus(bird.velocity.with_length(1.0)) }
+  total.length() / F64(flock.starlings.size)
+}
+
+test "a flock can have fewer birds than one starling watches" {
+  count = each(0, 1, 7)
+  var flock = Flock.new(count, seed: 3)
+  for _ in 0..3 { _ = flock.advance() }
+  expect flock.starlings.size == count
+}

@@ -1,0 +1,25 @@
+import cli
+import ./flock { Flock }
+
+// Flies a murmuration, in which every starling watches its seven nearest flockmates.
+data Options {
+  birds: Size = 50_000,  // how many starlings there are
+  frames: Size = 100,    // how many frames to fly, at ten to the second
+  seed: Int = 1,         // picks where the birds start
+}
+
+Options is cli.Cli
+
+fn main() -> u8 {
+  options = cli.read<Options>("murmuration") catch e { return cli.report(e) }
+  var flock = Flock.new(options.birds, options.seed), most_scared = 0
+  start = Clock.monotonic()
+  for _ in 0..options.frames { most_scared = max(most_scared, flock.advance()) }
+  elapsed = Clock.monotonic() - start
+
+  Console.print(
+    "{options.birds.with_noun("starling", "starlings")} flew {options.frames.with_noun("frame", "frames")} in {elapsed.ms()} ms."
+  )
+  Console.print("Up to {most_scared} were near the falcon at once.")
+  0
+}
