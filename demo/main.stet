@@ -1,10 +1,11 @@
 import cli
 import ./flock { Flock }
+import ./picture
 
 // Flies a murmuration, in which every starling watches its seven nearest flockmates.
 data Options {
   birds: Size = 50_000,  // how many starlings there are
-  frames: Size = 100,    // how many frames to fly, at ten to the second
+  frames: Size = 60,     // how many frames to fly, at ten to the second
   seed: Int = 1,         // picks where the birds start
 }
 
@@ -17,6 +18,7 @@ fn main() -> u8 {
   for _ in 0..options.frames { most_scared = max(most_scared, flock.advance()) }
   elapsed = Clock.monotonic() - start
 
+  Console.print(picture.draw(flock.starlings, flock.falcon))
   Console.print(
     "{options.birds.with_noun("starling", "starlings")} flew {options.frames.with_noun("frame", "frames")} in {elapsed.ms()} ms."
   )
