@@ -16,6 +16,7 @@ pub simd fn Index.nearest(
   edit found: [Neighbour],
   except: Size? = none,
 ) -> Size {
+  claim result <= found.size
   claim never allocates
 
   skipped = except else @ids.size
@@ -101,6 +102,8 @@ fn Index.is_cell_spent(self, b: Size, search: Search, best: [Neighbour]) -> Bool
 inline fn Index.scan_block(self, b: Size, edit search: Search, edit best: [Neighbour]) {
   block = @blocks[b]
   (x, y, z) = (i32(search.centre.x), i32(search.centre.y), i32(search.centre.z))
+
+  // No coordinate is above 2^28, so nothing wraps. The operators just keep guards out of the loop.
   var distances = [0; block_size]
   for k in 0..block_size {
     (dx, dy, dz) = (Int(block.xs[k] -% x), Int(block.ys[k] -% y), Int(block.zs[k] -% z))
