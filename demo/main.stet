@@ -4,10 +4,13 @@ import ./picture
 
 // Flies a murmuration, in which every starling watches its seven nearest flockmates.
 data Options {
-  birds: Size = 50_000,  // how many starlings there are
-  frames: Size = 60,     // how many frames to fly, at ten to the second
-  seed: Int = 1,         // picks where the birds start
+  birds: BirdCount = 50_000,  // how many starlings there are
+  frames: Size = 60,          // how many frames to fly, at ten to the second
+  seed: Int = 1,              // picks where the birds start
 }
+
+// A much larger flock wouldn't have room to turn in a world that's 2 km wide.
+type BirdCount = Int where 0 <= it <= 10_000_000
 
 Options is cli.Cli
 
