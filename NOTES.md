@@ -12,3 +12,9 @@
 5. Of two birds that are equally far away, the one with the lower id always comes first.
 6. A query never allocates.
 7. Fifty thousand birds get through several frames in seconds.
+
+## Other rules
+- An `except` that isn't the id of any point leaves nothing out.
+- When there are fewer points than the buffer holds, the rest of the buffer is left as it was.
+- A step with no offset gives the same key.
+- The demo's cells are a millimetre wide, and it flies up to ten million birds. The same options always give the same flock.
