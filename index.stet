@@ -8,16 +8,8 @@ pub type Index {
   pub readonly keys: List<Key>,
   pub readonly ids: List<Size>,
   blocks: List<Block>,
-  last_keys: List<Key>,  // This has one key for each block, so it's small enough to stay in cache.
-} where keys.size == ids.size, blocks.size == last_keys.size
-
-const block_size = 32
-
-// The coordinates of consecutive points, laid out so that vector instructions measure them at once.
-type Block { xs: [i32; block_size], ys: [i32; block_size], zs: [i32; block_size] }
-
-// The last block is filled up with points that are too far outside the world for any search.
-const nowhere: i32 = 1 << 28
+  tree: Tree,
+} where keys.size == ids.size
 
 // When the points have moved, make a new index.
 pub fn Index.new(points: [Point]) -> Index {
@@ -30,18 +22,10 @@ pub fn Index.new(points: [Point]) -> Index {
   keys = entries.map(((key, _)) => key)
   ids: List<Size> = entries.map(((_, id)) => id)
 
-  block_count = points.size.ceil_div(block_size)
-  padding = [nowhere; block_size]
-  var blocks = List.filled(block_count, Block { xs: padding, ys: padding, zs: padding })
-  for at, id in ids {
-    edit block = blocks[at / block_size]
-    block.xs[at % block_size] = i32(points[id].x)
-    block.ys[at % block_size] = i32(points[id].y)
-    block.zs[at % block_size] = i32(points[id].z)
-  }
-
-  last_keys = List.filled_by(block_count, b => keys[min((b + 1) * block_size, keys.size) - 1])
-  Index { keys, ids, blocks, last_keys }
+  var blocks = List.filled(points.size.ceil_div(lanes), empty_block)
+  for at, id in ids { blocks[at / lanes].put(at % lanes, Place.of(points[id])) }
+  tree = Tree.over(blocks, keys)
+  Index { keys, ids, blocks, tree }
 }
 
 // The ids of the points that are in a box, in the index's order. Loop over it with `for`.

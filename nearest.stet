@@ -23,14 +23,16 @@ pub simd fn Index.nearest(
   wanted = min(found.size, @ids.size - Int(skipped < @ids.size))
   if wanted == 0 { return 0 }
 
-  var search = Search { centre, skipped, count: 0, floor: 0, limit: 0 }
-  var radius = @first_radius(encode(centre), wanted)
+  place = Place.of(centre)
+  home = @tree.block_of(min(encode(centre), @keys[@keys.size - 1]))
+  var search = Search { centre: place, skipped, count: 0, floor: 0, limit: 0 }
+  var radius = @first_radius(place, home, wanted)
   while search.count < wanted {
     // Anything beyond the box is at least radius + 1 away. So only points that are nearer than that
     // are taken, and once there are enough of them, no closer one can be left.
     search.floor = search.limit
-    search.limit = (radius + 1) * (radius + 1)
-    @scan_box(radius, edit search, edit found[..wanted])
+    search.limit = min((radius + 1) * (radius + 1), past_every_distance)
+    @scan_node(@tree.top_level(), 0, edit search, edit found[..wanted])
     radius += radius / 2 + 1
   }
 
@@ -39,85 +41,76 @@ pub simd fn Index.nearest(
 
 // One query's progress. The first `count` neighbours are the best so far. A point is only
 // considered if its squared distance is in `floor..limit`, as earlier boxes took the nearer ones.
-type Search { centre: Point, skipped: Size, count: Size, floor: Int, limit: Int }
+type Search { centre: Place, skipped: Size, count: Size, floor: Int, limit: Int }
 
-// Guesses the radius that holds the wanted points. The gap between two keys is a number of cells,
-// so the keys nearby on the curve say how crowded this place is. A bad guess only costs time.
-inline fn Index.first_radius(self, key: Key, wanted: Size) -> Size {
-  home = @last_keys.partition_point(last => last < key)
-  reach = wanted / block_size + 1
-  ahead = if home + reach < @last_keys.size {
-    @last_keys[home + reach] - key
-  } else {
-    past_every_key
-  }
+// A rough distance above this is sure to be past the limit.
+inline fn Search.reach(self) -> F32 { F32(@limit) * rounding_margin }
 
-  behind = if home - reach - 1 >= 0 { key - @last_keys[home - reach - 1] } else { past_every_key }
-  cells = F64(min(ahead, behind)) * F64(wanted + 1) / F64(reach * block_size)
-
-  // A ball of that many cells has a radius of 0.62 times their cube root.
-  (0.65 * rough_cube_root(cells)).to_int_clamped(0, max_coordinate)
+// Guesses the radius that holds the wanted points, from how far off the block is in which the
+// centre lies on the curve. A bad guess only costs time.
+inline fn Index.first_radius(self, centre: Place, home: Size, wanted: Size) -> Size {
+  distances = @blocks[home].distances(centre)
+  var nearer = [F32(0); lanes]
+  for k in 0..lanes { nearer[k] = lesser(distances[k], distances[k ^ 8]) }
+  scale = rough_cube_root(F64(wanted + 1) / 8.0)
+  (scale * F64(greatest(nearer).sqrt())).to_int_clamped(0, 2 * max_coordinate)
 }
 
 // Divides the exponent by three, which is right to within 6% and far quicker than `cbrt`.
 inline fn rough_cube_root(n: F64) -> F64 { F64.from_bits(n.bits() / 3 + ((1023 * 2 / 3) << 52)) }
 
-const past_every_key: u64 = 1 << 63
+// Offers the search each child that's in reach. The nearest goes first, since what's found there
+// may put the others out of reach.
+simd fn Index.scan_node(
+  self,
+  level: Size,
+  number: Size,
+  edit search: Search,
+  edit best: [Neighbour],
+) {
+  node = @tree.node(level, number)
+  var distances = node.distances(search.centre)
+  loop {
+    closest = least(distances)
+    if closest > search.reach() { return }
+    lane = masks.first_set_bit(lanes_within(distances, closest))
+    child = number * lanes + lane
+    var done = u64(1) << lane
 
-// Offers the search each block that the box may reach, and jumps over the others.
-inline fn Index.scan_box(self, radius: Size, edit search: Search, edit best: [Neighbour]) {
-  var box = Box.around(search.centre, radius), box_limit = search.limit
-  var b = @last_keys.partition_point(last => last < box.low)
-  while b < @blocks.size {
-    @scan_block(b, edit search, edit best)
-    if search.limit * 2 < box_limit {
-      box = Box.around(search.centre, search.limit.isqrt())
-      box_limit = search.limit
+    cell = node.low.at(lane)
+    if cell == node.high.at(lane) and search.is_spent(cell, @ids[child << (4 * level + 4)], best) {
+      done = node.children_at(cell)
+    } else if level == 0 {
+      @scan_block(child, edit search, edit best)
+    } else {
+      @scan_node(level - 1, child, edit search, edit best)
     }
 
-    var from = @last_keys[b]
-    if b + 1 < @blocks.size and @last_keys[b + 1] == from and @is_cell_spent(b, search, best) {
-      from = Key.of(from + 1) else return
+    for k in 0..lanes {
+      distances[k] = if u32.wrap(done) & (u32(1) << k) != 0 { F32.infinity() } else { distances[k] }
     }
-
-    b = seek(@last_keys, b + 1, box.next_key(from) else return)
   }
 }
 
-// Whether the search can pass over the rest of the cell in which a full block ends. Those points
-// are as far away as the block's last one, and have higher ids. Without this, a flock that's all in
-// one cell would compare every pair.
-fn Index.is_cell_spent(self, b: Size, search: Search, best: [Neighbour]) -> Bool {
-  (cell, centre) = (decode(@last_keys[b]), search.centre)
-  (dx, dy, dz) = (Int(cell.x) - centre.x, Int(cell.y) - centre.y, Int(cell.z) - centre.z)
-  last = Neighbour {
-    id: @ids[(b + 1) * block_size - 1],
-    distance_squared: dx * dx + dy * dy + dz * dz,
-  }
-
-  last.distance_squared >= search.limit
-    or (search.count == best.size and not is_before(last, best[best.size - 1]))
+// Whether the search can pass over a cell's points from this id on. They're all equally far away,
+// and come in the order of their ids. Without this, a flock that's all in one cell would compare
+// every pair.
+fn Search.is_spent(self, cell: Place, id: Size, best: [Neighbour]) -> Bool {
+  first = Neighbour { id, distance_squared: exact_distance(cell, @centre) }
+  first.distance_squared >= @limit
+    or (@count == best.size and not is_before(first, best[best.size - 1]))
 }
 
 inline fn Index.scan_block(self, b: Size, edit search: Search, edit best: [Neighbour]) {
   block = @blocks[b]
-  (x, y, z) = (i32(search.centre.x), i32(search.centre.y), i32(search.centre.z))
-
-  // No coordinate is above 2^28, so nothing wraps. The operators just keep guards out of the loop.
-  var distances = [0; block_size]
-  for k in 0..block_size {
-    (dx, dy, dz) = (Int(block.xs[k] -% x), Int(block.ys[k] -% y), Int(block.zs[k] -% z))
-    distances[k] = dx * dx +% dy * dy +% dz * dz
-  }
-
-  var near =
-    u64(masks.bitmask_x32(k => (search.floor <= distances[k]) & (distances[k] < search.limit)))
+  var near = lanes_within(block.distances(search.centre), search.reach())
   while near != 0 {
     k = masks.first_set_bit(near)
     near = masks.clear_first_set_bit(near)
-    id = @ids[b * block_size + k]
-    if id != search.skipped {
-      search.offer(Neighbour { id, distance_squared: distances[k] }, edit best)
+    id = @ids[b * lanes + k]
+    distance_squared = exact_distance(block.at(k), search.centre)
+    if id != search.skipped and search.floor <= distance_squared < search.limit {
+      search.offer(Neighbour { id, distance_squared }, edit best)
     }
   }
 }

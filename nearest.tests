@@ -90,3 +90,17 @@ test "crowded cells give up their lowest ids, wherever they lie on the curve" {
     expect index.nearest_list(centre, wanted, 31) == plain_nearest(points, centre, wanted, 31)
   }
 }
+
+test "distances that an F32 can't tell apart are still put in order" {
+  // From the origin these are 4e12 away, squared, plus less than an F32's step of 262,144.
+  var rng = random.new(each(0..4))
+  var points = List<Point>()
+  for _ in 0..each(12, 150) {
+    (a, b) = (u32(rng.below(20)), u32(rng.below(20)))
+    points.push([at(2_000_000, a, b), at(a, 2_000_000, b), at(a, b, 2_000_000)][rng.below(3)])
+  }
+
+  wanted = each(1, 7, 20)
+  expect Index.new(points).nearest_list(at(0, 0, 0), wanted)
+    == plain_nearest(points, at(0, 0, 0), wanted, none)
+}
