@@ -7,7 +7,7 @@ part of morton
 pub type Index {
   pub readonly keys: List<Key>,
   pub readonly ids: List<Size>,
-  blocks: List<Block>,
+  places: Places,
   tree: Tree,
 } where keys.size == ids.size
 
@@ -22,10 +22,15 @@ pub fn Index.new(points: [Point]) -> Index {
   keys = entries.map(((key, _)) => key)
   ids: List<Size> = entries.map(((_, id)) => id)
 
-  var blocks = List.filled(points.size.ceil_div(lanes), empty_block)
-  for at, id in ids { blocks[at / lanes].put(at % lanes, Place.of(points[id])) }
-  tree = Tree.over(blocks, keys)
-  Index { keys, ids, blocks, tree }
+  room = List.filled(points.size + padding, nowhere)
+  var xs = copy room, ys = copy room, zs = room
+  for at, id in ids {
+    (xs[at], ys[at], zs[at]) = (F32(points[id].x), F32(points[id].y), F32(points[id].z))
+  }
+
+  places = Places { xs, ys, zs }
+  tree = Tree.over(keys, places)
+  Index { keys, ids, places, tree }
 }
 
 // The ids of the points that are in a box, in the index's order. Loop over it with `for`.

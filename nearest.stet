@@ -24,7 +24,7 @@ pub simd fn Index.nearest(
   if wanted == 0 { return 0 }
 
   place = Place.of(centre)
-  home = @tree.block_of(min(encode(centre), @keys[@keys.size - 1]))
+  (home, _) = @tree.run_with(min(encode(centre), @keys[@keys.size - 1]))
   var search = Search { centre: place, skipped, count: 0, floor: 0, limit: 0 }
   var radius = @first_radius(place, home, wanted)
   while search.count < wanted {
@@ -32,7 +32,7 @@ pub simd fn Index.nearest(
     // are taken, and once there are enough of them, no closer one can be left.
     search.floor = search.limit
     search.limit = min((radius + 1) * (radius + 1), past_every_distance)
-    @scan_node(@tree.top_level(), 0, edit search, edit found[..wanted])
+    @scan_node(@tree.root(), edit search, edit found[..wanted])
     radius += radius / 2 + 1
   }
 
@@ -49,7 +49,7 @@ inline fn Search.reach(self) -> F32 { F32(@limit) * rounding_margin }
 // Guesses the radius that holds the wanted points, from how far off the block is in which the
 // centre lies on the curve. A bad guess only costs time.
 inline fn Index.first_radius(self, centre: Place, home: Size, wanted: Size) -> Size {
-  distances = @blocks[home].distances(centre)
+  distances = @places.distances(max(min(home, @ids.size - lanes), 0), centre)
   var nearer = [F32(0); lanes]
   for k in 0..lanes { nearer[k] = lesser(distances[k], distances[k ^ 8]) }
   scale = rough_cube_root(F64(wanted + 1) / 8.0)
@@ -61,29 +61,25 @@ inline fn rough_cube_root(n: F64) -> F64 { F64.from_bits(n.bits() / 3 + ((1023 *
 
 // Offers the search each child that's in reach. The nearest goes first, since what's found there
 // may put the others out of reach.
-simd fn Index.scan_node(
-  self,
-  level: Size,
-  number: Size,
-  edit search: Search,
-  edit best: [Neighbour],
-) {
-  node = @tree.node(level, number)
+simd fn Index.scan_node(self, number: Size, edit search: Search, edit best: [Neighbour]) {
+  node = @tree.nodes[number]
+  is_bottom = number < @tree.bottom_count
   var distances = node.distances(search.centre)
   loop {
     closest = least(distances)
     if closest > search.reach() { return }
     lane = masks.first_set_bit(lanes_within(distances, closest))
-    child = number * lanes + lane
     var done = u64(1) << lane
 
     cell = node.low.at(lane)
-    if cell == node.high.at(lane) and search.is_spent(cell, @ids[child << (4 * level + 4)], best) {
+    if cell == node.high.at(lane)
+        and search.is_spent(cell, @ids[@tree.start_of(number, lane)], best) {
       done = node.children_at(cell)
-    } else if level == 0 {
-      @scan_block(child, edit search, edit best)
+    } else if is_bottom {
+      (start, end) = node.run(lane)
+      @scan_run(start, end, edit search, edit best)
     } else {
-      @scan_node(level - 1, child, edit search, edit best)
+      @scan_node(node.first_child + lane, edit search, edit best)
     }
 
     for k in 0..lanes {
@@ -101,14 +97,25 @@ fn Search.is_spent(self, cell: Place, id: Size, best: [Neighbour]) -> Bool {
     or (@count == best.size and not is_before(first, best[best.size - 1]))
 }
 
-inline fn Index.scan_block(self, b: Size, edit search: Search, edit best: [Neighbour]) {
-  block = @blocks[b]
-  var near = lanes_within(block.distances(search.centre), search.reach())
+inline fn Index.scan_run(
+  self,
+  start: Size,
+  end: Size,
+  edit search: Search,
+  edit best: [Neighbour],
+) {
+  var near: u64 = 0
+  for w in 0..run_size / lanes {
+    near |= lanes_within(@places.distances(start + w * lanes, search.centre), search.reach())
+      << (w * lanes)
+  }
+
+  near &= (u64(1) << (end - start)) - 1
   while near != 0 {
-    k = masks.first_set_bit(near)
+    at = start + masks.first_set_bit(near)
     near = masks.clear_first_set_bit(near)
-    id = @ids[b * lanes + k]
-    distance_squared = exact_distance(block.at(k), search.centre)
+    id = @ids[at]
+    distance_squared = exact_distance(@places.at(at), search.centre)
     if id != search.skipped and search.floor <= distance_squared < search.limit {
       search.offer(Neighbour { id, distance_squared }, edit best)
     }

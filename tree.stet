@@ -1,60 +1,132 @@
 // The bounds of each stretch of the curve, so that a search can pass over those that are out of its
 // reach without looking at their points.
+//
+// The points are cut into runs, the runs are grouped into nodes, and so on up to one root. Each cut
+// is made where the curve jumps farthest, so bounds are tight and seldom overlap. With cuts at even
+// steps, a search reaches over twice as many runs and nodes.
 
 part of morton
 
 import masks
+import parallel
 
-// Node n of a level has children 16n to 16n + 15 of the level below, and those of level 0 are
-// blocks. The last level is the root alone. A tree over no points has no levels.
-type Tree { nodes: List<Node>, level_starts: List<Size> }
+const run_size = 16
+
+// The first `bottom_count` nodes have runs as their children, and the root is last. A tree over no
+// points has no nodes.
+type Tree { nodes: List<Node>, bottom_count: Size }
 
 // Lane k has the lowest and highest coordinates of child k's points, and the last of their keys.
-type Node { low: Block, high: Block, last_keys: [u64; lanes] }
+type Node {
+  low: Corners = Corners {},
+  high: Corners = Corners {},
+  last_keys: [u64; lanes] = [1 << 63; lanes],
+  start: Size,                   // The position of its first point.
+  first_child: Size = 0,         // Above the bottom, child k is node first_child + k.
+  offsets: [u16; 24] = [0; 24],  // At the bottom, run k is offsets[k]..offsets[k + 1] from start.
+}
 
-const empty_node = Node { low: empty_block, high: empty_block, last_keys: [1 << 63; lanes] }
+type Corners { xs: Row = [nowhere; lanes], ys: Row = [nowhere; lanes], zs: Row = [nowhere; lanes] }
 
-simd fn Tree.over(blocks: [Block], keys: [Key]) -> Tree {
-  var nodes = List<Node>(), level_starts = List<Size>()
-  if blocks.is_empty() { return Tree { nodes, level_starts } }
+inline fn Corners.at(self, k: Size) -> Place { Place { x: @xs[k], y: @ys[k], z: @zs[k] } }
 
-  level_starts.push(0)
-  nodes.reserve_exact(blocks.size / (lanes - 1) + lanes)
-  for b, block in blocks {
-    if b % lanes == 0 { nodes.push(empty_node) }
-    last_key = keys[min((b + 1) * lanes, keys.size) - 1]
-    nodes[b / lanes].put(b % lanes, block.lowest(), block.highest(), last_key)
-  }
+inline fn Corners.put(edit self, k: Size, x: F32, y: F32, z: F32) {
+  (@xs[k], @ys[k], @zs[k]) = (x, y, z)
+}
 
-  var start = 0, span = lanes * lanes
-  while nodes.size - start > 1 {
-    end = nodes.size
-    level_starts.push(end)
-    for n in 0..end - start {
-      if n % lanes == 0 { nodes.push(empty_node) }
-      (low, high) = (nodes[start + n].low.lowest(), nodes[start + n].high.highest())
-      nodes[end + n / lanes].put(n % lanes, low, high, keys[min((n + 1) * span, keys.size) - 1])
+fn Tree.over(keys: [Key], places: Places) -> Tree {
+  runs = cuts<run_size>(keys)
+  var last_keys = List<Key>.filled_by(runs.size - 1, run => keys[runs[run + 1] - 1])
+  var groups = cuts<lanes>(last_keys)
+  var nodes = parallel.filled_by(groups.size - 1, n => {
+    Node.over_runs(runs[groups[n]..=groups[n + 1]], keys, places)
+  })
+
+  bottom_count = nodes.size
+  var level_start = 0
+  while nodes.size - level_start > 1 {
+    last_keys = List.filled_by(groups.size - 1, n => last_keys[groups[n + 1] - 1])
+    groups = cuts<lanes>(last_keys)
+    for n in 0..groups.size - 1 {
+      nodes.push(
+        Node.over_nodes(nodes, level_start + groups[n], last_keys[groups[n]..groups[n + 1]])
+      )
     }
 
-    (start, span) = (end, span * lanes)
+    level_start += last_keys.size
   }
 
-  Tree { nodes, level_starts }
+  Tree { nodes, bottom_count }
 }
 
-inline fn Node.put(edit self, k: Size, low: Place, high: Place, last_key: Key) {
-  @low.put(k, low)
-  @high.put(k, high)
-  @last_keys[k] = last_key
+// Cuts sorted keys into groups of up to `most`, and returns where each starts, and then their end.
+// All but the last are at least a quarter full.
+simd fn cuts<most>(keys: [Key]) -> List<Size> {
+  var starts: List<Size> = [0], at = 0
+  while at + most < keys.size {
+    // The farthest jump is where the highest bit changes.
+    (first, last) = (keys[at + most / 4 - 1], keys[at + most])
+    if first == last {
+      at += most
+    } else {
+      after_jump = last & ~(up_to_top_bit(first ^ last) >> 1)
+      window = keys[at..at + most]
+      for w in 0..most / lanes {
+        at += masks.bitmask_x16(k => window[w * lanes + k] < after_jump).count_ones()
+      }
+    }
+
+    starts.push(at)
+  }
+
+  if at < keys.size { starts.push(keys.size) }
+  starts
 }
 
-inline fn Block.lowest(self) -> Place { Place { x: least(@xs), y: least(@ys), z: least(@zs) } }
+simd fn Node.over_runs(runs: [Size], keys: [Key], places: Places) -> Node {
+  var node = Node { start: runs[0] }
+  for k in 0..runs.size - 1 {
+    (start, end) = (runs[k], runs[k + 1])
+    (x, y, z) =
+      (extent(places.xs, start, end), extent(places.ys, start, end), extent(places.zs, start, end))
+    node.low.put(k, x.0, y.0, z.0)
+    node.high.put(k, x.1, y.1, z.1)
+    node.last_keys[k] = keys[end - 1]
+    node.offsets[k + 1] = u16(end - node.start)
+  }
 
-inline fn Block.highest(self) -> Place {
-  Place { x: highest_in_world(@xs), y: highest_in_world(@ys), z: highest_in_world(@zs) }
+  node
 }
 
-inline fn highest_in_world(row: Row) -> F32 {
+// Returns the least and greatest of a run's coordinates along one axis.
+inline fn extent(axis: [F32], start: Size, end: Size) -> (F32, F32) {
+  window = axis[start..start + run_size]
+  size = i32(end - start)
+  first = window[0]
+  var low = [first; lanes], high = [first; lanes]
+  for w in 0..run_size / lanes {
+    for k in 0..lanes {
+      n = if i32(w * lanes + k) < size { window[w * lanes + k] } else { first }
+      (low[k], high[k]) = (lesser(low[k], n), greater(high[k], n))
+    }
+  }
+
+  (least(low), greatest(high))
+}
+
+simd fn Node.over_nodes(nodes: [Node], first_child: Size, last_keys: [Key]) -> Node {
+  var node = Node { start: nodes[first_child].start, first_child }
+  for k, last_key in last_keys {
+    (low, high) = (nodes[first_child + k].low, nodes[first_child + k].high)
+    node.low.put(k, least(low.xs), least(low.ys), least(low.zs))
+    node.high.put(k, highest(high.xs), highest(high.ys), highest(high.zs))
+    node.last_keys[k] = last_key
+  }
+
+  node
+}
+
+inline fn highest(row: Row) -> F32 {
   var used = row
   for k in 0..lanes {
     used[k] = if row[k] < nowhere { row[k] } else { 0.0 }
@@ -63,22 +135,32 @@ inline fn highest_in_world(row: Row) -> F32 {
   greatest(used)
 }
 
-inline fn Tree.top_level(self) -> Int { @level_starts.size - 1 }
+inline fn Tree.root(self) -> Size { @nodes.size - 1 }
 
-inline fn Tree.node(self, level: Size, number: Size) -> read Node {
-  @nodes[@level_starts[level] + number]
+// Returns the positions at which a bottom node's run starts and ends.
+inline fn Node.run(self, k: Size) -> (Size, Size) {
+  (@start + @offsets[k], @start + @offsets[k + 1])
 }
 
-// Returns the first block whose last key is at least this one. If there's none, that's the number
-// of blocks or more.
-inline fn Tree.block_of(self, key: Key) -> Size {
-  var number = 0
-  for level in reverse 0..@level_starts.size {
-    last_keys = @node(level, number).last_keys
-    number = number * lanes + masks.bitmask_x16(k => last_keys[k] < key).count_ones()
+// Returns the position of the first point of a node's child.
+inline fn Tree.start_of(self, number: Size, k: Size) -> Size {
+  node = @nodes[number]
+  if number < @bottom_count { node.run(k).0 } else { @nodes[node.first_child + k].start }
+}
+
+// Returns the first child whose last key is at least this one, which there has to be.
+inline fn Node.child_with(self, key: Key) -> Size {
+  masks.bitmask_x16(k => @last_keys[k] < key).count_ones()
+}
+
+// Returns the first run whose last key is at least this one, which there has to be.
+inline fn Tree.run_with(self, key: Key) -> (Size, Size) {
+  var number = @root()
+  while number >= @bottom_count {
+    number = @nodes[number].first_child + @nodes[number].child_with(key)
   }
 
-  number
+  @nodes[number].run(@nodes[number].child_with(key))
 }
 
 // Returns the rough squared distance from a place to each child's bounds.

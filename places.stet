@@ -1,4 +1,4 @@
-// Coordinates laid out so that vector instructions measure sixteen points at once.
+// Coordinates laid out so that vector instructions measure many points at once.
 //
 // An F32 holds a coordinate, or the gap between two, exactly. But it rounds a large square, so
 // these distances only say which points are worth measuring exactly.
@@ -11,19 +11,22 @@ const lanes = 16
 
 type Row = [F32; lanes]
 
-// Consecutive points of the curve.
-type Block { xs: Row, ys: Row, zs: Row }
-
 type Place { x: F32, y: F32, z: F32 }
 
-// A lane that isn't needed holds a point that's too far outside the world for any search.
+// The coordinates of an index's points, in the same order as its keys. After them comes padding, so
+// that a whole window can be read from any position.
+type Places { xs: List<F32>, ys: List<F32>, zs: List<F32> }
+  where xs.size == ys.size, xs.size == zs.size
+
+const padding = 48
+
+// Padding and unused lanes hold a point that's too far outside the world for any search.
 const nowhere: F32 = 1e9
-const empty_block = Block { xs: [nowhere; lanes], ys: [nowhere; lanes], zs: [nowhere; lanes] }
 
 // No two cells have a squared distance as large as this.
 const past_every_distance = 1 << 44
 
-// A rough squared distance is off by less than 3 parts in 2^24, so a limit that's multiplied by
+// A rough squared distance is off by about 3 parts in 2^24 at most, so a limit that's multiplied by
 // this has room for the error.
 const rounding_margin: F32 = 1.000001
 
@@ -31,17 +34,16 @@ inline fn Place.of(point: Point) -> Place {
   Place { x: F32(point.x), y: F32(point.y), z: F32(point.z) }
 }
 
-inline fn Block.at(self, k: Size) -> Place { Place { x: @xs[k], y: @ys[k], z: @zs[k] } }
-
-inline fn Block.put(edit self, k: Size, place: Place) {
-  (@xs[k], @ys[k], @zs[k]) = (place.x, place.y, place.z)
+inline fn Places.at(self, position: Size) -> Place {
+  Place { x: @xs[position], y: @ys[position], z: @zs[position] }
 }
 
-// Returns each point's rough squared distance from a place.
-inline fn Block.distances(self, from: Place) -> Row {
+// Returns the rough squared distances from a place to the points from `start` on.
+inline fn Places.distances(self, start: Size, from: Place) -> Row {
+  (xs, ys, zs) = (@xs[start..start + lanes], @ys[start..start + lanes], @zs[start..start + lanes])
   var row = [F32(0); lanes]
   for k in 0..lanes {
-    row[k] = squared(@xs[k] - from.x, @ys[k] - from.y, @zs[k] - from.z)
+    row[k] = squared(xs[k] - from.x, ys[k] - from.y, zs[k] - from.z)
   }
 
   row
@@ -51,8 +53,14 @@ inline fn squared(dx: F32, dy: F32, dz: F32) -> F32 { dx.mul_add(dx, dy.mul_add(
 
 inline fn exact_distance(a: Place, b: Place) -> Int {
   (dx, dy, dz) = (F64(a.x - b.x), F64(a.y - b.y), F64(a.z - b.z))
-  (dx * dx + dy * dy + dz * dz).to_int_clamped(0, past_every_distance)
+  whole_number(dx.mul_add(dx, dy.mul_add(dy, dz * dz)))
 }
+
+const two_to_the_52 = 4_503_599_627_370_496.0
+
+// Converts a whole number that's below 2^52. The sum's low bits are that number, and taking them is
+// several times quicker than `to_int`.
+inline fn whole_number(n: F64) -> Size { Int((n + two_to_the_52).bits() & ((1 << 52) - 1)) }
 
 // Sets bit k if lane k is at most the limit.
 inline fn lanes_within(row: Row, limit: F32) -> u64 { masks.bitmask_x16(k => row[k] <= limit) }
