@@ -5,7 +5,7 @@
 
 pub module
 
-part boxes, box_search, places, tree, index, nearest
+part boxes, box_search, places, tree, index, numbers, ranks, nearest, quick_nearest
 
 // Three coordinates of 21 bits are the most that fit in a 64-bit key.
 pub const max_coordinate = (1 << 21) - 1

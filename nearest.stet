@@ -23,10 +23,14 @@ pub simd fn Index.nearest(
   wanted = min(found.size, @ids.size - Int(skipped < @ids.size))
   if wanted == 0 { return 0 }
 
-  place = Place.of(centre)
-  (home, _) = @tree.run_with(min(encode(centre), @keys[@keys.size - 1]))
-  var search = Search { centre: place, skipped, count: 0, floor: 0, limit: 0 }
-  var radius = @first_radius(place, home, wanted)
+  var search = Search { centre: Place.of(centre), skipped, count: 0, floor: 0, limit: 0 }
+  home = @tree.run_with(min(encode(centre), @keys[@keys.size - 1]))
+  needed = wanted + Int(skipped < @ids.size)
+  if needed <= lanes and @search_first_box(home, needed, edit search, edit found[..wanted]) {
+    return wanted
+  }
+
+  var radius = @first_radius(home, search.centre, needed)
   while search.count < wanted {
     // Anything beyond the box is at least radius + 1 away. So only points that are nearer than that
     // are taken, and once there are enough of them, no closer one can be left.
@@ -46,14 +50,12 @@ type Search { centre: Place, skipped: Size, count: Size, floor: Int, limit: Int 
 // A rough distance above this is sure to be past the limit.
 inline fn Search.reach(self) -> F32 { F32(@limit) * rounding_margin }
 
-// Guesses the radius that holds the wanted points, from how far off the block is in which the
-// centre lies on the curve. A bad guess only costs time.
-inline fn Index.first_radius(self, centre: Place, home: Size, wanted: Size) -> Size {
-  distances = @places.distances(max(min(home, @ids.size - lanes), 0), centre)
-  var nearer = [F32(0); lanes]
-  for k in 0..lanes { nearer[k] = lesser(distances[k], distances[k ^ 8]) }
-  scale = rough_cube_root(F64(wanted + 1) / 8.0)
-  (scale * F64(greatest(nearer).sqrt())).to_int_clamped(0, 2 * max_coordinate)
+// Guesses the radius that holds the needed points, from one that holds up to 8 of them. A bad guess
+// only costs time.
+inline fn Index.first_radius(self, home: Run, centre: Place, needed: Size) -> Size {
+  known = min(needed, 8)
+  radius = F64(@reach_along_curve(home, centre, known).sqrt())
+  (radius * rough_cube_root(F64(needed) / F64(known))).to_int_clamped(0, 2 * max_coordinate)
 }
 
 // Divides the exponent by three, which is right to within 6% and far quicker than `cbrt`.
@@ -64,26 +66,20 @@ inline fn rough_cube_root(n: F64) -> F64 { F64.from_bits(n.bits() / 3 + ((1023 *
 simd fn Index.scan_node(self, number: Size, edit search: Search, edit best: [Neighbour]) {
   node = @tree.nodes[number]
   is_bottom = number < @tree.bottom_count
-  var distances = node.distances(search.centre)
-  loop {
-    closest = least(distances)
-    if closest > search.reach() { return }
-    lane = masks.first_set_bit(lanes_within(distances, closest))
-    var done = u64(1) << lane
+  var spent: u64 = 0
+  for rank in in_order(ranks_of(node.distances(search.centre))) {
+    if distance_below(rank) > search.reach() { return }
+    lane = tag_of(rank)
+    if (spent >> lane) & 1 == 1 { continue }
 
     cell = node.low.at(lane)
     if cell == node.high.at(lane)
         and search.is_spent(cell, @ids[@tree.start_of(number, lane)], best) {
-      done = node.children_at(cell)
+      spent |= node.children_at(cell)
     } else if is_bottom {
-      (start, end) = node.run(lane)
-      @scan_run(start, end, edit search, edit best)
+      @scan_run(number * lanes + lane, edit search, edit best)
     } else {
       @scan_node(node.first_child + lane, edit search, edit best)
-    }
-
-    for k in 0..lanes {
-      distances[k] = if u32.wrap(done) & (u32(1) << k) != 0 { F32.infinity() } else { distances[k] }
     }
   }
 }
@@ -97,29 +93,34 @@ fn Search.is_spent(self, cell: Place, id: Size, best: [Neighbour]) -> Bool {
     or (@count == best.size and not is_before(first, best[best.size - 1]))
 }
 
-inline fn Index.scan_run(
+inline fn Index.scan_run(self, run: Run, edit search: Search, edit best: [Neighbour]) {
+  (start, size) = @tree.span_of(run)
+  @scan_points(start, size, edit search, edit best)
+}
+
+inline fn Index.scan_points(
   self,
   start: Size,
-  end: Size,
+  count: Size,
   edit search: Search,
   edit best: [Neighbour],
 ) {
-  var near: u64 = 0
-  for w in 0..run_size / lanes {
-    near |= lanes_within(@places.distances(start + w * lanes, search.centre), search.reach())
-      << (w * lanes)
-  }
+  require count <= lanes
 
-  near &= (u64(1) << (end - start)) - 1
+  counted = (u64(1) << count) - 1
+  var near = lanes_within(@places.distances(start, search.centre), search.reach()) & counted
   while near != 0 {
-    at = start + masks.first_set_bit(near)
+    neighbour = @neighbour_at(start + masks.first_set_bit(near), search.centre)
     near = masks.clear_first_set_bit(near)
-    id = @ids[at]
-    distance_squared = exact_distance(@places.at(at), search.centre)
-    if id != search.skipped and search.floor <= distance_squared < search.limit {
-      search.offer(Neighbour { id, distance_squared }, edit best)
+    if neighbour.id != search.skipped
+        and search.floor <= neighbour.distance_squared < search.limit {
+      search.offer(neighbour, edit best)
     }
   }
+}
+
+inline fn Index.neighbour_at(self, position: Size, centre: Place) -> Neighbour {
+  Neighbour { id: @ids[position], distance_squared: exact_distance(@places.at(position), centre) }
 }
 
 inline fn Search.offer(edit self, candidate: Neighbour, edit best: [Neighbour]) {

@@ -104,3 +104,33 @@ test "distances that an F32 can't tell apart are still put in order" {
   expect Index.new(points).nearest_list(at(0, 0, 0), wanted)
     == plain_nearest(points, at(0, 0, 0), wanted, none)
 }
+
+// Makes what the patches alone don't: sheets, lines, clumps and strays together, so that runs of
+// very different sizes lie side by side.
+fn mixed_flock(count: Size, edit rng: random.Rng) -> List<Point> {
+  var points = List<Point>()
+  while points.size < count {
+    patch = patches[rng.below(patches.size)]
+    (anchor, shape) = (patch.pick(edit rng), rng.below(4))
+    for p in patch.scatter(1 + rng.below(count / 2 + 1), edit rng) {
+      points.push([p, at(p.x, p.y, anchor.z), at(anchor.x, p.y, anchor.z), anchor][shape])
+    }
+  }
+
+  rng.shuffle(edit points)
+  points.truncate(count)
+  points
+}
+
+test "a search among sheets, clumps and strays is right" (seed: u32, size: u8, wanted: u8) {
+  var rng = random.new(seed)
+  points = mixed_flock(1 + 3 * Int(size), edit rng)
+  index = Index.new(points)
+  for _ in 0..3 {
+    id = rng.below(points.size)
+    place = patches[rng.below(patches.size)].pick(edit rng)
+    count = wanted % 20
+    expect index.nearest_list(points[id], count, id) == plain_nearest(points, points[id], count, id)
+    expect index.nearest_list(place, count) == plain_nearest(points, place, count, none)
+  }
+}

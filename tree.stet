@@ -10,20 +10,23 @@ part of morton
 import masks
 import parallel
 
-const run_size = 16
+// Up to 16 consecutive points. Run 16n + k is child k of bottom node n.
+type Run = Size
 
 // The first `bottom_count` nodes have runs as their children, and the root is last. A tree over no
 // points has no nodes.
 type Tree { nodes: List<Node>, bottom_count: Size }
 
 // Lane k has the lowest and highest coordinates of child k's points, and the last of their keys.
+// The fields add up to nine cache lines.
 type Node {
   low: Corners = Corners {},
   high: Corners = Corners {},
   last_keys: [u64; lanes] = [1 << 63; lanes],
-  start: Size,                   // The position of its first point.
-  first_child: Size = 0,         // Above the bottom, child k is node first_child + k.
-  offsets: [u16; 24] = [0; 24],  // At the bottom, run k is offsets[k]..offsets[k + 1] from start.
+  start: Size,  // The position of its first point.
+  parent: Size = 0,
+  first_child: Size = 0,                       // Above the bottom, child k is node first_child + k.
+  offsets: [u16; lanes + 1] = [0; lanes + 1],  // At the bottom, run k starts at start + offsets[k].
 }
 
 type Corners { xs: Row = [nowhere; lanes], ys: Row = [nowhere; lanes], zs: Row = [nowhere; lanes] }
@@ -35,9 +38,9 @@ inline fn Corners.put(edit self, k: Size, x: F32, y: F32, z: F32) {
 }
 
 fn Tree.over(keys: [Key], places: Places) -> Tree {
-  runs = cuts<run_size>(keys)
+  runs = cuts(keys)
   var last_keys = List<Key>.filled_by(runs.size - 1, run => keys[runs[run + 1] - 1])
-  var groups = cuts<lanes>(last_keys)
+  var groups = cuts(last_keys)
   var nodes = parallel.filled_by(groups.size - 1, n => {
     Node.over_runs(runs[groups[n]..=groups[n + 1]], keys, places)
   })
@@ -46,11 +49,11 @@ fn Tree.over(keys: [Key], places: Places) -> Tree {
   var level_start = 0
   while nodes.size - level_start > 1 {
     last_keys = List.filled_by(groups.size - 1, n => last_keys[groups[n + 1] - 1])
-    groups = cuts<lanes>(last_keys)
+    groups = cuts(last_keys)
     for n in 0..groups.size - 1 {
-      nodes.push(
-        Node.over_nodes(nodes, level_start + groups[n], last_keys[groups[n]..groups[n + 1]])
-      )
+      (from, to) = (groups[n], groups[n + 1])
+      for child in from..to { nodes[level_start + child].parent = nodes.size }
+      nodes.push(Node.over_nodes(nodes, level_start + from, last_keys[from..to]))
     }
 
     level_start += last_keys.size
@@ -59,21 +62,19 @@ fn Tree.over(keys: [Key], places: Places) -> Tree {
   Tree { nodes, bottom_count }
 }
 
-// Cuts sorted keys into groups of up to `most`, and returns where each starts, and then their end.
+// Cuts sorted keys into groups of up to 16, and returns where each starts, and then their end.
 // All but the last are at least a quarter full.
-simd fn cuts<most>(keys: [Key]) -> List<Size> {
+simd fn cuts(keys: [Key]) -> List<Size> {
   var starts: List<Size> = [0], at = 0
-  while at + most < keys.size {
+  while at + lanes < keys.size {
     // The farthest jump is where the highest bit changes.
-    (first, last) = (keys[at + most / 4 - 1], keys[at + most])
+    (first, last) = (keys[at + lanes / 4 - 1], keys[at + lanes])
     if first == last {
-      at += most
+      at += lanes
     } else {
       after_jump = last & ~(up_to_top_bit(first ^ last) >> 1)
-      window = keys[at..at + most]
-      for w in 0..most / lanes {
-        at += masks.bitmask_x16(k => window[w * lanes + k] < after_jump).count_ones()
-      }
+      window = keys[at..at + lanes]
+      at += masks.bitmask_x16(k => window[k] < after_jump).count_ones()
     }
 
     starts.push(at)
@@ -100,18 +101,14 @@ simd fn Node.over_runs(runs: [Size], keys: [Key], places: Places) -> Node {
 
 // Returns the least and greatest of a run's coordinates along one axis.
 inline fn extent(axis: [F32], start: Size, end: Size) -> (F32, F32) {
-  window = axis[start..start + run_size]
-  size = i32(end - start)
-  first = window[0]
-  var low = [first; lanes], high = [first; lanes]
-  for w in 0..run_size / lanes {
-    for k in 0..lanes {
-      n = if i32(w * lanes + k) < size { window[w * lanes + k] } else { first }
-      (low[k], high[k]) = (lesser(low[k], n), greater(high[k], n))
-    }
+  window = axis[start..start + lanes]
+  (first, size) = (window[0], i32(end - start))
+  var row = [F32(0); lanes]
+  for k in 0..lanes {
+    row[k] = if i32(k) < size { window[k] } else { first }
   }
 
-  (least(low), greatest(high))
+  (least(row), greatest(row))
 }
 
 simd fn Node.over_nodes(nodes: [Node], first_child: Size, last_keys: [Key]) -> Node {
@@ -137,15 +134,17 @@ inline fn highest(row: Row) -> F32 {
 
 inline fn Tree.root(self) -> Size { @nodes.size - 1 }
 
-// Returns the positions at which a bottom node's run starts and ends.
-inline fn Node.run(self, k: Size) -> (Size, Size) {
-  (@start + @offsets[k], @start + @offsets[k + 1])
+// Returns the position of a run's first point, and how many it has.
+inline fn Tree.span_of(self, run: Run) -> (Int, u16) {
+  node = @nodes[run / lanes]
+  k = run % lanes
+  (node.start + node.offsets[k], node.offsets[k + 1] - node.offsets[k])
 }
 
 // Returns the position of the first point of a node's child.
 inline fn Tree.start_of(self, number: Size, k: Size) -> Size {
-  node = @nodes[number]
-  if number < @bottom_count { node.run(k).0 } else { @nodes[node.first_child + k].start }
+  if number < @bottom_count { return @span_of(number * lanes + k).0 }
+  @nodes[@nodes[number].first_child + k].start
 }
 
 // Returns the first child whose last key is at least this one, which there has to be.
@@ -154,13 +153,15 @@ inline fn Node.child_with(self, key: Key) -> Size {
 }
 
 // Returns the first run whose last key is at least this one, which there has to be.
-inline fn Tree.run_with(self, key: Key) -> (Size, Size) {
+inline fn Tree.run_with(self, key: Key) -> Run {
   var number = @root()
   while number >= @bottom_count {
     number = @nodes[number].first_child + @nodes[number].child_with(key)
   }
 
-  @nodes[number].run(@nodes[number].child_with(key))
+  @nodes.prefetch(number)  // This only fetches the first eight of its cache lines.
+  @nodes[number].offsets.prefetch(0)
+  number * lanes + @nodes[number].child_with(key)
 }
 
 // Returns the rough squared distance from a place to each child's bounds.

@@ -8,8 +8,9 @@ fn Index.expect_exact_bounds(self, number: Size, start: Size, points: [Point]) -
     from = end
     expect @tree.start_of(number, k) == from
     end = if number < @tree.bottom_count {
-      node.run(k).1
+      from + @tree.span_of(number * lanes + k).1
     } else {
+      expect @tree.nodes[node.first_child + k].parent == number
       @expect_exact_bounds(node.first_child + k, from, points)
     }
 
@@ -37,13 +38,13 @@ test "a key leads to the run that has its first point" {
   var rng = random.new(2)
   index = Index.new(each(patches).scatter(each(1, 16, 257), edit rng))
   for key in index.keys {
-    (start, end) = index.tree.run_with(key)
-    expect start <= index.keys.count(other => other < key) < end
+    (start, size) = index.tree.span_of(index.tree.run_with(key))
+    expect start <= index.keys.count(other => other < key) < start + size
   }
 }
 
 test "keys are cut where the curve jumps farthest, unless that leaves too few" {
   jump = each(1..=20)
   keys = List<Key>.filled_by(21, i => if i < jump { 7 } else { 1 << 40 })
-  expect cuts<16>(keys)[1] == if 4 <= jump <= 16 { jump } else { 16 }
+  expect cuts(keys)[1] == if 4 <= jump <= 16 { jump } else { 16 }
 }

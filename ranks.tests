@@ -1,0 +1,16 @@
+test "a row is sorted, and two sorted rows give their lowest sixteen" (a: Ranks, b: Ranks) {
+  expect in_order(a).list() == a.sorted()
+  expect lowest_of_both(in_order(a), in_order(b)).list()
+    == (a.list() + b.list()).sorted()[..lanes].list()
+}
+
+test "a rank's rivals take in every point that's as near, however they were rounded" (
+  a: Point,
+  b: Point,
+) {
+  // These offsets are all equally long, but their squares are added in different orders.
+  (x, y, z) = (F32(a.x) - F32(b.x), F32(a.y) - F32(b.y), F32(a.z) - F32(b.z))
+  lowest = ranks_of([min(squared(x, y, z), squared(z, x, y)); lanes])[0]
+  highest_rank = ranks_of([max(squared(x, y, z), squared(z, x, y)); lanes], tag_count - lanes)[15]
+  expect highest_rank <= last_rival(lowest)
+}
