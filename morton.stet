@@ -5,7 +5,19 @@
 
 pub module
 
-part boxes, box_search, places, tree, index, numbers, ranks, nearest, quick_nearest
+part boxes
+part box_search
+part places
+part tree
+part index
+part numbers
+part ranks
+part nearest
+part quick_nearest
+part scores
+part reach
+part squads
+part all_nearest
 
 // Three coordinates of 21 bits are the most that fit in a 64-bit key.
 pub const max_coordinate = (1 << 21) - 1

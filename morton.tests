@@ -103,3 +103,42 @@ fn Patch.scatter(self, count: Size, edit rng: random.Rng) -> List<Point> {
   for _ in 0..count { points.push(@pick(edit rng)) }
   points
 }
+
+// Makes what the patches alone don't: sheets, lines, clumps and strays together, so that runs of
+// very different sizes lie side by side.
+fn mixed_flock(count: Size, edit rng: random.Rng) -> List<Point> {
+  var points = List<Point>()
+  while points.size < count {
+    patch = patches[rng.below(patches.size)]
+    (anchor, shape) = (patch.pick(edit rng), rng.below(4))
+    for p in patch.scatter(1 + rng.below(count / 2 + 1), edit rng) {
+      points.push([p, at(p.x, p.y, anchor.z), at(anchor.x, p.y, anchor.z), anchor][shape])
+    }
+  }
+
+  rng.shuffle(edit points)
+  points.truncate(count)
+  points
+}
+
+// Measures every point, and sorts them all.
+fn plain_nearest(points: [Point], centre: Point, wanted: Size, except: Size?) -> List<Neighbour> {
+  var all = List<Neighbour>()
+  for id, p in points {
+    (dx, dy, dz) = (Int(p.x) - centre.x, Int(p.y) - centre.y, Int(p.z) - centre.z)
+    if except != id {
+      all.push(Neighbour { id, distance_squared: dx * dx + dy * dy + dz * dz })
+    }
+  }
+
+  all.sort_by(each => (each.distance_squared, each.id))
+  all.truncate(wanted)
+  all
+}
+
+fn Index.nearest_list(self, centre: Point, wanted: Size, except: Size? = none) -> List<Neighbour> {
+  var found = List.filled(wanted, Neighbour {})
+  count = @nearest(centre, edit found, except)
+  found.truncate(count)
+  found
+}

@@ -63,6 +63,7 @@ inline fn rough_cube_root(n: F64) -> F64 { F64.from_bits(n.bits() / 3 + ((1023 *
 
 // Offers the search each child that's in reach. The nearest goes first, since what's found there
 // may put the others out of reach.
+// allow(may-not-terminate): each call goes down one level, and a tree has fewer than 30.
 simd fn Index.scan_node(self, number: Size, edit search: Search, edit best: [Neighbour]) {
   node = @tree.nodes[number]
   is_bottom = number < @tree.bottom_count

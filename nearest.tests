@@ -1,27 +1,5 @@
 import random
 
-// Measures every point, and sorts them all.
-fn plain_nearest(points: [Point], centre: Point, wanted: Size, except: Size?) -> List<Neighbour> {
-  var all = List<Neighbour>()
-  for id, p in points {
-    (dx, dy, dz) = (Int(p.x) - centre.x, Int(p.y) - centre.y, Int(p.z) - centre.z)
-    if except != id {
-      all.push(Neighbour { id, distance_squared: dx * dx + dy * dy + dz * dz })
-    }
-  }
-
-  all.sort_by(each => (each.distance_squared, each.id))
-  all.truncate(wanted)
-  all
-}
-
-fn Index.nearest_list(self, centre: Point, wanted: Size, except: Size? = none) -> List<Neighbour> {
-  var found = List.filled(wanted, Neighbour {})
-  count = @nearest(centre, edit found, except)
-  found.truncate(count)
-  found
-}
-
 test "the nearest come first, and a tie goes to the lower id" {
   index = Index.new([at(9, 5, 5), at(5, 5, 7), at(5, 5, 5), at(3, 5, 5), at(5, 6, 5), at(5, 5, 5)])
   expect index.nearest_list(at(5, 5, 5), 3, except: 2) == [
@@ -103,23 +81,6 @@ test "distances that an F32 can't tell apart are still put in order" {
   wanted = each(1, 7, 20)
   expect Index.new(points).nearest_list(at(0, 0, 0), wanted)
     == plain_nearest(points, at(0, 0, 0), wanted, none)
-}
-
-// Makes what the patches alone don't: sheets, lines, clumps and strays together, so that runs of
-// very different sizes lie side by side.
-fn mixed_flock(count: Size, edit rng: random.Rng) -> List<Point> {
-  var points = List<Point>()
-  while points.size < count {
-    patch = patches[rng.below(patches.size)]
-    (anchor, shape) = (patch.pick(edit rng), rng.below(4))
-    for p in patch.scatter(1 + rng.below(count / 2 + 1), edit rng) {
-      points.push([p, at(p.x, p.y, anchor.z), at(anchor.x, p.y, anchor.z), anchor][shape])
-    }
-  }
-
-  rng.shuffle(edit points)
-  points.truncate(count)
-  points
 }
 
 test "a search among sheets, clumps and strays is right" (seed: u32, size: u8, wanted: u8) {

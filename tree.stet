@@ -191,3 +191,23 @@ inline fn Node.children_at(self, cell: Place) -> u64 {
       & (@high.zs[k] == cell.z)
   })
 }
+
+// Sets bit k if the bounds of child k overlap the box with these corners.
+inline fn Node.children_touching(self, low: Place, high: Place) -> u64 {
+  masks.bitmask_x16(k => {
+    (@high.xs[k] >= low.x)
+      & (@low.xs[k] <= high.x)
+      & (@high.ys[k] >= low.y)
+      & (@low.ys[k] <= high.y)
+      & (@high.zs[k] >= low.z)
+      & (@low.zs[k] <= high.z)
+  })
+}
+
+// Sets bit k if all the positions of a bottom node's run k are in `from..to`.
+inline fn Node.runs_among(self, from: Size, to: Size) -> u64 {
+  past_every_run = lanes * lanes + 1
+  first = u16((from - @start).clamp(0, past_every_run))
+  end = u16((to - @start).clamp(0, past_every_run))
+  masks.bitmask_x16(k => (@offsets[k] >= first) & (@offsets[k + 1] <= end))
+}

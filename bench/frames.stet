@@ -8,12 +8,12 @@ import random
 data Options {
   birds: BirdCount = 50_000,
   frames: FrameCount = 300,
-  calls: Calls = :by_id,  // how the flockmates are asked for
+  calls: Calls = :at_once,  // how the flockmates are asked for
 }
 
 type BirdCount = Int where it > flockmate_count
 type FrameCount = Int where it > 0
-type Calls = by_id | along_curve
+type Calls = at_once | by_id | along_curve
 
 Options is cli.Cli { calls as "--calls" }
 
@@ -93,6 +93,7 @@ fn digest_nearest(index: Index, centre: Point, except: Size? = none) -> u64 {
 
 fn digest_flockmates(index: Index, points: [Point], calls: Calls) -> List<u64> {
   match calls {
+    :at_once => index.map_nearest(flockmate_count, (_, found) => digest(found))
     :by_id => parallel.filled_by(points.size, id => digest_nearest(index, points[id], id))
     :along_curve => parallel.map(index.ids, id => digest_nearest(index, points[id], id))
   }

@@ -1,0 +1,128 @@
+// Finds the neighbours of every point of an index, on all cores.
+
+part of morton
+
+import masks
+import parallel
+
+// A core takes this many consecutive points at a time.
+const stretch_size = 512
+
+// Results come in the curve's order, and are moved to the order of their ids after this many
+// points. That keeps the ones in between few enough to stay in cache.
+const usual_round_size = 128 * stretch_size
+
+// A core can only write to its own part of a list, so each of this many looks for the ids in its
+// part.
+const result_parts = 8
+
+// Returns `f(id, neighbours)` for every point, in the order of their ids. A point's neighbours are
+// what `nearest` gives for it, with a buffer of `wanted` and its own id as `except`. For up to
+// eight, this is about three times as quick as asking for each. It allocates, but not for each
+// point.
+pub fn Index.map_nearest<T: Owned + Copy>(
+  self,
+  wanted: Size,
+  f: pure fn(Size, [Neighbour]) -> T,
+) -> List<T> {
+  @map_in_rounds(usual_round_size, wanted, f)
+}
+
+fn Index.map_in_rounds<T: Owned + Copy>(
+  self,
+  round_size: Size,
+  wanted: Size,
+  f: pure fn(Size, [Neighbour]) -> T,
+) -> List<T> {
+  require round_size > 0
+
+  size = @ids.size
+  var results = List<T>()
+  for start in 0..size by round_size {
+    end = min(start + round_size, size)
+    stretches = parallel.filled_by((end - start).ceil_div(stretch_size), n => {
+      from = start + n * stretch_size
+      @map_stretch(from, min(from + stretch_size, end), min(wanted, size - 1), f)
+    })
+
+    // Any result will do to hold the others' places.
+    if start == 0 { results = parallel.filled_by(size, _ => stretches[0][0]) }
+    part_size = max(size.ceil_div(result_parts), stretch_size)
+    results.parallel_chunks(part_size, (first_id, edit part) => {
+      place_results(stretches, @ids[start..end], first_id, edit part)
+    })
+  }
+
+  results
+}
+
+fn Index.map_stretch<T: Owned>(
+  self,
+  from: Size,
+  to: Size,
+  wanted: Size,
+  f: pure fn(Size, [Neighbour]) -> T,
+) -> List<T> {
+  var results = List<T>()
+  var found = List.filled(squad_size * wanted, Neighbour {})
+  var scratch = Scratch {}
+  results.reserve_exact(to - from)
+  for start in from..to by squad_size {
+    @find_for_squad(start, wanted, edit found, edit scratch)
+    for k, id in @ids[start..min(start + squad_size, to)] {
+      results.push(f(id, found.chunk(k, wanted)))
+    }
+  }
+
+  results
+}
+
+// Gives each of up to eight points from `start` on its share of `found`.
+fn Index.find_for_squad(
+  self,
+  start: Size,
+  wanted: Size,
+  edit found: [Neighbour],
+  edit scratch: Scratch,
+) {
+  claim never allocates
+
+  var missed = bits_below(min(@ids.size - start, squad_size))
+  if 1 <= wanted <= most_scores and flank <= start <= @ids.size - squad_size - flank {
+    missed = @search_squad(start, wanted, edit found, edit scratch)
+  }
+
+  while missed != 0 {
+    k = masks.first_set_bit(missed)
+    missed = masks.clear_first_set_bit(missed)
+    _ = @nearest(decode(@keys[start + k]), edit found.chunk(k, wanted), except: @ids[start + k])
+  }
+}
+
+// Copies the results whose ids belong to the part that starts at `first_id`.
+simd fn place_results<T: Owned + Copy>(
+  stretches: [List<T>],
+  ids: [Size],
+  first_id: Size,
+  edit part: [T],
+) {
+  end_id = first_id + part.size
+  var ours = Numbers<stretch_size> {}
+  for n, results in stretches {
+    stretch_ids = ids.chunk_up_to(n, stretch_size)
+    whole_rows = stretch_ids.size / lanes * lanes
+    ours.count = 0
+    for at in 0..whole_rows by lanes {
+      row = stretch_ids[at..at + lanes]
+      ours.add_bits(at, masks.bitmask_x16(k => (first_id <= row[k]) & (row[k] < end_id)))
+    }
+
+    for at in whole_rows..stretch_ids.size {
+      ours.add_bits(at, u64(first_id <= stretch_ids[at] < end_id))
+    }
+
+    // These places are far apart, so they're all asked for before any is waited for.
+    for at in ours.items[..ours.count] { part.prefetch(stretch_ids[at] - first_id) }
+    for at in ours.items[..ours.count] { part[stretch_ids[at] - first_id] = results[at] }
+  }
+}

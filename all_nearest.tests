@@ -1,0 +1,61 @@
+import random
+
+// Compares every point's answer with `nearest`, and a few of them with measuring every point.
+fn expect_all_right(points: [Point], wanted: Size, round_size: Size = usual_round_size) {
+  index = Index.new(points)
+  all = index.map_in_rounds(round_size, wanted, (id, found) => (id, found.list()))
+  expect all.size == points.size
+  for id, point in points {
+    expect all[id] == (id, index.nearest_list(point, wanted, id))
+    if id % 64 == 0 { expect all[id].1 == plain_nearest(points, point, wanted, id) }
+  }
+}
+
+test "results come in the order of their ids, and leave each point itself out" {
+  index = Index.new([at(9, 0, 0), at(0, 0, 0), at(9, 0, 0), at(2, 0, 0)])
+  expect index.map_nearest(2, (_, found) => found.map(each => each.id))
+    == [[2, 3], [3, 0], [0, 3], [1, 0]]
+}
+
+test "a flock may be empty, or smaller than what's asked for" {
+  points = List.filled_by(each(0, 1, 2, 9), i => at(u32(i), 0, 0))
+  wanted = each(0, 7, 1 << 40)
+  expect Index.new(points).map_nearest(wanted, (_, found) => found.size)
+    == points.map(_ => min(wanted, points.size - 1))
+}
+
+test "every point gets its own neighbours, in a crowd or far apart" {
+  var rng = random.new(3)
+  expect_all_right(each(patches).scatter(each(39, 40, 203), edit rng), each(1, 7, 8, 9))
+}
+
+test "every point gets its own neighbours among sheets, clumps and strays" (
+  seed: u32,
+  size: u8,
+  wanted: u8,
+) {
+  var rng = random.new(seed)
+  expect_all_right(mixed_flock(40 + Int(size), edit rng), 1 + wanted % 8)
+}
+
+test "results reach their places over several stretches, rounds and parts" {
+  var rng = random.new(4)
+  expect_all_right(mixed_flock(1300, edit rng), 2, round_size: stretch_size + 3 * squad_size)
+}
+
+test "a squad that reaches too many points leaves them to be searched one by one" {
+  points = List.filled(600, at(5, 5, 5))
+  var found = [Neighbour {}; squad_size], scratch = Scratch {}
+  expect Index.new(points).search_squad(288, 1, edit found, edit scratch) == whole_squad
+  expect_all_right(points, 7)
+}
+
+test "nearly every point of an even flock is settled by its squad" {
+  var rng = random.new(5), found = [Neighbour {}; 7 * squad_size], scratch = Scratch {}, missed = 0
+  index = Index.new(patches[2].scatter(432, edit rng))
+  for start in flank..416 by squad_size {
+    missed += index.search_squad(start, 7, edit found, edit scratch).count_ones()
+  }
+
+  expect missed <= 4
+}

@@ -1,0 +1,133 @@
+// Tests sixteen nodes, runs or points at once for whether any of a squad may reach them. These
+// tests are rough: they let through all that's in reach, and may let through more.
+
+part of morton
+
+import masks
+
+type Eight = [F32; squad_size]
+
+// A ball around each of the squad's points. A limit is its squared radius, with room for rounding.
+type Reach { xs: Eight, ys: Eight, zs: Eight, limits: Eight }
+
+inline fn Reach.of(places: Places, start: Size, exact_limits: Scores) -> Reach {
+  var limits = [F32(0); squad_size]
+  for k in 0..squad_size { limits[k] = F32(exact_limits[k]) * rounding_margin }
+  Reach {
+    xs: eight_from(places.xs, start),
+    ys: eight_from(places.ys, start),
+    zs: eight_from(places.zs, start),
+    limits,
+  }
+}
+
+inline fn eight_from(axis: [F32], start: Size) -> Eight {
+  window = axis[start..start + squad_size]
+  var eight = [F32(0); squad_size]
+  for k in 0..squad_size { eight[k] = window[k] }
+  eight
+}
+
+// Returns the corners of one box that holds all the balls.
+inline fn Reach.bounds(self) -> (Place, Place) {
+  // Rounding moves a side that's inside the world by less than the extra cell.
+  var radii = [F32(0); squad_size]
+  for k in 0..squad_size { radii[k] = @limits[k].sqrt() + 1.0 }
+  (x, y, z) = (sides(@xs, radii), sides(@ys, radii), sides(@zs, radii))
+  (Place { x: x.0, y: y.0, z: z.0 }, Place { x: x.1, y: y.1, z: z.1 })
+}
+
+// Returns the box's low and high sides along one axis. The high ones are negated in the upper half
+// of a row, so that the same three steps find both.
+inline fn sides(centres: Eight, radii: Eight) -> (F32, F32) {
+  var eights = [F32(0); lanes]
+  var fours = [F32(0); lanes]
+  var twos = [F32(0); lanes]
+  var ones = [F32(0); lanes]
+  for k in 0..lanes {
+    eights[k] = (if k < 8 { centres[k & 7] } else { -centres[k & 7] }) - radii[k & 7]
+  }
+
+  for k in 0..lanes { fours[k] = lesser(eights[k], eights[k ^ 4]) }
+  for k in 0..lanes { twos[k] = lesser(fours[k], fours[k ^ 2]) }
+  for k in 0..lanes { ones[k] = lesser(twos[k], twos[k ^ 1]) }
+  (ones[0], -ones[8])
+}
+
+// Sets bit k if a ball reaches the bounds of child k.
+inline fn Reach.children_of(self, node: Node) -> u64 {
+  var excess = [[F32(0); lanes]; squad_size]
+  for j in 0..squad_size {
+    for k in 0..lanes {
+      dx = gap(@xs[j], node.low.xs[k], node.high.xs[k])
+      dy = gap(@ys[j], node.low.ys[k], node.high.ys[k])
+      dz = gap(@zs[j], node.low.zs[k], node.high.zs[k])
+      excess[j][k] = dx.mul_add(dx, dy.mul_add(dy, dz.mul_add(dz, -@limits[j])))
+    }
+  }
+
+  lanes_within(least_of_rows(excess), 0.0)
+}
+
+// Tests points in little over half the instructions that measuring them would take. With a point p
+// and a ball's centre c both counted from `origin`, |p - c|² <= limit is the same as
+// |p|² + p · -2c + (|c|² - limit) <= 0, and the terms in c are worked out just once.
+type Sieve {
+  origin: Place = Place { x: 0.0, y: 0.0, z: 0.0 },
+  xs: Eight = [0.0; squad_size],
+  ys: Eight = [0.0; squad_size],
+  zs: Eight = [0.0; squad_size],
+  constants: Eight = [0.0; squad_size],
+}
+
+// For a point that's in reach, no term is above 8|c|² + 2 * limit, and a dozen roundings of that
+// come to less than this part of |c|² + limit.
+const sieve_margin: F32 = 1e-5
+
+inline fn Sieve.of(reach: Reach) -> Sieve {
+  var sieve = Sieve { origin: Place { x: reach.xs[0], y: reach.ys[0], z: reach.zs[0] } }
+  for j in 0..squad_size {
+    (x, y, z) = (reach.xs[j] - reach.xs[0], reach.ys[j] - reach.ys[0], reach.zs[j] - reach.zs[0])
+    (sieve.xs[j], sieve.ys[j], sieve.zs[j]) = (-2.0 * x, -2.0 * y, -2.0 * z)
+    sieve.constants[j] =
+      (1.0 - sieve_margin) * squared(x, y, z) - (1.0 + sieve_margin) * reach.limits[j]
+  }
+
+  sieve
+}
+
+// Sets bit k if a ball reaches the point at `start + k`.
+inline fn Sieve.sift(self, places: Places, start: Size) -> u64 {
+  xs = counted_from(@origin.x, places.xs[start..start + lanes])
+  ys = counted_from(@origin.y, places.ys[start..start + lanes])
+  zs = counted_from(@origin.z, places.zs[start..start + lanes])
+  var terms = [[F32(0); lanes]; squad_size]
+  for j in 0..squad_size {
+    for k in 0..lanes {
+      terms[j][k] =
+        xs[k].mul_add(@xs[j], ys[k].mul_add(@ys[j], zs[k].mul_add(@zs[j], @constants[j])))
+    }
+  }
+
+  lowest = least_of_rows(terms)
+  masks.bitmask_x16(k => squared(xs[k], ys[k], zs[k]) + lowest[k] <= 0.0)
+}
+
+inline fn counted_from(origin: F32, window: [F32]) -> Row {
+  require window.size == lanes
+
+  var row = [F32(0); lanes]
+  for k in 0..lanes { row[k] = window[k] - origin }
+  row
+}
+
+inline fn least_of_rows(rows: [Row; squad_size]) -> Row {
+  var row = [F32(0); lanes]
+  for k in 0..lanes {
+    first_half = lesser(lesser(rows[0][k], rows[1][k]), lesser(rows[2][k], rows[3][k]))
+    second_half = lesser(lesser(rows[4][k], rows[5][k]), lesser(rows[6][k], rows[7][k]))
+    row[k] = lesser(first_half, second_half)
+  }
+
+  row
+}
