@@ -2,6 +2,8 @@
 
 part of morton
 
+import parallel
+
 // A point's id is its position in the list that the index was made from. The points are sorted by
 // key, and those in one cell by id.
 pub type Index {
@@ -17,19 +19,10 @@ pub fn Index.new(points: [Point]) -> Index {
   tested claim result.keys.is_sorted()
   tested claim every at, id in result.ids { result.keys[at] == encode(points[id]) }
 
-  var entries = List.filled_by(points.size, id => (encode(points[id]), id))
-  entries.sort_by_int(((key, _)) => Int(key))
-  keys = entries.map(((key, _)) => key)
-  ids: List<Size> = entries.map(((_, id)) => id)
-
-  room = List.filled(points.size + padding, nowhere)
-  var xs = copy room, ys = copy room, zs = room
-  for at, id in ids {
-    (xs[at], ys[at], zs[at]) = (F32(points[id].x), F32(points[id].y), F32(points[id].z))
-  }
-
-  places = Places { xs, ys, zs }
-  tree = Tree.over(keys, places)
+  (keys, ids) = sort_points(points)
+  (places, shape) = parallel.both_complete(() => Places.of(keys), () => Tree.shaped_for(keys))
+  var tree = shape
+  tree.fit_to(places)
   Index { keys, ids, places, tree }
 }
 

@@ -9,6 +9,7 @@ part boxes
 part box_search
 part places
 part tree
+part sorting
 part index
 part numbers
 part ranks
@@ -35,7 +36,7 @@ const x_bits: u64 = 0x1249_2492_4924_9249
 const y_bits: u64 = x_bits << 1
 const z_bits: u64 = x_bits << 2
 
-pub fn encode(point: Point) -> Key {
+pub inline fn encode(point: Point) -> Key {
   claim every i in 0..21 {
     bit(result, 3 * i) == bit(point.x, i)
       and bit(result, 3 * i + 1) == bit(point.y, i)

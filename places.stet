@@ -6,6 +6,7 @@
 part of morton
 
 import masks
+import parallel
 
 const lanes = 16
 
@@ -32,6 +33,20 @@ const rounding_margin: F32 = 1.000001
 
 inline fn Place.of(point: Point) -> Place {
   Place { x: F32(point.x), y: F32(point.y), z: F32(point.z) }
+}
+
+fn Places.of(keys: [Key]) -> Places {
+  Places { xs: axis_of(keys, 0), ys: axis_of(keys, 1), zs: axis_of(keys, 2) }
+}
+
+simd fn axis_of(keys: [Key], axis: Int) -> List<F32> {
+  require 0 <= axis <= 2
+
+  parallel.filled_by(keys.size + padding, at => if at < keys.size {
+    F32(gather(keys[at] >> axis))
+  } else {
+    nowhere
+  })
 }
 
 inline fn Places.at(self, position: Size) -> Place {

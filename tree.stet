@@ -33,33 +33,62 @@ type Corners { xs: Row = [nowhere; lanes], ys: Row = [nowhere; lanes], zs: Row =
 
 inline fn Corners.at(self, k: Size) -> Place { Place { x: @xs[k], y: @ys[k], z: @zs[k] } }
 
-inline fn Corners.put(edit self, k: Size, x: F32, y: F32, z: F32) {
-  (@xs[k], @ys[k], @zs[k]) = (x, y, z)
+inline fn Node.put_bounds(edit self, k: Size, low: Place, high: Place) {
+  (@low.xs[k], @low.ys[k], @low.zs[k]) = (low.x, low.y, low.z)
+  (@high.xs[k], @high.ys[k], @high.zs[k]) = (high.x, high.y, high.z)
 }
 
-fn Tree.over(keys: [Key], places: Places) -> Tree {
+// Makes a tree that has everything but its bounds. This part has to be done in order, and only
+// needs the keys, so it can go on while the other cores work out the coordinates.
+fn Tree.shaped_for(keys: [Key]) -> Tree {
   runs = cuts(keys)
-  var last_keys = List<Key>.filled_by(runs.size - 1, run => keys[runs[run + 1] - 1])
-  var groups = cuts(last_keys)
-  var nodes = parallel.filled_by(groups.size - 1, n => {
-    Node.over_runs(runs[groups[n]..=groups[n + 1]], keys, places)
-  })
+  var last_keys = last_of_each(keys, runs), groups = cuts(last_keys)
+  bottom_count = groups.size - 1
 
-  bottom_count = nodes.size
+  // Each level has at most a quarter as many nodes as the one below, and usually under an eighth.
+  var nodes = List<Node>()
+  nodes.reserve_exact(bottom_count + bottom_count / 8 + 4)
+  for n in 0..bottom_count {
+    var node = Node { start: runs[groups[n]] }
+    for k in 0..groups[n + 1] - groups[n] {
+      node.last_keys[k] = last_keys[groups[n] + k]
+      node.offsets[k + 1] = u16(runs[groups[n] + k + 1] - node.start)
+    }
+
+    nodes.push(node)
+  }
+
   var level_start = 0
   while nodes.size - level_start > 1 {
-    last_keys = List.filled_by(groups.size - 1, n => last_keys[groups[n + 1] - 1])
+    last_keys = last_of_each(last_keys, groups)
     groups = cuts(last_keys)
     for n in 0..groups.size - 1 {
-      (from, to) = (groups[n], groups[n + 1])
-      for child in from..to { nodes[level_start + child].parent = nodes.size }
-      nodes.push(Node.over_nodes(nodes, level_start + from, last_keys[from..to]))
+      first_child = level_start + groups[n]
+      var node = Node { start: nodes[first_child].start, first_child }
+      for k in 0..groups[n + 1] - groups[n] {
+        node.last_keys[k] = last_keys[groups[n] + k]
+        nodes[first_child + k].parent = nodes.size
+      }
+
+      nodes.push(node)
     }
 
     level_start += last_keys.size
   }
 
   Tree { nodes, bottom_count }
+}
+
+fn last_of_each(keys: [Key], starts: [Size]) -> List<Key> { starts[1..].map(end => keys[end - 1]) }
+
+// Fills in the bounds. A node comes after all its children, so one pass does the upper levels.
+fn Tree.fit_to(edit self, places: Places) {
+  @nodes[..@bottom_count].parallel_chunks(32, (_, edit nodes) => fit_runs(edit nodes, places))
+  for child in 0..@nodes.size - 1 {
+    (low, high) = @nodes[child].bounds()
+    edit parent = @nodes[@nodes[child].parent]
+    parent.put_bounds(child - parent.first_child, low, high)
+  }
 }
 
 // Cuts sorted keys into groups of up to 16, and returns where each starts, and then their end.
@@ -84,19 +113,17 @@ simd fn cuts(keys: [Key]) -> List<Size> {
   starts
 }
 
-simd fn Node.over_runs(runs: [Size], keys: [Key], places: Places) -> Node {
-  var node = Node { start: runs[0] }
-  for k in 0..runs.size - 1 {
-    (start, end) = (runs[k], runs[k + 1])
-    (x, y, z) =
-      (extent(places.xs, start, end), extent(places.ys, start, end), extent(places.zs, start, end))
-    node.low.put(k, x.0, y.0, z.0)
-    node.high.put(k, x.1, y.1, z.1)
-    node.last_keys[k] = keys[end - 1]
-    node.offsets[k + 1] = u16(end - node.start)
+simd fn fit_runs(edit nodes: [Node], places: Places) {
+  for edit node in nodes {
+    for k in 0..lanes {
+      if node.offsets[k + 1] == 0 { break }
+      (start, end) = (node.start + node.offsets[k], node.start + node.offsets[k + 1])
+      x = extent(places.xs, start, end)
+      y = extent(places.ys, start, end)
+      z = extent(places.zs, start, end)
+      node.put_bounds(k, Place { x: x.0, y: y.0, z: z.0 }, Place { x: x.1, y: y.1, z: z.1 })
+    }
   }
-
-  node
 }
 
 // Returns the least and greatest of a run's coordinates along one axis.
@@ -111,16 +138,9 @@ inline fn extent(axis: [F32], start: Size, end: Size) -> (F32, F32) {
   (least(row), greatest(row))
 }
 
-simd fn Node.over_nodes(nodes: [Node], first_child: Size, last_keys: [Key]) -> Node {
-  var node = Node { start: nodes[first_child].start, first_child }
-  for k, last_key in last_keys {
-    (low, high) = (nodes[first_child + k].low, nodes[first_child + k].high)
-    node.low.put(k, least(low.xs), least(low.ys), least(low.zs))
-    node.high.put(k, highest(high.xs), highest(high.ys), highest(high.zs))
-    node.last_keys[k] = last_key
-  }
-
-  node
+simd fn Node.bounds(self) -> (Place, Place) {
+  low = Place { x: least(@low.xs), y: least(@low.ys), z: least(@low.zs) }
+  (low, Place { x: highest(@high.xs), y: highest(@high.ys), z: highest(@high.zs) })
 }
 
 inline fn highest(row: Row) -> F32 {
