@@ -26,19 +26,8 @@ pub fn Index.new(points: [Point]) -> Index {
   Index { keys, ids, places, tree }
 }
 
-// The ids of the points that are in a box, in the index's order. Loop over it with `for`.
-pub type Ids { positions: Positions, ids: [Size] }
-
-pub fn Index.in_box(self, box: Box) -> Ids {
-  claim never allocates
-
-  Ids { positions: positions_in_box(@keys, box), ids: @ids }
-}
-
-pub Ids is Iterator {
-  fn next(edit self) -> Size? {
-    claim never allocates
-
-    @ids[try @positions.next()]
-  }
+// Starts to fetch a run's ids, which take two cache lines, while its points are being tested.
+inline fn Index.prefetch_ids(self, start: Size) {
+  @ids.prefetch(start)
+  @ids.prefetch(start + 8)
 }

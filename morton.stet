@@ -11,6 +11,7 @@ part places
 part tree
 part sorting
 part index
+part in_box
 part numbers
 part ranks
 part nearest

@@ -108,8 +108,8 @@ inline fn Index.scan_points(
 ) {
   require count <= lanes
 
-  counted = (u64(1) << count) - 1
-  var near = lanes_within(@places.distances(start, search.centre), search.reach()) & counted
+  var near =
+    lanes_within(@places.distances(start, search.centre), search.reach()) & bits_below(count)
   while near != 0 {
     neighbour = @neighbour_at(start + masks.first_set_bit(near), search.centre)
     near = masks.clear_first_set_bit(near)

@@ -64,6 +64,19 @@ inline fn Places.distances(self, start: Size, from: Place) -> Row {
   row
 }
 
+// Sets bit k if the point at `start + k` is in the box with these corners.
+inline fn Places.between(self, start: Size, low: Place, high: Place) -> u64 {
+  (xs, ys, zs) = (@xs[start..start + lanes], @ys[start..start + lanes], @zs[start..start + lanes])
+  masks.bitmask_x16(k => {
+    (low.x <= xs[k])
+      & (xs[k] <= high.x)
+      & (low.y <= ys[k])
+      & (ys[k] <= high.y)
+      & (low.z <= zs[k])
+      & (zs[k] <= high.z)
+  })
+}
+
 inline fn squared(dx: F32, dy: F32, dz: F32) -> F32 { dx.mul_add(dx, dy.mul_add(dy, dz * dz)) }
 
 inline fn exact_distance(a: Place, b: Place) -> Int {
@@ -79,6 +92,9 @@ inline fn whole_number(n: F64) -> Size { Int((n + two_to_the_52).bits() & ((1 <<
 
 // Sets bit k if lane k is at most the limit.
 inline fn lanes_within(row: Row, limit: F32) -> u64 { masks.bitmask_x16(k => row[k] <= limit) }
+
+// Sets bit k for each lane k that's less than n.
+inline fn bits_below(n: Int) -> u64 { (u64(1) << n.clamp(0, lanes)) - 1 }
 
 // Each of these is one instruction, while `min` and `max` take several to deal with NaNs.
 inline fn lesser<T: Ordered + Plain>(a: T, b: T) -> T {

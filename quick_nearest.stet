@@ -40,8 +40,7 @@ inline fn Index.search_first_box(
   for slot in 0..runs.count {
     (start, size) = @tree.span_of(runs.items[slot])
     starts[slot] = start
-    @ids.prefetch(start)
-    @ids.prefetch(start + 8)
+    @prefetch_ids(start)
     ranks = ranks_of(@places.distances(start, search.centre), slot * lanes)
     for k in 0..lanes {
       rank = if i32(k) < i32(size) { ranks[k] } else { last_rank }

@@ -136,8 +136,14 @@ fn sort_bucket(batches: [Batch], bucket: Size, edit keys: [Key], edit ids: [Size
 simd fn sort_into(loose_keys: [Key], loose_ids: [Size], edit keys: [Key], edit ids: [Size]) {
   require loose_ids.size == loose_keys.size, keys.size == loose_keys.size, ids.size == keys.size
 
+  // A crowded cell can be most of the points, and is already in order.
+  if loose_keys.is_sorted() {
+    keys.copy_from(loose_keys)
+    ids.copy_from(loose_ids)
+    return
+  }
+
   size = keys.size
-  if size == 0 { return }
   var first = Int(loose_keys[0]), last = Int(loose_keys[0])
   for key in loose_keys { (first, last) = (min(first, Int(key)), max(last, Int(key))) }
 

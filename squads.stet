@@ -131,6 +131,3 @@ inline fn Index.list_candidates(self, start: Size, reach: Reach, edit scratch: S
 
   true
 }
-
-// Sets bit k for each lane k that's less than n.
-inline fn bits_below(n: Int) -> u64 { (u64(1) << n.clamp(0, lanes)) - 1 }

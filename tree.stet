@@ -172,8 +172,8 @@ inline fn Node.child_with(self, key: Key) -> Size {
   masks.bitmask_x16(k => @last_keys[k] < key).count_ones()
 }
 
-// Returns the first run whose last key is at least this one, which there has to be.
-inline fn Tree.run_with(self, key: Key) -> Run {
+// Returns the first bottom node whose last key is at least this one, which there has to be.
+inline fn Tree.bottom_node_with(self, key: Key) -> Size {
   var number = @root()
   while number >= @bottom_count {
     number = @nodes[number].first_child + @nodes[number].child_with(key)
@@ -181,7 +181,16 @@ inline fn Tree.run_with(self, key: Key) -> Run {
 
   @nodes.prefetch(number)  // This only fetches the first eight of its cache lines.
   @nodes[number].offsets.prefetch(0)
+  number
+}
+
+inline fn Tree.run_with(self, key: Key) -> Run {
+  number = @bottom_node_with(key)
   number * lanes + @nodes[number].child_with(key)
+}
+
+inline fn Node.last_key(self) -> Key {
+  @last_keys[masks.bitmask_x16(k => @last_keys[k] < 1 << 63).count_ones() - 1]
 }
 
 // Returns the rough squared distance from a place to each child's bounds.
