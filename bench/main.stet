@@ -56,6 +56,24 @@ fn search_nearest(index: Index, points: [Point]) -> Int {
   sum
 }
 
+fn search_all(index: Index) -> Int {
+  index.map_nearest(flockmate_count, (_, found) => found.sum(neighbour => neighbour.id)).sum()
+}
+
+// Stops the program unless asking for every point's flockmates at once gives what asking for each
+// does.
+fn check_all(index: Index, points: [Point]) {
+  agreed = index.map_nearest(flockmate_count, (id, together) => {
+    var found = [Neighbour {}; flockmate_count]
+    count = index.nearest(points[id], edit found, except: id)
+    (id, found[..count] == together)
+  })
+
+  for id in 0..points.size {
+    if agreed[id] != (id, true) { panic("point {id} has the wrong neighbours in map_nearest") }
+  }
+}
+
 fn count_inside(index: Index, boxes: [Box]) -> Int { boxes.sum(box => index.in_box(box).count()) }
 
 // Stops the program unless both searches agree with checking every point. Returns a box that just
@@ -86,23 +104,25 @@ fn check(index: Index, points: [Point], id: Size) -> Box {
 fn gaps(a: Point, b: Point) -> [Int; 3] { [Int(a.x) - b.x, Int(a.y) - b.y, Int(a.z) - b.z] }
 
 fn main() {
-  Console.print("Nanoseconds for each point or query:")
-  Console.print("shape         index  7 nearest        box  (points in a box)")
+  Console.print("Nanoseconds for each point or query. Indexing and `at once` use every core.")
+  Console.print("shape         index  7 nearest    at once        box  (points in a box)")
   for shape in Shape.all {
     var rng = random.new(1), points = List<Point>(), boxes = List<Box>()
     for id in 0..point_count { points.push(shape.place(id, edit rng)) }
     index = Index.new(points)
     for id in 0..point_count by 250 { boxes.push(check(index, points, id)) }
+    check_all(index, points)
 
     // Each timed call goes through all the points, or all the boxes.
     report = timing.run(timing.Options { time_per_case: 300ms, rounds: 5 }, (edit bench) => {
       bench.time("index", timing.inputs([points]), all => Index.new(all).ids[0])
       bench.time("nearest", timing.inputs([points]), all => search_nearest(index, all))
+      bench.time("at once", timing.inputs([index]), all => search_all(all))
       bench.time("box", timing.inputs([boxes]), all => count_inside(index, all))
     })
 
     var line = shape.name.pad_end(8)
-    for i, count in [point_count, point_count, boxes.size] {
+    for i, count in [point_count, point_count, point_count, boxes.size] {
       line.add((report.cases[i].best() / F64(count)).to_fixed(0).pad_start(11))
     }
 

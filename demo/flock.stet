@@ -1,7 +1,6 @@
 // A made-up murmuration. Each starling steers by its seven nearest flockmates, stays near the roost
 // and flees from a falcon. Lengths are in metres, and times in seconds.
 import morton { Box, Index, Neighbour, Point }
-import parallel
 import random
 import ./vector { Vector, vector }
 
@@ -46,14 +45,9 @@ pub fn Flock.advance(edit self) -> Size {
   danger = Box.around(cell_of(@falcon.position), fear_range * cells_per_metre)
   for id in index.in_box(danger) { is_afraid[id] = true }
 
-  // A query only reads the index, so every core can share it.
-  @starlings = parallel.filled_by(points.size, id => {
-    var found = [Neighbour {}; flockmate_count]
-    count = index.nearest(points[id], edit found, except: id)
-
+  @starlings = index.map_nearest(flockmate_count, (id, flockmates) => {
     bird = @starlings[id]
-    var force =
-      flocking(bird, found[..count], @starlings).plus(homing(bird, F64(@frame) * frame_time))
+    var force = flocking(bird, flockmates, @starlings).plus(homing(bird, F64(@frame) * frame_time))
     if is_afraid[id] { force = force.plus(fleeing(bird, @falcon)) }
     bird.flown(force, starling_speed)
   })
