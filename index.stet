@@ -13,15 +13,22 @@ pub type Index {
   tree: Tree,
 } where keys.size == ids.size
 
-// When the points have moved, make a new index.
+// With fewer points than this, waking the other cores takes longer than they save.
+const least_worth_sharing = 4096
+
+// When the points have moved, make a new index. A large one is made on all cores.
 pub fn Index.new(points: [Point]) -> Index {
   claim result.keys.size == points.size
   tested claim result.keys.is_sorted()
   tested claim every at, id in result.ids { result.keys[at] == encode(points[id]) }
 
   (keys, ids) = sort_points(points)
-  (places, shape) = parallel.both_complete(() => Places.of(keys), () => Tree.shaped_for(keys))
-  var tree = shape
+  var (places, tree) = if keys.size < least_worth_sharing {
+    (Places.of(keys), Tree.shaped_for(keys))
+  } else {
+    parallel.both_complete(() => Places.of(keys), () => Tree.shaped_for(keys))
+  }
+
   tree.fit_to(places)
   Index { keys, ids, places, tree }
 }
@@ -30,4 +37,12 @@ pub fn Index.new(points: [Point]) -> Index {
 inline fn Index.prefetch_ids(self, start: Size) {
   @ids.prefetch(start)
   @ids.prefetch(start + 8)
+}
+
+// Makes an empty list whose room is a power of two. A list whose size changes a little from frame
+// to frame then fits the memory that the last one gave back, where it would otherwise take more.
+fn with_room<T: Owned>(count: Size) -> List<T> {
+  var list = List<T>()
+  if count > 0 { list.reserve_exact(1 << u64(count - 1).bit_width()) }
+  list
 }

@@ -42,11 +42,16 @@ fn Places.of(keys: [Key]) -> Places {
 simd fn axis_of(keys: [Key], axis: Int) -> List<F32> {
   require 0 <= axis <= 2
 
-  parallel.filled_by(keys.size + padding, at => if at < keys.size {
-    F32(gather(keys[at] >> axis))
-  } else {
-    nowhere
-  })
+  size = keys.size + padding
+  if keys.size < least_worth_sharing {
+    return List.filled_by(size, at => coordinate_at(keys, axis, at))
+  }
+
+  parallel.filled_by(size, at => coordinate_at(keys, axis, at))
+}
+
+inline fn coordinate_at(keys: [Key], axis: Int, at: Size) -> F32 {
+  if at < keys.size { F32(gather(keys[at] >> axis)) } else { nowhere }
 }
 
 inline fn Places.at(self, position: Size) -> Place {

@@ -10,7 +10,9 @@ import masks
 import parallel
 import sorted/numbers as vector_sort
 
-const batch_points = 4096
+// There are enough batches to keep the cores busy, and then they grow, up to what a u16 can count.
+const least_batch_size = 4096
+const most_batch_size = 32_768
 const usual_bucket_size = 2048
 const most_buckets = lanes * lanes
 const samples_per_bucket = 8
@@ -28,10 +30,11 @@ fn sort_points(points: [Point], bucket_size: Size = usual_bucket_size) -> (List<
 
   // Clearing one of the lists takes about as long as dealing does, so the three share the cores.
   buckets = Buckets.for_points(points, min(size / bucket_size, most_buckets))
+  batch_points = (size / 32).round_down(least_batch_size).clamp(least_batch_size, most_batch_size)
   (lists, batches) = parallel.both_complete(
     () => parallel.both_complete(() => List<Key>.filled(size, 0), () => List<Size>.filled(size, 0)),
     () => parallel.filled_by(size.ceil_div(batch_points), n => {
-      Batch.dealt(points.chunk_up_to(n, batch_points), buckets)
+      Batch.dealt(points.chunk_up_to(n, batch_points), n * batch_points, buckets)
     }),
   )
 
@@ -76,11 +79,11 @@ inline fn Buckets.of(self, key: Key) -> Size {
   first + masks.bitmask_x16(k => fine[k] < key).count_ones()
 }
 
-// Consecutive points, grouped by bucket. A point's offset is its id less the batch's first.
-type Batch { keys: List<Key>, offsets: List<u16>, starts: [u16; most_buckets + 1] }
+// Consecutive points, grouped by bucket. A point's offset is its id less the first.
+type Batch { first_id: Size, keys: List<Key>, offsets: List<u16>, starts: [u16; most_buckets + 1] }
 
-simd fn Batch.dealt(points: [Point], buckets: Buckets) -> Batch {
-  require points.size <= batch_points
+simd fn Batch.dealt(points: [Point], first_id: Size, buckets: Buckets) -> Batch {
+  require points.size <= most_batch_size
 
   encoded = keys_of(points)
   homes = encoded.map(key => u8(buckets.of(key)))
@@ -96,7 +99,7 @@ simd fn Batch.dealt(points: [Point], buckets: Buckets) -> Batch {
     (keys[at], offsets[at]) = (encoded[offset], u16(offset))
   }
 
-  Batch { keys, offsets, starts }
+  Batch { first_id, keys, offsets, starts }
 }
 
 // Sorts the buckets from `first` on, which start at these positions, into their part of the lists.
@@ -120,13 +123,11 @@ fn sort_buckets(batches: [Batch], first: Size, starts: [Size], edit keys: [Key],
 }
 
 fn sort_bucket(batches: [Batch], bucket: Size, edit keys: [Key], edit ids: [Size]) {
-  var loose_keys = List<Key>(), loose_ids = List<Size>()
-  loose_keys.reserve_exact(keys.size)
-  loose_ids.reserve_exact(keys.size)
-  for n, batch in batches {
+  var loose_keys = with_room<Key>(keys.size), loose_ids = with_room<Size>(keys.size)
+  for batch in batches {
     (from, to) = (Int(batch.starts[bucket]), Int(batch.starts[bucket + 1]))
     loose_keys.extend(batch.keys[from..to])
-    for offset in batch.offsets[from..to] { loose_ids.push(n * batch_points + offset) }
+    for offset in batch.offsets[from..to] { loose_ids.push(batch.first_id + offset) }
   }
 
   sort_into(loose_keys, loose_ids, edit keys, edit ids)
@@ -152,7 +153,8 @@ simd fn sort_into(loose_keys: [Key], loose_ids: [Size], edit keys: [Key], edit i
   place_bits = u64(size).bit_width()
   place_mask = (u64(1) << place_bits) - 1
   dropped = max(u64(last - first).bit_width() + place_bits - 64, 0)
-  var order = List<u64>.filled(size, 0)
+  var order = with_room<u64>(size)
+  order.grow_to(size, 0)
   for at, key in loose_keys {
     order[at] = (((key -% u64(first)) >> dropped) <<% place_bits) | u64(at)
   }

@@ -18,7 +18,7 @@ test "points are sorted by key and then by id, in any number of buckets" (
 
 test "a bucket is collected from several batches" {
   var rng = random.new(6)
-  expect_sorted(mixed_flock(2 * batch_points + 5, edit rng), each(1, usual_bucket_size))
+  expect_sorted(mixed_flock(2 * least_batch_size + 5, edit rng), each(1, usual_bucket_size))
 }
 
 test "keys that differ only in their lowest bits are sorted when the world's corners are there too" {

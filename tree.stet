@@ -46,8 +46,7 @@ fn Tree.shaped_for(keys: [Key]) -> Tree {
   bottom_count = groups.size - 1
 
   // Each level has at most a quarter as many nodes as the one below, and usually under an eighth.
-  var nodes = List<Node>()
-  nodes.reserve_exact(bottom_count + bottom_count / 8 + 4)
+  var nodes = with_room<Node>(bottom_count + bottom_count / 8 + 4)
   for n in 0..bottom_count {
     var node = Node { start: runs[groups[n]] }
     for k in 0..groups[n + 1] - groups[n] {
@@ -79,7 +78,11 @@ fn Tree.shaped_for(keys: [Key]) -> Tree {
   Tree { nodes, bottom_count }
 }
 
-fn last_of_each(keys: [Key], starts: [Size]) -> List<Key> { starts[1..].map(end => keys[end - 1]) }
+fn last_of_each(keys: [Key], starts: [Size]) -> List<Key> {
+  var last_keys = with_room<Key>(starts.size - 1)
+  for end in starts[1..] { last_keys.push(keys[end - 1]) }
+  last_keys
+}
 
 // Fills in the bounds. A node comes after all its children, so one pass does the upper levels.
 fn Tree.fit_to(edit self, places: Places) {

@@ -113,9 +113,10 @@ fn Stopwatch.time<T: Owned>(edit self, part: Part, work: fn() -> T) -> T {
 fn main() -> u8 {
   options = cli.read<Options>("frames") catch e { return cli.report(e) }
   var watch = Stopwatch {}, rng = random.new(1), checksum: u64 = 0, boxed = 0
+  var points = List.filled(options.birds, Point { x: 0, y: 0, z: 0 })
   for frame in 0..options.frames {
     time = 0.005 * F64(frame)
-    points = parallel.filled_by(options.birds, id => position(id, options.birds, time))
+    points.parallel_each((id, edit point) => { point = position(id, options.birds, time) })
     index = watch.time(:indexing, () => Index.new(points))
     for each in watch.time(:flockmates, () => digest_flockmates(index, points, options.calls)) {
       checksum = checksum +% each
