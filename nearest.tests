@@ -83,7 +83,7 @@ test "distances that an F32 can't tell apart are still put in order" {
     == plain_nearest(points, at(0, 0, 0), wanted, none)
 }
 
-test "a search among sheets, clumps and strays is right" (seed: u32, size: u8, wanted: u8) {
+fn expect_right_in_mixed_flock(seed: u32, size: u8, wanted: u8) {
   var rng = random.new(seed)
   points = mixed_flock(1 + 3 * Int(size), edit rng)
   index = Index.new(points)
@@ -94,4 +94,12 @@ test "a search among sheets, clumps and strays is right" (seed: u32, size: u8, w
     expect index.nearest_list(points[id], count, id) == plain_nearest(points, points[id], count, id)
     expect index.nearest_list(place, count) == plain_nearest(points, place, count, none)
   }
+}
+
+test "a search among sheets, clumps and strays is right" (seed: u32, size: u8, wanted: u8) {
+  expect_right_in_mixed_flock(seed, size, wanted)
+}
+
+test "a search is right when its runs are so short that a few lanes get all their points" {
+  expect_right_in_mixed_flock(seed: 14, size: 11, wanted: 11)
 }

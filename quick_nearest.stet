@@ -51,8 +51,9 @@ inline fn Index.search_first_box(
     }
   }
 
+  // Short runs only fill the first few lanes, so these may be fewer than are needed.
   ranked = lowest_of_both(in_order(first), in_order(second))
-  cutoff = last_rival(ranked[needed - 1])
+  cutoff = last_rival(min(ranked[needed - 1], reach.bits()))
   rivals = ranks_within(ranked, cutoff).count_ones()
   if (rivals == lanes) | (ranks_within(third, cutoff) != 0) {
     // Some rivals may not be in `ranked`, because they tied or fell in one lane.
