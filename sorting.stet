@@ -156,7 +156,7 @@ simd fn sort_into(loose_keys: [Key], loose_ids: [Size], edit keys: [Key], edit i
   var order = with_room<u64>(size)
   order.grow_to(size, 0)
   for at, key in loose_keys {
-    order[at] = (((key -% u64(first)) >> dropped) <<% place_bits) | u64(at)
+    order[at] = (((key - u64(first)) >> dropped) << place_bits) | u64(at)
   }
 
   vector_sort.sort_u64s(edit order)
