@@ -59,3 +59,10 @@ test "nearly every point of an even flock is settled by its squad" {
 
   expect missed <= 4
 }
+
+test "a first box is kept small for a stray, and never goes past where scores are exact" {
+  scoring = Scoring.for_ids(1_000_000)
+  expect first_limits([10.0, 10.0, 10.0, 1e9, 10.0, 20.0, 10.0, 10.0], scoring)
+    == [10.0, 10.0, 10.0, 80.0, 10.0, 20.0, 10.0, 10.0]
+  expect first_limits([1e12; squad_size], scoring) == [65_536.0 * 65_536.0 - 1.0; squad_size]
+}
