@@ -19,6 +19,10 @@ fn main() {
   var found = [Neighbour {}; 7]  // The buffer's size says how many you want.
   count = index.nearest(birds[0], edit found, except: 0)
   for mate in found[..count] { Console.print("bird {mate.id} is at √{mate.distance_squared}") }
+
+  // For every bird's flockmates, this is quicker than asking for each, and uses every core.
+  closest = index.map_nearest(7, (_id, mates) => mates[0].id)
+  Console.print("their closest flockmates are {closest}")
 }
 ```
 ```text
@@ -27,6 +31,7 @@ that's the ground
 bird 1 is in the box
 bird 2 is at √5
 bird 1 is at √1310
+their closest flockmates are [2, 2, 0]
 ```
 
 | Call | What it does |
@@ -37,9 +42,10 @@ bird 1 is at √1310
 | `Box.around(centre, radius)` | Makes a cube, less any part that's outside the world. |
 | `box.has(key)`, `box.next_key(key)` | Test a key, and find the first key from there on that's in the box. |
 | `positions_in_box(keys, box)` | Yields the positions of the keys that are in the box. You have to keep the keys sorted: that isn't checked. |
-| `Index.new(points)` | Sorts a snapshot of the points. Looping over its `ids` visits them along the curve, which is kind to the cache. |
+| `Index.new(points)` | Sorts a snapshot of the points, on every core if there are thousands. Looping over its `ids` visits them along the curve, which is kind to the cache. |
 | `index.in_box(box)` | Yields the ids in the box, by key and then by id. |
 | `index.nearest(centre, edit found, except)` | Fills `found` with the nearest points, by straight-line distance and then by id, and returns their number. It's tuned for small buffers, and its time can grow with the square of the buffer's size. |
+| `index.map_nearest(wanted, f)` | Returns `f(id, neighbours)` for every point, in the order of their ids. Each gets what `nearest` would give it, leaving itself out. It uses every core, and is quickest for up to eight neighbours. |
 
 Queries only read an index, so many cores can share one.
 
@@ -50,10 +56,23 @@ stet build demo/main.stet -o tmp/murmuration && tmp/murmuration
 This flies 50,000 starlings for 60 frames and draws them in text. Each steers by its seven nearest flockmates, and a box search finds those near the falcon, which is the V. Try `--frames 200`, `--birds 5000` or `--seed 2`. `Flock.advance` in demo/flock.stet is the part to copy.
 
 ## Speed
-On a Xeon with AVX-512, a frame of the demo takes 24 ms on four cores, and 60 ms on one. Among 50,000 points on one core, indexing takes about 2 ms, finding seven neighbours 0.5 to 1 µs, and searching a box of a dozen points 0.2 to 0.4 µs. To time clouds, sheets, lines, clumps and a flock that's all in one cell:
+These are milliseconds for each frame of a flock that folds into sheets and clumps, on four cores of a shared Xeon with AVX-512. Its speed varied by a factor of two from hour to hour.
+
+| | 50,000 birds | A million |
+|-|-|-|
+| `Index.new` | 0.9 | 19 |
+| Every bird's seven flockmates, by `map_nearest` | 3.1 | 68 |
+| The same, by `nearest` for each id in a parallel loop | 7.4 | 410 |
+| The seven nearest to 100 places, on one core | 0.1 | 0.2 |
+| 1,000 box searches, on one core | 0.7 | 2 |
+
+An index takes about 33 bytes for each point, and that whole program peaks at about 14 MB and 77 MB. A frame of the demo takes 7 ms on four cores, and 27 ms on one. To time those frames, and then clouds, sheets, lines, clumps and a flock that's all in one cell:
 ```sh
+stet build bench/frames.stet -o tmp/frames && tmp/frames  # Try --birds 1000000 --frames 5.
 stet build bench/main.stet -o tmp/bench && tmp/bench
 ```
+
+An index cuts the curve into runs of up to 16 points, and keeps a tree of their bounds (tree.stet). A box search uses it to make its jumps (in_box.stet). A neighbour search sizes its first box from the points beside it on the curve, and widens it if that doesn't hold enough (nearest.stet). `map_nearest` searches for eight points at once, one in each vector lane (squads.stet). Floats pick the candidates, but the distances that decide are exact.
 
 ## What's proved
 - A key has each bit of each coordinate in its place. Decoding undoes encoding, and encoding undoes decoding.
@@ -61,11 +80,13 @@ stet build bench/main.stet -o tmp/bench && tmp/bench
 - A box has the corners that were asked for, and `has` agrees with comparing coordinates.
 - `positions_in_box` yields only keys that are in its box.
 - None of those calls can panic, and nor can `next_key`.
-- Nothing in the table allocates, apart from `Index.new`.
+- Nothing in the table allocates, apart from `Index.new` and `map_nearest`. That one allocates its results and some buffers, but its searches don't.
 
 ## What's only tested
 - `next_key` skips no key of the box, and lands inside it. It's compared with walking the curve for every box of a small world, and with a slow search in the full one.
-- A box search finds every match, once each and in order, and an index gives the right ids for them.
+- `positions_in_box` finds every match, once each and in order.
+- An index is sorted, and `in_box` gives the ids of the points in the box, in order, and no others.
 - `nearest` gives exactly what measuring every point does, ties included, and always ends.
+- `map_nearest` gives each point what `nearest` does.
 
-Both searches are compared with checking every point, on generated inputs, on crowded cells, at the world's edges and middle, and for a sample of queries among 50,000 points. An Index's methods keep some bounds and overflow checks at run time.
+Both searches are compared with checking every point, on generated inputs, on crowded cells, at the world's edges and middle, and for a sample of queries among 50,000 points. Whole frames of 50,000 and a million birds are compared by checksum with what the package's first, simpler version gave. An Index's methods keep some bounds and overflow checks at run time.

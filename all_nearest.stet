@@ -18,7 +18,7 @@ const result_parts = 8
 
 // Returns `f(id, neighbours)` for every point, in the order of their ids. A point's neighbours are
 // what `nearest` gives for it, with a buffer of `wanted` and its own id as `except`. For up to
-// eight, this is about three times as quick as asking for each. It allocates, but not for each
+// eight, this is two to six times as quick as asking for each. It allocates, but not for each
 // point.
 pub fn Index.map_nearest<T: Owned + Copy>(
   self,
