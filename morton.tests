@@ -121,6 +121,21 @@ fn mixed_flock(count: Size, edit rng: random.Rng) -> List<Point> {
   points
 }
 
+const shell_centre = Point { x: 700_000, y: 700_000, z: 700_000 }
+
+// Scatters points that are all about as far from `shell_centre`.
+fn shell(count: Size, radius: F64) -> List<Point> {
+  var rng = random.new(8), points = List<Point>()
+  for _ in 0..count {
+    way = [rng.normal(), rng.normal(), rng.normal()]
+    scale = radius / way.sum(part => part * part).sqrt()
+    cells = way.map(part => u32((F64(shell_centre.x) + scale * part).to_int_clamped(0, 1 << 20)))
+    points.push(at(cells[0], cells[1], cells[2]))
+  }
+
+  points
+}
+
 // Measures every point, and sorts them all.
 fn plain_nearest(points: [Point], centre: Point, wanted: Size, except: Size?) -> List<Neighbour> {
   var all = List<Neighbour>()

@@ -1,0 +1,34 @@
+// The first box gives up if either of its lists fills. These trees are over one crowded cell, so
+// every node is full and everything is in reach.
+
+fn crowded_tree(size: Size) -> Tree {
+  keys = List<Key>.filled(size, 0)
+  var tree = Tree.shaped_for(keys)
+  tree.fit_to(Places.of(keys))
+  tree
+}
+
+// Returns how many runs were listed, and whether the search goes on with them.
+fn Tree.runs_listed(self) -> (Size, Bool) {
+  var runs = Numbers<most_runs> {}
+  is_whole = @list_runs(0, Place.of(at(0, 0, 0)), 1.0, edit runs)
+  (runs.count, is_whole)
+}
+
+test "the first box lists as many runs as a rank can tag, and gives up on more" {
+  expect crowded_tree(most_runs * lanes).runs_listed() == (most_runs, true)
+  expect crowded_tree(most_runs * lanes + 1).runs_listed() == (most_runs + 1, false)
+  expect crowded_tree(4 * lanes * lanes).runs_listed() == (3 * lanes, false)
+}
+
+test "the first box gives up if it reaches too many nodes, on its way up or at the root" {
+  // Two levels fill the list, while only the home node's runs have been listed.
+  size = lanes * lanes * lanes * lanes + each(0, 1)
+  expect crowded_tree(size).runs_listed() == (lanes, false)
+}
+
+test "a search from the middle of a shell is right, though its first box reaches too many runs" {
+  points = shell(1500, radius: 100_000.0)
+  expect Index.new(points).nearest_list(shell_centre, 7)
+    == plain_nearest(points, shell_centre, 7, none)
+}
