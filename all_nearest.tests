@@ -1,4 +1,5 @@
 import random
+import sim
 
 // Compares every point's answer with `nearest`, and a few of them with measuring every point.
 fn expect_all_right(points: [Point], wanted: Size, round_size: Size = usual_round_size) {
@@ -65,4 +66,21 @@ test "a first box is kept small for a stray, and never goes past where scores ar
   expect first_limits([10.0, 10.0, 10.0, 1e9, 10.0, 20.0, 10.0, 10.0], scoring)
     == [10.0, 10.0, 10.0, 80.0, 10.0, 20.0, 10.0, 10.0]
   expect first_limits([1e12; squad_size], scoring) == [65_536.0 * 65_536.0 - 1.0; squad_size]
+}
+
+// Returns how much memory it takes to get one byte for each point.
+fn bytes_to_map(points: [Point], wanted: Size) -> Int {
+  index = Index.new(points)
+  sim.bytes_allocated(() => { _ = index.map_nearest(wanted, (_, found) => u8(found.size)) })
+}
+
+test "more birds in the same stretches cost no memory but their results" {
+  // In the crowd, and for nine flockmates, birds are searched for one by one.
+  var rng = random.new(9)
+  points = each(patches[0], patches[2]).scatter(2 * stretch_size, edit rng)
+  (fewer, wanted) = (points[..stretch_size + 100], each(7, 9))
+
+  // A result is held once by its stretch, and once in its place.
+  expect bytes_to_map(points, wanted) - bytes_to_map(fewer, wanted)
+    == 2 * (points.size - fewer.size)
 }
