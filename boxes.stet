@@ -65,8 +65,8 @@ inline fn is_within(key: Key, low: Key, high: Key) -> Bool {
 // Returns the first key in the box that's at least `key`, or none if the curve has left the box for
 // good. This is Tropf and Herzog's BIGMIN, without their loop over the bits.
 pub inline fn Box.next_key(self, key: Key) -> Key? {
-  tested claim if result is some(next) { next >= key and @has(next) }
-  tested claim every other: Key {
+  claim if result is some(next) { next >= key and @has(next) }
+  claim every other: Key {
     if other >= key and @has(other) { result is some(next) and next <= other }
   }
 
@@ -75,6 +75,7 @@ pub inline fn Box.next_key(self, key: Key) -> Key? {
 
   strays =
     stray_bits(self, key, x_bits) | stray_bits(self, key, y_bits) | stray_bits(self, key, z_bits)
+  proof strays_mean_outside(self, key)
   if strays == 0 { return key }
 
   // A later key starts as this one does, and then has a 1 in place of a 0. That bit has to be high
@@ -83,9 +84,21 @@ pub inline fn Box.next_key(self, key: Key) -> Key? {
     | raisable_bits(self, key, y_bits)
     | raisable_bits(self, key, z_bits)
   choices = raisable & ~(up_to_top_bit(strays) >> 1)
+  prove every other: Key {
+    if other > key and is_within(other, @low, @high) {
+      choices != 0 and landing(self, key, choices & (0 -% choices)) <= other
+    }
+  } by {
+    lowest_choice_is_first(self, key, other)
+  }
+
   if choices == 0 { return none }
   raised = choices & (0 -% choices)
   start = (key | raised) & (0 -% raised)
+  proof {
+    lowest_choice(choices, raised)
+    choice_lands_inside(self, key, raised)
+  }
 
   // The bits below it are as low as the box allows.
   max(start & x_bits, @low & x_bits)

@@ -21,6 +21,8 @@ part reach
 part squads
 part all_nearest
 
+part proofs/boxes
+
 // Three coordinates of 21 bits are the most that fit in a 64-bit key.
 pub const max_coordinate = (1 << 21) - 1
 
