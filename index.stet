@@ -42,6 +42,8 @@ inline fn Index.prefetch_ids(self, start: Size) {
 // Makes an empty list whose room is a power of two. A list whose size changes a little from frame
 // to frame then fits the memory that the last one gave back, where it would otherwise take more.
 fn with_room<T: Owned>(count: Size) -> List<T> {
+  claim result.is_empty()
+
   var list = List<T>()
   if count > 0 { list.reserve_exact(1 << u64(count - 1).bit_width()) }
   list

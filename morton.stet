@@ -22,6 +22,7 @@ part squads
 part all_nearest
 
 part proofs/boxes
+part proofs/sorting
 
 // Three coordinates of 21 bits are the most that fit in a 64-bit key.
 pub const max_coordinate = (1 << 21) - 1

@@ -137,43 +137,167 @@ fn sort_bucket(batches: [Batch], bucket: Size, edit keys: [Key], edit ids: [Size
 simd fn sort_into(loose_keys: [Key], loose_ids: [Size], edit keys: [Key], edit ids: [Size]) {
   require loose_ids.size == loose_keys.size, keys.size == loose_keys.size, ids.size == keys.size
 
+  claim if is_rising(loose_ids) { is_in_curve_order(keys, ids) }
+  claim every at in 0..keys.size {
+    any from in 0..keys.size { keys[at] == loose_keys[from] and ids[at] == loose_ids[from] }
+  }
+
+  claim never panics
+  claim terminates
+
   // A crowded cell can be most of the points, and is already in order.
   if loose_keys.is_sorted() {
+    proof sorted_is_ascending(loose_keys)
     keys.copy_from(loose_keys)
     ids.copy_from(loose_ids)
     return
   }
 
-  size = keys.size
-  var first = Int(loose_keys[0]), last = Int(loose_keys[0])
-  for key in loose_keys { (first, last) = (min(first, Int(key)), max(last, Int(key))) }
-
-  // Plain numbers sort fastest. So each has a key's distance from the first, and below that its
-  // place in the list. If both don't fit, the key's lowest bits are dropped.
-  place_bits = u64(size).bit_width()
-  place_mask = (u64(1) << place_bits) - 1
-  dropped = max(u64(last - first).bit_width() + place_bits - 64, 0)
-  var order = with_room<u64>(size)
-  order.grow_to(size, 0)
+  packing = Packing.for_keys(loose_keys)
+  var order = with_room<u64>(keys.size)
+  order.grow_to(keys.size, 0)
   for at, key in loose_keys {
-    order[at] = (((key - u64(first)) >> dropped) << place_bits) | u64(at)
+    invariant every i in 0..at {
+      packing.place_of(order[i]) == i and packing.is_packed(order[i], loose_keys)
+    }
+
+    order[at] = packing.pack(key, at)
   }
 
+  spec unsorted = order
+  prove unsorted.all_distinct(n => n)
   vector_sort.sort_u64s(edit order)
+  proof {
+    permutation_distinct(order, unsorted, n => n)
+    sorted_numbers_rise(order)
+  }
 
-  if dropped > 0 {
-    var from = 0
-    for at in 1..=size {
-      if at < size and (order[at] ^ order[from]) <= place_mask { continue }
-      if at - from > 1 {
-        order[from..at].sort_by_int(n => Int(loose_keys[Int(n & place_mask)]))
-      }
-
-      from = at
+  prove every n in order { packing.is_packed(n, loose_keys) }
+  if packing.dropped > 0 {
+    packing.settle_ties(edit order, loose_keys)
+  } else {
+    prove every j in 0..order.size {
+      every i in 0..j { packing.is_before(order[i], order[j], loose_keys) }
+    } by {
+      packed_order(packing, order[i], order[j], loose_keys)
     }
   }
 
   for at, n in order {
-    (keys[at], ids[at]) = (loose_keys[Int(n & place_mask)], loose_ids[Int(n & place_mask)])
+    invariant every i in 0..at {
+      keys[i] == loose_keys[packing.place_of(order[i])]
+        and ids[i] == loose_ids[packing.place_of(order[i])]
+    }
+
+    (keys[at], ids[at]) = (loose_keys[packing.place_of(n)], loose_ids[packing.place_of(n)])
   }
+}
+
+// Plain numbers sort fastest. So each has a key's distance from the first, and below that its place
+// in the list. If both don't fit, the key's lowest bits are dropped.
+type Packing { first: Key, place_bits: Shift, dropped: Shift }
+
+type Shift = Int where 0 <= it <= 57
+
+inline fn Packing.for_keys(keys: [Key]) -> Packing {
+  require not keys.is_empty()
+
+  claim every at, key in keys { result.fits(key, at) }
+
+  var first = Int(keys[0]), last = Int(keys[0])
+  for at, key in keys {
+    invariant 0 <= first <= last and every i in 0..at { first <= keys[i] <= last }
+
+    (first, last) = (min(first, Int(key)), max(last, Int(key)))
+  }
+
+  place_bits = u64(keys.size).bit_width()
+  dropped = max(u64(last - first).bit_width() + place_bits - 64, 0)
+  prove every at, key in keys {
+    Packing { first: u64(first), place_bits, dropped }.fits(key, at)
+  } by {
+    enough_is_dropped(key - u64(first), u64(last - first), place_bits, dropped)
+    fits_its_width(u64(keys.size))
+  }
+
+  Packing { first: u64(first), place_bits, dropped }
+}
+
+inline fn Packing.pack(self, key: Key, place: Size) -> u64 {
+  proved require @fits(key, place)
+
+  claim @place_of(result) == place and result >> @place_bits == @rough(key)
+
+  proof packs_side_by_side((key - @first) >> @dropped, u64(place), @place_bits)
+  (((key - @first) >> @dropped) << @place_bits) | u64(place)
+}
+
+inline fn Packing.place_of(self, n: u64) -> Int { Int(n & ((u64(1) << @place_bits) - 1)) }
+
+// Sorts each group of numbers whose keys differ only in the bits that were dropped.
+inline fn Packing.settle_ties(self, edit order: [u64], keys: [Key]) {
+  proved require is_rising(order), every n in order { @is_packed(n, keys) }
+
+  claim every n in order { @is_packed(n, keys) }
+  claim every j in 0..order.size {
+    every i in 0..j { @is_before(order[i], order[j], keys) }
+  }
+
+  var from = 0
+  while from < order.size {
+    invariant 0 <= from <= order.size and order[from..] == (old order)[from..]
+    invariant every n in order { @is_packed(n, keys) }
+    invariant every j in 0..order.size {
+      every i in 0..min(j, from) { @is_before(order[i], order[j], keys) }
+    }
+
+    decreases order.size - from
+
+    var end = from + 1
+    while end < order.size and order[end] >> @place_bits == order[from] >> @place_bits {
+      invariant from < end <= order.size
+      invariant every i in from..end { order[i] >> @place_bits == order[from] >> @place_bits }
+
+      end += 1
+    }
+
+    prove every j in end..order.size {
+      every i in from..end { @is_before(order[i], order[j], keys) }
+    } by {
+      packed_order(self, order[i], order[end], keys)
+      packed_order(self, order[end], order[j], keys)
+      packed_order(self, order[i], order[j], keys)
+    }
+
+    spec before = order
+    if end - from > 1 { @sort_group(edit order[from..end], keys) }
+    prove every j in from..end {
+      any k in from..end { order[j] == before[k] }
+    }
+
+    from = end
+  }
+}
+
+inline fn Packing.sort_group(self, edit group: [u64], keys: [Key]) {
+  proved require is_rising(group)
+  proved require every n in group {
+    @is_packed(n, keys) and n >> @place_bits == group[0] >> @place_bits
+  }
+
+  claim every j in 0..group.size {
+    any k in 0..group.size { group[j] == (old group)[k] }
+  }
+
+  claim every j in 0..group.size {
+    every i in 0..j { @is_before(group[i], group[j], keys) }
+  }
+
+  prove every j in 0..group.size {
+    every i in 0..j { @place_of(group[i]) < @place_of(group[j]) }
+  } by {
+    packed_order(self, group[i], group[j], keys)
+  }
+
+  group.sort_by_int(n => Int(keys[@place_of(n)]))
 }
