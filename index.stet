@@ -12,6 +12,24 @@ pub type Index {
   places: Places,
   tree: Tree,
 } where keys.size == ids.size
+  claim is_in_curve_order(@keys, @ids)
+  claim are_ids(@ids)
+
+// Whether the keys rise, and so do the ids that share a key.
+pub spec fn is_in_curve_order(keys: [Key], ids: [Size]) -> Bool {
+  keys.size == ids.size and every j in 0..keys.size {
+    every i in 0..j {
+      keys[i] < keys[j] or (keys[i] == keys[j] and ids[i] < ids[j])
+    }
+  }
+}
+
+// Whether each number below the list's size is in it once, and no other is.
+pub spec fn are_ids(ids: [Size]) -> Bool {
+  (every at in 0..ids.size {
+    ids[at] < ids.size and every earlier in 0..at { ids[earlier] != ids[at] }
+  }) and every id in 0..ids.size { ids.has(id) }
+}
 
 // With fewer points than this, waking the other cores takes longer than they save.
 const least_worth_sharing = 4096
@@ -19,10 +37,11 @@ const least_worth_sharing = 4096
 // When the points have moved, make a new index. A large one is made on all cores.
 pub fn Index.new(points: [Point]) -> Index {
   claim result.keys.size == points.size
-  tested claim result.keys.is_sorted()
-  tested claim every at, id in result.ids { result.keys[at] == encode(points[id]) }
+  claim result.keys.is_sorted()
+  claim every at, id in result.ids { result.keys[at] == encode(points[id]) }
 
   (keys, ids) = sort_points(points)
+  proof every_point_once(points, keys, ids)
   var (places, tree) = if keys.size < least_worth_sharing {
     (Places.of(keys), Tree.shaped_for(keys))
   } else {

@@ -98,6 +98,27 @@ inline fn whole_number(n: F64) -> Size { Int((n + two_to_the_52).bits() & ((1 <<
 // Sets bit k if lane k is at most the limit.
 inline fn lanes_within(row: Row, limit: F32) -> u64 { masks.bitmask_x16(k => row[k] <= limit) }
 
+// Counts the lanes whose keys are less than the limit.
+inline fn count_below(keys: [u64], limit: u64) -> Size {
+  require keys.size == lanes
+
+  claim result <= lanes
+  claim result == 0 or any k in result - 1..lanes { keys[k] < limit }
+  claim result == lanes or any k in 0..=result { keys[k] >= limit }
+
+  below = lanes_below(keys, limit)
+  proof count_is_between_ends(below)
+  below.count_ones()
+}
+
+inline fn lanes_below(keys: [u64], limit: u64) -> u16 {
+  require keys.size == lanes
+
+  claim every k in 0..lanes { has_bit(result, k) == (keys[k] < limit) }
+
+  masks.bitmask_x16(k => keys[k] < limit)
+}
+
 // Sets bit k for each lane k that's less than n.
 inline fn bits_below(n: Int) -> u64 { (u64(1) << n.clamp(0, lanes)) - 1 }
 

@@ -6,7 +6,6 @@
 
 part of morton
 
-import masks
 import parallel
 import sorted/numbers as vector_sort
 
@@ -20,6 +19,11 @@ const samples_per_bucket = 8
 // Returns the points' keys in order, and the id that goes with each.
 fn sort_points(points: [Point], bucket_size: Size = usual_bucket_size) -> (List<Key>, List<Size>) {
   require bucket_size > 0
+
+  claim result.0.size == points.size and is_in_curve_order(result.0, result.1)
+  claim every at, id in result.1 { is_point(points, result.0[at], id) }
+  claim never panics except ["deep recursion"]
+  claim terminates
 
   size = points.size
   if size / bucket_size < 2 {
@@ -38,28 +42,69 @@ fn sort_points(points: [Point], bucket_size: Size = usual_bucket_size) -> (List<
     }),
   )
 
-  var starts = [Size(0); most_buckets + 1]
-  for batch in batches {
-    for b in 0..=buckets.count { starts[b] += batch.starts[b] }
-  }
-
+  source: ProofOnly<Source> = proof_only(Source { points, buckets })
+  proof batches_hold_every_point(batches, source, batch_points)
+  starts = bucket_starts(batches, buckets.count, source)
   var (keys, ids) = take lists
-  sort_buckets(batches, 0, starts[..=buckets.count], edit keys, edit ids)
+  sort_buckets(batches, 0, starts[..=buckets.count], edit keys, edit ids, source)
   (keys, ids)
 }
 
-simd fn keys_of(points: [Point]) -> List<Key> { points.map(point => encode(point)) }
+// Returns the position at which each bucket starts, once it's been collected from the batches.
+inline fn bucket_starts(
+  batches: [Batch],
+  count: BucketCount,
+  source: ProofOnly<Source>,
+) -> [Size; most_buckets + 1] {
+  proved require source.is_dealt_into(batches), count == source.buckets.count
+  proved require points_before(batches, count) <= 1 << 56
+
+  claim every b in 0..=count { result[b] == points_before(batches, b) }
+
+  var starts = [Size(0); most_buckets + 1]
+  for n, batch in batches {
+    invariant every b in 0..=count { starts[b] == points_before(batches[..n], b) }
+
+    for b in 0..count + 1 {
+      invariant every c in 0..=count {
+        starts[c] == points_before(batches[..n], c) + if c < b { start_in(batch, c) } else { 0 }
+      }
+
+      proof {
+        starts_rise(batches, source, b, count)
+        later_batches_only_add(batches, n, b)
+      }
+
+      starts[b] += batch.starts[b]
+    }
+  }
+
+  starts
+}
+
+simd fn keys_of(points: [Point]) -> List<Key> {
+  claim result.size == points.size and every id, point in points { result[id] == encode(point) }
+
+  points.map(point => encode(point))
+}
+
+type BucketCount = Int where 1 <= it <= most_buckets
 
 // Bucket b has the keys that are above `last_keys[b - 1]`, up to `last_keys[b]`. Every sixteenth of
 // those is in `coarse` too, so that two comparisons of sixteen find a key's bucket.
 type Buckets {
-  count: Size,
+  count: BucketCount,
   last_keys: [u64; most_buckets] = [1 << 63; most_buckets],
   coarse: [u64; lanes] = [1 << 63; lanes],
 }
+  // No key is past the last bucket.
+  claim every b in @count - 1..most_buckets { @last_keys[b] == 1 << 63 }
+  claim every k in (@count - 1) / lanes..lanes { @coarse[k] == 1 << 63 }
 
-fn Buckets.for_points(points: [Point], count: Size) -> Buckets {
-  require 1 <= count <= most_buckets, not points.is_empty()
+fn Buckets.for_points(points: [Point], count: BucketCount) -> Buckets {
+  require not points.is_empty()
+
+  claim result.count == count
 
   // Steps of the golden ratio don't fall in with any pattern that the ids have.
   var sample = List.filled_by(count * samples_per_bucket, i => {
@@ -74,9 +119,10 @@ fn Buckets.for_points(points: [Point], count: Size) -> Buckets {
 }
 
 inline fn Buckets.of(self, key: Key) -> Size {
-  first = lanes * masks.bitmask_x16(k => @coarse[k] < key).count_ones()
-  fine = @last_keys[first..first + lanes]
-  first + masks.bitmask_x16(k => fine[k] < key).count_ones()
+  claim result < @count
+
+  first = lanes * count_below(@coarse, key)
+  first + count_below(@last_keys[first..first + lanes], key)
 }
 
 // Consecutive points, grouped by bucket. A point's offset is its id less the first.
@@ -85,52 +131,180 @@ type Batch { first_id: Size, keys: List<Key>, offsets: List<u16>, starts: [u16; 
 simd fn Batch.dealt(points: [Point], first_id: Size, buckets: Buckets) -> Batch {
   require points.size <= most_batch_size
 
+  claim result.first_id == first_id and result.is_deal_of(points, buckets)
+  claim never panics
+
   encoded = keys_of(points)
   homes = encoded.map(key => u8(buckets.of(key)))
-  var starts = [u16(0); most_buckets + 1]
-  for home in homes { starts[Int(home) + 1] += 1 }
-  for b in 0..buckets.count { starts[b + 1] += starts[b] }
-
+  starts = starts_for(homes, buckets.count)
   var next = copy starts
   var keys = List<Key>.filled(points.size, 0), offsets = List<u16>.filled(points.size, 0)
   for offset, home in homes {
+    invariant keys.size == points.size and offsets.size == points.size
+    invariant every b in 0..buckets.count { next[b] == starts[b] + count_at(homes[..offset], b) }
+    invariant every b in 0..buckets.count { starts[b] <= next[b] <= starts[b + 1] }
+    invariant every b in 0..buckets.count {
+      every i in Int(starts[b])..Int(next[b]) {
+        offsets[i] < offset and homes[offsets[i]] == b and keys[i] == encoded[offsets[i]]
+      }
+    }
+
+    invariant every b in 0..buckets.count {
+      every j in Int(starts[b])..Int(next[b]) {
+        every i in Int(starts[b])..j { offsets[i] < offsets[j] }
+      }
+    }
+
+    proof {
+      home_has_room(homes, offset)
+      one_more_bucket(homes, home)
+    }
+
     at = next[home]
     next[home] = at + 1
     (keys[at], offsets[at]) = (encoded[offset], u16(offset))
   }
 
+  prove every b in 0..buckets.count { next[b] == starts[b + 1] } by { one_more_bucket(homes, b) }
   Batch { first_id, keys, offsets, starts }
 }
 
+// Returns where each bucket starts in a batch whose points belong in these buckets.
+inline fn starts_for(homes: [u8], count: BucketCount) -> [u16; most_buckets + 1] {
+  proved require homes.size <= most_batch_size, every home in homes { home < count }
+
+  claim every b in 0..=count { result[b] == count_before(homes, b) }
+  claim are_starts(result, count, homes.size)
+
+  var starts = [u16(0); most_buckets + 1]
+  for at, home in homes {
+    invariant starts[0] == 0 and every b in 0..count { starts[b + 1] == count_at(homes[..at], b) }
+
+    starts[Int(home) + 1] += 1
+  }
+
+  for b in 0..count {
+    invariant every c in 0..=b { starts[c] == count_before(homes, c) }
+    invariant every c in b..count { starts[c + 1] == count_at(homes, c) }
+
+    proof one_more_bucket(homes, b)
+    starts[b + 1] += starts[b]
+  }
+
+  prove every c in 0..=count {
+    every b in 0..=c { count_before(homes, b) <= count_before(homes, c) }
+  } by {
+    counts_rise(homes, b, c)
+  }
+
+  starts
+}
+
 // Sorts the buckets from `first` on, which start at these positions, into their part of the lists.
-// allow(may-not-terminate): each call has half as many buckets, and there are at most 256.
-fn sort_buckets(batches: [Batch], first: Size, starts: [Size], edit keys: [Key], edit ids: [Size]) {
+fn sort_buckets(
+  batches: [Batch],
+  first: Size,
+  starts: [Size],
+  edit keys: [Key],
+  edit ids: [Size],
+  source: ProofOnly<Source>,
+) {
+  require 2 <= starts.size <= most_buckets + 1 - first, keys.size == ids.size
+  proved require source.is_dealt_into(batches), first + starts.size - 1 <= source.buckets.count
+  proved require every k, start in starts { start == points_before(batches, first + k) }
+  proved require keys.size == starts[starts.size - 1] - starts[0]
+  decreases starts.size
+
+  claim is_in_curve_order(keys, ids)
+  claim source.has_all(keys, ids, first, first + starts.size - 1)
+  claim never panics except ["deep recursion"]
+
   if starts.size == 2 {
-    sort_bucket(batches, first, edit keys, edit ids)
+    sort_bucket(batches, first, edit keys, edit ids, source)
     return
   }
 
   half = starts.size / 2
+  proof {
+    starts_rise(batches, source, first, first + half)
+    starts_rise(batches, source, first + half, first + starts.size - 1)
+  }
+
   middle = starts[half] - starts[0]
   keys.edit_split(middle, (edit low_keys, edit high_keys) => {
     ids.edit_split(middle, (edit low_ids, edit high_ids) => {
       _ = parallel.both_complete(
-        () => sort_buckets(batches, first, starts[..=half], edit low_keys, edit low_ids),
-        () => sort_buckets(batches, first + half, starts[half..], edit high_keys, edit high_ids),
+        () => sort_buckets(batches, first, starts[..=half], edit low_keys, edit low_ids, source),
+        () => sort_buckets(
+          batches,
+          first + half,
+          starts[half..],
+          edit high_keys,
+          edit high_ids,
+          source,
+        ),
       )
     })
   })
+
+  proof halves_join(source, keys, ids, middle, first, first + half, first + starts.size - 1)
 }
 
-fn sort_bucket(batches: [Batch], bucket: Size, edit keys: [Key], edit ids: [Size]) {
+fn sort_bucket(
+  batches: [Batch],
+  bucket: Size,
+  edit keys: [Key],
+  edit ids: [Size],
+  source: ProofOnly<Source>,
+) {
+  require bucket < most_buckets, keys.size == ids.size
+  proved require source.is_dealt_into(batches), bucket < source.buckets.count
+  proved require keys.size == points_before(batches, bucket + 1) - points_before(batches, bucket)
+
+  claim is_in_curve_order(keys, ids) and source.has_all(keys, ids, bucket, bucket + 1)
+  claim never panics
+
   var loose_keys = with_room<Key>(keys.size), loose_ids = with_room<Size>(keys.size)
-  for batch in batches {
-    (from, to) = (Int(batch.starts[bucket]), Int(batch.starts[bucket + 1]))
-    loose_keys.extend(batch.keys[from..to])
-    for offset in batch.offsets[from..to] { loose_ids.push(batch.first_id + offset) }
+  for n, batch in batches {
+    invariant loose_keys.size
+      == points_before(batches[..n], bucket + 1) - points_before(batches[..n], bucket)
+    invariant is_rising(loose_ids) and source.has_all(loose_keys, loose_ids, bucket, bucket + 1)
+    invariant every later in n..batches.size {
+      every id in loose_ids { id < batches[later].first_id }
+    }
+
+    batch.collect(bucket, edit loose_keys, edit loose_ids, source)
   }
 
   sort_into(loose_keys, loose_ids, edit keys, edit ids)
+}
+
+// Adds the batch's points that are in one bucket to the lists.
+inline fn Batch.collect(
+  self,
+  bucket: Size,
+  edit keys: List<Key>,
+  edit ids: List<Size>,
+  source: ProofOnly<Source>,
+) {
+  proved require source.has_batch(self), bucket < source.buckets.count
+  proved require is_rising(ids), every id in ids { id < @first_id }
+  proved require source.has_all(keys, ids, bucket, bucket + 1)
+
+  claim keys.size == old keys.size + start_in(self, bucket + 1) - start_in(self, bucket)
+  claim is_rising(ids) and every id in ids { id < @first_id + @keys.size }
+  claim source.has_all(keys, ids, bucket, bucket + 1)
+
+  (from, to) = (Int(@starts[bucket]), Int(@starts[bucket + 1]))
+  keys.extend(@keys[from..to])
+  for k, offset in @offsets[from..to] {
+    invariant ids.size == old ids.size + k and ids[..old ids.size] == old ids
+    invariant every i in old ids.size..ids.size {
+      ids[i] == @first_id + @offsets[from + i - old ids.size]
+    }
+
+    ids.push(@first_id + offset)
+  }
 }
 
 // Sorts the loose keys and their ids into the other two lists, and keeps equal keys in their order.

@@ -8,12 +8,13 @@ spec fn is_rising(numbers: [Int]) -> Bool {
   }
 }
 
-pub spec fn is_in_curve_order(keys: [Key], ids: [Size]) -> Bool {
-  keys.size == ids.size and every j in 0..keys.size {
-    every i in 0..j {
-      keys[i] < keys[j] or (keys[i] == keys[j] and ids[i] < ids[j])
-    }
-  }
+proof fn every_point_once(points: [Point], keys: [Key], ids: [Size]) {
+  require keys.size == points.size, is_in_curve_order(keys, ids)
+  require every at, id in ids { is_point(points, keys[at], id) }
+
+  claim are_ids(ids)
+
+  pigeonhole_in_range(ids, id => id, 0, ids.size)
 }
 
 proof fn sorted_is_ascending(keys: [Key]) {
@@ -26,6 +27,188 @@ proof fn sorted_numbers_rise(numbers: [u64]) {
   require numbers.all_distinct(n => n), every i in 1..numbers.size { numbers[i - 1] <= numbers[i] }
 
   claim is_rising(numbers)
+}
+
+spec fn is_point(points: [Point], key: Key, id: Int) -> Bool {
+  0 <= id < points.size and key == encode(points[id])
+}
+
+// What the batches were dealt from.
+spec data Source { points: List<Point>, buckets: Buckets }
+
+// Whether these are keys and ids of the source's points, from the buckets in `first..end`.
+spec fn Source.has_all(self, keys: [Key], ids: [Size], first: Int, end: Int) -> Bool {
+  keys.size == ids.size and every at in 0..keys.size {
+    is_point(@points, keys[at], ids[at]) and first <= bucket_of(@buckets, keys[at]) < end
+  }
+}
+
+spec fn bucket_of(buckets: Buckets, key: Key) -> Int {
+  opaque
+
+  buckets.of(key)
+}
+
+spec fn are_starts(starts: [u16; most_buckets + 1], count: BucketCount, size: Int) -> Bool {
+  starts[0] == 0 and starts[count] == size and every c in 0..=count {
+    every b in 0..=c { starts[b] <= starts[c] }
+  }
+}
+
+// Whether the batch has each of these points in its bucket, in the order of their ids.
+spec fn Batch.is_deal_of(self, points: [Point], buckets: Buckets) -> Bool {
+  @keys.size == points.size
+    and @offsets.size == points.size
+    and are_starts(@starts, buckets.count, points.size)
+    and every b in 0..buckets.count {
+      every j in Int(@starts[b])..Int(@starts[b + 1]) {
+        is_point(points, @keys[j], @offsets[j])
+          and bucket_of(buckets, @keys[j]) == b
+          and every i in Int(@starts[b])..j { @offsets[i] < @offsets[j] }
+      }
+    }
+}
+
+spec fn Source.has_batch(self, batch: Batch) -> Bool {
+  end = batch.first_id + batch.keys.size
+  end <= @points.size <= 1 << 56 and batch.is_deal_of(@points[batch.first_id..end], @buckets)
+}
+
+spec fn Source.is_dealt_into(self, batches: [Batch]) -> Bool {
+  every n in 0..batches.size {
+    @has_batch(batches[n]) and every m in 0..n {
+      batches[m].first_id + batches[m].keys.size <= batches[n].first_id
+    }
+  }
+}
+
+spec fn start_in(batch: Batch, bucket: Int) -> Int {
+  if 0 <= bucket <= most_buckets { batch.starts[bucket] } else { 0 }
+}
+
+// How many of the batches' points are in earlier buckets.
+spec fn points_before(batches: [Batch], bucket: Int) -> Int {
+  claim result >= 0
+
+  if batches.size == 0 { return 0 }
+  points_before(batches[..batches.size - 1], bucket) + start_in(batches[batches.size - 1], bucket)
+}
+
+proof fn starts_rise(batches: [Batch], source: Source, b: Int, c: Int) {
+  require source.is_dealt_into(batches), 0 <= b <= c <= source.buckets.count
+
+  claim points_before(batches, b) <= points_before(batches, c)
+
+  if batches.size > 0 {
+    prove source.has_batch(batches[batches.size - 1])
+    starts_rise(batches[..batches.size - 1], source, b, c)
+  }
+}
+
+proof fn later_batches_only_add(batches: [Batch], n: Int, b: Int) {
+  require 0 <= n < batches.size
+
+  claim points_before(batches[..n], b) + start_in(batches[n], b) <= points_before(batches, b)
+
+  if n < batches.size - 1 { later_batches_only_add(batches[..batches.size - 1], n, b) }
+}
+
+proof fn batches_hold_every_point(batches: [Batch], source: Source, batch_points: Int) {
+  require batch_points > 0, source.points.size <= 1 << 56
+  require every n, batch in batches {
+    batch.first_id == n * batch_points
+      and batch.keys.size == min(batch_points, source.points.size - batch.first_id)
+      and source.has_batch(batch)
+  }
+
+  claim source.is_dealt_into(batches) and points_before(batches, 0) == 0
+  claim points_before(batches, source.buckets.count)
+    == min(batches.size * batch_points, source.points.size)
+
+  if batches.size > 0 {
+    batches_hold_every_point(batches[..batches.size - 1], source, batch_points)
+    prove source.has_batch(batches[batches.size - 1])
+  }
+}
+
+proof fn halves_join(
+  source: Source,
+  keys: [Key],
+  ids: [Size],
+  middle: Int,
+  first: Int,
+  split: Int,
+  end: Int,
+) {
+  require 0 <= middle <= keys.size, keys.size == ids.size, first <= split <= end
+  require is_in_curve_order(keys[..middle], ids[..middle])
+  require is_in_curve_order(keys[middle..], ids[middle..])
+  require source.has_all(keys[..middle], ids[..middle], first, split)
+  require source.has_all(keys[middle..], ids[middle..], split, end)
+
+  claim is_in_curve_order(keys, ids) and source.has_all(keys, ids, first, end)
+
+  prove every j in middle..keys.size {
+    every i in 0..middle { keys[i] < keys[j] }
+  } by {
+    buckets_follow_curve(source.buckets, keys[j], keys[i])
+  }
+}
+
+proof fn buckets_follow_curve(buckets: Buckets, a: Key, b: Key) {
+  claim if a <= b { bucket_of(buckets, a) <= bucket_of(buckets, b) }
+
+  if a <= b {
+    count_below_rises(buckets.coarse, a, b)
+    first = lanes * count_below(buckets.coarse, a)
+    count_below_rises(buckets.last_keys[first..first + lanes], a, b)
+    unfold bucket_of(buckets, a)
+    unfold bucket_of(buckets, b)
+  }
+}
+
+proof fn count_below_rises(keys: [u64], a: u64, b: u64) {
+  require keys.size == lanes, a <= b
+
+  claim count_below(keys, a) <= count_below(keys, b)
+
+  fewer_bits(lanes_below(keys, a), lanes_below(keys, b))
+}
+
+proof fn fewer_bits(a: u16, b: u16) {
+  require every k in 0..16 {
+    if has_bit(a, k) { has_bit(b, k) }
+  }
+
+  claim a.count_ones() <= b.count_ones() by bits
+}
+
+proof fn count_is_between_ends(mask: u16) {
+  spec count = mask.count_ones()
+  spec top = mask.bit_width() - 1
+  spec gap = (~mask).trailing_zeros()
+
+  claim count == 0 or (count - 1 <= top < 16 and has_bit(mask, top)) by bits
+  claim count == 16 or (0 <= gap <= count and not has_bit(mask, gap)) by bits
+}
+
+spec fn count_at(homes: [u8], bucket: Int) -> Int { homes.count(home => home == bucket) }
+spec fn count_before(homes: [u8], bucket: Int) -> Int { homes.count(home => home < bucket) }
+
+proof fn one_more_bucket(homes: [u8], b: Int) {
+  claim count_before(homes, b + 1) == count_before(homes, b) + count_at(homes, b)
+}
+
+proof fn counts_rise(homes: [u8], b: Int, c: Int) {
+  require b <= c
+
+  claim count_before(homes, b) <= count_before(homes, c)
+}
+
+proof fn home_has_room(homes: [u8], at: Int) {
+  require 0 <= at < homes.size
+
+  claim count_at(homes[..at], homes[at]) < count_at(homes, homes[at])
 }
 
 // What's left of a key in its packed number.
