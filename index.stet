@@ -14,6 +14,8 @@ pub type Index {
 } where keys.size == ids.size
   claim is_in_curve_order(@keys, @ids)
   claim are_ids(@ids)
+  claim @places.are_for(@keys)
+  claim @tree.keys == @keys and @tree.is_fitted()
 
 // Whether the keys rise, and so do the ids that share a key.
 pub spec fn is_in_curve_order(keys: [Key], ids: [Size]) -> Bool {
@@ -39,6 +41,8 @@ pub fn Index.new(points: [Point]) -> Index {
   claim result.keys.size == points.size
   claim result.keys.is_sorted()
   claim every at, id in result.ids { result.keys[at] == encode(points[id]) }
+  claim never panics except ["deep recursion"]
+  claim terminates
 
   (keys, ids) = sort_points(points)
   proof every_point_once(points, keys, ids)

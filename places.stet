@@ -36,11 +36,17 @@ inline fn Place.of(point: Point) -> Place {
 }
 
 fn Places.of(keys: [Key]) -> Places {
+  claim result.are_for(keys)
+
+  prove every key in keys { identical(place_of(key), Place.of(decode(key))) }
   Places { xs: axis_of(keys, 0), ys: axis_of(keys, 1), zs: axis_of(keys, 2) }
 }
 
 simd fn axis_of(keys: [Key], axis: Int) -> List<F32> {
   require 0 <= axis <= 2
+
+  claim result.size == keys.size + padding
+  claim every at, coordinate in result { identical(coordinate, coordinate_at(keys, axis, at)) }
 
   size = keys.size + padding
   if keys.size < least_worth_sharing {
@@ -51,6 +57,8 @@ simd fn axis_of(keys: [Key], axis: Int) -> List<F32> {
 }
 
 inline fn coordinate_at(keys: [Key], axis: Int, at: Size) -> F32 {
+  require 0 <= axis <= 2
+
   if at < keys.size { F32(gather(keys[at] >> axis)) } else { nowhere }
 }
 
@@ -131,8 +139,21 @@ inline fn greater<T: Ordered + Plain>(a: T, b: T) -> T {
   if a > b { a } else { b }
 }
 
-inline fn least(row: Row) -> F32 { fold_lanes(row, (a, b) => lesser(a, b)) }
-inline fn greatest(row: Row) -> F32 { fold_lanes(row, (a, b) => greater(a, b)) }
+inline fn least(row: Row) -> F32 {
+  proved require every k in 0..lanes { row[k] >= 0.0 }
+
+  claim result >= 0.0 and every k in 0..lanes { result <= row[k] }
+
+  fold_lanes(row, (a, b) => lesser(a, b))
+}
+
+inline fn greatest(row: Row) -> F32 {
+  proved require every k in 0..lanes { is_coordinate(row[k]) }
+
+  claim is_coordinate(result) and every k in 0..lanes { result >= row[k] }
+
+  fold_lanes(row, (a, b) => greater(a, b))
+}
 
 // Combines the lanes in pairs, which takes four steps where a loop would take fifteen.
 inline fn fold_lanes(row: Row, join: fn(F32, F32) -> F32) -> F32 {
