@@ -33,14 +33,18 @@ pub spec fn are_ids(ids: [Size]) -> Bool {
   }) and every id in 0..ids.size { ids.has(id) }
 }
 
+// Whether the index has these points, each under its own id.
+pub spec fn Index.is_of(self, points: [Point]) -> Bool {
+  @ids.size == points.size
+    and every at, id in @ids { id < points.size and @keys[at] == encode(points[id]) }
+}
+
 // With fewer points than this, waking the other cores takes longer than they save.
 const least_worth_sharing = 4096
 
 // When the points have moved, make a new index. A large one is made on all cores.
 pub fn Index.new(points: [Point]) -> Index {
-  claim result.keys.size == points.size
-  claim result.keys.is_sorted()
-  claim every at, id in result.ids { result.keys[at] == encode(points[id]) }
+  claim result.is_of(points) and result.keys.is_sorted()
   claim never panics except ["deep recursion"]
   claim terminates
 

@@ -24,6 +24,7 @@ part all_nearest
 part proofs/boxes
 part proofs/sorting
 part proofs/tree
+part proofs/in_box
 
 // Three coordinates of 21 bits are the most that fit in a 64-bit key.
 pub const max_coordinate = (1 << 21) - 1

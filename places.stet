@@ -79,6 +79,12 @@ inline fn Places.distances(self, start: Size, from: Place) -> Row {
 
 // Sets bit k if the point at `start + k` is in the box with these corners.
 inline fn Places.between(self, start: Size, low: Place, high: Place) -> u64 {
+  proved require start + lanes <= @xs.size
+
+  claim every k in 0..64 {
+    has_bit(result, k) == (k < lanes and is_inside(@at(start + k), low, high))
+  }
+
   (xs, ys, zs) = (@xs[start..start + lanes], @ys[start..start + lanes], @zs[start..start + lanes])
   masks.bitmask_x16(k => {
     (low.x <= xs[k])
@@ -128,7 +134,11 @@ inline fn lanes_below(keys: [u64], limit: u64) -> u16 {
 }
 
 // Sets bit k for each lane k that's less than n.
-inline fn bits_below(n: Int) -> u64 { (u64(1) << n.clamp(0, lanes)) - 1 }
+inline fn bits_below(n: Int) -> u64 {
+  claim every k in 0..64 { has_bit(result, k) == (k < n and k < lanes) }
+
+  (u64(1) << n.clamp(0, lanes)) - 1
+}
 
 // Each of these is one instruction, while `min` and `max` take several to deal with NaNs.
 inline fn lesser<T: Ordered + Plain>(a: T, b: T) -> T {

@@ -427,6 +427,13 @@ inline fn Tree.root(self) -> Size { @nodes.size - 1 }
 
 // Returns the position of a run's first point, and how many it has.
 inline fn Tree.span_of(self, run: Run) -> (Int, u16) {
+  proved require @is_run(run)
+
+  claim result.0 == @run_start(run) and result.0 + result.1 == @run_end(run)
+  claim 0 <= result.0 and 1 <= result.1 <= lanes and result.0 + result.1 <= @keys.size
+  claim never panics
+
+  proof node_is_sound(self, run / lanes)
   node = @nodes[run / lanes]
   k = run % lanes
   (node.start + node.offsets[k], node.offsets[k + 1] - node.offsets[k])
@@ -434,20 +441,48 @@ inline fn Tree.span_of(self, run: Run) -> (Int, u16) {
 
 // Returns the position of the first point of a node's child.
 inline fn Tree.start_of(self, number: Size, k: Size) -> Size {
+  proved require number < @nodes.size, k < @nodes[number].width()
+
+  claim result == @nodes[number].edges[k] and result < @keys.size
+  claim never panics
+
+  proof node_is_sound(self, number)
   if number < @bottom_count { return @span_of(number * lanes + k).0 }
   @nodes[@nodes[number].first_child + k].start
 }
 
 // Returns the first child whose last key is at least this one, which there has to be.
-inline fn Node.child_with(self, key: Key) -> Size {
-  masks.bitmask_x16(k => @last_keys[k] < key).count_ones()
+inline fn Tree.child_with(self, number: Size, key: Key) -> Size {
+  proved require number < @nodes.size, @leads_to(key, @nodes[number].start, @nodes[number].end())
+
+  spec node = @nodes[number]
+
+  claim result < node.width() and @leads_to(key, node.edges[result], node.edges[result + 1])
+  claim never panics
+
+  proof node_is_sound(self, number)
+  prove every j in 0..lanes {
+    every i in 0..j { node.last_keys[i] <= node.last_keys[j] }
+  }
+
+  count_below(@nodes[number].last_keys, key)
 }
 
 // Returns the first bottom node whose last key is at least this one, which there has to be.
 inline fn Tree.bottom_node_with(self, key: Key) -> Size {
+  proved require @leads_to(key, 0, @keys.size)
+
+  claim result < @bottom_count and @leads_to(key, @nodes[result].start, @nodes[result].end())
+  claim never panics
+  claim terminates
+
   var number = @root()
   while number >= @bottom_count {
-    number = @nodes[number].first_child + @nodes[number].child_with(key)
+    invariant number < @nodes.size and @leads_to(key, @nodes[number].start, @nodes[number].end())
+    decreases number
+
+    proof node_is_sound(self, number)
+    number = @nodes[number].first_child + @child_with(number, key)
   }
 
   @nodes.prefetch(number)  // This only fetches the first eight of its cache lines.
@@ -456,12 +491,25 @@ inline fn Tree.bottom_node_with(self, key: Key) -> Size {
 }
 
 inline fn Tree.run_with(self, key: Key) -> Run {
+  proved require @leads_to(key, 0, @keys.size)
+
+  claim @is_run(result) and @leads_to(key, @run_start(result), @run_end(result))
+  claim never panics
+
   number = @bottom_node_with(key)
-  number * lanes + @nodes[number].child_with(key)
+  proof node_is_sound(self, number)
+  number * lanes + @child_with(number, key)
 }
 
-inline fn Node.last_key(self) -> Key {
-  @last_keys[masks.bitmask_x16(k => @last_keys[k] < 1 << 63).count_ones() - 1]
+inline fn Tree.last_key_of(self, number: Size) -> Key {
+  proved require number < @nodes.size
+
+  claim result == @nodes[number].final_key()
+  claim never panics
+
+  proof node_is_sound(self, number)
+  last_keys = @nodes[number].last_keys
+  last_keys[count_below(last_keys, 1 << 63) - 1]
 }
 
 // Returns the rough squared distance from a place to each child's bounds.
@@ -494,6 +542,10 @@ inline fn Node.children_at(self, cell: Place) -> u64 {
 
 // Sets bit k if the bounds of child k overlap the box with these corners.
 inline fn Node.children_touching(self, low: Place, high: Place) -> u64 {
+  claim every k in 0..64 {
+    has_bit(result, k) == (k < lanes and @child_touches(k, low, high))
+  }
+
   masks.bitmask_x16(k => {
     (@high.xs[k] >= low.x)
       & (@low.xs[k] <= high.x)

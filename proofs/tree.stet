@@ -2,6 +2,8 @@
 
 part of morton
 
+import masks
+
 spec fn is_coordinate(n: F32) -> Bool { 0.0 <= n <= 2_097_151.0 }
 
 spec fn is_place(place: Place) -> Bool {
@@ -215,4 +217,42 @@ proof fn refitting_keeps_tree(nodes: [Node], were: [Node], bottom_count: Int, ke
   prove every i in 0..nodes.size { nodes[i].spans(keys) }
   prove every i in 0..nodes.size { has_children(nodes, bottom_count, i, nodes.size - 1) }
   prove every i in 0..nodes.size - 1 { has_parent(nodes, bottom_count, i) }
+}
+
+// Says of one node what the tree's claim says of them all.
+proof fn node_is_sound(tree: Tree, number: Int) {
+  require 0 <= number < tree.nodes.size
+
+  claim tree.nodes[number].spans(tree.keys)
+  claim has_children(tree.nodes, tree.bottom_count, number, tree.nodes.size - 1)
+  claim number == tree.nodes.size - 1 or has_parent(tree.nodes, tree.bottom_count, number)
+}
+
+spec fn Tree.is_run(self, run: Int) -> Bool {
+  0 <= run
+    and run / lanes < min(@bottom_count, @nodes.size)
+    and run % lanes < @nodes[run / lanes].width()
+}
+
+spec fn Tree.run_start(self, run: Int) -> Int {
+  if @is_run(run) { @nodes[run / lanes].edges[run % lanes] } else { 0 }
+}
+
+spec fn Tree.run_end(self, run: Int) -> Int {
+  if @is_run(run) { @nodes[run / lanes].edges[run % lanes + 1] } else { 0 }
+}
+
+// Whether the first key that's at least this one is in `from..to`.
+spec fn Tree.leads_to(self, key: Key, from: Int, to: Int) -> Bool {
+  0 <= from < to <= @keys.size and key <= @keys[to - 1] and (from == 0 or @keys[from - 1] < key)
+}
+
+spec fn Node.child_touches(self, k: masks.Lane16, low: Place, high: Place) -> Bool {
+  (first, last) = (@low.at(k), @high.at(k))
+  last.x >= low.x
+    and first.x <= high.x
+    and last.y >= low.y
+    and first.y <= high.y
+    and last.z >= low.z
+    and first.z <= high.z
 }
