@@ -6,6 +6,16 @@ import masks
 
 pub data Neighbour { id: Size = 0, distance_squared: Int = 0 }
 
+pub spec fn distance_squared(a: Point, b: Point) -> Int {
+  opaque
+
+  claim 0 <= result < 1 << 44
+
+  square(a.x - b.x) + square(a.y - b.y) + square(a.z - b.z)
+}
+
+spec fn square(n: Int) -> Int { n * n }
+
 // Fills `found` with the points nearest to `centre`, nearest first, and returns how many there are.
 // That's fewer than `found.size` only if the index runs out, and then the rest are left alone. Of
 // two points at the same distance, the lower id comes first. To leave out the bird that's asking,
@@ -68,7 +78,7 @@ simd fn Index.scan_node(self, number: Size, edit search: Search, edit best: [Nei
   node = @tree.nodes[number]
   is_bottom = number < @tree.bottom_count
   var spent: u64 = 0
-  for rank in in_order(ranks_of(node.distances(search.centre))) {
+  for rank in in_order(ranks_of(@tree.distances(number, search.centre))) {
     if distance_below(rank) > search.reach() { return }
     lane = tag_of(rank)
     if (spent >> lane) & 1 == 1 { continue }

@@ -68,10 +68,19 @@ inline fn Places.at(self, position: Size) -> Place {
 
 // Returns the rough squared distances from a place to the points from `start` on.
 inline fn Places.distances(self, start: Size, from: Place) -> Row {
+  proved require start + lanes <= @xs.size
+
+  claim every k in 0..lanes { identical(result[k], rough(@at(start + k), from)) }
+  claim never panics
+
   (xs, ys, zs) = (@xs[start..start + lanes], @ys[start..start + lanes], @zs[start..start + lanes])
   var row = [F32(0); lanes]
   for k in 0..lanes {
     row[k] = squared(xs[k] - from.x, ys[k] - from.y, zs[k] - from.z)
+  }
+
+  prove every k in 0..lanes { identical(row[k], rough(@at(start + k), from)) } by {
+    unfold rough(@at(start + k), from)
   }
 
   row
@@ -98,19 +107,18 @@ inline fn Places.between(self, start: Size, low: Place, high: Place) -> u64 {
 
 inline fn squared(dx: F32, dy: F32, dz: F32) -> F32 { dx.mul_add(dx, dy.mul_add(dy, dz * dz)) }
 
+// An F64 has room to spare for these squares, and the half makes the sum round to the nearest.
 inline fn exact_distance(a: Place, b: Place) -> Int {
-  (dx, dy, dz) = (F64(a.x - b.x), F64(a.y - b.y), F64(a.z - b.z))
-  whole_number(dx.mul_add(dx, dy.mul_add(dy, dz * dz)))
+  (dx, dy, dz) = (F64(a.x) - F64(b.x), F64(a.y) - F64(b.y), F64(a.z) - F64(b.z))
+  dx.mul_add(dx, dy.mul_add(dy, dz.mul_add(dz, 0.5))).to_int_clamped(0, past_every_distance)
 }
 
-const two_to_the_52 = 4_503_599_627_370_496.0
-
-// Converts a whole number that's below 2^52. The sum's low bits are that number, and taking them is
-// several times quicker than `to_int`.
-inline fn whole_number(n: F64) -> Size { Int((n + two_to_the_52).bits() & ((1 << 52) - 1)) }
-
 // Sets bit k if lane k is at most the limit.
-inline fn lanes_within(row: Row, limit: F32) -> u64 { masks.bitmask_x16(k => row[k] <= limit) }
+inline fn lanes_within(row: Row, limit: F32) -> u64 {
+  claim every k in 0..64 { has_bit(result, k) == (k < lanes and row[k] <= limit) }
+
+  masks.bitmask_x16(k => row[k] <= limit)
+}
 
 // Counts the lanes whose keys are less than the limit.
 inline fn count_below(keys: [u64], limit: u64) -> Size {

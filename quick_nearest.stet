@@ -96,13 +96,13 @@ inline fn Tree.list_runs(
   reach: F32,
   edit runs: Numbers<most_runs>,
 ) -> Bool {
-  runs.add_bits(home * lanes, lanes_within(@nodes[home].distances(centre), reach))
+  runs.add_bits(home * lanes, lanes_within(@distances(home, centre), reach))
 
   var others = Numbers<most_nodes> {}, inner = home
   while inner != @root() {
     if others.is_overfull() { return false }
     outer = @nodes[@nodes[inner].parent]
-    near = lanes_within(outer.distances(centre), reach)
+    near = lanes_within(@distances(@nodes[inner].parent, centre), reach)
     others.add_bits(outer.first_child, near & ~(u64(1) << (inner - outer.first_child)))
     inner = @nodes[inner].parent
   }
@@ -111,7 +111,7 @@ inline fn Tree.list_runs(
   while next < others.count {
     if others.is_overfull() or runs.is_overfull() { return false }
     number = others.items[next]
-    near = lanes_within(@nodes[number].distances(centre), reach)
+    near = lanes_within(@distances(number, centre), reach)
     if number < @bottom_count {
       runs.add_bits(number * lanes, near)
     } else {
