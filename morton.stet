@@ -26,6 +26,7 @@ part proofs/sorting
 part proofs/tree
 part proofs/in_box
 part proofs/distances
+part proofs/ranks
 
 // Three coordinates of 21 bits are the most that fit in a 64-bit key.
 pub const max_coordinate = (1 << 21) - 1

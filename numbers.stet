@@ -5,6 +5,18 @@ part of morton
 
 // It has room to go past `most` once, so that it can be filled first and tested afterward.
 type Numbers<most> { items: [Int; most + lanes] = [0; most + lanes], count: Size = 0 }
+  claim @count <= most + lanes
+
+spec fn Numbers.list<most>(self) -> [Int] { @items[..min(@count, most + lanes)] }
+
+// Whether these are `first + k` for each bit k that's set in the mask's low 16, from the lowest up.
+spec fn lists_bits(numbers: [Int], first: Int, mask: u64) -> Bool {
+  is_rising(numbers)
+    and (every n in numbers { n - first < lanes and has_bit(mask, n - first) })
+    and every k in 0..lanes {
+      if has_bit(mask, k) { numbers.has(first + k) }
+    }
+}
 
 inline fn Numbers.is_overfull<most>(self) -> Bool { @count > most }
 
@@ -12,20 +24,39 @@ inline fn Numbers.is_overfull<most>(self) -> Bool { @count > most }
 inline fn Numbers.add_bits<most>(edit self, first: Size, mask: u64) {
   require @count <= most
 
+  claim old @count <= @count and @list()[..old @count] == (old self).list()
+  claim lists_bits(@list()[old @count..], first, mask)
+  claim never panics
+
   (low, high) = (Int(mask & 255), Int((mask >> 8) & 255))
   var lows = [0; 8], highs = [0; 8]
-  for k in 0..8 { lows[k] = first + set_bits[low][k] }
-  for k in 0..8 { highs[k] = first + 8 + set_bits[high][k] }
+  for k in 0..8 { lows[k] = first + set_bits.of_byte[low][k] }
+  for k in 0..8 { highs[k] = first + 8 + set_bits.of_byte[high][k] }
   middle = @count + low.count_ones()
   for k in 0..8 { @items[@count + k] = lows[k] }
   for k in 0..8 { @items[middle + k] = highs[k] }
   @count = middle + high.count_ones()
+  proof two_bytes_list_bits(@items[old @count..@count], first, mask, set_bits)
 }
 
 // For each byte, the numbers of the bits that are set, from the lowest up.
+type SetBits { of_byte: [[u8; 8]; 256] }
+  where every byte in 0..256 {
+    every j in 0..byte.count_ones() {
+      of_byte[byte][j] < 8
+        and (byte >> of_byte[byte][j]) & 1 == 1
+        and every i in 0..j { of_byte[byte][i] < of_byte[byte][j] }
+    }
+  },
+    every byte in 0..256 {
+      every k in 0..8 {
+        (byte >> k) & 1 == 0 or any j in 0..byte.count_ones() { of_byte[byte][j] == k }
+      }
+    }
+
 const set_bits = list_set_bits()
 
-fn list_set_bits() -> [[u8; 8]; 256] {
+fn list_set_bits() -> SetBits {
   var all = [[u8(0); 8]; 256]
   for byte in 0..256 {
     var count = 0
@@ -37,5 +68,30 @@ fn list_set_bits() -> [[u8; 8]; 256] {
     }
   }
 
-  all
+  SetBits { of_byte: all }
+}
+
+proof fn two_bytes_list_bits(numbers: [Int], first: Int, mask: u64, table: SetBits) {
+  spec (low, high) = (Int(mask & 255), Int((mask >> 8) & 255))
+  spec middle = low.count_ones()
+
+  require numbers.size == middle + high.count_ones()
+  require every j in 0..middle { numbers[j] == first + table.of_byte[low][j] }
+  require every j in middle..numbers.size {
+    numbers[j] == first + 8 + table.of_byte[high][j - middle]
+  }
+
+  claim lists_bits(numbers, first, mask)
+
+  prove every k in 0..8 {
+    has_bit(mask, k) == ((low >> k) & 1 == 1) and has_bit(mask, k + 8) == ((high >> k) & 1 == 1)
+  } by {
+    cases k
+  }
+
+  prove every j in 0..high.count_ones() {
+    numbers[middle + j] == first + 8 + table.of_byte[high][j]
+  }
+
+  prove every k in 8..lanes { has_bit(mask, k) == ((high >> (k - 8)) & 1 == 1) }
 }

@@ -54,7 +54,7 @@ inline fn Index.search_first_box(
   // Short runs only fill the first few lanes, so these may be fewer than are needed.
   ranked = lowest_of_both(in_order(first), in_order(second))
   cutoff = last_rival(min(ranked[needed - 1], reach.bits()))
-  rivals = ranks_within(ranked, cutoff).count_ones()
+  rivals = count_within(ranked, cutoff)
   if (rivals == lanes) | (ranks_within(third, cutoff) != 0) {
     // Some rivals may not be in `ranked`, because they tied or fell in one lane.
     search.limit = F32.from_bits(cutoff).to_int_clamped(0, past_every_distance) + 1

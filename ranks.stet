@@ -10,15 +10,22 @@ type Ranks = [u32; lanes]
 
 const tag_count = 512
 const tag_bits: u32 = tag_count - 1
+const distance_bits: u32 = ((1 << 31) - 1) & ~tag_bits
 const last_rank = u32.max_value()
 
 // Gives lane k the tag `first_tag + k`.
 inline fn ranks_of(distances: Row, first_tag: Size = 0) -> Ranks {
   require first_tag <= tag_count - lanes
 
+  claim every k in 0..lanes { result[k] == rank_of(distances[k], first_tag + k) }
+
   var ranks = [u32(0); lanes]
   for k in 0..lanes {
-    ranks[k] = (distances[k].bits() & ~tag_bits) | (u32(first_tag) + u32(k))
+    ranks[k] = (distances[k].bits() & distance_bits) | (u32(first_tag) + u32(k))
+  }
+
+  prove every k in 0..lanes { ranks[k] == rank_of(distances[k], first_tag + k) } by {
+    unfold rank_of(distances[k], first_tag + k)
   }
 
   ranks
@@ -34,12 +41,27 @@ inline fn distance_below(rank: u32) -> F32 { F32.from_bits(rank & ~tag_bits) }
 inline fn last_rival(rank: u32) -> u32 { (rank | tag_bits) + tag_count }
 
 // Sets bit k if lane k is at most the limit.
-inline fn ranks_within(ranks: Ranks, limit: u32) -> u64 {
+inline fn ranks_within(ranks: Ranks, limit: u32) -> u16 {
+  claim every k in 0..lanes { has_bit(result, k) == (ranks[k] <= limit) }
+
   masks.bitmask_x16(k => ranks[k] <= limit)
+}
+
+// Counts the ranks of a sorted row that are at most the limit.
+inline fn count_within(ranks: Ranks, limit: u32) -> Size {
+  proved require is_in_order(ranks)
+
+  claim result <= lanes and every k in 0..lanes { (k < result) == (ranks[k] <= limit) }
+
+  proof count_is_between_ends(ranks_within(ranks, limit))
+  ranks_within(ranks, limit).count_ones()
 }
 
 // This is a bitonic sort. Each line merges sorted groups into ones that are twice as long.
 inline fn in_order(ranks: Ranks) -> Ranks {
+  claim is_reordering(result, ranks)
+  claim is_in_order(result)
+
   twos = exchange(ranks, 1, 1)
   fours = exchange(exchange(twos, 3, 2), 1, 1)
   eights = finish_fours(exchange(fours, 7, 4))
@@ -48,9 +70,40 @@ inline fn in_order(ranks: Ranks) -> Ranks {
 
 // Returns the lowest sixteen of two sorted rows, in order.
 inline fn lowest_of_both(a: Ranks, b: Ranks) -> Ranks {
+  proved require is_in_order(a), is_in_order(b)
+
+  claim is_in_order(result)
+    and every k in 0..lanes { has_rank(a, result[k]) or has_rank(b, result[k]) }
+  claim every k in 0..lanes { has_rank(result, a[k]) or a[k] >= result[lanes - 1] }
+  claim every k in 0..lanes { has_rank(result, b[k]) or b[k] >= result[lanes - 1] }
+  claim if are_distinct(a) and are_distinct(b) and are_apart(a, b) { are_distinct(result) }
+
   var lower = [u32(0); lanes]
   for k in 0..lanes { lower[k] = min(a[k], b[k ^ 15]) }
-  finish_eights(exchange(lower, 8, 8))
+  prove every k in 0..lanes { lower[k] == min(a[k], b[15 - k]) }
+  prove every k in 0..lanes {
+    every j in 0..lanes { lower[j] <= max(a[k], b[15 - k]) }
+  }
+
+  prove every k in 0..lanes { lower[15 - k] == min(a[15 - k], b[k]) }
+  finish_sixteen(lower)
+}
+
+// Sorts a row whose ranks rise and then fall.
+inline fn finish_sixteen(ranks: Ranks) -> Ranks {
+  proved require rises_then_falls(ranks)
+
+  claim is_reordering(result, ranks)
+  claim is_in_order(result)
+
+  sorted = finish_eights(exchange(ranks, 8, 8))
+  prove every j in 0..lanes {
+    every i in 0..j { sorted[i] <= sorted[j] }
+  } by {
+    halving_sorts(ranks, sorted[j])
+  }
+
+  sorted
 }
 
 // These sort each group of four or eight lanes, if its ranks rise and then fall.
@@ -59,6 +112,14 @@ inline fn finish_eights(ranks: Ranks) -> Ranks { finish_fours(exchange(ranks, 4,
 
 // Pairs each lane k with lane `k ^ flip`. The one whose `side` bit is set gets the higher rank.
 inline fn exchange(ranks: Ranks, flip: masks.Lane16, side: masks.Lane16) -> Ranks {
+  proved require is_pairing(flip, side)
+
+  claim is_reordering(result, ranks)
+  claim every k in 0..lanes {
+    result[k]
+      == if k & side == 0 { min(ranks[k], ranks[k ^ flip]) } else { max(ranks[k], ranks[k ^ flip]) }
+  }
+
   var low = [u32(0); lanes], high = [u32(0); lanes], chosen = [u32(0); lanes]
   for k in 0..lanes { low[k] = min(ranks[k], ranks[k ^ flip]) }
   for k in 0..lanes { high[k] = max(ranks[k], ranks[k ^ flip]) }
@@ -66,5 +127,16 @@ inline fn exchange(ranks: Ranks, flip: masks.Lane16, side: masks.Lane16) -> Rank
     chosen[k] = if k & side == 0 { low[k] } else { high[k] }
   }
 
+  prove every k in 0..lanes { chosen[k] == ranks[swapped_with(ranks, flip, side, k)] } by {
+    partners(k, flip, side)
+  }
+
+  prove every k in 0..lanes {
+    swapped_with(ranks, flip, side, swapped_with(ranks, flip, side, k)) == k
+  } by {
+    partners(k, flip, side)
+  }
+
+  prove every k in 0..lanes { chosen[swapped_with(ranks, flip, side, k)] == ranks[k] }
   chosen
 }
