@@ -27,6 +27,7 @@ part proofs/tree
 part proofs/in_box
 part proofs/distances
 part proofs/ranks
+part proofs/nearest
 
 // Three coordinates of 21 bits are the most that fit in a 64-bit key.
 pub const max_coordinate = (1 << 21) - 1

@@ -16,6 +16,31 @@ pub spec fn distance_squared(a: Point, b: Point) -> Int {
 
 spec fn square(n: Int) -> Int { n * n }
 
+// The point at this position of the index, as seen from the centre.
+pub spec fn Index.seen(self, centre: Point, at: Int) -> Neighbour {
+  if not 0 <= at < @ids.size { return Neighbour {} }
+  Neighbour { id: @ids[at], distance_squared: distance_squared(decode(@keys[at]), centre) }
+}
+
+pub spec fn Index.has_neighbour(self, centre: Point, neighbour: Neighbour) -> Bool {
+  any at in 0..@ids.size { neighbour == @seen(centre, at) }
+}
+
+// A tie goes to the lower id.
+pub spec fn is_nearer(a: Neighbour, b: Neighbour) -> Bool {
+  if a.distance_squared == b.distance_squared {
+    a.id < b.id
+  } else {
+    a.distance_squared < b.distance_squared
+  }
+}
+
+pub spec fn are_nearest_first(found: [Neighbour]) -> Bool {
+  every j in 0..found.size {
+    every i in 0..j { is_nearer(found[i], found[j]) }
+  }
+}
+
 // Fills `found` with the points nearest to `centre`, nearest first, and returns how many there are.
 // That's fewer than `found.size` only if the index runs out, and then the rest are left alone. Of
 // two points at the same distance, the lower id comes first. To leave out the bird that's asking,
@@ -33,7 +58,7 @@ pub simd fn Index.nearest(
   wanted = min(found.size, @ids.size - Int(skipped < @ids.size))
   if wanted == 0 { return 0 }
 
-  var search = Search { centre: Place.of(centre), skipped, count: 0, floor: 0, limit: 0 }
+  var search = Search { centre: Place.of(centre), point: proof_only(centre), skipped }
   home = @tree.run_with(min(encode(centre), @keys[@keys.size - 1]))
   needed = wanted + Int(skipped < @ids.size)
   if needed <= lanes and @search_first_box(home, needed, edit search, edit found[..wanted]) {
@@ -55,7 +80,15 @@ pub simd fn Index.nearest(
 
 // One query's progress. The first `count` neighbours are the best so far. A point is only
 // considered if its squared distance is in `floor..limit`, as earlier boxes took the nearer ones.
-type Search { centre: Place, skipped: Size, count: Size, floor: Int, limit: Int }
+type Search {
+  centre: Place,
+  point: ProofOnly<Point>,
+  skipped: Size,
+  count: Size = 0,
+  floor: Int = 0,
+  limit: Int = 0,
+}
+  claim identical(@centre, Place.of(@point)) and 0 <= @limit <= past_every_distance
 
 // A rough distance above this is sure to be past the limit.
 inline fn Search.reach(self) -> F32 { F32(@limit) * rounding_margin }
@@ -73,38 +106,139 @@ inline fn rough_cube_root(n: F64) -> F64 { F64.from_bits(n.bits() / 3 + ((1023 *
 
 // Offers the search each child that's in reach. The nearest goes first, since what's found there
 // may put the others out of reach.
-// allow(may-not-terminate): each call goes down one level, and a tree has fewer than 30.
 simd fn Index.scan_node(self, number: Size, edit search: Search, edit best: [Neighbour]) {
+  proved require number < @tree.nodes.size
+  proved require @may_scan(search, best, @tree.nodes[number].start, @tree.nodes[number].end())
+  decreases number
+
+  spec was = Progress { search: old search, best: old best }
+  spec edges = @tree.nodes[number].edges
+
+  claim @has_scanned(search, best, was, @tree.nodes[number].start, @tree.nodes[number].end())
+  claim never panics except ["deep recursion"]
+
   node = @tree.nodes[number]
-  is_bottom = number < @tree.bottom_count
+  distances = @tree.distances(number, search.centre)
+  ranks = ranks_of(distances)
+  sorted = in_order(ranks)
+  proof {
+    node_is_sound(@tree, number)
+    lanes_take_turns(distances, ranks, sorted)
+  }
+
   var spent: u64 = 0
-  for rank in in_order(ranks_of(@tree.distances(number, search.centre))) {
-    if distance_below(rank) > search.reach() { return }
+  for turn, rank in sorted {
+    invariant @follows(search, best, was)
+    invariant every k in 0..node.width() {
+      if has_bit(spent, k) or has_had_turn(ranks[k], sorted, turn) {
+        @are_past(search, best, edges[k], edges[k + 1])
+      }
+    }
+
+    invariant every k in 0..node.width() {
+      has_had_turn(ranks[k], sorted, turn)
+        or @keeps_none_new(search, best, was, edges[k], edges[k + 1])
+    }
+
+    invariant @keeps_none_new(search, best, was, 0, node.start)
+    invariant @keeps_none_new(search, best, was, node.end(), @ids.size)
+
+    proof rank_is_in_reach(self, number, distances, rank, search)
+    if distance_below(rank) > search.reach() {
+      prove every k in 0..node.width() {
+        if ranks[k] >= rank { @are_past(search, best, edges[k], edges[k + 1]) }
+      } by {
+        child_is_out_of_reach(self, number, k, distances[k], rank, search, best)
+      }
+
+      proof children_make_up_node(self, number, search, best)
+      return
+    }
+
     lane = tag_of(rank)
+    if (spent >> lane) & 1 == 0 { spent |= @spent_children(number, lane, search, best) }
     if (spent >> lane) & 1 == 1 { continue }
 
-    cell = node.low.at(lane)
-    if cell == node.high.at(lane)
-        and search.is_spent(cell, @ids[@tree.start_of(number, lane)], best) {
-      spent |= node.children_at(cell)
-    } else if is_bottom {
+    spec before = Progress { search, best }
+    prove @may_scan(search, best, edges[lane], edges[lane + 1])
+    if number < @tree.bottom_count {
       @scan_run(number * lanes + lane, edit search, edit best)
     } else {
       @scan_node(node.first_child + lane, edit search, edit best)
     }
+
+    prove @has_scanned(search, best, before, edges[lane], edges[lane + 1])
+    prove every k in 0..node.width() {
+      k == lane or @keeps_none_new(search, best, before, edges[k], edges[k + 1])
+    }
   }
+
+  proof children_make_up_node(self, number, search, best)
+}
+
+// Returns a bit for a child if it's all in one cell that the search can pass over, and for each
+// later child in that cell.
+inline fn Index.spent_children(
+  self,
+  number: Size,
+  lane: Size,
+  search: Search,
+  best: [Neighbour],
+) -> u64 {
+  proved require number < @tree.nodes.size,
+    lane < @tree.nodes[number].width(),
+    search.is_ranking(best)
+
+  spec edges = @tree.nodes[number].edges
+
+  claim every k in 0..@tree.nodes[number].width() {
+    if has_bit(result, k) { @are_past(search, best, edges[k], edges[k + 1]) }
+  }
+
+  claim never panics
+
+  proof node_is_sound(@tree, number)
+  node = @tree.nodes[number]
+  cell = node.low.at(lane)
+  if cell != node.high.at(lane) { return 0 }
+  first = @tree.start_of(number, lane)
+  prove node.fits_child(lane, @keys) and is_inside(place_of(@keys[first]), cell, cell)
+  proof exact_distance_is_true(@keys[first], cell, search.point)
+  if not search.is_spent(cell, @ids[first], best) { return 0 }
+
+  prove every k in lane..node.width() {
+    every at in edges[k]..edges[k + 1] {
+      if node.is_all_in(k, cell) { search.is_past(best, @seen(search.point, at)) }
+    }
+  } by {
+    prove node.fits_child(k, @keys) and is_inside(place_of(@keys[at]), cell, cell)
+    one_key_for_each_cell(@keys[first], @keys[at], cell)
+  }
+
+  node.children_at(cell) & ~bits_below(lane)
 }
 
 // Whether the search can pass over a cell's points from this id on. They're all equally far away,
 // and come in the order of their ids. Without this, a flock that's all in one cell would compare
 // every pair.
 fn Search.is_spent(self, cell: Place, id: Size, best: [Neighbour]) -> Bool {
+  require best.size > 0
+
   first = Neighbour { id, distance_squared: exact_distance(cell, @centre) }
   first.distance_squared >= @limit
     or (@count == best.size and not is_before(first, best[best.size - 1]))
 }
 
 inline fn Index.scan_run(self, run: Run, edit search: Search, edit best: [Neighbour]) {
+  proved require @tree.is_run(run),
+    @may_scan(search, best, @tree.run_start(run), @tree.run_end(run))
+
+  spec was = Progress { search: old search, best: old best }
+
+  claim @has_scanned(search, best, was, @tree.run_start(run), @tree.run_end(run))
+  claim never panics
+  claim terminates
+
   (start, size) = @tree.span_of(run)
   @scan_points(start, size, edit search, edit best)
 }
@@ -116,25 +250,131 @@ inline fn Index.scan_points(
   edit search: Search,
   edit best: [Neighbour],
 ) {
-  require count <= lanes
+  spec end = min(start + count, @ids.size)
 
-  var near =
-    lanes_within(@places.distances(start, search.centre), search.reach()) & bits_below(count)
+  proved require count <= lanes, start < @ids.size, @may_scan(search, best, start, end)
+
+  spec was = Progress { search: old search, best: old best }
+
+  claim @has_scanned(search, best, was, start, end)
+  claim never panics
+  claim terminates
+
+  var near = @worth_measuring(start, count, search)
   while near != 0 {
-    neighbour = @neighbour_at(start + masks.first_set_bit(near), search.centre)
+    invariant @follows(search, best, was)
+    invariant every k in 0..64 {
+      if has_bit(near, k) { start + k < end }
+    }
+
+    invariant every at in start..end {
+      has_bit(near, at - start) or search.is_past(best, @seen(search.point, at))
+    }
+
+    invariant every at in 0..@ids.size {
+      if search.keeps(best, @seen(search.point, at)) {
+        was.keeps(@seen(search.point, at)) or (start <= at < end and not has_bit(near, at - start))
+      }
+    }
+
+    decreases near
+
+    position = start + masks.first_set_bit(near)
     near = masks.clear_first_set_bit(near)
+    neighbour = @neighbour_at(position, search)
     if neighbour.id != search.skipped
         and search.floor <= neighbour.distance_squared < search.limit {
-      search.offer(neighbour, edit best)
+      @offer(neighbour, proof_only(position), edit search, edit best)
     }
   }
 }
 
-inline fn Index.neighbour_at(self, position: Size, centre: Place) -> Neighbour {
-  Neighbour { id: @ids[position], distance_squared: exact_distance(@places.at(position), centre) }
+// Sets bit k if the point at `start + k` is one of these, and may be within the search's limit.
+inline fn Index.worth_measuring(self, start: Size, count: Size, search: Search) -> u64 {
+  proved require count <= lanes, start < @ids.size
+
+  claim every k in 0..64 {
+    if has_bit(result, k) { k < count and start + k < @ids.size }
+  }
+
+  claim every at in start..min(start + count, @ids.size) {
+    has_bit(result, at - start) or @seen(search.point, at).distance_squared >= search.limit
+  }
+
+  claim never panics
+
+  distances = @places.distances(start, search.centre)
+  prove every k in 0..lanes {
+    if start + k >= @ids.size { distances[k] > search.reach() }
+  } by {
+    rough_ranges(@places.at(start + k), search.centre)
+  }
+
+  prove every at in start..min(start + count, @ids.size) {
+    if @seen(search.point, at).distance_squared < search.limit {
+      distances[at - start] <= search.reach()
+    }
+  } by {
+    rough_is_within_margin(@keys[at], search.point, search.limit)
+  }
+
+  lanes_within(distances, search.reach()) & bits_below(count)
 }
 
-inline fn Search.offer(edit self, candidate: Neighbour, edit best: [Neighbour]) {
+inline fn Index.neighbour_at(self, position: Size, search: Search) -> Neighbour {
+  proved require position < @ids.size
+
+  claim result == @seen(search.point, position)
+  claim never panics
+
+  proof exact_distance_is_true(@keys[position], @places.at(position), search.point)
+  Neighbour {
+    id: @ids[position],
+    distance_squared: exact_distance(@places.at(position), search.centre),
+  }
+}
+
+// Keeps the point at this position, if it's among the best so far.
+inline fn Index.offer(
+  self,
+  candidate: Neighbour,
+  position: ProofOnly<Int>,
+  edit search: Search,
+  edit best: [Neighbour],
+) {
+  proved require 0 <= position < @ids.size, candidate == @seen(search.point, position)
+  proved require @is_sound(search, best), not search.keeps(best, candidate)
+  proved require candidate.id != search.skipped, candidate.distance_squared < search.limit
+
+  claim @has_scanned(
+    search,
+    best,
+    Progress { search: old search, best: old best },
+    position,
+    position + 1,
+  )
+  claim never panics
+  claim terminates
+
+  search.insert(candidate, edit best)
+  prove every at in 0..@ids.size { at == position or @seen(search.point, at) != candidate }
+}
+
+inline fn Search.insert(edit self, candidate: Neighbour, edit best: [Neighbour]) {
+  proved require @is_ranking(best), not @keeps(best, candidate)
+  proved require candidate.id != @skipped, 0 <= candidate.distance_squared < @limit
+
+  spec was = Progress { search: old self, best: old best }
+
+  claim @is_ranking(best) and @is_later_than(was.search, best) and @is_past(best, candidate)
+  claim every i in 0..@count { best[i] == candidate or was.keeps(best[i]) }
+  claim every other: Neighbour {
+    if was.search.is_past(was.best, other) { @is_past(best, other) }
+  }
+
+  claim never panics
+  claim terminates
+
   if @count < best.size {
     @count += 1
   } else if not is_before(candidate, best[@count - 1]) {
@@ -143,11 +383,20 @@ inline fn Search.offer(edit self, candidate: Neighbour, edit best: [Neighbour]) 
 
   var at = @count - 1
   while at > 0 and is_before(candidate, best[at - 1]) {
+    invariant 0 <= at < @count and every i in 0..at { best[i] == was.best[i] }
+    invariant every i in at + 1..@count {
+      best[i] == was.best[i - 1] and is_before(candidate, best[i])
+    }
+
     best[at] = best[at - 1]
     at -= 1
   }
 
   best[at] = candidate
+  prove every i in 0..@count - 1 {
+    best[if i < at { i } else { i + 1 }] == was.best[i]
+  }
+
   if @count == best.size { @limit = best[@count - 1].distance_squared + 1 }
 }
 

@@ -63,8 +63,10 @@ inline fn Index.search_first_box(
     search.limit = past_every_distance
     for rank in ranked[..rivals] {
       position = starts[tag_of(rank) / lanes] + tag_of(rank) % lanes
-      neighbour = @neighbour_at(position, search.centre)
-      if neighbour.id != search.skipped { search.offer(neighbour, edit best) }
+      neighbour = @neighbour_at(position, search)
+      if neighbour.id != search.skipped {
+        @offer(neighbour, proof_only(position), edit search, edit best)
+      }
     }
   }
 

@@ -541,6 +541,8 @@ inline fn gap(from: F32, low: F32, high: F32) -> F32 { lesser(greater(from, low)
 
 // Sets bit k if all of child k's points are in this one cell.
 inline fn Node.children_at(self, cell: Place) -> u64 {
+  claim every k in 0..lanes { has_bit(result, k) == @is_all_in(k, cell) }
+
   masks.bitmask_x16(k => {
     (@low.xs[k] == cell.x)
       & (@low.ys[k] == cell.y)

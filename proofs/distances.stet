@@ -17,38 +17,43 @@ proof fn float_is_exact(n: Coordinate, tried: ExactFloats) {
   claim F64(F32(n)) == F64(n)
 }
 
-proof fn exact_distance_is_true(key: Key, centre: Point) {
-  claim exact_distance(place_of(key), Place.of(centre)) == distance_squared(decode(key), centre)
+proof fn exact_distance_is_true(key: Key, cell: Place, centre: Point) {
+  require is_inside(place_of(key), cell, cell)
+
+  claim exact_distance(cell, Place.of(centre)) == distance_squared(decode(key), centre)
 
   point = decode(key)
-  gap_is_squared_closely(point.x, centre.x)
-  gap_is_squared_closely(point.y, centre.y)
-  gap_is_squared_closely(point.z, centre.z)
+  unfold place_of(key)
+  gap_is_squared_closely(point.x, cell.x, centre.x)
+  gap_is_squared_closely(point.y, cell.y, centre.y)
+  gap_is_squared_closely(point.z, cell.z, centre.z)
   sum_rounds_to_whole(
-    wide_gap(point.x, centre.x),
-    wide_gap(point.y, centre.y),
-    wide_gap(point.z, centre.z),
+    wide_gap(cell.x, centre.x),
+    wide_gap(cell.y, centre.y),
+    wide_gap(cell.z, centre.z),
     square(point.x - centre.x),
     square(point.y - centre.y),
     square(point.z - centre.z),
   )
-  unfold place_of(key)
   unfold distance_squared(point, centre)
 }
 
-spec fn wide_gap(a: Coordinate, b: Coordinate) -> F64 { F64(F32(a)) - F64(F32(b)) }
+spec fn wide_gap(x: F32, b: Coordinate) -> F64 { F64(x) - F64(F32(b)) }
 
 spec fn is_root_of(gap: F64, n: Int) -> Bool {
   0 <= n <= 1 << 42 and gap.abs() <= 3e6 and (gap * gap - F64(n)).abs() <= 0.03
 }
 
-proof fn gap_is_squared_closely(a: Coordinate, b: Coordinate) {
-  claim is_root_of(wide_gap(a, b), square(a - b))
+proof fn gap_is_squared_closely(a: Coordinate, x: F32, b: Coordinate) {
+  require x <= F32(a) <= x
+
+  claim is_root_of(wide_gap(x, b), square(a - b))
 
   float_is_exact(a, exact_floats)
   float_is_exact(b, exact_floats)
-  wide_gap_is_close(a, b, F32(a), F32(b))
-  close_squares(wide_gap(a, b), a - b)
+  prove F64(x) == F64(F32(a))
+  wide_gap_is_close(a, b, x, F32(b))
+  close_squares(wide_gap(x, b), a - b)
 }
 
 proof fn wide_gap_is_close(a: Coordinate, b: Coordinate, x: F32, y: F32) {

@@ -1,0 +1,225 @@
+// What a neighbour search knows as it goes.
+
+part of morton
+
+import masks
+
+// A search and its buffer at some earlier time.
+spec data Progress { search: Search, best: List<Neighbour> }
+
+spec fn Progress.keeps(self, neighbour: Neighbour) -> Bool { @search.keeps(@best, neighbour) }
+
+spec fn Search.keeps(self, best: [Neighbour], neighbour: Neighbour) -> Bool {
+  any i in 0..min(@count, best.size) { best[i] == neighbour }
+}
+
+// Whether the best so far are in order and within the limit, which a full buffer brings down to
+// them.
+spec fn Search.is_ranking(self, best: [Neighbour]) -> Bool {
+  0 < best.size
+    and @count <= best.size
+    and are_nearest_first(best[..@count])
+    and (every i in 0..@count {
+      best[i].id != @skipped and 0 <= best[i].distance_squared < @limit
+    })
+    and (@count < best.size or @limit == best[@count - 1].distance_squared + 1)
+}
+
+// Whether offering this point would change nothing.
+spec fn Search.is_past(self, best: [Neighbour], neighbour: Neighbour) -> Bool {
+  neighbour.id == @skipped
+    or neighbour.distance_squared >= @limit
+    or @keeps(best, neighbour)
+    or (0 < @count == best.size and is_nearer(best[@count - 1], neighbour))
+}
+
+spec fn Search.is_later_than(self, was: Search, best: [Neighbour]) -> Bool {
+  @point == was.point
+    and @skipped == was.skipped
+    and @floor == was.floor
+    and was.count <= @count
+    and @limit <= was.limit
+    and (@limit == was.limit or @count == best.size)
+}
+
+// Whether the best so far are real points, and all that are below the floor have been dealt with.
+spec fn Index.is_sound(self, search: Search, best: [Neighbour]) -> Bool {
+  search.is_ranking(best)
+    and (every i in 0..search.count { @has_neighbour(search.point, best[i]) })
+    and every at in 0..@ids.size {
+      if @seen(search.point, at).distance_squared < search.floor {
+        search.is_past(best, @seen(search.point, at))
+      }
+    }
+}
+
+spec fn Index.are_past(self, search: Search, best: [Neighbour], from: Int, to: Int) -> Bool {
+  every at in from..to { search.is_past(best, @seen(search.point, at)) }
+}
+
+// Whether scanning these positions would offer no point that the search already has.
+spec fn Index.may_scan(self, search: Search, best: [Neighbour], from: Int, to: Int) -> Bool {
+  @is_sound(search, best) and every at in from..to {
+    if search.keeps(best, @seen(search.point, at)) {
+      @seen(search.point, at).distance_squared < search.floor
+    }
+  }
+}
+
+// Whether the search has lost no ground since then.
+spec fn Index.follows(self, search: Search, best: [Neighbour], was: Progress) -> Bool {
+  @is_sound(search, best)
+    and best.size == was.best.size
+    and search.is_later_than(was.search, best)
+    and every at in 0..@ids.size {
+      if was.search.is_past(was.best, @seen(search.point, at)) {
+        search.is_past(best, @seen(search.point, at))
+      }
+    }
+}
+
+spec fn Index.keeps_none_new(
+  self,
+  search: Search,
+  best: [Neighbour],
+  was: Progress,
+  from: Int,
+  to: Int,
+) -> Bool {
+  every at in from..to {
+    if search.keeps(best, @seen(search.point, at)) { was.keeps(@seen(search.point, at)) }
+  }
+}
+
+// Whether it has since dealt with the positions in `from..to`, and taken no point from elsewhere.
+spec fn Index.has_scanned(
+  self,
+  search: Search,
+  best: [Neighbour],
+  was: Progress,
+  from: Int,
+  to: Int,
+) -> Bool {
+  @follows(search, best, was)
+    and @are_past(search, best, from, to)
+    and @keeps_none_new(search, best, was, 0, from)
+    and @keeps_none_new(search, best, was, to, @ids.size)
+}
+
+spec fn has_had_turn(rank: u32, sorted: Ranks, turn: Int) -> Bool {
+  turn >= lanes or (turn >= 0 and rank < sorted[turn])
+}
+
+spec fn are_ranks_of(ranks: Ranks, distances: Row) -> Bool {
+  every k in 0..lanes {
+    0.0 <= distances[k] <= most_to_nowhere and ranks[k] == rank_of(distances[k], k)
+  }
+}
+
+// Going through the sorted ranks visits each lane once.
+proof fn lanes_take_turns(distances: Row, ranks: Ranks, sorted: Ranks) {
+  require are_ranks_of(ranks, distances), is_reordering(sorted, ranks), is_in_order(sorted)
+
+  claim every k in 0..lanes { tag_of(ranks[k]) == k and ranks[k] <= most_far_rank }
+  claim every turn in 0..lanes {
+    tag_of(sorted[turn]) < lanes and ranks[tag_of(sorted[turn])] == sorted[turn]
+  }
+
+  claim every turn in 0..lanes {
+    every k in 0..lanes {
+      has_had_turn(ranks[k], sorted, turn + 1)
+        == (has_had_turn(ranks[k], sorted, turn) or k == tag_of(sorted[turn]))
+    }
+  }
+
+  claim every k in 0..lanes { ranks[k] >= sorted[0] }
+  claim are_distinct(sorted)
+
+  prove every k in 0..lanes { tag_of(ranks[k]) == k and ranks[k] <= most_far_rank } by {
+    rank_stands_for(distances[k], k)
+  }
+
+  prove are_distinct(ranks)
+}
+
+// No search reaches an empty lane.
+proof fn rank_is_in_reach(index: Index, number: Int, distances: Row, rank: u32, search: Search) {
+  require 0 <= number < index.tree.nodes.size, tag_of(rank) < lanes
+  require rank == rank_of(distances[tag_of(rank)], tag_of(rank))
+  require index.tree.is_distance_to_child(
+    number,
+    tag_of(rank),
+    search.centre,
+    distances[tag_of(rank)],
+  )
+
+  claim distance_below(rank) > search.reach() or tag_of(rank) < index.tree.nodes[number].width()
+
+  rank_stands_for(distances[tag_of(rank)], tag_of(rank))
+  higher_rank_is_no_nearer(rank, rank)
+}
+
+proof fn child_is_out_of_reach(
+  index: Index,
+  number: Int,
+  k: masks.Lane16,
+  distance: F32,
+  rank: u32,
+  search: Search,
+  best: [Neighbour],
+) {
+  require 0 <= number < index.tree.nodes.size, k < index.tree.nodes[number].width()
+  require index.tree.is_distance_to_child(number, k, search.centre, distance)
+  require rank <= rank_of(distance, k), distance_below(rank) > search.reach()
+
+  spec edges = index.tree.nodes[number].edges
+
+  claim index.are_past(search, best, edges[k], edges[k + 1])
+
+  rank_stands_for(distance, k)
+  higher_rank_is_no_nearer(rank, rank_of(distance, k))
+  prove distance > search.reach()
+  prove every at in edges[k]..edges[k + 1] {
+    index.seen(search.point, at).distance_squared >= search.limit
+  } by {
+    rough_is_within_margin(index.keys[at], search.point, search.limit)
+  }
+}
+
+proof fn children_make_up_node(index: Index, number: Int, search: Search, best: [Neighbour]) {
+  require 0 <= number < index.tree.nodes.size
+
+  spec node = index.tree.nodes[number]
+
+  require every k in 0..node.width() {
+    index.are_past(search, best, node.edges[k], node.edges[k + 1])
+  }
+
+  claim index.are_past(search, best, node.start, node.end())
+
+  node_is_sound(index.tree, number)
+  prove every at in node.start..node.end() {
+    search.is_past(best, index.seen(search.point, at))
+  } by {
+    k = node.child_at(at)
+    prove index.are_past(search, best, node.edges[k], node.edges[k + 1])
+  }
+}
+
+spec fn Node.is_all_in(self, k: Int, cell: Place) -> Bool {
+  0 <= k < lanes and @low.at(k) == cell and @high.at(k) == cell
+}
+
+proof fn one_key_for_each_cell(a: Key, b: Key, cell: Place) {
+  require is_inside(place_of(a), cell, cell), is_inside(place_of(b), cell, cell)
+
+  claim a == b
+
+  (p, q) = (decode(a), decode(b))
+  unfold place_of(a)
+  unfold place_of(b)
+  floats_keep_order(p.x, q.x, p.x)
+  floats_keep_order(p.y, q.y, p.y)
+  floats_keep_order(p.z, q.z, p.z)
+  prove p == q
+}
