@@ -28,6 +28,7 @@ part proofs/in_box
 part proofs/distances
 part proofs/ranks
 part proofs/nearest
+part proofs/listing
 
 // Three coordinates of 21 bits are the most that fit in a 64-bit key.
 pub const max_coordinate = (1 << 21) - 1

@@ -4,6 +4,8 @@
 
 part of morton
 
+import masks
+
 // A rank's tag has to tell apart every point of these runs.
 const most_runs = tag_count / lanes
 const most_nodes = 24
@@ -98,30 +100,142 @@ inline fn Tree.list_runs(
   reach: F32,
   edit runs: Numbers<most_runs>,
 ) -> Bool {
-  runs.add_bits(home * lanes, lanes_within(@distances(home, centre), reach))
+  spec ball = Ball { centre, reach }
+
+  proved require home < @bottom_count, @can_list(ball), runs.count == 0
+
+  claim if result {
+    runs.count <= most_runs and @covers(ball, runs.list(), [], 0, @keys.size)
+  }
+
+  claim never panics
+  claim terminates
+
+  near = @children_in_reach(home, centre, reach)
+  runs.add_bits(home * lanes, near)
+  proof runs_cover_node(self, ball, home, near, runs.list())
 
   var others = Numbers<most_nodes> {}, inner = home
   while inner != @root() {
+    invariant inner < @nodes.size
+    invariant @covers(ball, runs.list(), others.list(), @nodes[inner].start, @nodes[inner].end())
+    decreases @nodes.size - inner
+
     if others.is_overfull() { return false }
-    outer = @nodes[@nodes[inner].parent]
-    near = lanes_within(@distances(@nodes[inner].parent, centre), reach)
-    others.add_bits(outer.first_child, near & ~(u64(1) << (inner - outer.first_child)))
-    inner = @nodes[inner].parent
+    inner = @climb(inner, centre, reach, proof_only(runs.list()), edit others)
   }
 
   var next = 0
   while next < others.count {
-    if others.is_overfull() or runs.is_overfull() { return false }
-    number = others.items[next]
-    near = lanes_within(@distances(number, centre), reach)
-    if number < @bottom_count {
-      runs.add_bits(number * lanes, near)
-    } else {
-      others.add_bits(@nodes[number].first_child, near)
-    }
+    invariant 0 <= next <= others.count
+    invariant @covers(ball, runs.list(), others.list()[next..], 0, @keys.size)
+    decreases most_nodes + lanes - next
 
+    if others.is_overfull() or runs.is_overfull() { return false }
+    @open(next, centre, reach, edit others, edit runs)
     next += 1
   }
 
   not runs.is_overfull()
+}
+
+// Lists a node's siblings that are in reach, and returns its parent.
+inline fn Tree.climb(
+  self,
+  inner: Size,
+  centre: Place,
+  reach: F32,
+  runs: ProofOnly<List<Int>>,
+  edit others: Numbers<most_nodes>,
+) -> Size {
+  spec ball = Ball { centre, reach }
+
+  proved require inner < @nodes.size - 1, @can_list(ball), others.count <= most_nodes
+  proved require @covers(ball, runs, others.list(), @nodes[inner].start, @nodes[inner].end())
+
+  claim inner < result < @nodes.size
+  claim @covers(ball, runs, others.list(), @nodes[result].start, @nodes[result].end())
+  claim never panics
+
+  outer = @nodes[inner].parent
+  proof {
+    node_is_sound(self, inner)
+    node_is_sound(self, outer)
+  }
+
+  first_child = @nodes[outer].first_child
+  near = @children_in_reach(outer, centre, reach)
+  siblings = without_bit(near, inner - first_child)
+  others.add_bits(first_child, siblings)
+  proof siblings_cover_parent(
+    self,
+    ball,
+    inner,
+    near,
+    siblings,
+    runs,
+    others.list(),
+    old others.count,
+  )
+  outer
+}
+
+// Lists the children that are in reach of the node that's `next` among the others.
+inline fn Tree.open(
+  self,
+  next: Size,
+  centre: Place,
+  reach: F32,
+  edit others: Numbers<most_nodes>,
+  edit runs: Numbers<most_runs>,
+) {
+  spec ball = Ball { centre, reach }
+
+  proved require next < others.count <= most_nodes, runs.count <= most_runs, @can_list(ball)
+  proved require @covers(ball, runs.list(), others.list()[next..], 0, @keys.size)
+
+  claim next < others.count and @covers(ball, runs.list(), others.list()[next + 1..], 0, @keys.size)
+  claim never panics
+
+  spec (listed, waiting) = (runs.list(), others.list()[next..])
+  prove others.items[next] == waiting[0]
+  number = others.items[next]
+  near = @children_in_reach(number, centre, reach)
+  if number < @bottom_count {
+    runs.add_bits(number * lanes, near)
+    spec added = runs.list()[listed.size..]
+    proof {
+      runs_cover_node(self, ball, number, near, added)
+      replacing_keeps_cover(self, ball, listed, waiting, added, [])
+    }
+
+    prove runs.list() == listed + added and others.list()[next + 1..] == waiting[1..] + []
+  } else {
+    others.add_bits(@nodes[number].first_child, near)
+    spec added = others.list()[old others.count..]
+    proof {
+      children_cover_node(self, ball, number, near, added)
+      replacing_keeps_cover(self, ball, listed, waiting, [], added)
+    }
+
+    prove runs.list() == listed + [] and others.list()[next + 1..] == waiting[1..] + added
+  }
+}
+
+inline fn Tree.children_in_reach(self, number: Size, centre: Place, reach: F32) -> u64 {
+  proved require number < @nodes.size, @can_list(Ball { centre, reach })
+
+  claim @marks_children(Ball { centre, reach }, number, result)
+  claim never panics
+
+  distances = @distances(number, centre)
+  proof node_is_sound(self, number)
+  prove every k in 0..lanes { @is_distance_to_child(number, k, centre, distances[k]) }
+  lanes_within(distances, reach)
+}
+
+inline fn without_bit(mask: u64, bit: masks.Lane16) -> u64 {
+  claim every k in 0..64 { has_bit(result, k) == (k != bit and has_bit(mask, k)) }
+
+  mask & ~(u64(1) << bit)
 }

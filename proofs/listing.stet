@@ -1,0 +1,222 @@
+// Why the first box's list of runs has every point that's in reach, and none twice.
+
+part of morton
+
+// The points whose rough distance from the centre is at most `reach`.
+spec data Ball { centre: Place, reach: F32 }
+
+spec fn Tree.can_list(self, ball: Ball) -> Bool {
+  @is_fitted() and is_place(ball.centre) and ball.reach < least_to_nowhere
+}
+
+spec fn Tree.is_in(self, ball: Ball, at: Int) -> Bool {
+  0 <= at < @keys.size and rough(place_of(@keys[at]), ball.centre) <= ball.reach
+}
+
+spec fn Tree.node_start(self, number: Int) -> Int {
+  if 0 <= number < @nodes.size { @nodes[number].start } else { 0 }
+}
+
+spec fn Tree.node_end(self, number: Int) -> Int {
+  if 0 <= number < @nodes.size { @nodes[number].end() } else { 0 }
+}
+
+// Whether these runs and nodes lie in `from..to` without overlapping, and have all of the ball's
+// points that are there.
+spec fn Tree.covers(self, ball: Ball, runs: [Int], nodes: [Int], from: Int, to: Int) -> Bool {
+  (every run in runs {
+    @is_run(run) and from <= @run_start(run) and @run_end(run) <= to
+  })
+    and (every n in nodes {
+      0 <= n < @nodes.size and from <= @node_start(n) and @node_end(n) <= to
+    })
+    and (every j in 0..runs.size {
+      every i in 0..j {
+        @run_end(runs[i]) <= @run_start(runs[j]) or @run_end(runs[j]) <= @run_start(runs[i])
+      }
+    })
+    and (every j in 0..nodes.size {
+      every i in 0..j {
+        @node_end(nodes[i]) <= @node_start(nodes[j]) or @node_end(nodes[j]) <= @node_start(nodes[i])
+      }
+    })
+    and (every run in runs {
+      every n in nodes {
+        @run_end(run) <= @node_start(n) or @node_end(n) <= @run_start(run)
+      }
+    })
+    and every at in from..to {
+      if @is_in(ball, at) { @runs_have(runs, at) or @nodes_have(nodes, at) }
+    }
+}
+
+spec fn Tree.runs_have(self, runs: [Int], at: Int) -> Bool {
+  any run in runs { @run_start(run) <= at < @run_end(run) }
+}
+
+spec fn Tree.nodes_have(self, nodes: [Int], at: Int) -> Bool {
+  any n in nodes { @node_start(n) <= at < @node_end(n) }
+}
+
+// Whether the mask has only children of this node, and each that has a point of the ball.
+spec fn Tree.marks_children(self, ball: Ball, number: Int, mask: u64) -> Bool {
+  if not 0 <= number < @nodes.size { return false }
+  node = @nodes[number]
+  (every k in 0..64 {
+    if has_bit(mask, k) { k < node.width() }
+  })
+    and every k in 0..node.width() {
+      every at in node.edges[k]..node.edges[k + 1] {
+        if @is_in(ball, at) { has_bit(mask, k) }
+      }
+    }
+}
+
+proof fn runs_cover_node(tree: Tree, ball: Ball, number: Int, near: u64, runs: [Int]) {
+  require 0 <= number < tree.bottom_count, tree.marks_children(ball, number, near)
+  require lists_bits(runs, number * lanes, near)
+
+  spec node = tree.nodes[number]
+
+  claim tree.covers(ball, runs, [], node.start, node.end())
+
+  node_is_sound(tree, number)
+  prove every run in runs {
+    0 <= run - number * lanes < node.width()
+      and tree.is_run(run)
+      and tree.run_start(run) == node.edges[run - number * lanes]
+      and tree.run_end(run) == node.edges[run - number * lanes + 1]
+  }
+
+  prove every at in node.start..node.end() {
+    if tree.is_in(ball, at) { tree.runs_have(runs, at) }
+  } by {
+    k = node.child_at(at)
+    prove has_bit(near, k) and runs.has(number * lanes + k)
+  }
+}
+
+// The children in the mask are disjoint parts of their parent.
+proof fn children_lie_in_node(tree: Tree, number: Int, mask: u64, children: [Int]) {
+  require tree.bottom_count <= number < tree.nodes.size
+
+  spec node = tree.nodes[number]
+
+  require lists_bits(children, node.first_child, mask)
+  require every k in 0..64 {
+    if has_bit(mask, k) { k < node.width() }
+  }
+
+  claim every n in children {
+    0 <= n - node.first_child < node.width()
+      and n < tree.nodes.size
+      and tree.node_start(n) == node.edges[n - node.first_child]
+      and tree.node_end(n) == node.edges[n - node.first_child + 1]
+      and node.start <= tree.node_start(n)
+      and tree.node_end(n) <= node.end()
+  }
+
+  claim every j in 0..children.size {
+    every i in 0..j { tree.node_end(children[i]) <= tree.node_start(children[j]) }
+  }
+
+  node_is_sound(tree, number)
+}
+
+proof fn children_cover_node(tree: Tree, ball: Ball, number: Int, near: u64, children: [Int]) {
+  require tree.bottom_count <= number < tree.nodes.size, tree.marks_children(ball, number, near)
+
+  spec node = tree.nodes[number]
+
+  require lists_bits(children, node.first_child, near)
+
+  claim tree.covers(ball, [], children, node.start, node.end())
+
+  node_is_sound(tree, number)
+  children_lie_in_node(tree, number, near, children)
+  prove every at in node.start..node.end() {
+    if tree.is_in(ball, at) { tree.nodes_have(children, at) }
+  } by {
+    k = node.child_at(at)
+    prove has_bit(near, k) and children.has(node.first_child + k)
+  }
+}
+
+proof fn siblings_cover_parent(
+  tree: Tree,
+  ball: Ball,
+  inner: Int,
+  near: u64,
+  siblings: u64,
+  runs: [Int],
+  nodes: [Int],
+  count: Int,
+) {
+  require 0 <= inner < tree.nodes.size - 1, 0 <= count <= nodes.size
+
+  spec outer = tree.nodes[inner].parent
+
+  require tree.marks_children(ball, outer, near)
+
+  spec parent = tree.nodes[outer]
+  spec lane = inner - parent.first_child
+
+  require every k in 0..64 { has_bit(siblings, k) == (k != lane and has_bit(near, k)) }
+  require lists_bits(nodes[count..], parent.first_child, siblings)
+  require tree.covers(ball, runs, nodes[..count], tree.nodes[inner].start, tree.nodes[inner].end())
+
+  claim tree.covers(ball, runs, nodes, parent.start, parent.end())
+
+  node_is_sound(tree, inner)
+  node_is_sound(tree, outer)
+  (from, to, added) = (tree.nodes[inner].start, tree.nodes[inner].end(), nodes[count..])
+  prove from == parent.edges[lane] and to == parent.edges[lane + 1]
+  prove parent.start <= from and to <= parent.end()
+  children_lie_in_node(tree, outer, siblings, added)
+  prove every n in added { tree.node_end(n) <= from or to <= tree.node_start(n) }
+  prove every at in parent.start..parent.end() {
+    if tree.is_in(ball, at) and not from <= at < to { tree.nodes_have(added, at) }
+  } by {
+    k = parent.child_at(at)
+    prove has_bit(siblings, k) and added.has(parent.first_child + k)
+  }
+
+  prove every at in parent.start..parent.end() {
+    if tree.nodes_have(added, at) or tree.nodes_have(nodes[..count], at) {
+      tree.nodes_have(nodes, at)
+    }
+  }
+}
+
+// The first of the waiting nodes can be replaced by runs and nodes that cover it.
+proof fn replacing_keeps_cover(
+  tree: Tree,
+  ball: Ball,
+  runs: [Int],
+  waiting: [Int],
+  new_runs: [Int],
+  new_nodes: [Int],
+) {
+  require waiting.size > 0, tree.covers(ball, runs, waiting, 0, tree.keys.size)
+  require tree.covers(
+    ball,
+    new_runs,
+    new_nodes,
+    tree.node_start(waiting[0]),
+    tree.node_end(waiting[0]),
+  )
+
+  claim tree.covers(ball, runs + new_runs, waiting[1..] + new_nodes, 0, tree.keys.size)
+
+  prove every at in 0..tree.keys.size {
+    if tree.runs_have(runs, at) or tree.runs_have(new_runs, at) {
+      tree.runs_have(runs + new_runs, at)
+    }
+  }
+
+  prove every at in 0..tree.keys.size {
+    if tree.nodes_have(waiting[1..], at) or tree.nodes_have(new_nodes, at) {
+      tree.nodes_have(waiting[1..] + new_nodes, at)
+    }
+  }
+}
