@@ -29,6 +29,7 @@ part proofs/distances
 part proofs/ranks
 part proofs/nearest
 part proofs/listing
+part proofs/first_box
 
 // Three coordinates of 21 bits are the most that fit in a 64-bit key.
 pub const max_coordinate = (1 << 21) - 1

@@ -41,6 +41,24 @@ pub spec fn are_nearest_first(found: [Neighbour]) -> Bool {
   }
 }
 
+// How many points there are, apart from `except`.
+pub spec fn Index.count_except(self, except: Size?) -> Int {
+  if except is some(id) and id < @ids.size { @ids.size - 1 } else { @ids.size }
+}
+
+// Whether these are points of the index at their true distances, nearest first and without
+// `except`, and every other point comes after them all.
+pub spec fn Index.are_nearest(self, found: [Neighbour], centre: Point, except: Size?) -> Bool {
+  are_nearest_first(found)
+    and (every neighbour in found { @has_neighbour(centre, neighbour) and except != neighbour.id })
+    and every at in 0..@ids.size {
+      other = @seen(centre, at)
+      except == other.id
+        or found.has(other)
+        or every neighbour in found { is_nearer(neighbour, other) }
+    }
+}
+
 // Fills `found` with the points nearest to `centre`, nearest first, and returns how many there are.
 // That's fewer than `found.size` only if the index runs out, and then the rest are left alone. Of
 // two points at the same distance, the lower id comes first. To leave out the bird that's asking,
@@ -51,8 +69,12 @@ pub simd fn Index.nearest(
   edit found: [Neighbour],
   except: Size? = none,
 ) -> Size {
-  claim result <= found.size
+  claim result == min(found.size, @count_except(except))
+  claim @are_nearest(found[..result], centre, except)
+  claim found[result..] == (old found)[result..]
   claim never allocates
+  claim never panics except ["deep recursion"]
+  claim terminates
 
   skipped = except else @ids.size
   wanted = min(found.size, @ids.size - Int(skipped < @ids.size))
@@ -61,21 +83,42 @@ pub simd fn Index.nearest(
   var search = Search { centre: Place.of(centre), point: proof_only(centre), skipped }
   home = @tree.run_with(min(encode(centre), @keys[@keys.size - 1]))
   needed = wanted + Int(skipped < @ids.size)
-  if needed <= lanes and @search_first_box(home, needed, edit search, edit found[..wanted]) {
-    return wanted
+  if needed > lanes or not @search_first_box(home, needed, edit search, edit found[..wanted]) {
+    (search.count, search.limit) = (0, 0)
+    @widen(@first_radius(home, search.centre, needed), edit search, edit found[..wanted])
   }
 
-  var radius = @first_radius(home, search.centre, needed)
-  while search.count < wanted {
+  proof done_means_nearest(self, search, found[..wanted], except)
+  wanted
+}
+
+// Searches ever wider boxes, until one fills the buffer.
+inline fn Index.widen(self, first_radius: Size, edit search: Search, edit best: [Neighbour]) {
+  proved require first_radius <= 2 * max_coordinate, search.is_new()
+  proved require 0 < best.size <= @ids.size - Int(search.skipped < @ids.size)
+
+  claim search.point == old search.point and search.skipped == old search.skipped
+  claim @is_done(search, best)
+  claim never panics except ["deep recursion"]
+  claim terminates
+
+  var radius = first_radius
+  while search.count < best.size {
+    invariant search.point == old search.point and search.skipped == old search.skipped
+    invariant @is_sound(search, best) and @are_past(search, best, 0, @ids.size)
+    invariant 0 <= radius <= 1 << 23 and search.limit <= (radius + 1) * (radius + 1)
+      or (search.count == best.size and 0 <= radius <= 1 << 24)
+    decreases (1 << 24) - radius
+
     // Anything beyond the box is at least radius + 1 away. So only points that are nearer than that
     // are taken, and once there are enough of them, no closer one can be left.
     search.floor = search.limit
     search.limit = min((radius + 1) * (radius + 1), past_every_distance)
-    @scan_node(@tree.root(), edit search, edit found[..wanted])
+    @scan_node(@tree.root(), edit search, edit best)
+    proof whole_world_is_enough(self, search, best)
+    prove search.count == best.size or radius < 1 << 22
     radius += radius / 2 + 1
   }
-
-  wanted
 }
 
 // One query's progress. The first `count` neighbours are the best so far. A point is only
@@ -96,6 +139,11 @@ inline fn Search.reach(self) -> F32 { F32(@limit) * rounding_margin }
 // Guesses the radius that holds the needed points, from one that holds up to 8 of them. A bad guess
 // only costs time.
 inline fn Index.first_radius(self, home: Run, centre: Place, needed: Size) -> Size {
+  proved require 1 <= needed <= @ids.size, @tree.is_run(home), is_place(centre)
+
+  claim result <= 2 * max_coordinate
+  claim never panics
+
   known = min(needed, 8)
   radius = F64(@reach_along_curve(home, centre, known).sqrt())
   (radius * rough_cube_root(F64(needed) / F64(known))).to_int_clamped(0, 2 * max_coordinate)
@@ -344,7 +392,8 @@ inline fn Index.offer(
 ) {
   proved require 0 <= position < @ids.size, candidate == @seen(search.point, position)
   proved require @is_sound(search, best), not search.keeps(best, candidate)
-  proved require candidate.id != search.skipped, candidate.distance_squared < search.limit
+  proved require candidate.id != search.skipped
+  proved require candidate.distance_squared < search.limit or search.count == best.size
 
   claim @has_scanned(
     search,
@@ -362,7 +411,8 @@ inline fn Index.offer(
 
 inline fn Search.insert(edit self, candidate: Neighbour, edit best: [Neighbour]) {
   proved require @is_ranking(best), not @keeps(best, candidate)
-  proved require candidate.id != @skipped, 0 <= candidate.distance_squared < @limit
+  proved require candidate.id != @skipped, 0 <= candidate.distance_squared
+  proved require candidate.distance_squared < @limit or @count == best.size
 
   spec was = Progress { search: old self, best: old best }
 

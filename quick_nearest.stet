@@ -10,8 +10,8 @@ import masks
 const most_runs = tag_count / lanes
 const most_nodes = 24
 
-// Fills `best` and returns true, or changes nothing if the first box reaches too many runs. The
-// centre lies in run `home` of the curve. `needed` counts the skipped point too, if there is one.
+// Fills `best` and returns true, unless the first box reaches too many runs. The centre lies in run
+// `home` of the curve. `needed` counts the skipped point too, if there is one.
 inline fn Index.search_first_box(
   self,
   home: Run,
@@ -20,65 +20,316 @@ inline fn Index.search_first_box(
   edit best: [Neighbour],
 ) -> Bool {
   require 1 <= needed <= lanes
+  proved require needed <= @ids.size, @is_home(home, search.point), search.is_new(), best.size > 0
+
+  claim search.point == old search.point
+    and search.skipped == old search.skipped
+    and search.floor == 0
+  claim if result { @is_done(search, best) }
+  claim never panics
+  claim terminates
 
   reach = @reach_along_curve(home, search.centre, needed)
-  if reach < 1.0 {
-    // The centre's own cell has enough points, and its lowest ids start in the home run.
-    search.limit = 1
-    start = @tree.span_of(home).0
-    for from in start..min(start + 2 * lanes, @ids.size) by lanes {
-      @scan_points(from, lanes, edit search, edit best)
-    }
-
-    return true
-  }
+  if reach < 1.0 { return @search_own_cell(home, edit search, edit best) }
 
   var runs = Numbers<most_runs> {}
   if not @tree.list_runs(home / lanes, search.centre, reach, edit runs) { return false }
+  searched = @search_runs(runs.items[..runs.count], needed, reach, edit search, edit best)
 
-  // Each lane keeps the three lowest ranks that it's seen. A tag is a slot in `runs` and a lane.
-  var first = [last_rank; lanes], second = [last_rank; lanes], third = [last_rank; lanes]
-  var starts = [0; most_runs]
-  for slot in 0..runs.count {
-    (start, size) = @tree.span_of(runs.items[slot])
-    starts[slot] = start
-    @prefetch_ids(start)
-    ranks = ranks_of(@places.distances(start, search.centre), slot * lanes)
-    for k in 0..lanes {
-      rank = if i32(k) < i32(size) { ranks[k] } else { last_rank }
-      loser = max(first[k], rank)
-      first[k] = min(first[k], rank)
-      third[k] = min(third[k], max(second[k], loser))
-      second[k] = min(second[k], loser)
-    }
-  }
-
-  // Short runs only fill the first few lanes, so these may be fewer than are needed.
-  ranked = lowest_of_both(in_order(first), in_order(second))
-  cutoff = last_rival(min(ranked[needed - 1], reach.bits()))
-  rivals = count_within(ranked, cutoff)
-  if (rivals == lanes) | (ranks_within(third, cutoff) != 0) {
-    // Some rivals may not be in `ranked`, because they tied or fell in one lane.
-    search.limit = F32.from_bits(cutoff).to_int_clamped(0, past_every_distance) + 1
-    for run in runs.items[..runs.count] { @scan_run(run, edit search, edit best) }
-  } else {
-    search.limit = past_every_distance
-    for rank in ranked[..rivals] {
-      position = starts[tag_of(rank) / lanes] + tag_of(rank) % lanes
-      neighbour = @neighbour_at(position, search)
-      if neighbour.id != search.skipped {
-        @offer(neighbour, proof_only(position), edit search, edit best)
-      }
+  // The box was chosen to be wide enough. Testing that is quicker than proving it.
+  if search.count < best.size or F32(search.limit - 1) * rounding_margin > searched { return false }
+  prove every at in 0..@ids.size { search.is_past(best, @seen(search.point, at)) } by {
+    if @seen(search.point, at).distance_squared < search.limit {
+      rough_is_within_margin(@keys[at], search.point, search.limit - 1)
     }
   }
 
   true
 }
 
+// The centre's own cell has enough points, and its lowest ids start in the home run.
+inline fn Index.search_own_cell(
+  self,
+  home: Run,
+  edit search: Search,
+  edit best: [Neighbour],
+) -> Bool {
+  proved require @is_home(home, search.point), search.is_new(), best.size > 0
+
+  claim search.point == old search.point
+    and search.skipped == old search.skipped
+    and search.floor == 0
+  claim if result { @is_done(search, best) }
+  claim never panics
+  claim terminates
+
+  search.limit = 1
+  start = @tree.span_of(home).0
+  spec was = Progress { search, best }
+  for half in 0..2 {
+    spec end = min(start + half * lanes, @ids.size)
+
+    invariant @has_scanned(search, best, was, start, end)
+
+    from = start + half * lanes
+    if from < @ids.size { @scan_points(from, lanes, edit search, edit best) }
+  }
+
+  proof if search.count == best.size {
+    own_cell_is_enough(self, home, min(start + 2 * lanes, @ids.size), search, best)
+  }
+
+  search.count == best.size
+}
+
+// Offers the search the nearest points of these runs. Returns a rough distance within which it has
+// passed over none that it wants.
+inline fn Index.search_runs(
+  self,
+  runs: [Int],
+  needed: Size,
+  reach: F32,
+  edit search: Search,
+  edit best: [Neighbour],
+) -> F32 {
+  spec centre = old search.centre
+
+  proved require 1 <= needed <= lanes, is_reach(reach), search.is_new(), best.size > 0
+  proved require runs.size <= most_runs,
+    @tree.covers(Ball { centre, reach }, runs, [], 0, @keys.size)
+
+  claim search.point == old search.point
+    and search.skipped == old search.skipped
+    and search.floor == 0
+  claim @is_sound(search, best) and 0.0 <= result <= reach
+  claim every at in 0..@ids.size {
+    if rough(place_of(@keys[at]), centre) <= result {
+      search.is_past(best, @seen(search.point, at))
+    }
+  }
+
+  claim never panics
+  claim terminates
+
+  var starts = [0; most_runs]
+  podium = @rank_runs(runs, search.centre, edit starts)
+
+  // Short runs only fill the first few lanes, so these may be fewer than are needed.
+  ranked = podium.lowest()
+  lowest_needed = min(ranked[needed - 1], reach.bits())
+  proof past_last_rival(lowest_needed, 0)
+  cutoff = last_rival(lowest_needed)
+  rivals = count_within(ranked, cutoff)
+  if (rivals == lanes) | (ranks_within(podium.third, cutoff) != 0) {
+    // Some rivals may not be in `ranked`, because they tied or fell in one lane.
+    search.limit = F32.from_bits(cutoff).to_int_clamped(0, past_every_distance - 1) + 1
+    @scan_runs(runs, proof_only(reach), edit search, edit best)
+  } else {
+    search.limit = past_every_distance
+    prove every k in 0..lanes { podium.third[k] > cutoff }
+    proof rivals_are_points(
+      @tree,
+      Ball { centre, reach },
+      runs,
+      starts,
+      podium.rows,
+      ranked[..rivals],
+    )
+    @offer_rivals(ranked[..rivals], starts, edit search, edit best)
+    prove every at in 0..@ids.size {
+      if @tree.is_in(Ball { centre, reach }, at)
+          and rough(place_of(@keys[at]), centre) <= F32.from_bits(cutoff) {
+        any i in 0..rivals { position_of(ranked[i], starts) == at }
+      }
+    } by {
+      near_point_is_a_rival(@tree, centre, runs, starts, podium, ranked, lowest_needed, rivals, at)
+    }
+  }
+
+  lesser(reach, F32.from_bits(cutoff))
+}
+
+// Each lane keeps the three lowest ranks that it's seen. A tag is the number of a row, and a lane.
+type Podium {
+  first: Ranks = [last_rank; lanes],
+  second: Ranks = [last_rank; lanes],
+  third: Ranks = [last_rank; lanes],
+  rows: ProofOnly<List<Ranks>> = proof_only([]),
+}
+  claim every k in 0..lanes {
+    @first[k] <= @second[k] <= @third[k]
+      and (@first[k] < @second[k] or @first[k] == last_rank)
+      and is_from_lane(@first[k], @rows, k)
+      and is_from_lane(@second[k], @rows, k)
+  }
+  claim every n in 0..@rows.size {
+    every k in 0..lanes {
+      @rows[n][k] == @first[k] or @rows[n][k] == @second[k] or @rows[n][k] >= @third[k]
+    }
+  }
+
+inline fn Podium.enter(edit self, ranks: Ranks) {
+  proved require every k in 0..lanes {
+    ranks[k] == last_rank or tag_of(ranks[k]) == @rows.size * lanes + k
+  }
+
+  claim @rows == old @rows + [ranks]
+
+  var first = @first, second = @second, third = @third
+  for k in 0..lanes {
+    loser = max(@first[k], ranks[k])
+    first[k] = min(@first[k], ranks[k])
+    second[k] = min(@second[k], loser)
+    third[k] = min(@third[k], max(@second[k], loser))
+  }
+
+  (@first, @second, @third, @rows) = (first, second, third, proof_only(@rows + [ranks]))
+}
+
+// Returns the lowest sixteen of the lanes' first and second ranks, in order.
+inline fn Podium.lowest(self) -> Ranks {
+  claim @are_lowest(result)
+
+  prove are_distinct(@first) and are_distinct(@second) and are_apart(@first, @second)
+  lowest_of_both(in_order(@first), in_order(@second))
+}
+
+// Ranks every point of these runs, with a row for each run, and notes where the runs start.
+inline fn Index.rank_runs(
+  self,
+  runs: [Int],
+  centre: Place,
+  edit starts: [Int; most_runs],
+) -> Podium {
+  proved require runs.size <= most_runs, is_place(centre), every run in runs { @tree.is_run(run) }
+
+  claim @tree.are_rows_of(result.rows, runs, starts, centre)
+  claim never panics
+
+  var podium = Podium {}
+  for slot, run in runs {
+    invariant @tree.are_rows_of(podium.rows, runs[..slot], starts, centre)
+
+    (start, size) = @tree.span_of(run)
+    starts[slot] = start
+    @prefetch_ids(start)
+    podium.enter(@ranks_in_run(start, size, centre, slot))
+  }
+
+  podium
+}
+
+inline fn Index.ranks_in_run(self, start: Size, size: u16, centre: Place, slot: Size) -> Ranks {
+  proved require start + size <= @ids.size, size <= lanes, slot < most_runs, is_place(centre)
+
+  claim @tree.is_row_of(result, start, start + size, slot, centre)
+  claim every k in 0..lanes {
+    result[k] == last_rank or tag_of(result[k]) == slot * lanes + k
+  }
+
+  claim never panics
+
+  ranks = ranks_of(@places.distances(start, centre), slot * lanes)
+  prove every k in 0..Int(size) {
+    ranks[k] == @tree.rank_at(start + k, centre, slot * lanes + k)
+      and tag_of(ranks[k]) == slot * lanes + k
+  } by {
+    prove identical(@places.at(start + k), place_of(@keys[start + k]))
+    rank_of_point(@tree, start + k, centre, slot * lanes + k)
+  }
+
+  var kept = ranks
+  for k in 0..lanes {
+    kept[k] = if i32(k) < i32(size) { ranks[k] } else { last_rank }
+  }
+
+  kept
+}
+
+inline fn Index.scan_runs(
+  self,
+  runs: [Int],
+  reach: ProofOnly<F32>,
+  edit search: Search,
+  edit best: [Neighbour],
+) {
+  spec ball = Ball { centre: old search.centre, reach }
+
+  proved require @tree.covers(ball, runs, [], 0, @keys.size),
+    @is_sound(search, best),
+    search.count == 0
+
+  spec was = Progress { search: old search, best: old best }
+
+  claim @follows(search, best, was)
+  claim every at in 0..@ids.size {
+    if @tree.is_in(ball, at) { search.is_past(best, @seen(search.point, at)) }
+  }
+
+  claim never panics
+  claim terminates
+
+  for slot, run in runs {
+    invariant @follows(search, best, was)
+    invariant every i in 0..slot {
+      @are_past(search, best, @tree.run_start(runs[i]), @tree.run_end(runs[i]))
+    }
+
+    invariant every i in slot..runs.size {
+      @keeps_none_new(search, best, was, @tree.run_start(runs[i]), @tree.run_end(runs[i]))
+    }
+
+    @scan_run(run, edit search, edit best)
+  }
+}
+
+inline fn Index.offer_rivals(
+  self,
+  rivals: [u32],
+  starts: [Int; most_runs],
+  edit search: Search,
+  edit best: [Neighbour],
+) {
+  proved require are_different_points(rivals, starts, @ids.size)
+  proved require @is_sound(search, best), search.count == 0, search.limit == past_every_distance
+
+  spec was = Progress { search: old search, best: old best }
+
+  claim @follows(search, best, was)
+  claim every rank in rivals {
+    search.is_past(best, @seen(search.point, position_of(rank, starts)))
+  }
+
+  claim never panics
+  claim terminates
+
+  for turn, rank in rivals {
+    invariant @follows(search, best, was)
+    invariant every i in 0..turn {
+      search.is_past(best, @seen(search.point, position_of(rivals[i], starts)))
+    }
+
+    invariant every i in turn..rivals.size {
+      not search.keeps(best, @seen(search.point, position_of(rivals[i], starts)))
+    }
+
+    position = starts[tag_of(rank) / lanes] + tag_of(rank) % lanes
+    prove position == position_of(rank, starts)
+    neighbour = @neighbour_at(position, search)
+    if neighbour.id != search.skipped {
+      @offer(neighbour, proof_only(position), edit search, edit best)
+    }
+  }
+}
+
 // Returns a rough squared distance that's sure to take in `needed` points, going by the 48 that are
 // next to the centre on the curve.
 inline fn Index.reach_along_curve(self, home: Run, centre: Place, needed: Size) -> F32 {
   require 1 <= needed <= lanes
+  proved require needed <= @ids.size, @tree.is_run(home), is_place(centre)
+
+  claim is_reach(result)
+  claim never panics
 
   (start, size) = @tree.span_of(home)
   from = max(min(start + size / 2 - 24, @ids.size - 48), 0)
@@ -87,7 +338,22 @@ inline fn Index.reach_along_curve(self, home: Run, centre: Place, needed: Size) 
   ahead = @places.distances(from + 32, centre)
   var nearest = [F32(0); lanes]
   for k in 0..lanes { nearest[k] = lesser(lesser(behind[k], ahead[k]), level[k]) }
-  F32.from_bits(last_rival(in_order(ranks_of(nearest))[needed - 1]))
+  prove every k in 0..lanes {
+    0.0 <= nearest[k] <= most_to_nowhere and (k >= needed or nearest[k] <= most_rough)
+  } by {
+    rough_ranges(@places.at(from + k), centre)
+    rough_ranges(@places.at(from + 16 + k), centre)
+    rough_ranges(@places.at(from + 32 + k), centre)
+  }
+
+  ranks = ranks_of(nearest)
+  sorted = in_order(ranks)
+  proof {
+    enough_are_near(nearest, ranks, sorted, needed)
+    past_last_rival(sorted[needed - 1], 0)
+  }
+
+  F32.from_bits(last_rival(sorted[needed - 1]))
 }
 
 // Lists the runs that are in reach, and returns false if there are too many. It widens from the

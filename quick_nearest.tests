@@ -1,3 +1,5 @@
+import random
+
 // The first box gives up if either of its lists fills. These trees are over one crowded cell, so
 // every node is full and everything is in reach.
 
@@ -31,4 +33,25 @@ test "a search from the middle of a shell is right, though its first box reaches
   points = shell(1500, radius: 100_000.0)
   expect Index.new(points).nearest_list(shell_centre, 7)
     == plain_nearest(points, shell_centre, 7, none)
+}
+
+test "the first box is wide enough, unless it reaches too many runs" (
+  seed: u32,
+  size: u8,
+  wanted: u8,
+) {
+  // If it weren't, the search would go on to widen it, and only be slower.
+  var rng = random.new(seed)
+  (points, count) = (mixed_flock(lanes + Int(size) / 3, edit rng), 1 + wanted % (lanes - 1))
+  index = Index.new(points)
+  for id, point in points {
+    var search = Search { centre: Place.of(point), point: proof_only(point), skipped: id }
+    var found = List.filled(count, Neighbour {})
+    expect index.search_first_box(
+      index.tree.run_with(encode(point)),
+      count + 1,
+      edit search,
+      edit found,
+    )
+  }
 }

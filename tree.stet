@@ -16,7 +16,7 @@ type Run = Size
 // The first `bottom_count` nodes have runs as their children, and the root is last. A tree over no
 // points has no nodes.
 type Tree { nodes: List<Node>, bottom_count: Size, keys: ProofOnly<List<Key>> }
-  claim is_tree(@nodes, @bottom_count, @keys)
+  claim is_tree(@nodes, @bottom_count, @keys) and @keys.size <= 1 << 56
 
 // Lane k has the lowest and highest coordinates of child k's points, and the last of their keys.
 // The fields add up to nine cache lines.

@@ -106,6 +106,44 @@ spec fn Index.has_scanned(
     and @keeps_none_new(search, best, was, to, @ids.size)
 }
 
+spec fn Search.is_new(self) -> Bool { @count == 0 and @floor == 0 and @limit == 0 }
+
+spec fn Index.is_done(self, search: Search, best: [Neighbour]) -> Bool {
+  @is_sound(search, best) and search.count == best.size and @are_past(search, best, 0, @ids.size)
+}
+
+proof fn done_means_nearest(index: Index, search: Search, best: [Neighbour], except: Size?) {
+  require index.is_done(search, best), search.skipped == (except else index.ids.size)
+
+  claim index.are_nearest(best, search.point, except)
+
+  prove every at in 0..index.ids.size {
+    other = index.seen(search.point, at)
+    except == other.id or best.has(other) or is_nearer(best[best.size - 1], other)
+  } by {
+    prove search.is_past(best, index.seen(search.point, at))
+  }
+}
+
+// This is why the widening ends: a box that has the whole world leaves no point out.
+proof fn whole_world_is_enough(index: Index, search: Search, best: [Neighbour]) {
+  require index.is_sound(search, best), index.are_past(search, best, 0, index.ids.size)
+  require best.size <= index.ids.size - Int(search.skipped < index.ids.size)
+
+  claim search.count == best.size or search.limit < past_every_distance
+
+  if search.count < best.size and search.limit == past_every_distance {
+    kept = best[..search.count].map(neighbour => Int(neighbour.id))
+    known = if search.skipped < index.ids.size { kept + [Int(search.skipped)] } else { kept }
+    prove every at in 0..index.ids.size { known.has(index.ids[at]) } by {
+      prove search.is_past(best, index.seen(search.point, at))
+      prove index.ids[at] == search.skipped or any i in 0..search.count { kept[i] == index.ids[at] }
+    }
+
+    pigeonhole(index.ids, id => Int(id), known)
+  }
+}
+
 spec fn has_had_turn(rank: u32, sorted: Ranks, turn: Int) -> Bool {
   turn >= lanes or (turn >= 0 and rank < sorted[turn])
 }
