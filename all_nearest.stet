@@ -25,6 +25,8 @@ pub fn Index.map_nearest<T: Owned + Copy>(
   wanted: Size,
   f: pure fn(Size, [Neighbour]) -> T,
 ) -> List<T> {
+  claim result.size == @ids.size
+
   @map_in_rounds(usual_round_size, wanted, f)
 }
 
@@ -36,14 +38,20 @@ fn Index.map_in_rounds<T: Owned + Copy>(
 ) -> List<T> {
   require round_size > 0
 
+  claim result.size == @ids.size
+
   size = @ids.size
   var results = List<T>()
   for start in 0..size by round_size {
+    invariant start == 0 or results.size == size
+
     end = min(start + round_size, size)
     stretches = parallel.filled_by((end - start).ceil_div(stretch_size), n => {
       from = start + n * stretch_size
       @map_stretch(from, min(from + stretch_size, end), min(wanted, size - 1), f)
     })
+
+    prove stretches[0].size > 0
 
     // Any result will do to hold the others' places.
     if start == 0 { results = parallel.filled_by(size, _ => stretches[0][0]) }
@@ -63,11 +71,17 @@ fn Index.map_stretch<T: Owned>(
   wanted: Size,
   f: pure fn(Size, [Neighbour]) -> T,
 ) -> List<T> {
+  require from < to <= @ids.size, wanted < @ids.size
+
+  claim result.size == to - from
+
   var results = List<T>()
   var found = List.filled(squad_size * wanted, Neighbour {})
   var scratch = Scratch {}
   results.reserve_exact(to - from)
   for start in from..to by squad_size {
+    invariant results.size == start - from
+
     @find_for_squad(start, wanted, edit found, edit scratch)
     for k, id in @ids[start..min(start + squad_size, to)] {
       results.push(f(id, found.chunk(k, wanted)))
@@ -85,7 +99,11 @@ fn Index.find_for_squad(
   edit found: [Neighbour],
   edit scratch: Scratch,
 ) {
+  proved require start < @ids.size, wanted < @ids.size, found.size == squad_size * wanted
+
   claim never allocates
+  claim never panics except ["deep recursion"]
+  claim terminates
 
   var missed = bits_below(min(@ids.size - start, squad_size))
   if 1 <= wanted <= most_scores and flank <= start <= @ids.size - squad_size - flank {
@@ -93,6 +111,12 @@ fn Index.find_for_squad(
   }
 
   while missed != 0 {
+    invariant every k in 0..64 {
+      not has_bit(missed, k) or (k < squad_size and start + k < @ids.size)
+    }
+
+    decreases missed
+
     k = masks.first_set_bit(missed)
     missed = masks.clear_first_set_bit(missed)
     _ = @nearest(decode(@keys[start + k]), edit found.chunk(k, wanted), except: @ids[start + k])
@@ -106,23 +130,47 @@ simd fn place_results<T: Owned + Copy>(
   first_id: Size,
   edit part: [T],
 ) {
-  end_id = first_id + part.size
+  proved require stretches.size == ids.size.ceil_div(stretch_size)
+  proved require every n, results in stretches {
+    results.size == min(stretch_size, ids.size - n * stretch_size)
+  }
+
+  claim never panics
+
   var ours = Numbers<stretch_size> {}
   for n, results in stretches {
     stretch_ids = ids.chunk_up_to(n, stretch_size)
-    whole_rows = stretch_ids.size / lanes * lanes
-    ours.count = 0
-    for at in 0..whole_rows by lanes {
-      row = stretch_ids[at..at + lanes]
-      ours.add_bits(at, masks.bitmask_x16(k => (first_id <= row[k]) & (row[k] < end_id)))
-    }
-
-    for at in whole_rows..stretch_ids.size {
-      ours.add_bits(at, u64(first_id <= stretch_ids[at] < end_id))
-    }
+    list_ours(stretch_ids, first_id, first_id + part.size, edit ours)
 
     // These places are far apart, so they're all asked for before any is waited for.
     for at in ours.items[..ours.count] { part.prefetch(stretch_ids[at] - first_id) }
     for at in ours.items[..ours.count] { part[stretch_ids[at] - first_id] = results[at] }
   }
+}
+
+// Lists where these ids are in `first_id..end_id`.
+inline fn list_ours(ids: [Size], first_id: Size, end_id: Int, edit ours: Numbers<stretch_size>) {
+  proved require ids.size <= stretch_size
+
+  claim are_ours(ours.items[..ours.count], ids, first_id, end_id)
+  claim never panics
+
+  whole_rows = ids.size / lanes
+  ours.count = 0
+  for n in 0..whole_rows {
+    invariant ours.count <= n * lanes and are_ours(ours.list(), ids, first_id, end_id)
+
+    row = ids.chunk(n, lanes)
+    ours.add_bits(n * lanes, masks.bitmask_x16(k => (first_id <= row[k]) & (row[k] < end_id)))
+  }
+
+  for at in whole_rows * lanes..ids.size {
+    invariant ours.count <= at and are_ours(ours.list(), ids, first_id, end_id)
+
+    ours.add_bits(at, u64(first_id <= ids[at] < end_id))
+  }
+}
+
+spec fn are_ours(places: [Int], ids: [Size], first_id: Int, end_id: Int) -> Bool {
+  every at in places { 0 <= at < ids.size and first_id <= ids[at] < end_id }
 }

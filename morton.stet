@@ -5,6 +5,8 @@
 
 pub module
 
+must only panic explicitly
+
 part boxes
 part box_search
 part places

@@ -154,6 +154,7 @@ inline fn rough_cube_root(n: F64) -> F64 { F64.from_bits(n.bits() / 3 + ((1023 *
 
 // Offers the search each child that's in reach. The nearest goes first, since what's found there
 // may put the others out of reach.
+// allow(deep-input): each call goes down one level, and a tree has fewer than 30.
 simd fn Index.scan_node(self, number: Size, edit search: Search, edit best: [Neighbour]) {
   proved require number < @tree.nodes.size
   proved require @may_scan(search, best, @tree.nodes[number].start, @tree.nodes[number].end())
@@ -164,6 +165,7 @@ simd fn Index.scan_node(self, number: Size, edit search: Search, edit best: [Nei
 
   claim @has_scanned(search, best, was, @tree.nodes[number].start, @tree.nodes[number].end())
   claim never panics except ["deep recursion"]
+  claim terminates
 
   node = @tree.nodes[number]
   distances = @tree.distances(number, search.centre)

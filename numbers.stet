@@ -25,6 +25,7 @@ inline fn Numbers.add_bits<most>(edit self, first: Size, mask: u64) {
   require @count <= most
 
   claim old @count <= @count and @list()[..old @count] == (old self).list()
+  claim @count <= old @count + if mask <= 1 { 1 } else { lanes }
   claim lists_bits(@list()[old @count..], first, mask)
   claim never panics
 
@@ -41,34 +42,53 @@ inline fn Numbers.add_bits<most>(edit self, first: Size, mask: u64) {
 
 // For each byte, the numbers of the bits that are set, from the lowest up.
 type SetBits { of_byte: [[u8; 8]; 256] }
-  where every byte in 0..256 {
-    every j in 0..byte.count_ones() {
-      of_byte[byte][j] < 8
-        and (byte >> of_byte[byte][j]) & 1 == 1
-        and every i in 0..j { of_byte[byte][i] < of_byte[byte][j] }
+  claim every byte in 0..256 { lists_low_bits(@of_byte[byte], byte.count_ones(), byte, 8) }
+
+// Whether the first `count` of these are the byte's set bits that are below `end`.
+spec fn lists_low_bits(numbers: [u8; 8], count: Int, byte: Int, end: Int) -> Bool {
+  0 <= count <= end <= 8
+    and (every j in 0..count {
+      numbers[j] < end
+        and (byte >> numbers[j]) & 1 == 1
+        and every i in 0..j { numbers[i] < numbers[j] }
+    })
+    and every k in 0..end {
+      (byte >> k) & 1 == 0 or any j in 0..count { numbers[j] == k }
     }
-  },
-    every byte in 0..256 {
-      every k in 0..8 {
-        (byte >> k) & 1 == 0 or any j in 0..byte.count_ones() { of_byte[byte][j] == k }
-      }
-    }
+}
 
 const set_bits = list_set_bits()
 
 fn list_set_bits() -> SetBits {
   var all = [[u8(0); 8]; 256]
   for byte in 0..256 {
-    var count = 0
-    for k in 0..8 {
-      if (byte >> k) & 1 == 1 {
-        all[byte][count] = u8(k)
-        count += 1
-      }
-    }
+    invariant every done in 0..byte { lists_low_bits(all[done], done.count_ones(), done, 8) }
+
+    all[byte] = set_bits_of(u8(byte))
   }
 
   SetBits { of_byte: all }
+}
+
+fn set_bits_of(byte: u8) -> [u8; 8] {
+  claim lists_low_bits(result, Int(byte).count_ones(), byte, 8)
+
+  var numbers = [u8(0); 8], count = 0
+  for k in 0..8 {
+    invariant lists_low_bits(numbers, count, byte, k) and count == ones_below(byte, k)
+
+    if (Int(byte) >> k) & 1 == 1 {
+      numbers[count] = u8(k)
+      count += 1
+    }
+  }
+
+  prove ones_below(byte, 8) == Int(byte).count_ones() by { cases byte }
+  numbers
+}
+
+spec fn ones_below(byte: Int, end: Int) -> Int {
+  if 0 < end <= 8 { ones_below(byte, end - 1) + ((byte >> (end - 1)) & 1) } else { 0 }
 }
 
 proof fn two_bytes_list_bits(numbers: [Int], first: Int, mask: u64, table: SetBits) {

@@ -38,9 +38,7 @@ pub fn all_positions_in_box(keys: [Key], box: Box) -> List<Size> {
   found
 }
 
-pub fn all_ids_in_box(index: Index, box: Box, points: ProofOnly<List<Point>>) -> List<Size> {
-  proved require index.is_of(points)
-
+pub fn all_ids_in_box(points: [Point], box: Box) -> List<Size> {
   // Every point in the box is found, and no other.
   claim every id in result { id < points.size and box.covers(points[id]) }
   claim every id, point in points {
@@ -54,6 +52,7 @@ pub fn all_ids_in_box(index: Index, box: Box, points: ProofOnly<List<Point>>) ->
 
   claim terminates
 
+  index = Index.new(points)
   prove every at, id in index.ids { box.has(index.keys[at]) == box.covers(points[id]) } by {
     morton.decoding_undoes_encoding(points[id])
   }

@@ -9,8 +9,20 @@ type Eight = [F32; squad_size]
 
 // A ball around each of the squad's points. A limit is its squared radius, with room for rounding.
 type Reach { xs: Eight, ys: Eight, zs: Eight, limits: Eight }
+  // So no ball comes anywhere near an empty lane's bounds.
+  claim every j in 0..squad_size {
+    is_coordinate(@xs[j])
+      and is_coordinate(@ys[j])
+      and is_coordinate(@zs[j])
+      and 0.0 <= @limits[j] <= 1e16
+  }
 
 inline fn Reach.of(places: Places, start: Size, exact_limits: Scores) -> Reach {
+  proved require places.are_real(start, start + squad_size),
+    every limit in exact_limits { 0.0 <= limit <= 5e15 }
+
+  claim never panics
+
   var limits = [F32(0); squad_size]
   for k in 0..squad_size { limits[k] = F32(exact_limits[k]) * rounding_margin }
   Reach {
@@ -22,6 +34,10 @@ inline fn Reach.of(places: Places, start: Size, exact_limits: Scores) -> Reach {
 }
 
 inline fn eight_from(axis: [F32], start: Size) -> Eight {
+  proved require start + squad_size <= axis.size
+
+  claim every k in 0..squad_size { identical(result[k], axis[start + k]) }
+
   window = axis[start..start + squad_size]
   var eight = [F32(0); squad_size]
   for k in 0..squad_size { eight[k] = window[k] }
@@ -30,9 +46,12 @@ inline fn eight_from(axis: [F32], start: Size) -> Eight {
 
 // Returns the corners of one box that holds all the balls.
 inline fn Reach.bounds(self) -> (Place, Place) {
+  claim not (result.1.x >= nowhere)
+
   // Rounding moves a side that's inside the world by less than the extra cell.
   var radii = [F32(0); squad_size]
   for k in 0..squad_size { radii[k] = @limits[k].sqrt() + 1.0 }
+  prove every k in 0..squad_size { not (radii[k] > 2e8) }
   (x, y, z) = (sides(@xs, radii), sides(@ys, radii), sides(@zs, radii))
   (Place { x: x.0, y: y.0, z: z.0 }, Place { x: x.1, y: y.1, z: z.1 })
 }
@@ -40,6 +59,10 @@ inline fn Reach.bounds(self) -> (Place, Place) {
 // Returns the box's low and high sides along one axis. The high ones are negated in the upper half
 // of a row, so that the same three steps find both.
 inline fn sides(centres: Eight, radii: Eight) -> (F32, F32) {
+  proved require every k in 0..squad_size { is_coordinate(centres[k]) and not (radii[k] > 2e8) }
+
+  claim not (result.1 >= nowhere)
+
   var eights = [F32(0); lanes]
   var fours = [F32(0); lanes]
   var twos = [F32(0); lanes]
@@ -48,6 +71,7 @@ inline fn sides(centres: Eight, radii: Eight) -> (F32, F32) {
     eights[k] = (if k < 8 { centres[k & 7] } else { -centres[k & 7] }) - radii[k & 7]
   }
 
+  prove every k in 8..lanes { not (eights[k] < -3e8) }
   for k in 0..lanes { fours[k] = lesser(eights[k], eights[k ^ 4]) }
   for k in 0..lanes { twos[k] = lesser(fours[k], fours[k ^ 2]) }
   for k in 0..lanes { ones[k] = lesser(twos[k], twos[k ^ 1]) }
@@ -56,17 +80,40 @@ inline fn sides(centres: Eight, radii: Eight) -> (F32, F32) {
 
 // Sets bit k if a ball reaches the bounds of child k.
 inline fn Reach.children_of(self, node: Node) -> u64 {
+  claim every k in 0..64 {
+    if has_bit(result, k) { k < lanes and not node.is_unused(k) }
+  }
+
   var excess = [[F32(0); lanes]; squad_size]
   for j in 0..squad_size {
-    for k in 0..lanes {
-      dx = gap(@xs[j], node.low.xs[k], node.high.xs[k])
-      dy = gap(@ys[j], node.low.ys[k], node.high.ys[k])
-      dz = gap(@zs[j], node.low.zs[k], node.high.zs[k])
-      excess[j][k] = dx.mul_add(dx, dy.mul_add(dy, dz.mul_add(dz, -@limits[j])))
+    invariant every i in 0..j {
+      every k in 0..lanes { not node.is_unused(k) or excess[i][k] > 0.0 }
     }
+
+    excess[j] = @excess(j, node)
   }
 
   lanes_within(least_of_rows(excess), 0.0)
+}
+
+// Returns how far each child's bounds are beyond ball j, as a difference of squares.
+inline fn Reach.excess(self, j: Size, node: Node) -> Row {
+  proved require j < squad_size
+
+  claim every k in 0..lanes { not node.is_unused(k) or result[k] > 0.0 }
+
+  var row = [F32(0); lanes]
+  for k in 0..lanes {
+    invariant every i in 0..k { not node.is_unused(i) or row[i] > 0.0 }
+
+    dx = gap(@xs[j], node.low.xs[k], node.high.xs[k])
+    dy = gap(@ys[j], node.low.ys[k], node.high.ys[k])
+    dz = gap(@zs[j], node.low.zs[k], node.high.zs[k])
+    proof if node.is_unused(k) { nowhere_is_beyond_limit(dx, dy, dz, @limits[j]) }
+    row[k] = dx.mul_add(dx, dy.mul_add(dy, dz.mul_add(dz, -@limits[j])))
+  }
+
+  row
 }
 
 // Tests points in little over half the instructions that measuring them would take. With a point p
@@ -98,6 +145,10 @@ inline fn Sieve.of(reach: Reach) -> Sieve {
 
 // Sets bit k if a ball reaches the point at `start + k`.
 inline fn Sieve.sift(self, places: Places, start: Size) -> u64 {
+  proved require start + lanes <= places.xs.size
+
+  claim never panics
+
   xs = counted_from(@origin.x, places.xs[start..start + lanes])
   ys = counted_from(@origin.y, places.ys[start..start + lanes])
   zs = counted_from(@origin.z, places.zs[start..start + lanes])
@@ -122,6 +173,10 @@ inline fn counted_from(origin: F32, window: [F32]) -> Row {
 }
 
 inline fn least_of_rows(rows: [Row; squad_size]) -> Row {
+  claim every k in 0..lanes {
+    any j in 0..squad_size { identical(result[k], rows[j][k]) }
+  }
+
   var row = [F32(0); lanes]
   for k in 0..lanes {
     first_half = lesser(lesser(rows[0][k], rows[1][k]), lesser(rows[2][k], rows[3][k]))

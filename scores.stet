@@ -23,7 +23,12 @@ inline fn Scoring.of_id(self, id: Size) -> F64 {
 }
 
 // With a million points, this is the square of 65,536 cells.
-inline fn Scoring.farthest_exact(self) -> F64 { @of_id(0) - 1.0 }
+inline fn Scoring.farthest_exact(self) -> F64 {
+  claim 0.0 <= result <= 5e15
+
+  prove 1.0 <= @of_id(0) <= 4.6e15
+  @of_id(0) - 1.0
+}
 
 // Returns the squared distances, each plus a fraction that comes from the id.
 inline fn Scoring.distances(self, scores: Scores) -> Scores {

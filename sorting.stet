@@ -46,7 +46,7 @@ fn sort_points(points: [Point], bucket_size: Size = usual_bucket_size) -> (List<
   proof batches_hold_every_point(batches, source, batch_points)
   starts = bucket_starts(batches, buckets.count, source)
   var (keys, ids) = take lists
-  sort_buckets(batches, 0, starts[..=buckets.count], edit keys, edit ids, source)
+  Share { batches, first: 0, starts: starts[..=buckets.count], source }.sort(edit keys, edit ids)
   (keys, ids)
 }
 
@@ -200,54 +200,46 @@ inline fn starts_for(homes: [u8], count: BucketCount) -> [u16; most_buckets + 1]
   starts
 }
 
-// Sorts the buckets from `first` on, which start at these positions, into their part of the lists.
-fn sort_buckets(
-  batches: [Batch],
-  first: Size,
-  starts: [Size],
-  edit keys: [Key],
-  edit ids: [Size],
-  source: ProofOnly<Source>,
-) {
-  require 2 <= starts.size <= most_buckets + 1 - first, keys.size == ids.size
-  proved require source.is_dealt_into(batches), first + starts.size - 1 <= source.buckets.count
-  proved require every k, start in starts { start == points_before(batches, first + k) }
-  proved require keys.size == starts[starts.size - 1] - starts[0]
-  decreases starts.size
+// The buckets from `first` on that start at these positions, of which the last is their end.
+type Share { batches: [Batch], first: Size, starts: [Size], source: ProofOnly<Source> }
+  where 2 <= starts.size <= most_buckets + 1 - first
+  claim @source.is_dealt_into(@batches) and @first + @starts.size - 1 <= @source.buckets.count
+  claim every k, start in @starts { start == points_before(@batches, @first + k) }
 
-  claim is_in_curve_order(keys, ids)
-  claim source.has_all(keys, ids, first, first + starts.size - 1)
+// Sorts the share's buckets into their part of the lists.
+fn Share.sort(self, edit keys: [Key], edit ids: [Size]) {
+  require keys.size == @starts[@starts.size - 1] - @starts[0], ids.size == keys.size
+  decreases @starts.size
+
+  spec end = @first + @starts.size - 1
+
+  claim is_in_curve_order(keys, ids) and @source.has_all(keys, ids, @first, end)
   claim never panics except ["deep recursion"]
 
-  if starts.size == 2 {
-    sort_bucket(batches, first, edit keys, edit ids, source)
+  if @starts.size == 2 {
+    sort_bucket(@batches, @first, edit keys, edit ids, @source)
     return
   }
 
-  half = starts.size / 2
+  half = @starts.size / 2
+  low = Share { ..self, starts: @starts[..=half] }
+  high = Share { ..self, first: @first + half, starts: @starts[half..] }
   proof {
-    starts_rise(batches, source, first, first + half)
-    starts_rise(batches, source, first + half, first + starts.size - 1)
+    starts_rise(@batches, @source, @first, high.first)
+    starts_rise(@batches, @source, high.first, end)
   }
 
-  middle = starts[half] - starts[0]
+  middle = @starts[half] - @starts[0]
   keys.edit_split(middle, (edit low_keys, edit high_keys) => {
     ids.edit_split(middle, (edit low_ids, edit high_ids) => {
       _ = parallel.both_complete(
-        () => sort_buckets(batches, first, starts[..=half], edit low_keys, edit low_ids, source),
-        () => sort_buckets(
-          batches,
-          first + half,
-          starts[half..],
-          edit high_keys,
-          edit high_ids,
-          source,
-        ),
+        () => low.sort(edit low_keys, edit low_ids),
+        () => high.sort(edit high_keys, edit high_ids),
       )
     })
   })
 
-  proof halves_join(source, keys, ids, middle, first, first + half, first + starts.size - 1)
+  proof halves_join(@source, keys, ids, middle, @first, high.first, end)
 }
 
 fn sort_bucket(

@@ -40,7 +40,10 @@ simd fn Index.search_squad(
   require 1 <= wanted <= most_scores, found.size == squad_size * wanted
   require flank <= start, start + squad_size + flank <= @ids.size
 
+  claim result <= whole_squad
   claim never allocates
+  claim never panics
+  claim terminates
 
   scoring = Scoring.for_ids(@ids.size)
   edit candidates = scratch.candidates
@@ -86,12 +89,14 @@ simd fn Index.search_squad(
 // where that's far more than is usual for the squad, the curve has jumped or the point is a stray,
 // and its box would bring in candidates that the others don't need.
 inline fn first_limits(enough: Scores, scoring: Scoring) -> Scores {
+  claim every limit in result { 0.0 <= limit <= 5e15 }
+
   var fours = [0.0; 8], twos = [0.0; 8], limits = [0.0; 8]
   for k in 0..8 { fours[k] = lesser(enough[k], enough[k ^ 4]) }
   for k in 0..8 { twos[k] = lesser(fours[k], fours[k ^ 2]) }
   for k in 0..8 {
     usual = greater(twos[k], twos[k ^ 1])
-    limits[k] = lesser(lesser(enough[k], 8.0 * usual), scoring.farthest_exact())
+    limits[k] = lesser(greater(lesser(enough[k], 8.0 * usual), 0.0), scoring.farthest_exact())
   }
 
   limits
@@ -100,34 +105,87 @@ inline fn first_limits(enough: Scores, scoring: Scoring) -> Scores {
 // Lists the positions outside the window that any of the squad may reach, and returns false if
 // there are too many.
 inline fn Index.list_candidates(self, start: Size, reach: Reach, edit scratch: Scratch) -> Bool {
+  proved require flank <= start, start + squad_size + flank <= @ids.size
+
+  claim if result {
+    every position in scratch.positions.list() { 0 <= position < @ids.size }
+  }
+
+  claim never panics
+  claim terminates
+
   edit nodes = scratch.nodes
   edit runs = scratch.runs
   edit positions = scratch.positions
-  (nodes.items[0], nodes.count, runs.count, positions.count) = (@tree.root(), 1, 0, 0)
+  (runs.count, positions.count) = (0, 0)
   scratch.sieve = Sieve.of(reach)
-
-  (low, high) = reach.bounds()
-  var next = 0
-  while next < nodes.count and nodes.items[next] >= @tree.bottom_count {
-    if nodes.is_overfull() { return false }
-    node = @tree.nodes[nodes.items[next]]
-    nodes.add_bits(node.first_child, node.children_touching(low, high))
-    next += 1
-  }
+  first_bottom = @tree.list_nodes(reach, edit nodes) else return false
 
   (from, to) = (start - flank, start + squad_size + flank)
-  for number in nodes.items[next..nodes.count] {
+  for number in nodes.items[first_bottom..nodes.count] {
+    invariant runs.count <= most_squad_runs + lanes
+      and every run in runs.list() { @tree.is_run(run) }
+
     if runs.is_overfull() { return false }
+    proof node_is_sound(@tree, number)
     node = @tree.nodes[number]
-    runs.add_bits(number * lanes, reach.children_of(node) & ~node.runs_among(from, to))
+    reached = reach.children_of(node) & ~node.runs_among(from, to)
+    prove every k in 0..lanes { not has_bit(reached, k) or @tree.is_run(number * lanes + k) }
+    runs.add_bits(number * lanes, reached)
   }
 
   for run in runs.items[..runs.count] {
+    invariant positions.count <= most_candidates + lanes
+    invariant every position in positions.list() { 0 <= position < @ids.size }
+
     if positions.is_overfull() { return false }
     (first, size) = @tree.span_of(run)
     in_window = bits_below(to - first) & ~bits_below(from - first)
-    positions.add_bits(first, scratch.sieve.sift(@places, first) & bits_below(size) & ~in_window)
+    reached = scratch.sieve.sift(@places, first) & bits_below(size) & ~in_window
+    prove every k in 0..lanes { not has_bit(reached, k) or k < size }
+    positions.add_bits(first, reached)
   }
 
   true
+}
+
+// Lists the nodes that touch the box around the balls, a level at a time. Returns where the bottom
+// ones start in the list, or none if there are too many.
+inline fn Tree.list_nodes(self, reach: Reach, edit nodes: Numbers<most_squad_nodes>) -> Size? {
+  proved require @keys.size > 0
+
+  claim if result is some(first) {
+    first <= nodes.count and every number in nodes.list()[first..] { 0 <= number < @bottom_count }
+  }
+
+  claim never panics
+  claim terminates
+
+  (nodes.items[0], nodes.count) = (@root(), 1)
+  (low, high) = reach.bounds()
+  var next = 0
+  while next < nodes.count and nodes.items[next] >= @bottom_count {
+    invariant 0 <= next <= nodes.count <= most_squad_nodes + lanes
+    invariant @go_down_by_levels(nodes.list()[next..])
+    decreases most_squad_nodes + lanes - next
+
+    if nodes.is_overfull() { return none }
+    spec waiting = nodes.list()[next..]
+    spec count = nodes.count
+    prove waiting[0] == nodes.items[next]
+    node = @nodes[nodes.items[next]]
+    touching = node.children_touching(low, high)
+    nodes.add_bits(node.first_child, touching)
+    proof {
+      node_is_sound(self, waiting[0])
+      prove every k in 0..64 { not has_bit(touching, k) or k < node.width() }
+      children_go_last(self, waiting, touching, nodes.list()[count..])
+    }
+
+    prove nodes.list()[next + 1..] == waiting[1..] + nodes.list()[count..]
+    next += 1
+  }
+
+  proof if next < nodes.count { bottom_comes_last(self, nodes.list()[next..]) }
+  next
 }

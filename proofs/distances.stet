@@ -5,11 +5,21 @@ part of morton
 import masks
 
 // The prover takes every conversion to an F32 to round. So the build tries each coordinate.
-type ExactFloats { end: u32 } where every n in 0..end { F64(F32(n)) == F64(n) }
+type ExactFloats { end: u32 }
+  claim every n in 0..@end { F64(F32(n)) == F64(n) }
 
-const exact_floats = tried_up_to(max_coordinate + 1)
+const exact_floats = try_each_coordinate()
 
-fn tried_up_to(end: u32) -> ExactFloats { ExactFloats { end } }
+fn try_each_coordinate() -> ExactFloats {
+  var end: u32 = 0
+  while end <= max_coordinate and F64(F32(end)) == F64(end) {
+    invariant every n in 0..end { F64(F32(n)) == F64(n) }
+
+    end += 1
+  }
+
+  ExactFloats { end }
+}
 
 proof fn float_is_exact(n: Coordinate, tried: ExactFloats) {
   require n < tried.end
@@ -279,4 +289,10 @@ proof fn rounding_keeps_order(a: Place, b: Place) {
     a.z.abs() <= b.z.abs() <= 1e7
 
   claim 0.0 <= squared(a.x, a.y, a.z) <= squared(b.x, b.y, b.z)
+}
+
+proof fn nowhere_is_beyond_limit(dx: F32, dy: F32, dz: F32, limit: F32) {
+  require 9e8 <= dx <= 1e9, 9e8 <= dy <= 1e9, 9e8 <= dz <= 1e9, 0.0 <= limit <= 1e16
+
+  claim dx.mul_add(dx, dy.mul_add(dy, dz.mul_add(dz, -limit))) > 0.0
 }

@@ -220,3 +220,38 @@ proof fn replacing_keeps_cover(
     }
   }
 }
+
+// Whether these nodes are on one level, and then on the one below it.
+spec fn Tree.go_down_by_levels(self, numbers: [Int]) -> Bool {
+  (every n in numbers { 0 <= n < @nodes.size }) and every j in 0..numbers.size {
+    every i in 0..j { 0 <= @level_of(numbers[i]) - @level_of(numbers[j]) <= 1 }
+  }
+}
+
+spec fn Tree.level_of(self, number: Int) -> Int {
+  if 0 <= number < @nodes.size { @nodes[number].level } else { 0 }
+}
+
+proof fn children_go_last(tree: Tree, waiting: [Int], mask: u64, children: [Int]) {
+  require waiting.size > 0, tree.go_down_by_levels(waiting), waiting[0] >= tree.bottom_count
+
+  spec node = tree.nodes[waiting[0]]
+
+  require lists_bits(children, node.first_child, mask)
+  require every k in 0..64 { not has_bit(mask, k) or k < node.width() }
+
+  claim tree.go_down_by_levels(waiting[1..] + children)
+
+  node_is_sound(tree, waiting[0])
+  children_lie_in_node(tree, waiting[0], mask, children)
+  prove every n in children { tree.level_of(n) == node.level - 1 }
+}
+
+proof fn bottom_comes_last(tree: Tree, waiting: [Int]) {
+  require waiting.size > 0, tree.go_down_by_levels(waiting), waiting[0] < tree.bottom_count
+
+  claim every n in waiting { 0 <= n < tree.bottom_count }
+
+  node_is_sound(tree, waiting[0])
+  prove every n in waiting { n < tree.bottom_count } by { node_is_sound(tree, n) }
+}

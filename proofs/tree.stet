@@ -38,6 +38,12 @@ spec fn Places.are_for(self, keys: [Key]) -> Bool {
     }
 }
 
+spec fn Places.are_real(self, from: Int, to: Int) -> Bool {
+  0 <= from and to <= @xs.size and every at in from..to {
+    is_coordinate(@xs[at]) and is_coordinate(@ys[at]) and is_coordinate(@zs[at])
+  }
+}
+
 // Whether these are where groups of 1 to 16 start, and then the end of them all.
 spec fn is_cut(starts: [Size], size: Int) -> Bool {
   starts.size > 0
