@@ -14,7 +14,7 @@ pub type Positions {
   from: Size,  // The keys from here on haven't been tested.
   batch_start: Size = 0,
   matches: u64 = 0,  // Bit k is set if the key at batch_start + k has yet to be returned.
-} where from <= keys.size
+} where from <= keys.size, batch_start <= keys.size
   claim marks_only_keys_in_box(@matches, @batch_start, @keys[..@from], @box)
 
 spec fn marks_only_keys_in_box(matches: u64, start: Int, keys: [Key], box: Box) -> Bool {

@@ -20,6 +20,8 @@ pub type Ids {
   batch_start: Size = 0,
   matches: u64 = 0,  // Bit k is set if the id at batch_start + k has yet to be returned.
 }
+  // `next` is inlined in users' programs, whose builds have to prove its guards without our claims.
+  where batch_start + matches.bit_width() <= ids.size
   claim @ids == @index.ids
   claim identical(@low, place_of(@box.low)) and identical(@high, place_of(@box.high))
   claim @index.lists_runs(@box, @next_node, @runs)
@@ -154,6 +156,7 @@ inline fn Ids.test_batch(edit self) {
     matches = with_bits_at(matches, @inside(start, size), start - batch_start, proof_only(size))
   }
 
+  proof top_bit_is_set(matches)
   (@batch_start, @matches, @runs) = (batch_start, matches, runs)
 }
 

@@ -1,0 +1,54 @@
+#!/bin/sh
+# Adds the package to a new program that makes every kind of call, and proves and runs that. A user's
+# build proves the package's guards again where it inlines them, and can be refused where ours isn't.
+# Run it from the package's folder. It takes a few minutes.
+set -e
+
+package=$(pwd)
+work=$(mktemp -d)
+trap 'rm -rf "$work"' EXIT
+cd "$work"
+stet new app tool empty > /dev/null
+cd app
+rm -f src/main.tests
+stet add "$package" starlings/morton
+
+cat > src/main.stet <<'END'
+import starlings/morton { Box, Index, Neighbour, Point }
+
+fn main() {
+  birds = List.filled_by(100, id => Point { x: u32(id), y: 9, z: 1 })
+  index = Index.new(birds)
+  box = Box.around(birds[1], 1)
+  for id in index.in_box(box) { Console.print("in {id}") }
+  for at in morton.positions_in_box(index.keys, box) { Console.print("at {at}") }
+  Console.print("{index.in_box(box).list()} {morton.positions_in_box(index.keys, box).count()}")
+  if box.next_key(0) is some(key) and morton.step(key, dx: 1) is some(east) {
+    Console.print("east {morton.decode(east).x} {box.has(east)}")
+  }
+
+  var found = [Neighbour {}; 2]
+  count = index.nearest(birds[50], edit found, except: 50)
+  Console.print("{found[..count].map(mate => mate.id)}")
+  Console.print(index.map_nearest(2, (id, mates) => "{id} {mates.map(mate => mate.id)}")[50])
+  Console.print("{index.map_nearest(7, (id, mates) => (birds[id].x, mates.size))[50]}")
+}
+END
+
+stet build -o app
+stet prove
+./app > printed
+cat > expected <<'END'
+in 0
+in 1
+in 2
+at 0
+at 1
+at 2
+[0, 1, 2] 3
+east 1 true
+[49, 51]
+50 [49, 51]
+(50, 7)
+END
+diff expected printed
