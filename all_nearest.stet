@@ -26,8 +26,18 @@ pub fn Index.map_nearest<T: Owned + Copy>(
   f: pure fn(Size, [Neighbour]) -> T,
 ) -> List<T> {
   claim result.size == @ids.size
+  tested claim every at, id in @ids { identical(result[id], f(id, @flockmates_at(at, wanted))) }
 
   @map_in_rounds(usual_round_size, wanted, f)
+}
+
+// What `map_nearest` has to give the point at this position.
+spec fn Index.flockmates_at(self, at: Size, wanted: Size) -> List<Neighbour> {
+  require at < @ids.size
+
+  var found = List.filled(min(wanted, @ids.size - 1), Neighbour {})
+  _ = @nearest(decode(@keys[at]), edit found, except: @ids[at])
+  found
 }
 
 fn Index.map_in_rounds<T: Owned + Copy>(
@@ -100,6 +110,10 @@ fn Index.find_for_squad(
   edit scratch: Scratch,
 ) {
   proved require start < @ids.size, wanted < @ids.size, found.size == squad_size * wanted
+
+  tested claim every k in 0..min(@ids.size - start, squad_size) {
+    @are_nearest(found.chunk(k, wanted), decode(@keys[start + k]), @ids[start + k])
+  }
 
   claim never allocates
   claim never panics except ["deep recursion"]

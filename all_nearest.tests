@@ -39,6 +39,15 @@ test "every point gets its own neighbours among sheets, clumps and strays" (
   expect_all_right(mixed_flock(40 + Int(size), edit rng), 1 + wanted % 8)
 }
 
+// The claims on `map_nearest` and `find_for_squad` measure every point against every other.
+test "map_nearest keeps its claims on a small flock" {
+  set_max_claim_steps(20_000_000)
+  var rng = random.new(each(0..4))
+  points = mixed_flock(120, edit rng)
+  all = Index.new(points).map_nearest(each(1, 7, 8, 9), (id, found) => (id, found.list()))
+  expect all.size == points.size
+}
+
 test "results reach their places over several stretches, rounds and parts" {
   var rng = random.new(4)
   expect_all_right(mixed_flock(1300, edit rng), 2, round_size: stretch_size + 3 * squad_size)

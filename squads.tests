@@ -1,3 +1,5 @@
+import random
+
 // Each of a squad's lists can fill up. A flock here fills just one of them, so that the way out for
 // that list is all that stands between the squad and a wrong answer.
 
@@ -38,4 +40,24 @@ test "a squad that reaches too many points gives up" {
   index = Index.new(points)
   expect index.lists_that_fill(288, 0.0) == (false, false, true)
   index.expect_right_squad(points, 288)
+}
+
+test "neighbours on either side of where scores stop being exact are right" (seed: u8) {
+  // The crowd makes the ids long, so scores are only exact as far as 370,000 cells. That's about
+  // how far the others are from their seventh flockmates.
+  var rng = random.new(seed)
+  sparse = patches[4].scatter(400, edit rng)
+  index = Index.new(sparse + List.filled(1 << 14, at(0, 0, 0)))
+  var found = [Neighbour {}; 7 * squad_size], scratch = Scratch {}, settled = 0
+  starts = List.filled_by(40, n => (1 << 14) + 4 * flank + n * squad_size)
+  for start in starts {
+    missed = index.search_squad(start, 7, edit found, edit scratch)
+    for k, id in index.ids[start..start + squad_size] {
+      if (missed >> k) & 1 == 1 { continue }
+      expect found.chunk(k, 7) == index.nearest_list(sparse[id], 7, id)[..]
+      settled += 1
+    }
+  }
+
+  expect 0 < settled < starts.size * squad_size * 3 / 4
 }
