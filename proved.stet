@@ -1,6 +1,6 @@
-// What a whole search gives. Each function here only loops over one, as a caller would.
+// What a whole search gives. Each function here only makes the calls that a user would.
 
-import ./morton { Box, Index, Key, Point }
+import ./morton { Box, Index, Key, Neighbour, Point }
 
 pub fn all_positions_in_box(keys: [Key], box: Box) -> List<Size> {
   // Only keys in the box are found, each once, and in order.
@@ -85,4 +85,54 @@ spec fn comes_before(points: [Point], a: Size, b: Size) -> Bool {
   if a >= points.size or b >= points.size { return false }
   (first, second) = (morton.encode(points[a]), morton.encode(points[b]))
   first < second or (first == second and a < b)
+}
+
+pub fn nearest_of(points: [Point], centre: Point, wanted: Size, except: Size?) -> List<Neighbour> {
+  // Each is a real bird at its true distance, and isn't the one that's left out.
+  claim every mate in result {
+    mate.id < points.size
+      and mate.distance_squared == morton.distance_squared(points[mate.id], centre)
+      and except != mate.id
+  }
+
+  // None comes twice, or after one that's farther off, or after one as near with a higher id.
+  claim every j, later in result {
+    every earlier in result[..j] {
+      earlier.id != later.id and is_ahead(earlier, later.id, later.distance_squared)
+    }
+  }
+
+  // A bird is only passed over if there are enough that are ahead of it.
+  claim every id, point in points {
+    if except != id and not result.any(mate => mate.id == id) {
+      every mate in result { is_ahead(mate, id, morton.distance_squared(point, centre)) }
+    }
+  }
+
+  claim result.size == min(wanted, points.size - Int(except is some(id) and id < points.size))
+
+  index = Index.new(points)
+  prove every at, id in index.ids { morton.decode(index.keys[at]) == points[id] } by {
+    morton.decoding_undoes_encoding(points[id])
+  }
+
+  var found = List.filled(wanted, Neighbour {})
+  count = index.nearest(centre, edit found, except)
+  prove every id, point in points {
+    index.has_neighbour(centre, Neighbour {
+      id,
+      distance_squared: morton.distance_squared(point, centre),
+    })
+  } by {
+    at = index.ids.find(id) else never
+    prove index.seen(centre, at).id == id
+  }
+
+  found.truncate(count)
+  found
+}
+
+spec fn is_ahead(mate: Neighbour, id: Int, distance_squared: Int) -> Bool {
+  mate.distance_squared < distance_squared
+    or (mate.distance_squared == distance_squared and mate.id < id)
 }
