@@ -110,7 +110,7 @@ inline fn squared(dx: F32, dy: F32, dz: F32) -> F32 { dx.mul_add(dx, dy.mul_add(
 // An F64 has room to spare for these squares, and the half makes the sum round to the nearest.
 inline fn exact_distance(a: Place, b: Place) -> Int {
   (dx, dy, dz) = (F64(a.x) - F64(b.x), F64(a.y) - F64(b.y), F64(a.z) - F64(b.z))
-  dx.mul_add(dx, dy.mul_add(dy, dz.mul_add(dz, 0.5))).to_int_clamped(0, past_every_distance)
+  dx.mul_add(dx, dy.mul_add(dy, dz.mul_add(dz, 0.5))).to_int_clamped()
 }
 
 // Sets bit k if lane k is at most the limit.

@@ -87,7 +87,7 @@ proof fn sum_rounds_to_whole(dx: F64, dy: F64, dz: F64, x: Int, y: Int, z: Int) 
 
   spec sum = dx.mul_add(dx, dy.mul_add(dy, dz.mul_add(dz, 0.5)))
 
-  claim sum.to_int_clamped(0, past_every_distance) == x + y + z
+  claim sum.to_int_clamped() == x + y + z
 
   prove F64(x + y + z) + 0.1 <= sum <= F64(x + y + z) + 0.9
 }
