@@ -20,8 +20,6 @@ pub type Ids {
   batch_start: Size = 0,
   matches: u64 = 0,  // Bit k is set if the id at batch_start + k has yet to be returned.
 }
-  // `next` is inlined in users' programs, whose builds have to prove its guards without our claims.
-  where batch_start + matches.bit_width() <= ids.size
   claim @ids == @index.ids
   claim identical(@low, place_of(@box.low)) and identical(@high, place_of(@box.high))
   claim @index.lists_runs(@box, @next_node, @runs)
@@ -95,7 +93,10 @@ pub Ids is Iterator {
     if @matches == 0 { return none }
     at = @batch_start + masks.first_set_bit(@matches)
     @matches = masks.clear_first_set_bit(@matches)
-    @ids[at]
+
+    // This is inlined in users' programs, whose builds couldn't prove a plain index from our
+    // claims.
+    @ids.get(at) else panic("a match is one of the index's positions")
   }
 }
 
@@ -156,7 +157,6 @@ inline fn Ids.test_batch(edit self) {
     matches = with_bits_at(matches, @inside(start, size), start - batch_start, proof_only(size))
   }
 
-  proof top_bit_is_set(matches)
   (@batch_start, @matches, @runs) = (batch_start, matches, runs)
 }
 
@@ -179,8 +179,8 @@ inline fn Ids.inside(self, start: Size, size: Size) -> u64 {
   @index.places.between(start, @low, @high) & bits_below(size)
 }
 
-inline fn with_bits_at(mask: u64, bits: u64, at: Size, count: ProofOnly<Int>) -> u64 {
-  proved require 0 < count, at + count <= 64, every k in count..64 { not has_bit(bits, k) }
+inline fn with_bits_at(mask: u64, bits: u64, at: Int, count: ProofOnly<Int>) -> u64 {
+  proved require 0 < count, 0 <= at, at + count <= 64, every k in count..64 { not has_bit(bits, k) }
 
   claim every k in 0..64 {
     has_bit(result, k) == (has_bit(mask, k) or has_bit(bits, k - at))

@@ -126,5 +126,3 @@ proof fn first_listed_run(index: Index, box: Box, next_node: Int, runs: u64) {
     prove not has_bit(rest, k) and not has_bit(runs, k)
   }
 }
-
-proof fn top_bit_is_set(mask: u64) { claim mask == 0 or has_bit(mask, mask.bit_width() - 1) }
