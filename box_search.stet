@@ -54,8 +54,6 @@ pub fn positions_in_box(keys: [Key], box: Box) -> Positions {
 
   prove every key in keys {
     if is_within(key, box.low, box.high) { box.low <= key }
-  } by {
-    order_by_axes(box.low, key)
   }
 
   Positions { keys, box, from: keys.partition_point(key => key < box.low) }
@@ -126,11 +124,7 @@ simd fn Positions.find_batch(edit self) {
 
     // If the curve has wandered out, this jumps to where it comes back.
     from = if box.next_key(keys[end - 1]) is some(next) { seek(keys, end, next) } else { keys.size }
-    prove if is_ascending(keys) {
-      every at in end..from { not box.has(keys[at]) }
-    }
 
-    prove every at in start..end { has_bit(matches, at - start) == box.has(keys[at]) }
     if matches != 0 {
       @batch_start = start
       @matches = matches
@@ -151,7 +145,6 @@ inline fn seek(keys: [Key], from: Size, target: u64) -> Size {
 
   var start = from, stride = 4
   while start + stride <= keys.size and keys[start + stride - 1] < target {
-    invariant start == from or keys[start - 1] < target
     decreases keys.size - start
 
     start += stride

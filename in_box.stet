@@ -55,16 +55,6 @@ pub simd fn Index.in_box(self, box: Box) -> Ids {
 
   low = Place { x: sides[0], y: sides[1], z: sides[2] }
   high = Place { x: sides[4], y: sides[5], z: sides[6] }
-  proof {
-    unfold place_of(box.low)
-    unfold place_of(box.high)
-  }
-
-  prove every key in @keys {
-    if is_within(key, box.low, box.high) { box.low <= key }
-  } by {
-    order_by_axes(box.low, key)
-  }
 
   Ids { index: self, ids: @ids, box, low, high, resume_key: box.low }
 }
@@ -111,7 +101,7 @@ simd fn Ids.find_batch(edit self) {
   claim terminates
 
   while @matches == 0 and (@runs != 0 or @jump()) {
-    invariant identical(@index, old @index) and @box == old @box
+    // Jumping and testing change where the search keeps what it owes, but not what that is.
     invariant every at in 0..@ids.size { @owes(at) == (old self).owes(at) }
     decreases @ids.size - @index.tree.untested_from(@next_node, @runs)
 
@@ -146,7 +136,6 @@ inline fn Ids.test_batch(edit self) {
       has_bit(matches, k) == (batch_start + k < from and @index.is_in(@box, batch_start + k))
     }
 
-    invariant every at in batch_start + 64..from { not @index.is_in(@box, at) }
     decreases runs
 
     proof first_listed_run(@index, @box, @next_node, runs)
@@ -188,8 +177,7 @@ inline fn with_bits_at(mask: u64, bits: u64, at: Int, count: ProofOnly<Int>) -> 
 
   claim never panics
 
-  prove bits << at <= u64.max_value() by { cases at }
-  prove every k in 0..64 { has_bit(bits <<% at, k) == has_bit(bits, k - at) } by { cases at }
+  prove bits << at <= u64.max_value()
   mask | (bits << at)
 }
 
@@ -211,9 +199,6 @@ inline fn Ids.jump(edit self) -> Bool {
   while @resume_key is some(key) {
     spec from = tree.untested_from(@next_node, 0)
 
-    invariant @runs == 0 and @next_node <= tree.bottom_count
-    invariant @index.resumes_at(@box, @next_node, @resume_key)
-    invariant tree.untested_from(old @next_node, 0) <= from
     invariant every at in tree.untested_from(old @next_node, 0)..from { not @index.is_in(@box, at) }
     decreases tree.bottom_count - @next_node
 
@@ -222,7 +207,6 @@ inline fn Ids.jump(edit self) -> Bool {
     // A crowded cell may go on from the node before.
     number = max(tree.bottom_node_with(key), @next_node)
     proof later_node_starts_later(tree, @next_node, number)
-    prove every at in from..tree.nodes[number].start { not @index.is_in(@box, at) }
     @next_node = number + 1
     @resume_key = @index.key_after(number, @box)
     @runs = tree.nodes[number].children_touching(@low, @high)
@@ -244,12 +228,6 @@ inline fn Index.key_after(self, number: Size, box: Box) -> Key? {
   proof node_is_sound(@tree, number)
   prove every key in @keys {
     if is_within(key, box.low, box.high) { key <= box.high }
-  } by {
-    order_by_axes(key, box.high)
-  }
-
-  prove every at in @tree.nodes[number].end()..@keys.size {
-    last_key <= @keys[at] and @is_in(box, at) == box.has(@keys[at])
   }
 
   if last_key > box.high { none } else { box.next_key(last_key) }

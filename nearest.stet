@@ -104,7 +104,6 @@ inline fn Index.widen(self, first_radius: Size, edit search: Search, edit best: 
 
   var radius = first_radius
   while search.count < best.size {
-    invariant search.point == old search.point and search.skipped == old search.skipped
     invariant @is_sound(search, best) and @are_past(search, best, 0, @ids.size)
     invariant 0 <= radius <= 1 << 23 and search.limit <= (radius + 1) * (radius + 1)
       or (search.count == best.size and 0 <= radius <= 1 << 24)
@@ -116,7 +115,6 @@ inline fn Index.widen(self, first_radius: Size, edit search: Search, edit best: 
     search.limit = min((radius + 1) * (radius + 1), past_every_distance)
     @scan_node(@tree.root(), edit search, edit best)
     proof whole_world_is_enough(self, search, best)
-    prove search.count == best.size or radius < 1 << 22
     radius += radius / 2 + 1
   }
 }
@@ -222,8 +220,6 @@ simd fn Index.scan_node(self, number: Size, edit search: Search, edit best: [Nei
       k == lane or @keeps_none_new(search, best, before, edges[k], edges[k + 1])
     }
   }
-
-  proof children_make_up_node(self, number, search, best)
 }
 
 // Returns a bit for a child if it's all in one cell that the search can pass over, and for each
@@ -408,7 +404,6 @@ inline fn Index.offer(
   claim terminates
 
   search.insert(candidate, edit best)
-  prove every at in 0..@ids.size { at == position or @seen(search.point, at) != candidate }
 }
 
 inline fn Search.insert(edit self, candidate: Neighbour, edit best: [Neighbour]) {
@@ -445,9 +440,6 @@ inline fn Search.insert(edit self, candidate: Neighbour, edit best: [Neighbour])
   }
 
   best[at] = candidate
-  prove every i in 0..@count - 1 {
-    best[if i < at { i } else { i + 1 }] == was.best[i]
-  }
 
   if @count == best.size { @limit = best[@count - 1].distance_squared + 1 }
 }

@@ -61,11 +61,7 @@ const set_bits = list_set_bits()
 
 fn list_set_bits() -> SetBits {
   var all = [[u8(0); 8]; 256]
-  for byte in 0..256 {
-    invariant every done in 0..byte { lists_low_bits(all[done], done.count_ones(), done, 8) }
-
-    all[byte] = set_bits_of(u8(byte))
-  }
+  for byte in 0..256 { all[byte] = set_bits_of(u8(byte)) }
 
   SetBits { of_byte: all }
 }
@@ -83,7 +79,6 @@ fn set_bits_of(byte: u8) -> [u8; 8] {
     }
   }
 
-  prove ones_below(byte, 8) == Int(byte).count_ones() by { cases byte }
   numbers
 }
 
@@ -103,15 +98,7 @@ proof fn two_bytes_list_bits(numbers: [Int], first: Int, mask: u64, table: SetBi
 
   claim lists_bits(numbers, first, mask)
 
-  prove every k in 0..8 {
-    has_bit(mask, k) == ((low >> k) & 1 == 1) and has_bit(mask, k + 8) == ((high >> k) & 1 == 1)
-  } by {
-    cases k
-  }
-
   prove every j in 0..high.count_ones() {
     numbers[middle + j] == first + 8 + table.of_byte[high][j]
   }
-
-  prove every k in 8..lanes { has_bit(mask, k) == ((high >> (k - 8)) & 1 == 1) }
 }

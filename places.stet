@@ -38,7 +38,6 @@ inline fn Place.of(point: Point) -> Place {
 fn Places.of(keys: [Key]) -> Places {
   claim result.are_for(keys)
 
-  prove every key in keys { identical(place_of(key), Place.of(decode(key))) }
   Places { xs: axis_of(keys, 0), ys: axis_of(keys, 1), zs: axis_of(keys, 2) }
 }
 
@@ -77,10 +76,6 @@ inline fn Places.distances(self, start: Size, from: Place) -> Row {
   var row = [F32(0); lanes]
   for k in 0..lanes {
     row[k] = squared(xs[k] - from.x, ys[k] - from.y, zs[k] - from.z)
-  }
-
-  prove every k in 0..lanes { identical(row[k], rough(@at(start + k), from)) } by {
-    unfold rough(@at(start + k), from)
   }
 
   row
@@ -129,7 +124,6 @@ inline fn count_below(keys: [u64], limit: u64) -> Size {
   claim result == lanes or any k in 0..=result { keys[k] >= limit }
 
   below = lanes_below(keys, limit)
-  proof count_is_between_ends(below)
   below.count_ones()
 }
 

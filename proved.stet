@@ -18,8 +18,6 @@ pub fn all_positions_in_box(keys: [Key], box: Box) -> List<Size> {
 
   var found = List<Size>()
   for next in morton.positions_in_box(keys, box) {
-    invariant _rest.searches(keys, box)
-    invariant every at in found { at < keys.size and box.has(keys[at]) }
     invariant every at in 0..keys.size {
       if _rest.owes(at) {
         every earlier in found { earlier < at }

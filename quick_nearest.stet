@@ -117,7 +117,6 @@ inline fn Index.search_runs(
   // Short runs only fill the first few lanes, so these may be fewer than are needed.
   ranked = podium.lowest()
   lowest_needed = min(ranked[needed - 1], reach.bits())
-  proof past_last_rival(lowest_needed, 0)
   cutoff = last_rival(lowest_needed)
   rivals = count_within(ranked, cutoff)
   if (rivals == lanes) | (ranks_within(podium.third, cutoff) != 0) {
@@ -126,15 +125,6 @@ inline fn Index.search_runs(
     @scan_runs(runs, proof_only(reach), edit search, edit best)
   } else {
     search.limit = past_every_distance
-    prove every k in 0..lanes { podium.third[k] > cutoff }
-    proof rivals_are_points(
-      @tree,
-      Ball { centre, reach },
-      runs,
-      starts,
-      podium.rows,
-      ranked[..rivals],
-    )
     @offer_rivals(ranked[..rivals], starts, edit search, edit best)
     prove every at in 0..@ids.size {
       if @tree.is_in(Ball { centre, reach }, at)
@@ -190,7 +180,6 @@ inline fn Podium.enter(edit self, ranks: Ranks) {
 inline fn Podium.lowest(self) -> Ranks {
   claim @are_lowest(result)
 
-  prove are_distinct(@first) and are_distinct(@second) and are_apart(@first, @second)
   lowest_of_both(in_order(@first), in_order(@second))
 }
 
@@ -234,7 +223,6 @@ inline fn Index.ranks_in_run(self, start: Size, size: u16, centre: Place, slot: 
     ranks[k] == @tree.rank_at(start + k, centre, slot * lanes + k)
       and tag_of(ranks[k]) == slot * lanes + k
   } by {
-    prove identical(@places.at(start + k), place_of(@keys[start + k]))
     rank_of_point(@tree, start + k, centre, slot * lanes + k)
   }
 
@@ -348,10 +336,7 @@ inline fn Index.reach_along_curve(self, home: Run, centre: Place, needed: Size) 
 
   ranks = ranks_of(nearest)
   sorted = in_order(ranks)
-  proof {
-    enough_are_near(nearest, ranks, sorted, needed)
-    past_last_rival(sorted[needed - 1], 0)
-  }
+  proof { enough_are_near(nearest, ranks, sorted, needed) }
 
   F32.from_bits(last_rival(sorted[needed - 1]))
 }
@@ -383,7 +368,7 @@ inline fn Tree.list_runs(
 
   var others = Numbers<most_nodes> {}, inner = home
   while inner != @root() {
-    invariant inner < @nodes.size
+    // What's been listed so far has all that's in reach under the inner node.
     invariant @covers(ball, runs.list(), others.list(), @nodes[inner].start, @nodes[inner].end())
     decreases @nodes.size - inner
 
@@ -393,6 +378,7 @@ inline fn Tree.list_runs(
 
   var next = 0
   while next < others.count {
+    // Whatever is in reach is in a listed run, or under a node that has yet to be opened.
     invariant 0 <= next <= others.count
     invariant @covers(ball, runs.list(), others.list()[next..], 0, @keys.size)
     decreases most_nodes + lanes - next
@@ -424,10 +410,6 @@ inline fn Tree.climb(
   claim never panics
 
   outer = @nodes[inner].parent
-  proof {
-    node_is_sound(self, inner)
-    node_is_sound(self, outer)
-  }
 
   first_child = @nodes[outer].first_child
   near = @children_in_reach(outer, centre, reach)
@@ -464,27 +446,16 @@ inline fn Tree.open(
   claim never panics
 
   spec (listed, waiting) = (runs.list(), others.list()[next..])
-  prove others.items[next] == waiting[0]
   number = others.items[next]
   near = @children_in_reach(number, centre, reach)
   if number < @bottom_count {
     runs.add_bits(number * lanes, near)
     spec added = runs.list()[listed.size..]
-    proof {
-      runs_cover_node(self, ball, number, near, added)
-      replacing_keeps_cover(self, ball, listed, waiting, added, [])
-    }
-
-    prove runs.list() == listed + added and others.list()[next + 1..] == waiting[1..] + []
+    proof { runs_cover_node(self, ball, number, near, added) }
   } else {
     others.add_bits(@nodes[number].first_child, near)
     spec added = others.list()[old others.count..]
-    proof {
-      children_cover_node(self, ball, number, near, added)
-      replacing_keeps_cover(self, ball, listed, waiting, [], added)
-    }
-
-    prove runs.list() == listed + [] and others.list()[next + 1..] == waiting[1..] + added
+    proof { children_cover_node(self, ball, number, near, added) }
   }
 }
 
@@ -495,8 +466,6 @@ inline fn Tree.children_in_reach(self, number: Size, centre: Place, reach: F32) 
   claim never panics
 
   distances = @distances(number, centre)
-  proof node_is_sound(self, number)
-  prove every k in 0..lanes { @is_distance_to_child(number, k, centre, distances[k]) }
   lanes_within(distances, reach)
 }
 

@@ -24,10 +24,6 @@ inline fn ranks_of(distances: Row, first_tag: Size = 0) -> Ranks {
     ranks[k] = (distances[k].bits() & distance_bits) | (u32(first_tag) + u32(k))
   }
 
-  prove every k in 0..lanes { ranks[k] == rank_of(distances[k], first_tag + k) } by {
-    unfold rank_of(distances[k], first_tag + k)
-  }
-
   ranks
 }
 
@@ -53,7 +49,6 @@ inline fn count_within(ranks: Ranks, limit: u32) -> Size {
 
   claim result <= lanes and every k in 0..lanes { (k < result) == (ranks[k] <= limit) }
 
-  proof count_is_between_ends(ranks_within(ranks, limit))
   ranks_within(ranks, limit).count_ones()
 }
 
@@ -81,9 +76,6 @@ inline fn lowest_of_both(a: Ranks, b: Ranks) -> Ranks {
   var lower = [u32(0); lanes]
   for k in 0..lanes { lower[k] = min(a[k], b[k ^ 15]) }
   prove every k in 0..lanes { lower[k] == min(a[k], b[15 - k]) }
-  prove every k in 0..lanes {
-    every j in 0..lanes { lower[j] <= max(a[k], b[15 - k]) }
-  }
 
   prove every k in 0..lanes { lower[15 - k] == min(a[15 - k], b[k]) }
   finish_sixteen(lower)
@@ -127,9 +119,7 @@ inline fn exchange(ranks: Ranks, flip: masks.Lane16, side: masks.Lane16) -> Rank
     chosen[k] = if k & side == 0 { low[k] } else { high[k] }
   }
 
-  prove every k in 0..lanes { chosen[k] == ranks[swapped_with(ranks, flip, side, k)] } by {
-    partners(k, flip, side)
-  }
+  prove every k in 0..lanes { chosen[k] == ranks[swapped_with(ranks, flip, side, k)] }
 
   prove every k in 0..lanes {
     swapped_with(ranks, flip, side, swapped_with(ranks, flip, side, k)) == k
@@ -137,6 +127,5 @@ inline fn exchange(ranks: Ranks, flip: masks.Lane16, side: masks.Lane16) -> Rank
     partners(k, flip, side)
   }
 
-  prove every k in 0..lanes { chosen[swapped_with(ranks, flip, side, k)] == ranks[k] }
   chosen
 }

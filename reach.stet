@@ -51,7 +51,6 @@ inline fn Reach.bounds(self) -> (Place, Place) {
   // Rounding moves a side that's inside the world by less than the extra cell.
   var radii = [F32(0); squad_size]
   for k in 0..squad_size { radii[k] = @limits[k].sqrt() + 1.0 }
-  prove every k in 0..squad_size { not (radii[k] > 2e8) }
   (x, y, z) = (sides(@xs, radii), sides(@ys, radii), sides(@zs, radii))
   (Place { x: x.0, y: y.0, z: z.0 }, Place { x: x.1, y: y.1, z: z.1 })
 }

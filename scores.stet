@@ -26,7 +26,6 @@ inline fn Scoring.of_id(self, id: Size) -> F64 {
 inline fn Scoring.farthest_exact(self) -> F64 {
   claim 0.0 <= result <= 5e15
 
-  prove 1.0 <= @of_id(0) <= 4.6e15
   @of_id(0) - 1.0
 }
 

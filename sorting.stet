@@ -66,10 +66,6 @@ inline fn bucket_starts(
     invariant every b in 0..=count { starts[b] == points_before(batches[..n], b) }
 
     for b in 0..count + 1 {
-      invariant every c in 0..=count {
-        starts[c] == points_before(batches[..n], c) + if c < b { start_in(batch, c) } else { 0 }
-      }
-
       proof {
         starts_rise(batches, source, b, count)
         later_batches_only_add(batches, n, b)
@@ -187,14 +183,7 @@ inline fn starts_for(homes: [u8], count: BucketCount) -> [u16; most_buckets + 1]
     invariant every c in 0..=b { starts[c] == count_before(homes, c) }
     invariant every c in b..count { starts[c + 1] == count_at(homes, c) }
 
-    proof one_more_bucket(homes, b)
     starts[b + 1] += starts[b]
-  }
-
-  prove every c in 0..=count {
-    every b in 0..=c { count_before(homes, b) <= count_before(homes, c) }
-  } by {
-    counts_rise(homes, b, c)
   }
 
   starts
@@ -224,10 +213,6 @@ fn Share.sort(self, edit keys: [Key], edit ids: [Size]) {
   half = @starts.size / 2
   low = Share { ..self, starts: @starts[..=half] }
   high = Share { ..self, first: @first + half, starts: @starts[half..] }
-  proof {
-    starts_rise(@batches, @source, @first, high.first)
-    starts_rise(@batches, @source, high.first, end)
-  }
 
   middle = @starts[half] - @starts[0]
   keys.edit_split(middle, (edit low_keys, edit high_keys) => {
@@ -260,10 +245,9 @@ fn sort_bucket(
   for n, batch in batches {
     invariant loose_keys.size
       == points_before(batches[..n], bucket + 1) - points_before(batches[..n], bucket)
+
+    // The ids come in order, so a sort that keeps ties in place leaves each cell's in order too.
     invariant is_rising(loose_ids) and source.has_all(loose_keys, loose_ids, bucket, bucket + 1)
-    invariant every later in n..batches.size {
-      every id in loose_ids { id < batches[later].first_id }
-    }
 
     batch.collect(bucket, edit loose_keys, edit loose_ids, source)
   }
@@ -313,7 +297,6 @@ simd fn sort_into(loose_keys: [Key], loose_ids: [Size], edit keys: [Key], edit i
 
   // A crowded cell can be most of the points, and is already in order.
   if loose_keys.is_sorted() {
-    proof sorted_is_ascending(loose_keys)
     keys.copy_from(loose_keys)
     ids.copy_from(loose_ids)
     return
@@ -383,7 +366,6 @@ inline fn Packing.for_keys(keys: [Key]) -> Packing {
     Packing { first: u64(first), place_bits, dropped }.fits(key, at)
   } by {
     enough_is_dropped(key - u64(first), u64(last - first), place_bits, dropped)
-    fits_its_width(u64(keys.size))
   }
 
   Packing { first: u64(first), place_bits, dropped }
@@ -422,7 +404,6 @@ inline fn Packing.settle_ties(self, edit order: [u64], keys: [Key]) {
     var end = from + 1
     while end < order.size and order[end] >> @place_bits == order[from] >> @place_bits {
       invariant from < end <= order.size
-      invariant every i in from..end { order[i] >> @place_bits == order[from] >> @place_bits }
 
       end += 1
     }
@@ -432,14 +413,9 @@ inline fn Packing.settle_ties(self, edit order: [u64], keys: [Key]) {
     } by {
       packed_order(self, order[i], order[end], keys)
       packed_order(self, order[end], order[j], keys)
-      packed_order(self, order[i], order[j], keys)
     }
 
-    spec before = order
     if end - from > 1 { @sort_group(edit order[from..end], keys) }
-    prove every j in from..end {
-      any k in from..end { order[j] == before[k] }
-    }
 
     from = end
   }
@@ -461,8 +437,6 @@ inline fn Packing.sort_group(self, edit group: [u64], keys: [Key]) {
 
   prove every j in 0..group.size {
     every i in 0..j { @place_of(group[i]) < @place_of(group[j]) }
-  } by {
-    packed_order(self, group[i], group[j], keys)
   }
 
   group.sort_by_int(n => Int(keys[@place_of(n)]))

@@ -135,9 +135,6 @@ inline fn Index.list_candidates(self, start: Size, reach: Reach, edit scratch: S
   }
 
   for run in runs.items[..runs.count] {
-    invariant positions.count <= most_candidates + lanes
-    invariant every position in positions.list() { 0 <= position < @ids.size }
-
     if positions.is_overfull() { return false }
     (first, size) = @tree.span_of(run)
     in_window = bits_below(to - first) & ~bits_below(from - first)
@@ -165,13 +162,11 @@ inline fn Tree.list_nodes(self, reach: Reach, edit nodes: Numbers<most_squad_nod
   (low, high) = reach.bounds()
   var next = 0
   while next < nodes.count and nodes.items[next] >= @bottom_count {
-    invariant 0 <= next <= nodes.count <= most_squad_nodes + lanes
     invariant @go_down_by_levels(nodes.list()[next..])
     decreases most_squad_nodes + lanes - next
 
     if nodes.is_overfull() { return none }
     spec waiting = nodes.list()[next..]
-    spec count = nodes.count
     prove waiting[0] == nodes.items[next]
     node = @nodes[nodes.items[next]]
     touching = node.children_touching(low, high)
@@ -179,13 +174,10 @@ inline fn Tree.list_nodes(self, reach: Reach, edit nodes: Numbers<most_squad_nod
     proof {
       node_is_sound(self, waiting[0])
       prove every k in 0..64 { not has_bit(touching, k) or k < node.width() }
-      children_go_last(self, waiting, touching, nodes.list()[count..])
     }
 
-    prove nodes.list()[next + 1..] == waiting[1..] + nodes.list()[count..]
     next += 1
   }
 
-  proof if next < nodes.count { bottom_comes_last(self, nodes.list()[next..]) }
   next
 }

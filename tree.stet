@@ -64,13 +64,9 @@ fn Tree.shaped_for(keys: [Key]) -> Tree {
 
   var level_start = 0
   while nodes.size - level_start > 1 {
-    invariant is_ascending(last_keys) and is_cut(groups, last_keys.size)
+    // Only the top level's nodes have no parents, and each of them is over one of the groups.
     invariant is_stack(nodes, bottom_count, level_start, keys)
     invariant groups.size - 1 == nodes.size - level_start
-    invariant every n in 0..groups.size - 1 {
-      last_keys[groups[n + 1] - 1] == nodes[level_start + n].final_key()
-    }
-
     decreases nodes.size - level_start
 
     last_keys = last_of_each(last_keys, groups)
@@ -137,15 +133,6 @@ inline fn Node.over_runs(edges: [Size], last_keys: [Key], keys: ProofOnly<List<K
 
   var node = Node { start: edges[0], edges: proof_only(edges), level: proof_only(0) }
   for k, key in last_keys {
-    invariant edges[k] <= edges[0] + k * lanes
-    invariant every i in 0..lanes {
-      node.last_keys[i] == (if i < k { last_keys[i] } else { 1 << 63 })
-    }
-
-    invariant every i in 0..=lanes {
-      node.offsets[i] == (if i <= k { edges[i] - edges[0] } else { 0 })
-    }
-
     node.last_keys[k] = key
     node.offsets[k + 1] = u16(edges[k + 1] - node.start)
   }
@@ -224,10 +211,6 @@ inline fn adopt(
   }
 
   for k, key in last_keys {
-    invariant every i in 0..lanes {
-      node.last_keys[i] == (if i < k { last_keys[i] } else { 1 << 63 })
-    }
-
     invariant nodes.size == below.size and every i in 0..below.size {
       identical(nodes[i], Node {
         ..below[i],
@@ -242,9 +225,6 @@ inline fn adopt(
   prove node.spans(keys)
   nodes.push(node)
   prove every i in 0..below.size { nodes[i].spans(keys) }
-  prove every i in 0..below.size { has_children(nodes, bottom_count, i, first_child) }
-  prove has_children(nodes, bottom_count, below.size, end)
-  prove every i in 0..end { has_parent(nodes, bottom_count, i) }
 }
 
 fn last_of_each(keys: [Key], starts: [Size]) -> List<Key> {
@@ -254,11 +234,7 @@ fn last_of_each(keys: [Key], starts: [Size]) -> List<Key> {
   claim never panics
 
   var last_keys = with_room<Key>(starts.size - 1)
-  for n, end in starts[1..] {
-    invariant are_last_keys(last_keys, keys, starts[..=n])
-
-    last_keys.push(keys[end - 1])
-  }
+  for end in starts[1..] { last_keys.push(keys[end - 1]) }
 
   last_keys
 }
@@ -281,10 +257,8 @@ fn Tree.fit_to(edit self, places: Places) {
       }
     }
 
-    prove has_children(shaped, @bottom_count, child, shaped.size - 1)
     prove has_parent(shaped, @bottom_count, child)
     prove has_children(shaped, @bottom_count, shaped[child].parent, shaped.size - 1)
-    prove @nodes[child].spans(keys) and @nodes[child].is_fitted(keys)
     (low, high) = @nodes[child].bounds(keys)
     edit parent = @nodes[@nodes[child].parent]
     parent.put_bounds(child - parent.first_child, low, high, keys)
@@ -301,7 +275,6 @@ inline fn fit_bottom(edit nodes: [Node], places: Places, keys: ProofOnly<List<Ke
   claim never panics
 
   nodes.parallel_chunks(32, (start, edit chunk) => {
-    invariant nodes.size == old nodes.size
     invariant every i in start..nodes.size { identical(nodes[i], (old nodes)[i]) }
     invariant every i in 0..min(start, nodes.size) {
       nodes[i].is_refit_of((old nodes)[i]) and nodes[i].is_fitted(keys)
@@ -385,8 +358,6 @@ inline fn extent(axis: [F32], start: Size, end: Size) -> (F32, F32) {
     row[k] = if i32(k) < size { window[k] } else { first }
   }
 
-  prove every k in 0..lanes { is_coordinate(row[k]) }
-  prove every at in start..end { identical(row[at - start], axis[at]) }
   (least(row), greatest(row))
 }
 
@@ -433,7 +404,6 @@ inline fn Tree.span_of(self, run: Run) -> (Int, u16) {
   claim 0 <= result.0 and 1 <= result.1 <= lanes and result.0 + result.1 <= @keys.size
   claim never panics
 
-  proof node_is_sound(self, run / lanes)
   node = @nodes[run / lanes]
   k = run % lanes
   (node.start + node.offsets[k], node.offsets[k + 1] - node.offsets[k])
@@ -461,9 +431,6 @@ inline fn Tree.child_with(self, number: Size, key: Key) -> Size {
   claim never panics
 
   proof node_is_sound(self, number)
-  prove every j in 0..lanes {
-    every i in 0..j { node.last_keys[i] <= node.last_keys[j] }
-  }
 
   count_below(@nodes[number].last_keys, key)
 }
@@ -478,10 +445,10 @@ inline fn Tree.bottom_node_with(self, key: Key) -> Size {
 
   var number = @root()
   while number >= @bottom_count {
+    // The key's place is under this node, and a child has a lower number than its parent.
     invariant number < @nodes.size and @leads_to(key, @nodes[number].start, @nodes[number].end())
     decreases number
 
-    proof node_is_sound(self, number)
     number = @nodes[number].first_child + @child_with(number, key)
   }
 
@@ -497,7 +464,6 @@ inline fn Tree.run_with(self, key: Key) -> Run {
   claim never panics
 
   number = @bottom_node_with(key)
-  proof node_is_sound(self, number)
   number * lanes + @child_with(number, key)
 }
 

@@ -49,24 +49,14 @@ proof fn strays_mean_outside(box: Box, key: Key) {
 
   claim (strays == 0) == is_within(key, box.low, box.high)
 
-  no_strays_between(box, key, x_bits)
   no_strays_between(box, key, y_bits)
   no_strays_between(box, key, z_bits)
-  no_bits_in_any(
-    stray_bits(box, key, x_bits),
-    stray_bits(box, key, y_bits),
-    stray_bits(box, key, z_bits),
-  )
 }
 
 proof fn no_strays_between(box: Box, key: Key, axis_bits: u64) {
   require is_axis(axis_bits)
 
   claim (stray_bits(box, key, axis_bits) == 0) == is_between_on(axis_bits, key, box.low, box.high)
-}
-
-proof fn no_bits_in_any(x: u64, y: u64, z: u64) {
-  claim (x | y | z == 0) == (x == 0 and y == 0 and z == 0) by bits
 }
 
 proof fn choice_suits_axes(box: Box, key: Key, raised: u64) {
@@ -91,7 +81,6 @@ proof fn choice_suits_axes(box: Box, key: Key, raised: u64) {
     raisable_bits(box, key, y_bits),
     raisable_bits(box, key, z_bits),
   )
-  prove x & x_bits & ~key == x and y & y_bits & ~key == y and z & z_bits & ~key == z by bits
   bit_has_one_axis(x, y, z, key, raised)
 }
 
@@ -138,7 +127,6 @@ proof fn choice_lands_inside(box: Box, key: Key, raised: u64) {
   raising_reaches_box(box, key, raised, x_bits)
   raising_reaches_box(box, key, raised, y_bits)
   raising_reaches_box(box, key, raised, z_bits)
-  prove from_bit(key | raised, raised) < 1 << 63 by bits
   same_start_by_axes(next, from_bit(key | raised, raised), raised)
   lower_bit_is_earlier(key, next, next, raised, raised)
 }

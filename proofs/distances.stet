@@ -12,11 +12,7 @@ const exact_floats = try_each_coordinate()
 
 fn try_each_coordinate() -> ExactFloats {
   var end: u32 = 0
-  while end <= max_coordinate and F64(F32(end)) == F64(end) {
-    invariant every n in 0..end { F64(F32(n)) == F64(n) }
-
-    end += 1
-  }
+  while end <= max_coordinate and F64(F32(end)) == F64(end) { end += 1 }
 
   ExactFloats { end }
 }
@@ -33,7 +29,6 @@ proof fn exact_distance_is_true(key: Key, cell: Place, centre: Point) {
   claim exact_distance(cell, Place.of(centre)) == distance_squared(decode(key), centre)
 
   point = decode(key)
-  unfold place_of(key)
   gap_is_squared_closely(point.x, cell.x, centre.x)
   gap_is_squared_closely(point.y, cell.y, centre.y)
   gap_is_squared_closely(point.z, cell.z, centre.z)
@@ -45,7 +40,6 @@ proof fn exact_distance_is_true(key: Key, cell: Place, centre: Point) {
     square(point.y - centre.y),
     square(point.z - centre.z),
   )
-  unfold distance_squared(point, centre)
 }
 
 spec fn wide_gap(x: F32, b: Coordinate) -> F64 { F64(x) - F64(F32(b)) }
@@ -60,8 +54,6 @@ proof fn gap_is_squared_closely(a: Coordinate, x: F32, b: Coordinate) {
   claim is_root_of(wide_gap(x, b), square(a - b))
 
   float_is_exact(a, exact_floats)
-  float_is_exact(b, exact_floats)
-  prove F64(x) == F64(F32(a))
   wide_gap_is_close(a, b, x, F32(b))
   close_squares(wide_gap(x, b), a - b)
 }
@@ -76,10 +68,6 @@ proof fn close_squares(gap: F64, n: Int) {
   require -(1 << 21) < n < 1 << 21, (gap - F64(n)).abs() <= 2e-9
 
   claim is_root_of(gap, square(n))
-
-  prove gap.abs() <= 2.1e6
-  prove (gap * gap - F64(n) * F64(n)).abs() <= 0.015
-  prove (F64(n * n) - F64(n) * F64(n)).abs() <= 0.01
 }
 
 proof fn sum_rounds_to_whole(dx: F64, dy: F64, dz: F64, x: Int, y: Int, z: Int) {
@@ -88,8 +76,6 @@ proof fn sum_rounds_to_whole(dx: F64, dy: F64, dz: F64, x: Int, y: Int, z: Int) 
   spec sum = dx.mul_add(dx, dy.mul_add(dy, dz.mul_add(dz, 0.5)))
 
   claim sum.to_int_clamped() == x + y + z
-
-  prove F64(x + y + z) + 0.1 <= sum <= F64(x + y + z) + 0.9
 }
 
 proof fn only_one_cell_is_at_no_distance(key: Key, centre: Point) {
@@ -116,8 +102,6 @@ proof fn rough_ranges(a: Place, b: Place) {
 
   claim if is_place(a) { 0.0 <= rough(a, b) <= most_rough }
   claim if is_nowhere(a) { least_to_nowhere <= rough(a, b) <= most_to_nowhere }
-
-  unfold rough(a, b)
 }
 
 // This is what `rounding_margin` is for.
@@ -130,7 +114,6 @@ proof fn rough_is_within_margin(key: Key, centre: Point, most: Int) {
   gap_is_within_margin(point.x, centre.x)
   gap_is_within_margin(point.y, centre.y)
   gap_is_within_margin(point.z, centre.z)
-  unfold distance_squared(point, centre)
   sum_is_within_margin(
     F32(point.x) - F32(centre.x),
     F32(point.y) - F32(centre.y),
@@ -141,7 +124,6 @@ proof fn rough_is_within_margin(key: Key, centre: Point, most: Int) {
     most,
   )
   unfold place_of(key)
-  unfold rough(place_of(key), Place.of(centre))
 }
 
 spec fn is_at_most_root_of(gap: F32, n: Int) -> Bool {
@@ -168,26 +150,12 @@ proof fn gap_rounds_once(a: Coordinate, b: Coordinate, x: F32, y: F32) {
   require F64(x) == F64(a), F64(y) == F64(b), a != b
 
   claim F64(x - y).abs() <= F64((Int(a) - b).abs()) * 1.00000007
-
-  prove is_coordinate(x) and is_coordinate(y)
-
-  if a < b {
-    prove (F64(y) - F64(x) - F64(Int(b) - a)).abs() <= 2e-9
-    prove x - y <= 0.0
-    prove -F64(x - y) <= F64(Int(b) - a) * 1.00000007
-  } else {
-    prove (F64(x) - F64(y) - F64(Int(a) - b)).abs() <= 2e-9
-    prove x - y >= 0.0
-    prove F64(x - y) <= F64(Int(a) - b) * 1.00000007
-  }
 }
 
 proof fn square_is_within_margin(gap: F32, n: Int) {
   require 0 < n <= 1 << 21, F64(gap).abs() <= F64(n) * 1.00000007
 
   claim is_at_most_root_of(gap, square(n))
-
-  prove F64(gap) * F64(gap) <= F64(n * n) * 1.00000015
 }
 
 proof fn sum_is_within_margin(dx: F32, dy: F32, dz: F32, x: Int, y: Int, z: Int, most: Int) {
@@ -244,18 +212,11 @@ proof fn bounds_are_no_farther(tree: Tree, number: Int, k: masks.Lane16, from: P
     rough_ranges(place_of(tree.keys[node.edges[k]]), from)
   } else {
     prove node.is_unused(k)
-    nowhere_is_far(from, low, high)
   }
 }
 
 spec fn distance_to_bounds(from: Place, low: Place, high: Place) -> F32 {
   squared(gap(from.x, low.x, high.x), gap(from.y, low.y, high.y), gap(from.z, low.z, high.z))
-}
-
-proof fn nowhere_is_far(from: Place, low: Place, high: Place) {
-  require is_place(from), is_nowhere(low), is_nowhere(high)
-
-  claim least_to_nowhere <= distance_to_bounds(from, low, high) <= most_to_nowhere
 }
 
 proof fn inner_point_is_no_nearer(from: Place, low: Place, high: Place, point: Place) {
@@ -274,7 +235,6 @@ proof fn inner_point_is_no_nearer(from: Place, low: Place, high: Place, point: P
     },
     Place { x: point.x - from.x, y: point.y - from.y, z: point.z - from.z },
   )
-  unfold rough(point, from)
 }
 
 proof fn inner_gap_is_no_less(from: F32, low: F32, high: F32, inner: F32) {

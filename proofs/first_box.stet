@@ -24,15 +24,7 @@ proof fn enough_are_near(distances: Row, ranks: Ranks, sorted: Ranks, needed: In
 
   claim sorted[needed - 1] < most_near_rank
 
-  prove every k in 0..needed { tag_of(ranks[k]) == k and ranks[k] < most_near_rank } by {
-    rank_stands_for(distances[k], k)
-  }
-
   if sorted[needed - 1] >= most_near_rank {
-    prove every k in 0..needed { sorted[..needed - 1].has(ranks[k]) } by {
-      prove has_rank(sorted, ranks[k])
-    }
-
     pigeonhole(ranks[..needed], rank => rank, sorted[..needed - 1])
   }
 }
@@ -56,9 +48,6 @@ proof fn own_cell_is_enough(index: Index, home: Int, end: Int, search: Search, b
   } by {
     only_one_cell_is_at_no_distance(index.keys[at], search.point)
   }
-
-  prove every at in 0..start { index.keys[at] < encode(search.point) }
-  prove any at in 0..end { last == index.seen(search.point, at) }
 }
 
 // Whether this is an empty lane's rank, or else the one that its tag points to in lane k.
@@ -130,34 +119,6 @@ spec fn are_different_points(ranks: [u32], starts: [Int; most_runs], size: Int) 
   }
 }
 
-proof fn rivals_are_points(
-  tree: Tree,
-  ball: Ball,
-  runs: [Int],
-  starts: [Int; most_runs],
-  rows: [Ranks],
-  rivals: [u32],
-) {
-  require tree.covers(ball, runs, [], 0, tree.keys.size),
-    tree.are_rows_of(rows, runs, starts, ball.centre)
-  require is_rising(rivals), every rank in rivals { rank != last_rank and is_from_rows(rank, rows) }
-
-  claim are_different_points(rivals, starts, tree.keys.size)
-
-  prove every rank in rivals {
-    run = runs[tag_of(rank) / lanes]
-    tree.run_start(run) <= position_of(rank, starts) < tree.run_end(run)
-  }
-
-  prove every j in 0..rivals.size {
-    every i in 0..j {
-      position_of(rivals[i], starts) != position_of(rivals[j], starts)
-    }
-  } by {
-    cases tag_of(rivals[i]) / lanes == tag_of(rivals[j]) / lanes
-  }
-}
-
 proof fn near_point_is_a_rival(
   tree: Tree,
   centre: Place,
@@ -189,5 +150,4 @@ proof fn near_point_is_a_rival(
   prove 0 <= k < lanes and podium.rows[slot][k] == rank
   rank_of_point(tree, at, centre, slot * lanes + k)
   past_last_rival(lowest_needed, rank)
-  prove rank <= cutoff and has_rank(ranked, rank) and position_of(rank, starts) == at
 }

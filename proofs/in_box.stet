@@ -47,9 +47,6 @@ proof fn floats_agree_with_box(box: Box, key: Key) {
   floats_keep_order(low.x, point.x, high.x)
   floats_keep_order(low.y, point.y, high.y)
   floats_keep_order(low.z, point.z, high.z)
-  unfold place_of(key)
-  unfold place_of(box.low)
-  unfold place_of(box.high)
 }
 
 proof fn floats_keep_order(a: Coordinate, b: Coordinate, c: Coordinate) {
@@ -63,10 +60,7 @@ proof fn later_node_starts_later(tree: Tree, first: Int, last: Int) {
   claim tree.untested_from(first, 0) <= tree.nodes[last].start
   claim first < last or tree.untested_from(first, 0) == tree.nodes[last].start
 
-  if first < last {
-    node_is_sound(tree, last - 1)
-    later_node_starts_later(tree, first, last - 1)
-  }
+  if first < last { later_node_starts_later(tree, first, last - 1) }
 }
 
 proof fn touching_runs_are_listed(index: Index, box: Box, number: Int, runs: u64) {
@@ -123,6 +117,5 @@ proof fn first_listed_run(index: Index, box: Box, next_node: Int, runs: u64) {
   } by {
     k = node.child_at(at)
     prove masks.first_set_bit(runs) < k < masks.first_set_bit(rest)
-    prove not has_bit(rest, k) and not has_bit(runs, k)
   }
 }

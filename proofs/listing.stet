@@ -81,12 +81,6 @@ proof fn runs_cover_node(tree: Tree, ball: Ball, number: Int, near: u64, runs: [
   claim tree.covers(ball, runs, [], node.start, node.end())
 
   node_is_sound(tree, number)
-  prove every run in runs {
-    0 <= run - number * lanes < node.width()
-      and tree.is_run(run)
-      and tree.run_start(run) == node.edges[run - number * lanes]
-      and tree.run_end(run) == node.edges[run - number * lanes + 1]
-  }
 
   prove every at in node.start..node.end() {
     if tree.is_in(ball, at) { tree.runs_have(runs, at) }
@@ -133,7 +127,6 @@ proof fn children_cover_node(tree: Tree, ball: Ball, number: Int, near: u64, chi
   claim tree.covers(ball, [], children, node.start, node.end())
 
   node_is_sound(tree, number)
-  children_lie_in_node(tree, number, near, children)
   prove every at in node.start..node.end() {
     if tree.is_in(ball, at) { tree.nodes_have(children, at) }
   } by {
@@ -167,57 +160,15 @@ proof fn siblings_cover_parent(
 
   claim tree.covers(ball, runs, nodes, parent.start, parent.end())
 
-  node_is_sound(tree, inner)
   node_is_sound(tree, outer)
   (from, to, added) = (tree.nodes[inner].start, tree.nodes[inner].end(), nodes[count..])
   prove from == parent.edges[lane] and to == parent.edges[lane + 1]
-  prove parent.start <= from and to <= parent.end()
   children_lie_in_node(tree, outer, siblings, added)
-  prove every n in added { tree.node_end(n) <= from or to <= tree.node_start(n) }
   prove every at in parent.start..parent.end() {
     if tree.is_in(ball, at) and not from <= at < to { tree.nodes_have(added, at) }
   } by {
     k = parent.child_at(at)
     prove has_bit(siblings, k) and added.has(parent.first_child + k)
-  }
-
-  prove every at in parent.start..parent.end() {
-    if tree.nodes_have(added, at) or tree.nodes_have(nodes[..count], at) {
-      tree.nodes_have(nodes, at)
-    }
-  }
-}
-
-// The first of the waiting nodes can be replaced by runs and nodes that cover it.
-proof fn replacing_keeps_cover(
-  tree: Tree,
-  ball: Ball,
-  runs: [Int],
-  waiting: [Int],
-  new_runs: [Int],
-  new_nodes: [Int],
-) {
-  require waiting.size > 0, tree.covers(ball, runs, waiting, 0, tree.keys.size)
-  require tree.covers(
-    ball,
-    new_runs,
-    new_nodes,
-    tree.node_start(waiting[0]),
-    tree.node_end(waiting[0]),
-  )
-
-  claim tree.covers(ball, runs + new_runs, waiting[1..] + new_nodes, 0, tree.keys.size)
-
-  prove every at in 0..tree.keys.size {
-    if tree.runs_have(runs, at) or tree.runs_have(new_runs, at) {
-      tree.runs_have(runs + new_runs, at)
-    }
-  }
-
-  prove every at in 0..tree.keys.size {
-    if tree.nodes_have(waiting[1..], at) or tree.nodes_have(new_nodes, at) {
-      tree.nodes_have(waiting[1..] + new_nodes, at)
-    }
   }
 }
 
@@ -230,28 +181,4 @@ spec fn Tree.go_down_by_levels(self, numbers: [Int]) -> Bool {
 
 spec fn Tree.level_of(self, number: Int) -> Int {
   if 0 <= number < @nodes.size { @nodes[number].level } else { 0 }
-}
-
-proof fn children_go_last(tree: Tree, waiting: [Int], mask: u64, children: [Int]) {
-  require waiting.size > 0, tree.go_down_by_levels(waiting), waiting[0] >= tree.bottom_count
-
-  spec node = tree.nodes[waiting[0]]
-
-  require lists_bits(children, node.first_child, mask)
-  require every k in 0..64 { not has_bit(mask, k) or k < node.width() }
-
-  claim tree.go_down_by_levels(waiting[1..] + children)
-
-  node_is_sound(tree, waiting[0])
-  children_lie_in_node(tree, waiting[0], mask, children)
-  prove every n in children { tree.level_of(n) == node.level - 1 }
-}
-
-proof fn bottom_comes_last(tree: Tree, waiting: [Int]) {
-  require waiting.size > 0, tree.go_down_by_levels(waiting), waiting[0] < tree.bottom_count
-
-  claim every n in waiting { 0 <= n < tree.bottom_count }
-
-  node_is_sound(tree, waiting[0])
-  prove every n in waiting { n < tree.bottom_count } by { node_is_sound(tree, n) }
 }

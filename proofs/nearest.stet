@@ -120,8 +120,6 @@ proof fn done_means_nearest(index: Index, search: Search, best: [Neighbour], exc
   prove every at in 0..index.ids.size {
     other = index.seen(search.point, at)
     except == other.id or best.has(other) or is_nearer(best[best.size - 1], other)
-  } by {
-    prove search.is_past(best, index.seen(search.point, at))
   }
 }
 
@@ -135,10 +133,6 @@ proof fn whole_world_is_enough(index: Index, search: Search, best: [Neighbour]) 
   if search.count < best.size and search.limit == past_every_distance {
     kept = best[..search.count].map(neighbour => Int(neighbour.id))
     known = if search.skipped < index.ids.size { kept + [Int(search.skipped)] } else { kept }
-    prove every at in 0..index.ids.size { known.has(index.ids[at]) } by {
-      prove search.is_past(best, index.seen(search.point, at))
-      prove index.ids[at] == search.skipped or any i in 0..search.count { kept[i] == index.ids[at] }
-    }
 
     pigeonhole(index.ids, id => Int(id), known)
   }
@@ -176,8 +170,6 @@ proof fn lanes_take_turns(distances: Row, ranks: Ranks, sorted: Ranks) {
   prove every k in 0..lanes { tag_of(ranks[k]) == k and ranks[k] <= most_far_rank } by {
     rank_stands_for(distances[k], k)
   }
-
-  prove are_distinct(ranks)
 }
 
 // No search reaches an empty lane.
@@ -215,8 +207,6 @@ proof fn child_is_out_of_reach(
   claim index.are_past(search, best, edges[k], edges[k + 1])
 
   rank_stands_for(distance, k)
-  higher_rank_is_no_nearer(rank, rank_of(distance, k))
-  prove distance > search.reach()
   prove every at in edges[k]..edges[k + 1] {
     index.seen(search.point, at).distance_squared >= search.limit
   } by {
@@ -236,12 +226,6 @@ proof fn children_make_up_node(index: Index, number: Int, search: Search, best: 
   claim index.are_past(search, best, node.start, node.end())
 
   node_is_sound(index.tree, number)
-  prove every at in node.start..node.end() {
-    search.is_past(best, index.seen(search.point, at))
-  } by {
-    k = node.child_at(at)
-    prove index.are_past(search, best, node.edges[k], node.edges[k + 1])
-  }
 }
 
 spec fn Node.is_all_in(self, k: Int, cell: Place) -> Bool {
@@ -254,10 +238,7 @@ proof fn one_key_for_each_cell(a: Key, b: Key, cell: Place) {
   claim a == b
 
   (p, q) = (decode(a), decode(b))
-  unfold place_of(a)
-  unfold place_of(b)
   floats_keep_order(p.x, q.x, p.x)
   floats_keep_order(p.y, q.y, p.y)
   floats_keep_order(p.z, q.z, p.z)
-  prove p == q
 }

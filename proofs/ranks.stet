@@ -25,41 +25,6 @@ proof fn rank_stands_for(distance: F32, tag: Int) {
   claim distance_below(rank) <= distance
   claim if distance <= most_rough { rank < most_near_rank }
   claim if distance >= least_to_nowhere { rank >= least_far_rank }
-
-  unfold rank_of(distance, tag)
-  bits = distance.bits() & 0x7fff_ffff
-  bits_of_distance(distance)
-  tag_replaces_low_bits(distance.bits(), u32(tag))
-  bits_keep_order(rank & ~tag_bits, bits)
-}
-
-proof fn bits_of_distance(distance: F32) {
-  require 0.0 <= distance <= most_to_nowhere
-
-  spec bits = distance.bits() & 0x7fff_ffff
-
-  claim F32.from_bits(bits) == distance
-  claim bits < most_far_rank
-  claim if distance <= most_rough { bits < most_near_rank }
-  claim if distance >= least_to_nowhere { bits >= least_far_rank }
-
-  cases distance == 0.0
-}
-
-proof fn tag_replaces_low_bits(bits: u32, tag: u32) {
-  require tag < tag_count
-
-  spec rank = (bits & distance_bits) | tag
-
-  claim rank & tag_bits == tag and rank & ~tag_bits <= bits & 0x7fff_ffff by bits
-  claim rank / tag_count == (bits & 0x7fff_ffff) / tag_count by bits
-}
-
-proof fn bits_keep_order(a: u32, b: u32) {
-  require a <= b <= most_far_rank
-
-  claim 0.0 <= F32.from_bits(a) <= F32.from_bits(b)
-  claim if a < b { F32.from_bits(a) < F32.from_bits(b) }
 }
 
 proof fn higher_rank_is_no_nearer(a: u32, b: u32) {
@@ -67,11 +32,6 @@ proof fn higher_rank_is_no_nearer(a: u32, b: u32) {
 
   claim distance_below(a) <= distance_below(b)
   claim if b >= least_far_rank { distance_below(b) >= 1e17 }
-
-  prove a & ~tag_bits <= b & ~tag_bits <= b by bits
-  prove if b >= least_far_rank { b & ~tag_bits >= least_far_rank } by bits
-
-  bits_keep_order(a & ~tag_bits, b & ~tag_bits)
 }
 
 // A rank that isn't a rival stands for a distance that's past the last rival.
@@ -82,13 +42,6 @@ proof fn past_last_rival(rank: u32, other: u32) {
   claim F32.from_bits(last_rival(rank)).bits() == last_rival(rank)
   claim 0.0 <= F32.from_bits(last_rival(rank)) <= 1e15
   claim if other > last_rival(rank) { distance_below(other) > F32.from_bits(last_rival(rank)) }
-
-  prove rank < last_rival(rank) < rank + 2 * tag_count by bits
-
-  if other > last_rival(rank) {
-    prove last_rival(rank) < other & ~tag_bits <= other by bits
-    bits_keep_order(last_rival(rank), other & ~tag_bits)
-  }
 }
 
 spec fn has_rank(ranks: Ranks, rank: u32) -> Bool {

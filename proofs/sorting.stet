@@ -17,12 +17,6 @@ proof fn every_point_once(points: [Point], keys: [Key], ids: [Size]) {
   pigeonhole_in_range(ids, id => id, 0, ids.size)
 }
 
-proof fn sorted_is_ascending(keys: [Key]) {
-  require every i in 1..keys.size { keys[i - 1] <= keys[i] }
-
-  claim is_ascending(keys)
-}
-
 proof fn sorted_numbers_rise(numbers: [u64]) {
   require numbers.all_distinct(n => n), every i in 1..numbers.size { numbers[i - 1] <= numbers[i] }
 
@@ -99,10 +93,7 @@ proof fn starts_rise(batches: [Batch], source: Source, b: Int, c: Int) {
 
   claim points_before(batches, b) <= points_before(batches, c)
 
-  if batches.size > 0 {
-    prove source.has_batch(batches[batches.size - 1])
-    starts_rise(batches[..batches.size - 1], source, b, c)
-  }
+  if batches.size > 0 { starts_rise(batches[..batches.size - 1], source, b, c) }
 }
 
 proof fn later_batches_only_add(batches: [Batch], n: Int, b: Int) {
@@ -127,7 +118,6 @@ proof fn batches_hold_every_point(batches: [Batch], source: Source, batch_points
 
   if batches.size > 0 {
     batches_hold_every_point(batches[..batches.size - 1], source, batch_points)
-    prove source.has_batch(batches[batches.size - 1])
   }
 }
 
@@ -162,8 +152,6 @@ proof fn buckets_follow_curve(buckets: Buckets, a: Key, b: Key) {
     count_below_rises(buckets.coarse, a, b)
     first = lanes * count_below(buckets.coarse, a)
     count_below_rises(buckets.last_keys[first..first + lanes], a, b)
-    unfold bucket_of(buckets, a)
-    unfold bucket_of(buckets, b)
   }
 }
 
@@ -183,26 +171,11 @@ proof fn fewer_bits(a: u16, b: u16) {
   claim a.count_ones() <= b.count_ones() by bits
 }
 
-proof fn count_is_between_ends(mask: u16) {
-  spec count = mask.count_ones()
-  spec top = mask.bit_width() - 1
-  spec gap = (~mask).trailing_zeros()
-
-  claim count == 0 or (count - 1 <= top < 16 and has_bit(mask, top)) by bits
-  claim count == 16 or (0 <= gap <= count and not has_bit(mask, gap)) by bits
-}
-
 spec fn count_at(homes: [u8], bucket: Int) -> Int { homes.count(home => home == bucket) }
 spec fn count_before(homes: [u8], bucket: Int) -> Int { homes.count(home => home < bucket) }
 
 proof fn one_more_bucket(homes: [u8], b: Int) {
   claim count_before(homes, b + 1) == count_before(homes, b) + count_at(homes, b)
-}
-
-proof fn counts_rise(homes: [u8], b: Int, c: Int) {
-  require b <= c
-
-  claim count_before(homes, b) <= count_before(homes, c)
 }
 
 proof fn home_has_room(homes: [u8], at: Int) {
@@ -232,8 +205,6 @@ spec fn Packing.is_before(self, a: u64, b: u64, keys: [Key]) -> Bool {
     and (keys[i] < keys[j] or (keys[i] == keys[j] and i < j))
 }
 
-proof fn fits_its_width(n: u64) { claim n < 1 << n.bit_width() }
-
 proof fn enough_is_dropped(gap: u64, widest: u64, place_bits: Shift, dropped: Shift) {
   require gap <= widest, dropped >= widest.bit_width() + place_bits - 64
 
@@ -244,8 +215,8 @@ proof fn packs_side_by_side(high: u64, low: u64, bits: Shift) {
   require high <= u64.max_value() >> bits, low < u64(1) << bits
 
   claim high << bits <= u64.max_value() by { cases bits }
-  claim ((high <<% bits) | low) >> bits == high by { cases bits }
-  claim ((high <<% bits) | low) & ((u64(1) << bits) - 1) == low by { cases bits }
+  claim ((high <<% bits) | low) >> bits == high
+  claim ((high <<% bits) | low) & ((u64(1) << bits) - 1) == low
 }
 
 proof fn shift_keeps_order(a: u64, b: u64, bits: Shift) {
@@ -266,7 +237,6 @@ proof fn packed_order(packing: Packing, a: u64, b: u64, keys: [Key]) {
   claim if a < b and is_tie { packing.place_of(a) < packing.place_of(b) }
   claim if a < b and (packing.dropped == 0 or not is_tie) { packing.is_before(a, b, keys) }
 
-  shift_keeps_order(a, b, packing.place_bits)
   (first, second) = (keys[packing.place_of(a)], keys[packing.place_of(b)])
   if second <= first {
     shift_keeps_order(second - packing.first, first - packing.first, packing.dropped)
