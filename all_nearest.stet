@@ -61,6 +61,9 @@ fn Index.map_in_rounds<T: Owned + Copy>(
       @map_stretch(from, min(from + stretch_size, end), min(wanted, size - 1), f)
     })
 
+    // Without this step, a user's `stet add` can't prove the index below. Keep it when pruning.
+    prove stretches[0].size > 0
+
     // Any result will do to hold the others' places.
     if start == 0 { results = parallel.filled_by(size, _ => stretches[0][0]) }
     part_size = max(size.ceil_div(result_parts), stretch_size)
@@ -88,6 +91,9 @@ fn Index.map_stretch<T: Owned>(
   var scratch = Scratch {}
   results.reserve_exact(to - from)
   for start in from..to by squad_size {
+    // Each point so far has one result. Keep this too, for a user's `stet add`.
+    invariant results.size == start - from
+
     @find_for_squad(start, wanted, edit found, edit scratch)
     for k, id in @ids[start..min(start + squad_size, to)] {
       results.push(f(id, found.chunk(k, wanted)))
