@@ -75,18 +75,37 @@ stet build bench/main.stet -o tmp/bench && tmp/bench
 An index cuts the curve into runs of up to 16 points, and keeps a tree of their bounds (tree.stet). A box search uses it to make its jumps (in_box.stet). A neighbour search sizes its first box from the points beside it on the curve, and widens it if that doesn't hold enough (nearest.stet). `map_nearest` searches for eight points at once, one in each vector lane (squads.stet). Floats pick the candidates, but the distances that decide are exact.
 
 ## What's proved
+**Keys and boxes**
 - A key has each bit of each coordinate in its place. Decoding undoes encoding, and encoding undoes decoding.
 - A step lands on the cell that adding the offsets gives, and is none exactly when that's outside the world.
 - A box has the corners that were asked for, and `has` agrees with comparing coordinates.
-- `positions_in_box` yields only keys that are in its box.
-- None of those calls can panic, and nor can `next_key`.
-- Nothing in the table allocates, apart from `Index.new` and `map_nearest`. That one allocates its results and some buffers, but its searches don't.
+- `next_key` gives the first key of the box from there on, and is none only if there isn't one.
+
+**Searches**
+- `positions_in_box` yields only keys that are in its box, each once and in order. If the keys are sorted, it misses none.
+- An index has every point once, under its own id, by key and then by id.
+- `in_box` yields the id of every point in the box and no other, each once, by key and then by id.
+- `nearest` gives what measuring every point would: as many as there's room for, at their true distances, nearest first, with ties to the lower id and without `except`. It leaves the rest of the buffer alone.
+- `map_nearest` returns one result for each point. **What's in them is only tested.**
+
+proved.stet states the three searches' claims in terms of your own keys and points. The lemmas are in proofs/.
+
+**Panics, ending and memory**
+- No index, sum or conversion in the package can fail, and its one call of `panic` can't be reached. That leaves out your own `f`, and running out of memory or stack. The sort and the wider neighbour searches recurse, at most 9 and about 30 calls deep, but those depths aren't proved.
+- `Index.new`, `nearest` with its widening, each step of a box search and each of `map_nearest`'s searches always end. How soon isn't proved.
+- Nothing in the table allocates, apart from `Index.new` and `map_nearest`. That one's searches don't.
+
+The proofs take the claims of Stet's own libraries as given, including its sorts and parallel loops. That an F32 holds every coordinate exactly is settled by trying each one as the package is built.
+
+`stet add` still reports one call of `panic`, one guard and six loops. The claims above cover the call and the loops. It doesn't name the guard, but the only kind that's left unproved is the check of the stack. Adding the package proves its guards, which takes a minute or two, and your program's first build proves some of them again. Both are cached.
+
+## What's checked at run time
+- `nearest` tests that its first box was wide enough, and widens it if not, so the proof doesn't depend on that box. That it's seldom widened is only tested.
+- About 80 bounds and overflow checks stay in the code, though they're proved never to fail.
 
 ## What's only tested
-- `next_key` skips no key of the box, and lands inside it. It's compared with walking the curve for every box of a small world, and with a slow search in the full one.
-- `positions_in_box` finds every match, once each and in order.
-- An index is sorted, and `in_box` gives the ids of the points in the box, in order, and no others.
-- `nearest` gives exactly what measuring every point does, ties included, and always ends.
-- `map_nearest` gives each point what `nearest` does.
+- `map_nearest` gives each point its nearest, and puts each result at its point's id. Its search for eight points at once relies on sums of floats being exact, which the prover can't follow. Two tested claims compare it with `nearest` and with measuring every point. Other tests try its rounding margins, distances too long for those sums, and each way out of a full scratch list.
+- `map_nearest` allocates nothing for each bird but its result. A test counts the bytes.
+- Fifty thousand birds get through several frames in seconds, and the demo works.
 
-Both searches are compared with checking every point, on generated inputs, on crowded cells, at the world's edges and middle, and for a sample of queries among 50,000 points. Whole frames of 50,000 and a million birds are compared by checksum with what the package's first, simpler version gave. An Index's methods keep some bounds and overflow checks at run time.
+All the searches are also compared with checking every point, on generated inputs, on crowded cells, at the world's edges and middle, and for a sample of queries among 50,000 points. Whole frames of 50,000 and a million birds are compared by checksum with what the package's first, simpler version gave. slow/as_a_user.sh adds the package to a new program and builds that. The gate doesn't run it, so run it by hand, above all after `stet prove --prune`.

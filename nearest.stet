@@ -6,6 +6,7 @@ import masks
 
 pub data Neighbour { id: Size = 0, distance_squared: Int = 0 }
 
+// The square of the straight-line distance between two cells.
 pub spec fn distance_squared(a: Point, b: Point) -> Int {
   opaque
 

@@ -36,7 +36,8 @@ inline fn Index.search_first_box(
   if not @tree.list_runs(home / lanes, search.centre, reach, edit runs) { return false }
   searched = @search_runs(runs.items[..runs.count], needed, reach, edit search, edit best)
 
-  // The box was chosen to be wide enough. Testing that is quicker than proving it.
+  // The box was chosen to be wide enough, but that isn't proved. If it weren't, it would be
+  // widened.
   if search.count < best.size or F32(search.limit - 1) * rounding_margin > searched { return false }
   prove every at in 0..@ids.size { search.is_past(best, @seen(search.point, at)) } by {
     if @seen(search.point, at).distance_squared < search.limit {
