@@ -86,7 +86,7 @@ An index cuts the curve into runs of up to 16 points, and keeps a tree of their 
 - An index has every point once, under its own id, by key and then by id.
 - `in_box` yields the id of every point in the box and no other, each once, by key and then by id.
 - `nearest` gives what measuring every point would: as many as there's room for, at their true distances, nearest first, with ties to the lower id and without `except`. It leaves the rest of the buffer alone.
-- `map_nearest` returns one result for each point. **What's in them is only tested.**
+- `map_nearest` returns one result for each point, for the kinds of result that the demo, benchmarks and tests ask for. **What's in them is only tested.**
 
 proved.stet states the three searches' claims in terms of your own keys and points. The lemmas are in proofs/.
 
