@@ -93,3 +93,17 @@ test "more birds in the same stretches cost no memory but their results" {
   expect bytes_to_map(points, wanted) - bytes_to_map(fewer, wanted)
     == 2 * (points.size - fewer.size)
 }
+
+// Returns how much memory it takes to get a list for each point, where only one's isn't empty.
+fn Index.bytes_to_map_lists(self, owner: Size, size: Size) -> Int {
+  sim.bytes_allocated(() => {
+    _ = @map_nearest(7, (id, _) => List.filled(if id == owner { size } else { 0 }, u8(0)))
+  })
+}
+
+test "a large result is allocated once, whichever bird it belongs to" {
+  var rng = random.new(10)
+  index = Index.new(patches[2].scatter(200, edit rng))
+  owner = index.ids[each(0, 1, 199)]
+  expect index.bytes_to_map_lists(owner, 10_000) - index.bytes_to_map_lists(owner, 0) == 10_000
+}
