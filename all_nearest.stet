@@ -20,7 +20,7 @@ const result_parts = 8
 // what `nearest` gives for it, with a buffer of `wanted` and its own id as `except`. For up to
 // eight, this is two to six times as quick as asking for each. It allocates, but not for each
 // point.
-pub fn Index.map_nearest<T: Owned + Copy>(
+pub fn Index.map_nearest<T: Owned>(
   self,
   wanted: Size,
   f: pure fn(Size, [Neighbour]) -> T,
@@ -40,7 +40,7 @@ spec fn Index.flockmates_at(self, at: Size, wanted: Size) -> List<Neighbour> {
   found
 }
 
-fn Index.map_in_rounds<T: Owned + Copy>(
+fn Index.map_in_rounds<T: Owned>(
   self,
   round_size: Size,
   wanted: Size,
@@ -140,7 +140,7 @@ fn Index.find_for_squad(
 }
 
 // Copies the results whose ids belong to the part that starts at `first_id`.
-simd fn place_results<T: Owned + Copy>(
+simd fn place_results<T: Owned>(
   stretches: [List<T>],
   ids: [Size],
   first_id: Size,

@@ -107,3 +107,10 @@ test "a large result is allocated once, whichever bird it belongs to" {
   owner = index.ids[each(0, 1, 199)]
   expect index.bytes_to_map_lists(owner, 10_000) - index.bytes_to_map_lists(owner, 0) == 10_000
 }
+
+unique type Ring { bird: Size }
+
+test "a result can be something that can't be copied" {
+  rings = Index.new([at(9, 0, 0), at(0, 0, 0)]).map_nearest(1, (id, _) => Ring { bird: id })
+  expect rings.map(ring => ring.bird) == [0, 1]
+}
