@@ -45,7 +45,7 @@ their closest flockmates are [2, 2, 0]
 | `Index.new(points)` | Sorts a snapshot of the points, on every core if there are thousands. Looping over its `ids` visits them along the curve, which is kind to the cache. |
 | `index.in_box(box)` | Yields the ids in the box, by key and then by id. |
 | `index.nearest(centre, edit found, except)` | Fills `found` with the nearest points, by straight-line distance and then by id, and returns their number. It's tuned for small buffers, and its time can grow with the square of the buffer's size. |
-| `index.map_nearest(wanted, f)` | Returns `f(id, neighbours)` for every point, in the order of their ids. Each gets what `nearest` would give it, leaving itself out. It uses every core, and is quickest for up to eight neighbours. |
+| `index.map_nearest(wanted, f)` | Returns `f(id, neighbours)` for every point, in the order of their ids. Each gets what `nearest` would give it, leaving itself out. Results are moved and never copied. It uses every core, and is quickest for up to eight neighbours. |
 
 Queries only read an index, so many cores can share one.
 
@@ -91,13 +91,13 @@ An index cuts the curve into runs of up to 16 points, and keeps a tree of their 
 proved.stet states the three searches' claims in terms of your own keys and points. The lemmas are in proofs/.
 
 **Panics, ending and memory**
-- No index, sum or conversion in the package can fail, and its one call of `panic` can't be reached. That leaves out your own `f`, and running out of memory or stack. The sort and the wider neighbour searches recurse, at most 9 and about 30 calls deep, but those depths aren't proved.
+- No index, sum or conversion in the package can fail, and its two calls of `panic` can't be reached. That leaves out your own `f`, and running out of memory or stack. The sort and the wider neighbour searches recurse, at most 9 and about 30 calls deep, but those depths aren't proved.
 - `Index.new`, `nearest` with its widening, each step of a box search and each of `map_nearest`'s searches always end. How soon isn't proved.
 - Nothing in the table allocates, apart from `Index.new` and `map_nearest`. That one's searches don't.
 
 The proofs take the claims of Stet's own libraries as given, including its sorts and parallel loops. That an F32 holds every coordinate exactly is settled by trying each one as the package is built.
 
-`stet add` still reports one call of `panic`, one guard and six loops. The claims above cover the call and the loops. It doesn't name the guard, but the only kind that's left unproved is the check of the stack. Adding the package proves its guards, which takes a minute or two, and your program's first build proves some of them again. Both are cached.
+`stet add` still reports two calls of `panic`, one guard and six loops. The claims above cover the calls and the loops. It doesn't name the guard, but the only kind that's left unproved is the check of the stack. Adding the package proves its guards, which takes a minute or two, and your program's first build proves some of them again. Both are cached.
 
 ## What's checked at run time
 - `nearest` tests that its first box was wide enough, and widens it if not, so the proof doesn't depend on that box. That it's seldom widened is only tested.

@@ -12,14 +12,10 @@ const stretch_size = 512
 // points. That keeps the ones in between few enough to stay in cache.
 const usual_round_size = 128 * stretch_size
 
-// A core can only write to its own part of a list, so each of this many looks for the ids in its
-// part.
-const result_parts = 8
-
 // Returns `f(id, neighbours)` for every point, in the order of their ids. A point's neighbours are
 // what `nearest` gives for it, with a buffer of `wanted` and its own id as `except`. For up to
 // eight, this is two to six times as quick as asking for each. It allocates, but not for each
-// point.
+// point, and never copies a result.
 pub fn Index.map_nearest<T: Owned>(
   self,
   wanted: Size,
@@ -51,28 +47,43 @@ fn Index.map_in_rounds<T: Owned>(
   claim result.size == @ids.size
 
   size = @ids.size
-  var results = List<T>()
-  for start in 0..size by round_size {
-    invariant start == 0 or results.size == size
+  var slots: List<T?> = parallel.filled_by(size, _ => none)
+  var start = 0, stretches = @map_round(0, min(round_size, size), wanted, f)
 
-    end = min(start + round_size, size)
-    stretches = parallel.filled_by((end - start).ceil_div(stretch_size), n => {
-      from = start + n * stretch_size
-      @map_stretch(from, min(from + stretch_size, end), min(wanted, size - 1), f)
-    })
+  // One core puts a round's results in their slots while the others get on with the next round.
+  while start + round_size < size {
+    invariant 0 <= start <= size and are_stretches(stretches, min(round_size, size - start))
+    invariant slots.size == size and are_filled(slots, @ids[..start])
+    decreases size - start
 
-    // Without this step, a user's `stet add` can't prove the index below. Keep it when pruning.
-    prove stretches[0].size > 0
-
-    // Any result will do to hold the others' places.
-    if start == 0 { results = parallel.filled_by(size, _ => stretches[0][0]) }
-    part_size = max(size.ceil_div(result_parts), stretch_size)
-    results.parallel_chunks(part_size, (first_id, edit part) => {
-      place_results(stretches, @ids[start..end], first_id, edit part)
-    })
+    next = start + round_size
+    (stretches, _) = parallel.both_complete(
+      () => @map_round(next, min(next + round_size, size), wanted, f),
+      () => place_results(stretches.take(), @ids[start..next], edit slots),
+    )
+    start = next
   }
 
-  results
+  place_results(stretches, @ids[start..], edit slots)
+  emptied(slots)
+}
+
+// Returns the results for the positions in `start..end`, as a list for each stretch.
+fn Index.map_round<T: Owned>(
+  self,
+  start: Size,
+  end: Size,
+  wanted: Size,
+  f: pure fn(Size, [Neighbour]) -> T,
+) -> List<List<T>> {
+  require start <= end <= @ids.size
+
+  claim are_stretches(result, end - start)
+
+  parallel.filled_by((end - start).ceil_div(stretch_size), n => {
+    from = start + n * stretch_size
+    @map_stretch(from, min(from + stretch_size, end), min(wanted, @ids.size - 1), f)
+  })
 }
 
 fn Index.map_stretch<T: Owned>(
@@ -139,54 +150,42 @@ fn Index.find_for_squad(
   }
 }
 
-// Copies the results whose ids belong to the part that starts at `first_id`.
-simd fn place_results<T: Owned>(
-  stretches: [List<T>],
-  ids: [Size],
-  first_id: Size,
-  edit part: [T],
-) {
-  proved require stretches.size == ids.size.ceil_div(stretch_size)
-  proved require every n, results in stretches {
-    results.size == min(stretch_size, ids.size - n * stretch_size)
-  }
+// Moves each result to the slot for its id.
+fn place_results<T: Owned>(take stretches: List<List<T>>, ids: [Size], edit slots: [T?]) {
+  proved require are_stretches(stretches, ids.size), every id in ids { id < slots.size }
 
+  claim are_filled(slots, ids)
+  claim every id in 0..slots.size { (old slots)[id] is none or slots[id] is not none }
   claim never panics
 
-  var ours = Numbers<stretch_size> {}
-  for n, results in stretches {
+  for n, results in take stretches {
     stretch_ids = ids.chunk_up_to(n, stretch_size)
-    list_ours(stretch_ids, first_id, first_id + part.size, edit ours)
 
-    // These places are far apart, so they're all asked for before any is waited for.
-    for at in ours.items[..ours.count] { part.prefetch(stretch_ids[at] - first_id) }
-    for at in ours.items[..ours.count] { part[stretch_ids[at] - first_id] = results[at] }
+    // These slots are far apart, so they're all asked for before any is waited for.
+    for id in stretch_ids { slots.prefetch(id) }
+    for at, next in take results { slots[stretch_ids[at]] = some(next) }
   }
 }
 
-// Lists where these ids are in `first_id..end_id`.
-inline fn list_ours(ids: [Size], first_id: Size, end_id: Int, edit ours: Numbers<stretch_size>) {
-  proved require ids.size <= stretch_size
+fn emptied<T: Owned>(take slots: List<T?>) -> List<T> {
+  proved require every slot in slots { slot is not none }
 
-  claim are_ours(ours.items[..ours.count], ids, first_id, end_id)
+  claim result.size == slots.size
   claim never panics
 
-  whole_rows = ids.size / lanes
-  ours.count = 0
-  for n in 0..whole_rows {
-    invariant ours.count <= n * lanes and are_ours(ours.list(), ids, first_id, end_id)
+  var results = List<T>()
+  results.reserve_exact(slots.size)
+  for slot in take slots { results.push(slot else panic("every id has a result")) }
+  results
+}
 
-    row = ids.chunk(n, lanes)
-    ours.add_bits(n * lanes, masks.bitmask_x16(k => (first_id <= row[k]) & (row[k] < end_id)))
-  }
-
-  for at in whole_rows * lanes..ids.size {
-    invariant ours.count <= at and are_ours(ours.list(), ids, first_id, end_id)
-
-    ours.add_bits(at, u64(first_id <= ids[at] < end_id))
+// Whether these lists have this many results in all, and each is a full stretch but the last.
+spec fn are_stretches<T: Exact>(stretches: [List<T>], count: Int) -> Bool {
+  stretches.size == count.ceil_div(stretch_size) and every n, results in stretches {
+    results.size == min(stretch_size, count - n * stretch_size)
   }
 }
 
-spec fn are_ours(places: [Int], ids: [Size], first_id: Int, end_id: Int) -> Bool {
-  every at in places { 0 <= at < ids.size and first_id <= ids[at] < end_id }
+spec fn are_filled<T: Exact>(slots: [T?], ids: [Size]) -> Bool {
+  every id in ids { id < slots.size and slots[id] is not none }
 }

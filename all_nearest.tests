@@ -48,7 +48,7 @@ test "map_nearest keeps its claims on a small flock" {
   expect all.size == points.size
 }
 
-test "results reach their places over several stretches, rounds and parts" {
+test "results reach their places over several stretches and rounds" {
   var rng = random.new(4)
   expect_all_right(mixed_flock(1300, edit rng), 2, round_size: stretch_size + 3 * squad_size)
 }
@@ -89,9 +89,9 @@ test "more birds in the same stretches cost no memory but their results" {
   points = each(patches[0], patches[2]).scatter(2 * stretch_size, edit rng)
   (fewer, wanted) = (points[..stretch_size + 100], each(7, 9))
 
-  // A result is held once by its stretch, and once in its place.
+  // A result takes a byte in its stretch, two in its slot, and one in the list that's returned.
   expect bytes_to_map(points, wanted) - bytes_to_map(fewer, wanted)
-    == 2 * (points.size - fewer.size)
+    == 4 * (points.size - fewer.size)
 }
 
 // Returns how much memory it takes to get a list for each point, where only one's isn't empty.
@@ -113,4 +113,10 @@ unique type Ring { bird: Size }
 test "a result can be something that can't be copied" {
   rings = Index.new([at(9, 0, 0), at(0, 0, 0)]).map_nearest(1, (id, _) => Ring { bird: id })
   expect rings.map(ring => ring.bird) == [0, 1]
+}
+
+test "a result of none is still a result" {
+  index = Index.new([at(9, 0, 0), at(0, 0, 0), at(8, 0, 0)])
+  expect index.map_nearest(1, (_, found) => found.find_where(mate => mate.distance_squared == 1))
+    == [0, none, 0]
 }
