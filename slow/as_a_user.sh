@@ -1,6 +1,6 @@
 #!/bin/sh
-# Adds the package to a new program that makes every kind of call, and proves and runs that. A user's
-# build proves the package's guards again where it inlines them, and can be refused where ours isn't.
+# Adds the package to a new program that makes every kind of call, and releases and runs that. A user's
+# build or release proves some of the package's guards again, and can be refused where ours isn't.
 # Run it from the package's folder. It takes a few minutes.
 set -e
 
@@ -37,7 +37,8 @@ END
 
 stet build -o app
 stet prove
-./app > printed
+stet release
+out/main > printed
 cat > expected <<'END'
 in 0
 in 1
