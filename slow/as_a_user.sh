@@ -16,6 +16,9 @@ stet add "$package" starlings/morton
 cat > src/main.stet <<'END'
 import starlings/morton { Box, Index, Neighbour, Point }
 
+unique type Ring { bird: Size }
+data Log { name: Text, mates: List<Neighbour> }
+
 fn main() {
   birds = List.filled_by(100, id => Point { x: u32(id), y: 9, z: 1 })
   index = Index.new(birds)
@@ -32,6 +35,13 @@ fn main() {
   Console.print("{found[..count].map(mate => mate.id)}")
   Console.print(index.map_nearest(2, (id, mates) => "{id} {mates.map(mate => mate.id)}")[50])
   Console.print("{index.map_nearest(7, (id, mates) => (birds[id].x, mates.size))[50]}")
+
+  // The generic code is proved again for each kind of result.
+  Console.print("{index.map_nearest(0, (_, _) => ()).size}")
+  Console.print("{index.map_nearest(1, (_, mates) => mates.first()?.id)[50] else 0}")
+  Console.print("{index.map_nearest(1, (id, _) => Ring { bird: id })[50].bird}")
+  Console.print(index.map_nearest(9, (id, mates) => Log { name: "{id}", mates: mates.list() })[50].name)
+  Console.print("{index.map_nearest(1, (id, _) => Frozen.of([F64(id); 4])).size}")
 }
 END
 
@@ -51,5 +61,10 @@ east 1 true
 [49, 51]
 50 [49, 51]
 (50, 7)
+100
+49
+50
+50
+100
 END
 diff expected printed
