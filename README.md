@@ -91,13 +91,13 @@ An index cuts the curve into runs of up to 16 points, and keeps a tree of their 
 proved.stet states the three searches' claims in terms of your own keys and points. The lemmas are in proofs/.
 
 **Panics, ending and memory**
-- No index, sum or conversion in the package can fail, and its two calls of `panic` can't be reached. That leaves out your own `f`, and running out of memory or stack. The sort and the wider neighbour searches recurse, at most 9 and about 30 calls deep, but those depths aren't proved.
+- No index, sum or conversion in the package can fail, and its four calls of `panic` can't be reached. That leaves out your own `f`, and running out of memory or stack. The sort and the wider neighbour searches recurse, at most 9 and about 30 calls deep, but those depths aren't proved.
 - `Index.new`, `nearest` with its widening, each step of a box search and each of `map_nearest`'s searches always end. How soon isn't proved.
 - Nothing in the table allocates, apart from `Index.new` and `map_nearest`. That one's searches don't.
 
 The proofs take the claims of Stet's own libraries as given, including its sorts and parallel loops. That an F32 holds every coordinate exactly is settled by trying each one as the package is built.
 
-`stet add` still reports two calls of `panic`, one guard and six loops. The claims above cover the calls and the loops. It doesn't name the guard, but the only kind that's left unproved is the check of the stack. Adding the package proves its guards, which takes a minute or two, and your program's first build proves some of them again. Both are cached.
+`stet add` still reports four calls of `panic`, one guard and six loops. The claims above cover the calls and the loops. It doesn't name the guard, but the only kind that's left unproved is the check of the stack. Adding the package proves its guards, which takes a minute or two, and your program's first build and first release prove some of them again. All three are cached.
 
 ## What's checked at run time
 - `nearest` tests that its first box was wide enough, and widens it if not, so the proof doesn't depend on that box. That it's seldom widened is only tested.
@@ -108,4 +108,4 @@ The proofs take the claims of Stet's own libraries as given, including its sorts
 - `map_nearest` allocates nothing for each bird but its result. A test counts the bytes.
 - Fifty thousand birds get through several frames in seconds, and the demo works.
 
-All the searches are also compared with checking every point, on generated inputs, on crowded cells, at the world's edges and middle, and for a sample of queries among 50,000 points. Whole frames of 50,000 and a million birds are compared by checksum with what the package's first, simpler version gave. slow/as_a_user.sh adds the package to a new program and builds that. The gate doesn't run it, so run it by hand, above all after `stet prove --prune`.
+All the searches are also compared with checking every point, on generated inputs, on crowded cells, at the world's edges and middle, and for a sample of queries among 50,000 points. Whole frames of 50,000 and a million birds are compared by checksum with what the package's first, simpler version gave. slow/as_a_user.sh adds the package to a new program, and releases and runs that. The gate doesn't run it, so run it by hand, above all after changing a generic or `pub inline` function, or after `stet prove --prune`.

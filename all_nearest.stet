@@ -65,7 +65,7 @@ fn Index.map_in_rounds<T: Owned>(
   }
 
   place_results(stretches, @ids[start..], edit slots)
-  emptied(slots)
+  unwrapped(slots)
 }
 
 // Returns the results for the positions in `start..end`, as a list for each stretch.
@@ -158,16 +158,23 @@ fn place_results<T: Owned>(take stretches: List<List<T>>, ids: [Size], edit slot
   claim every id in 0..slots.size { (old slots)[id] is none or slots[id] is not none }
   claim never panics
 
+  // A user's release proves the guards of generic code again without our claims, so it can't prove
+  // a plain index here.
   for n, results in take stretches {
-    stretch_ids = ids.chunk_up_to(n, stretch_size)
+    from = n * stretch_size
+    stretch_ids = ids.slice(from, from + results.size) else panic("every result has an id")
 
     // These slots are far apart, so they're all asked for before any is waited for.
     for id in stretch_ids { slots.prefetch(id) }
-    for at, next in take results { slots[stretch_ids[at]] = some(next) }
+    for at, next in take results {
+      edit slot = slots.get(stretch_ids[at]) else panic("every id has a slot")
+      slot = some(next)
+    }
   }
 }
 
-fn emptied<T: Owned>(take slots: List<T?>) -> List<T> {
+// Takes the result out of each slot.
+fn unwrapped<T: Owned>(take slots: List<T?>) -> List<T> {
   proved require every slot in slots { slot is not none }
 
   claim result.size == slots.size
