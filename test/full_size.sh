@@ -7,6 +7,7 @@ trap 'rm -rf "$work"' EXIT
 stet build demo/main.stet -o "$work/murmuration"
 stet build bench/main.stet -o "$work/bench"
 stet build bench/frames.stet -o "$work/frames"
+stet build bench/buffers.stet -o "$work/buffers"
 
 # Ten frames take about a tenth of a second. Comparing every pair would take far longer than this.
 timeout 10 "$work/murmuration" --frames 10 > "$work/first"
@@ -18,6 +19,9 @@ test "$(grep -v ' ms\.$' "$work/first")" = "$(grep -v ' ms\.$' "$work/second")"
 
 # The benchmark fails if a search disagrees with checking every point.
 "$work/bench"
+
+# Ranking a million points takes under a second. Moving each to its place in turn would take minutes.
+timeout 20 "$work/buffers"
 
 # These checksums cover every answer of every search. They came from the first version of the package,
 # which had no tree, and sorted and searched on one core.
