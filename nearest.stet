@@ -2,6 +2,7 @@
 
 part of morton
 
+import cost
 import masks
 
 pub data Neighbour { id: Size = 0, distance_squared: Int = 0 }
@@ -420,6 +421,8 @@ inline fn Search.insert(edit self, candidate: Neighbour, edit best: [Neighbour])
     if was.search.is_past(was.best, other) { @is_past(best, other) }
   }
 
+  // However large the buffer is, taking a point costs little.
+  claim cost.steps() <= 1000
   claim never panics
   claim terminates
 
