@@ -44,7 +44,7 @@ their closest flockmates are [2, 2, 0]
 | `positions_in_box(keys, box)` | Yields the positions of the keys that are in the box. You have to keep the keys sorted: that isn't checked. |
 | `Index.new(points)` | Sorts a snapshot of the points, on every core if there are thousands. Looping over its `ids` visits them along the curve, which is kind to the cache. |
 | `index.in_box(box)` | Yields the ids in the box, by key and then by id. |
-| `index.nearest(centre, edit found, except)` | Fills `found` with the nearest points, by straight-line distance and then by id, and returns their number. It's tuned for small buffers, and its time can grow with the square of the buffer's size. |
+| `index.nearest(centre, edit found, except)` | Fills `found` with the nearest points, by straight-line distance and then by id, and returns their number. It's tuned for small buffers. Ranking a whole million takes about half a second. |
 | `index.map_nearest(wanted, f)` | Returns `f(id, neighbours)` for every point, in the order of their ids. Each gets what `nearest` would give it, leaving itself out. Results are moved and never copied. It uses every core, and is quickest for up to eight neighbours. |
 
 Queries only read an index, so many cores can share one.
@@ -66,13 +66,14 @@ These are milliseconds for each frame of a flock that folds into sheets and clum
 | The seven nearest to 100 places, on one core | 0.1 | 0.2 |
 | 1,000 box searches, on one core | 0.7 | 2 |
 
-An index takes about 33 bytes for each point, and that whole program peaks at about 14 MB and 77 MB. A frame of the demo takes 7 ms on four cores, and 27 ms on one. To time those frames, and then clouds, sheets, lines, clumps and a flock that's all in one cell:
+An index takes about 33 bytes for each point, and that whole program peaks at about 14 MB and 77 MB. A frame of the demo takes 7 ms on four cores, and 27 ms on one. To time those frames, then clouds, sheets, lines, clumps and a flock that's all in one cell, and then large buffers:
 ```sh
 stet build bench/frames.stet -o tmp/frames && tmp/frames  # Try --birds 1000000 --frames 5.
 stet build bench/main.stet -o tmp/bench && tmp/bench
+stet build bench/buffers.stet -o tmp/buffers && tmp/buffers
 ```
 
-An index cuts the curve into runs of up to 16 points, and keeps a tree of their bounds (tree.stet). A box search uses it to make its jumps (in_box.stet). A neighbour search sizes its first box from the points beside it on the curve, and widens it if that doesn't hold enough (nearest.stet). `map_nearest` searches for eight points at once, one in each vector lane (squads.stet). Floats pick the candidates, but the distances that decide are exact.
+An index cuts the curve into runs of up to 16 points, and keeps a tree of their bounds (tree.stet). A box search uses it to make its jumps (in_box.stet). A neighbour search sizes its first box from the points beside it on the curve, and widens it if that doesn't hold enough (nearest.stet). It keeps a buffer of more than 64 as a heap (heaps.stet). `map_nearest` searches for eight points at once, one in each vector lane (squads.stet). Floats pick the candidates, but the distances that decide are exact.
 
 ## What's proved
 **Keys and boxes**
@@ -92,7 +93,7 @@ proved.stet states the three searches' claims in terms of your own keys and poin
 
 **Panics, ending and memory**
 - No index, sum or conversion in the package can fail, and its four calls of `panic` can't be reached. That leaves out your own `f`, and running out of memory or stack. The sort and the wider neighbour searches recurse, at most 9 and about 30 calls deep, but those depths aren't proved.
-- `Index.new`, `nearest` with its widening, each step of a box search and each of `map_nearest`'s searches always end. How soon isn't proved.
+- `Index.new`, `nearest` with its widening, each step of a box search and each of `map_nearest`'s searches always end. Keeping one more neighbour takes a bounded number of steps, however large the buffer is, but how soon a whole search ends isn't proved.
 - Nothing in the table allocates, apart from `Index.new` and `map_nearest`. That one's searches don't.
 
 The proofs take the claims of Stet's own libraries as given, including its sorts and parallel loops. That an F32 holds every coordinate exactly is settled by trying each one as the package is built.
@@ -101,7 +102,7 @@ The proofs take the claims of Stet's own libraries as given, including its sorts
 
 ## What's checked at run time
 - `nearest` tests that its first box was wide enough, and widens it if not, so the proof doesn't depend on that box. That it's seldom widened is only tested.
-- About 80 bounds and overflow checks stay in the code, though they're proved never to fail.
+- About 90 bounds and overflow checks stay in the code, though they're proved never to fail.
 
 ## What's only tested
 - `map_nearest` gives each point its nearest, and puts each result at its point's id. Its search for eight points at once relies on sums of floats being exact, which the prover can't follow. Two tested claims compare it with `nearest` and with measuring every point. Other tests try its rounding margins, distances too long for those sums, and each way out of a full scratch list.

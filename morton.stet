@@ -18,6 +18,7 @@ part index
 part in_box
 part numbers
 part ranks
+part heaps
 part nearest
 part quick_nearest
 part scores
@@ -31,6 +32,7 @@ part proofs/tree
 part proofs/in_box
 part proofs/distances
 part proofs/ranks
+part proofs/heaps
 part proofs/nearest
 part proofs/listing
 part proofs/first_box

@@ -90,7 +90,9 @@ pub simd fn Index.nearest(
     @widen(@first_radius(home, search.centre, needed), edit search, edit found[..wanted])
   }
 
-  proof done_means_nearest(self, search, found[..wanted], except)
+  spec best = found[..wanted]
+  if wanted > most_kept_in_order { sort_heap(edit found[..wanted]) }
+  proof done_means_nearest(self, search, best, found[..wanted], except)
   wanted
 }
 
@@ -422,7 +424,7 @@ inline fn Search.insert(edit self, candidate: Neighbour, edit best: [Neighbour])
   }
 
   // However large the buffer is, taking a point costs little.
-  claim cost.steps() <= 1000
+  claim cost.steps() <= 100
   claim never panics
   claim terminates
 
@@ -432,11 +434,26 @@ inline fn Search.insert(edit self, candidate: Neighbour, edit best: [Neighbour])
     return
   }
 
-  var at = @count - 1
+  if best.size <= most_kept_in_order {
+    put_in_order(candidate, edit best[..@count])
+  } else {
+    proof if was.search.count == best.size { root_is_farthest(best) }
+    put_in_heap(candidate, edit best, @count - 1)
+    proof if @count == best.size { root_is_farthest(best) }
+  }
+
+  if @count == best.size { @limit = best[@count - 1].distance_squared + 1 }
+}
+
+// Drops the last of these neighbours, and puts the candidate in its place among the others.
+inline fn put_in_order(candidate: Neighbour, edit best: [Neighbour]) {
+  proved require best.size > 0
+
+  var at = best.size - 1
   while at > 0 and is_before(candidate, best[at - 1]) {
-    invariant 0 <= at < @count and every i in 0..at { best[i] == was.best[i] }
-    invariant every i in at + 1..@count {
-      best[i] == was.best[i - 1] and is_before(candidate, best[i])
+    invariant 0 <= at < best.size and every i in 0..at { best[i] == (old best)[i] }
+    invariant every i in at + 1..best.size {
+      best[i] == (old best)[i - 1] and is_before(candidate, best[i])
     }
 
     best[at] = best[at - 1]
@@ -444,8 +461,6 @@ inline fn Search.insert(edit self, candidate: Neighbour, edit best: [Neighbour])
   }
 
   best[at] = candidate
-
-  if @count == best.size { @limit = best[@count - 1].distance_squared + 1 }
 }
 
 inline fn is_before(a: Neighbour, b: Neighbour) -> Bool {

@@ -103,3 +103,13 @@ test "a search among sheets, clumps and strays is right" (seed: u32, size: u8, w
 test "a search is right when its runs are so short that a few lanes get all their points" {
   expect_right_in_mixed_flock(seed: 14, size: 11, wanted: 11)
 }
+
+test "a search is right on both sides of the size where its buffer becomes a heap" (seed: u32) {
+  var rng = random.new(seed)
+  points = mixed_flock(3 * most_kept_in_order, edit rng)
+  index = Index.new(points)
+  (id, place) = (rng.below(points.size), patches[rng.below(patches.size)].pick(edit rng))
+  count = most_kept_in_order + [0, 1, rng.below(points.size)][rng.below(3)]
+  expect index.nearest_list(points[id], count, id) == plain_nearest(points, points[id], count, id)
+  expect index.nearest_list(place, count) == plain_nearest(points, place, count, none)
+}

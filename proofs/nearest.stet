@@ -13,12 +13,22 @@ spec fn Search.keeps(self, best: [Neighbour], neighbour: Neighbour) -> Bool {
   any i in 0..min(@count, best.size) { best[i] == neighbour }
 }
 
-// Whether the best so far are in order and within the limit, which a full buffer brings down to
+// Whether the first `count` are in order, or in a large buffer are a heap with none in it twice.
+spec fn is_arranged(best: [Neighbour], count: Int) -> Bool {
+  0 <= count <= best.size
+    and if best.size <= most_kept_in_order {
+      are_nearest_first(best[..count])
+    } else {
+      is_heap_before(best, count) and are_different(best[..count])
+    }
+}
+
+// Whether the best so far are arranged and within the limit, which a full buffer brings down to
 // them.
 spec fn Search.is_ranking(self, best: [Neighbour]) -> Bool {
   0 < best.size
     and @count <= best.size
-    and are_nearest_first(best[..@count])
+    and is_arranged(best, @count)
     and (every i in 0..@count {
       best[i].id != @skipped and 0 <= best[i].distance_squared < @limit
     })
@@ -112,14 +122,23 @@ spec fn Index.is_done(self, search: Search, best: [Neighbour]) -> Bool {
   @is_sound(search, best) and search.count == best.size and @are_past(search, best, 0, @ids.size)
 }
 
-proof fn done_means_nearest(index: Index, search: Search, best: [Neighbour], except: Size?) {
+proof fn done_means_nearest(
+  index: Index,
+  search: Search,
+  best: [Neighbour],
+  sorted: [Neighbour],
+  except: Size?,
+) {
   require index.is_done(search, best), search.skipped == (except else index.ids.size)
+  require are_nearest_first(sorted), are_the_same(sorted, best)
 
-  claim index.are_nearest(best, search.point, except)
+  claim index.are_nearest(sorted, search.point, except)
 
+  if best.size > most_kept_in_order { root_is_farthest(best) }
+  prove every neighbour in sorted { not is_nearer(best[best.size - 1], neighbour) }
   prove every at in 0..index.ids.size {
     other = index.seen(search.point, at)
-    except == other.id or best.has(other) or is_nearer(best[best.size - 1], other)
+    except == other.id or sorted.has(other) or is_nearer(best[best.size - 1], other)
   }
 }
 

@@ -1,0 +1,78 @@
+// Keeps the best so far in a large buffer, where moving each to its place in order would take time
+// that grows with the square of the buffer's size.
+//
+// The buffer is a heap whose root is its last item. So the farthest is last, as it is in a buffer
+// that's in order, and the heap can be filled from the front.
+
+part of morton
+
+import cost
+
+// Up to this size, keeping a buffer in order is quicker.
+const most_kept_in_order = 64
+
+// Drops the neighbour at `top`, and puts the candidate in its place among those before it.
+fn put_in_heap(candidate: Neighbour, edit heap: [Neighbour], top: Size) {
+  proved require top < heap.size, is_heap_before(heap, top)
+  proved require are_different(heap[..top]), not heap[..top].has(candidate)
+
+  claim is_heap_before(heap, top + 1) and are_different(heap[..=top])
+  claim every at in 0..=top { heap[at] == candidate or (old heap)[..top].has(heap[at]) }
+  claim heap[..=top].has(candidate) and every at in 0..top { heap[..=top].has((old heap)[at]) }
+  claim cost.steps() <= 64
+  claim never panics
+
+  heap[top] = candidate
+  spec unsunk = heap[..=top]
+  sink(edit heap, top)
+  proof reordering_keeps_neighbours(heap[..=top], unsunk)
+}
+
+// Moves the neighbour at `top` down, until those below it are all nearer.
+fn sink(edit heap: [Neighbour], top: Size) {
+  proved require top < heap.size, is_heap_before(heap, top)
+
+  claim is_heap_before(heap, top + 1)
+  claim is_permutation(heap[..=top], (old heap)[..=top])
+  claim cost.steps() <= 64
+  claim never panics
+
+  var at = top
+  while 2 * at >= heap.size {
+    invariant 0 <= at <= top and is_sinking(heap, at, top)
+    invariant is_permutation(heap[..=top], (old heap)[..=top])
+    invariant cost.steps() <= u64(heap.size - at).bit_width()
+    decreases at
+
+    var child = 2 * at - heap.size
+    if child > 0 and is_before(heap[child], heap[child - 1]) { child -= 1 }
+    if not is_before(heap[at], heap[child]) { break }
+    heap.swap(at, child)
+    at = child
+  }
+}
+
+// Puts a full heap in order, nearest first.
+fn sort_heap(edit heap: [Neighbour]) {
+  proved require is_heap_before(heap, heap.size), are_different(heap)
+
+  claim are_nearest_first(heap) and are_the_same(heap, old heap)
+  claim never panics
+  claim terminates
+
+  for from in 1..heap.size {
+    // The farthest have been moved to the front, in turn, and the rest are still a heap.
+    invariant is_permutation(heap, old heap)
+    invariant is_heap_before(heap[from - 1..], heap.size - from + 1)
+    invariant every i in 0..from - 1 {
+      every j in i..heap.size { not is_nearer(heap[i], heap[j]) }
+    }
+
+    proof root_is_farthest(heap[from - 1..])
+    heap.swap(from - 1, heap.size - 1)
+    sink(edit heap[from..], heap.size - from - 1)
+  }
+
+  heap.reverse()
+  proof reordering_keeps_neighbours(heap, old heap)
+}
