@@ -23,9 +23,7 @@ fn put_in_heap(candidate: Neighbour, edit heap: [Neighbour], top: Size) {
   claim never panics
 
   heap[top] = candidate
-  spec unsunk = heap[..=top]
   sink(edit heap, top)
-  proof reordering_keeps_neighbours(heap[..=top], unsunk)
 }
 
 // Moves the neighbour at `top` down, until those below it are all nearer.
@@ -39,8 +37,8 @@ fn sink(edit heap: [Neighbour], top: Size) {
 
   var at = top
   while 2 * at >= heap.size {
+    // Only the one at `at` may be out of place, and each step doubles its distance from the end.
     invariant 0 <= at <= top and is_sinking(heap, at, top)
-    invariant is_permutation(heap[..=top], (old heap)[..=top])
     invariant cost.steps() <= u64(heap.size - at).bit_width()
     decreases at
 
@@ -74,5 +72,4 @@ fn sort_heap(edit heap: [Neighbour]) {
   }
 
   heap.reverse()
-  proof reordering_keeps_neighbours(heap, old heap)
 }

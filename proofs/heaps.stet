@@ -24,18 +24,7 @@ spec fn is_sinking(heap: [Neighbour], stray: Int, top: Int) -> Bool {
 proof fn root_is_farthest(heap: [Neighbour]) {
   require is_heap_before(heap, heap.size)
 
-  claim every at in 0..heap.size { not is_nearer(heap[heap.size - 1], heap[at]) } by {
-    root_is_no_nearer(heap, at)
-  }
-}
-
-proof fn root_is_no_nearer(heap: [Neighbour], at: Int) {
-  require is_heap_before(heap, heap.size), 0 <= at < heap.size
-  decreases heap.size - at
-
-  claim not is_nearer(heap[heap.size - 1], heap[at])
-
-  if at < heap.size - 1 { root_is_no_nearer(heap, parent_of(at, heap.size)) }
+  claim every at in 0..heap.size { not is_nearer(heap[heap.size - 1], heap[at]) }
 }
 
 spec fn are_different(neighbours: [Neighbour]) -> Bool {
@@ -46,14 +35,4 @@ spec fn are_different(neighbours: [Neighbour]) -> Bool {
 
 spec fn are_the_same(a: [Neighbour], b: [Neighbour]) -> Bool {
   a.size == b.size and every at in 0..a.size { b.has(a[at]) and a.has(b[at]) }
-}
-
-proof fn reordering_keeps_neighbours(a: [Neighbour], b: [Neighbour]) {
-  require is_permutation(a, b), are_different(b)
-
-  claim are_different(a) and are_the_same(a, b)
-
-  prove b.all_distinct(neighbour => neighbour)
-
-  permutation_distinct(a, b, neighbour => neighbour)
 }

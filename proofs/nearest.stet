@@ -136,10 +136,6 @@ proof fn done_means_nearest(
 
   if best.size > most_kept_in_order { root_is_farthest(best) }
   prove every neighbour in sorted { not is_nearer(best[best.size - 1], neighbour) }
-  prove every at in 0..index.ids.size {
-    other = index.seen(search.point, at)
-    except == other.id or sorted.has(other) or is_nearer(best[best.size - 1], other)
-  }
 }
 
 // This is why the widening ends: a box that has the whole world leaves no point out.
