@@ -61,12 +61,12 @@ These are milliseconds for each frame of a flock that folds into sheets and clum
 | | 50,000 birds | A million |
 |-|-|-|
 | `Index.new` | 0.9 | 19 |
-| Every bird's seven flockmates, by `map_nearest` | 3.1 | 68 |
+| Every bird's seven flockmates, by `map_nearest` | 3.1 | 79 |
 | The same, by `nearest` for each id in a parallel loop | 7.4 | 410 |
 | The seven nearest to 100 places, on one core | 0.1 | 0.2 |
 | 1,000 box searches, on one core | 0.7 | 2 |
 
-An index takes about 33 bytes for each point, and that whole program peaks at about 14 MB and 77 MB. A frame of the demo takes 7 ms on four cores, and 27 ms on one. To time those frames, then clouds, sheets, lines, clumps and a flock that's all in one cell, and then large buffers:
+An index takes about 33 bytes for each point. While it runs, `map_nearest` needs room for its results twice over, and up to 16 bytes more for each. That whole program peaks at about 14 MB and 97 MB. A frame of the demo takes 8 ms on four cores, and 27 ms on one. To time those frames, then clouds, sheets, lines, clumps and a flock that's all in one cell, and then large buffers:
 ```sh
 stet build bench/frames.stet -o tmp/frames && tmp/frames  # Try --birds 1000000 --frames 5.
 stet build bench/main.stet -o tmp/bench && tmp/bench
@@ -92,13 +92,13 @@ An index cuts the curve into runs of up to 16 points, and keeps a tree of their 
 proved.stet states the three searches' claims in terms of your own keys and points. The lemmas are in proofs/.
 
 **Panics, ending and memory**
-- No index, sum or conversion in the package can fail, and its four calls of `panic` can't be reached. That leaves out your own `f`, and running out of memory or stack. The sort and the wider neighbour searches recurse, at most 9 and about 30 calls deep, but those depths aren't proved.
+- No index, sum or conversion in the package can fail, and its three calls of `panic` can't be reached. That leaves out your own `f`, and running out of memory or stack. The sort and the wider neighbour searches recurse, at most 9 and about 30 calls deep, but those depths aren't proved.
 - `Index.new`, `nearest` with its widening, each step of a box search and each of `map_nearest`'s searches always end. Keeping one more neighbour takes a bounded number of steps, however large the buffer is, but how soon a whole search ends isn't proved.
 - Nothing in the table allocates, apart from `Index.new` and `map_nearest`. That one's searches don't.
 
 The proofs take the claims of Stet's own libraries as given, including its sorts and parallel loops. That an F32 holds every coordinate exactly is settled by trying each one as the package is built.
 
-`stet add` still reports four calls of `panic`, one guard and six loops. The claims above cover the calls and the loops. It doesn't name the guard, but the only kind that's left unproved is the check of the stack. Adding the package proves its guards, which takes a minute or two, and your program's first build and first release prove some of them again. All three are cached.
+`stet add` still reports three calls of `panic`, one guard and six loops. The claims above cover the calls and the loops. It doesn't name the guard, but the only kind that's left unproved is the check of the stack. Adding the package proves its guards, which takes a minute or two, and your program's first build and first release prove some of them again. All three are cached.
 
 ## What's checked at run time
 - `nearest` tests that its first box was wide enough, and widens it if not, so the proof doesn't depend on that box. That it's seldom widened is only tested.

@@ -8,13 +8,12 @@ import parallel
 // A core takes this many consecutive points at a time.
 const stretch_size = 512
 
-// Results come in the curve's order, and are moved to the order of their ids after this many
-// points. That keeps the ones in between few enough to stay in cache.
-const usual_round_size = 128 * stretch_size
+// Results with consecutive ids are far apart, so each is asked for this long before it's needed.
+const fetch_ahead = 32
 
 // Returns `f(id, neighbours)` for every point, in the order of their ids. A point's neighbours are
 // what `nearest` gives for it, with a buffer of `wanted` and its own id as `except`. For up to
-// eight, this is two to six times as quick as asking for each. It allocates, but not for each
+// eight, this is two to five times as quick as asking for each. It allocates, but not for each
 // point, and never copies a result.
 pub fn Index.map_nearest<T: Owned>(
   self,
@@ -24,7 +23,13 @@ pub fn Index.map_nearest<T: Owned>(
   claim result.size == @ids.size
   tested claim every at, id in @ids { identical(result[id], f(id, @flockmates_at(at, wanted))) }
 
-  @map_in_rounds(usual_round_size, wanted, f)
+  var (slots, positions) = if @ids.size < least_worth_sharing {
+    (@map_along_curve(wanted, f), positions_of(@ids))
+  } else {
+    parallel.both_complete(() => @map_along_curve(wanted, f), () => positions_of(@ids))
+  }
+
+  take_each(edit slots, positions)
 }
 
 // What `map_nearest` has to give the point at this position.
@@ -36,82 +41,48 @@ spec fn Index.flockmates_at(self, at: Size, wanted: Size) -> List<Neighbour> {
   found
 }
 
-fn Index.map_in_rounds<T: Owned>(
+// Returns the results in the index's order, each in a slot that it can be moved out of.
+fn Index.map_along_curve<T: Owned>(
   self,
-  round_size: Size,
   wanted: Size,
   f: pure fn(Size, [Neighbour]) -> T,
-) -> List<T> {
-  require round_size > 0
+) -> List<T?> {
+  claim result.size == @ids.size and every slot in result { slot is not none }
 
-  claim result.size == @ids.size
+  var slots: List<T?> = parallel.filled_by(@ids.size, _ => none)
+  slots.parallel_chunks(stretch_size, (from, edit stretch) => {
+    invariant every at in 0..min(from, slots.size) { slots[at] is not none }
 
-  size = @ids.size
-  var slots: List<T?> = parallel.filled_by(size, _ => none)
-  var start = 0, stretches = @map_round(0, min(round_size, size), wanted, f)
-
-  // One core puts a round's results in their slots while the others get on with the next round.
-  while start + round_size < size {
-    invariant 0 <= start <= size and are_stretches(stretches, min(round_size, size - start))
-    invariant slots.size == size and are_filled(slots, @ids[..start])
-    decreases size - start
-
-    next = start + round_size
-    (stretches, _) = parallel.both_complete(
-      () => @map_round(next, min(next + round_size, size), wanted, f),
-      () => place_results(stretches.take(), @ids[start..next], edit slots),
-    )
-    start = next
-  }
-
-  place_results(stretches, @ids[start..], edit slots)
-  unwrapped(slots)
-}
-
-// Returns the results for the positions in `start..end`, as a list for each stretch.
-fn Index.map_round<T: Owned>(
-  self,
-  start: Size,
-  end: Size,
-  wanted: Size,
-  f: pure fn(Size, [Neighbour]) -> T,
-) -> List<List<T>> {
-  require start <= end <= @ids.size
-
-  claim are_stretches(result, end - start)
-
-  parallel.filled_by((end - start).ceil_div(stretch_size), n => {
-    from = start + n * stretch_size
-    @map_stretch(from, min(from + stretch_size, end), min(wanted, @ids.size - 1), f)
+    @map_stretch(from, min(wanted, @ids.size - 1), f, edit stretch)
   })
+
+  slots
 }
 
+// Fills the slots with the results for the points from `from` on.
 fn Index.map_stretch<T: Owned>(
   self,
   from: Size,
-  to: Size,
   wanted: Size,
   f: pure fn(Size, [Neighbour]) -> T,
-) -> List<T> {
-  require from < to <= @ids.size, wanted < @ids.size
+  edit slots: [T?],
+) {
+  require from + slots.size <= @ids.size, wanted < @ids.size
 
-  claim result.size == to - from
+  claim every slot in slots { slot is not none }
 
-  var results = List<T>()
   var found = List.filled(squad_size * wanted, Neighbour {})
   var scratch = Scratch {}
-  results.reserve_exact(to - from)
-  for start in from..to by squad_size {
-    // Each point so far has one result. Keep this too, for a user's `stet add`.
-    invariant results.size == start - from
+  for start in 0..slots.size by squad_size {
+    invariant every done in 0..min(start, slots.size) { slots[done] is not none }
 
-    @find_for_squad(start, wanted, edit found, edit scratch)
-    for k, id in @ids[start..min(start + squad_size, to)] {
-      results.push(f(id, found.chunk(k, wanted)))
+    @find_for_squad(from + start, wanted, edit found, edit scratch)
+    for at in start..min(start + squad_size, slots.size) {
+      invariant every done in 0..at { slots[done] is not none }
+
+      slots[at] = some(f(@ids[from + at], found.chunk(at - start, wanted)))
     }
   }
-
-  results
 }
 
 // Gives each of up to eight points from `start` on its share of `found`.
@@ -150,49 +121,45 @@ fn Index.find_for_squad(
   }
 }
 
-// Moves each result to the slot for its id.
-fn place_results<T: Owned>(take stretches: List<List<T>>, ids: [Size], edit slots: [T?]) {
-  proved require are_stretches(stretches, ids.size), every id in ids { id < slots.size }
+// Returns where each id is in the list.
+fn positions_of(ids: [Size]) -> List<Size> {
+  proved require are_ids(ids)
 
-  claim are_filled(slots, ids)
-  claim every id in 0..slots.size { (old slots)[id] is none or slots[id] is not none }
+  claim result.size == ids.size and every id, at in result { at < ids.size and ids[at] == id }
   claim never panics
 
-  // A user's release proves the guards of generic code again without our claims, so it can't prove
-  // a plain index here.
-  for n, results in take stretches {
-    from = n * stretch_size
-    stretch_ids = ids.slice(from, from + results.size) else panic("every result has an id")
+  var positions = List<Size>.filled(ids.size, 0)
+  for at, id in ids {
+    invariant positions.size == ids.size and every i in 0..at { positions[ids[i]] == i }
 
-    // These slots are far apart, so they're all asked for before any is waited for.
-    for id in stretch_ids { slots.prefetch(id) }
-    for at, next in take results {
-      edit slot = slots.get(stretch_ids[at]) else panic("every id has a slot")
-      slot = some(next)
-    }
+    positions[id] = at
   }
+
+  positions
 }
 
-// Takes the result out of each slot.
-fn unwrapped<T: Owned>(take slots: List<T?>) -> List<T> {
-  proved require every slot in slots { slot is not none }
+// Moves the results out of the slots at these positions, in turn.
+fn take_each<T: Owned>(edit slots: [T?], positions: [Size]) -> List<T> {
+  proved require every j, at in positions {
+    at < slots.size and slots[at] is not none and every i in 0..j { positions[i] != at }
+  }
 
-  claim result.size == slots.size
+  claim result.size == positions.size
   claim never panics
 
   var results = List<T>()
-  results.reserve_exact(slots.size)
-  for slot in take slots { results.push(slot else panic("every id has a result")) }
-  results
-}
+  results.reserve_exact(positions.size)
+  for id, at in positions {
+    invariant results.size == id
+    invariant every later in id..positions.size { slots[positions[later]] is not none }
 
-// Whether these lists have this many results in all, and each is a full stretch but the last.
-spec fn are_stretches<T: Exact>(stretches: [List<T>], count: Int) -> Bool {
-  stretches.size == count.ceil_div(stretch_size) and every n, results in stretches {
-    results.size == min(stretch_size, count - n * stretch_size)
+    if positions.get(id + fetch_ahead) is some(ahead) { slots.prefetch(ahead) }
+
+    // A user's release proves the guards of generic code again without our claims, so it can't
+    // prove a plain index here.
+    edit slot = slots.get(at) else panic("every position has a slot")
+    results.push(slot.take() else panic("a result is only taken once"))
   }
-}
 
-spec fn are_filled<T: Exact>(slots: [T?], ids: [Size]) -> Bool {
-  every id in ids { id < slots.size and slots[id] is not none }
+  results
 }

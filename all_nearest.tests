@@ -2,9 +2,9 @@ import random
 import sim
 
 // Compares every point's answer with `nearest`, and a few of them with measuring every point.
-fn expect_all_right(points: [Point], wanted: Size, round_size: Size = usual_round_size) {
+fn expect_all_right(points: [Point], wanted: Size) {
   index = Index.new(points)
-  all = index.map_in_rounds(round_size, wanted, (id, found) => (id, found.list()))
+  all = index.map_nearest(wanted, (id, found) => (id, found.list()))
   expect all.size == points.size
   for id, point in points {
     expect all[id] == (id, index.nearest_list(point, wanted, id))
@@ -48,9 +48,9 @@ test "map_nearest keeps its claims on a small flock" {
   expect all.size == points.size
 }
 
-test "results reach their places over several stretches and rounds" {
+test "results reach their places over several stretches, in a small flock or a large one" {
   var rng = random.new(4)
-  expect_all_right(mixed_flock(1300, edit rng), 2, round_size: stretch_size + 3 * squad_size)
+  expect_all_right(mixed_flock(each(1300, least_worth_sharing + 5), edit rng), 2)
 }
 
 test "a squad that reaches too many points leaves them to be searched one by one" {
@@ -89,9 +89,9 @@ test "more birds in the same stretches cost no memory but their results" {
   points = each(patches[0], patches[2]).scatter(2 * stretch_size, edit rng)
   (fewer, wanted) = (points[..stretch_size + 100], each(7, 9))
 
-  // A result takes a byte in its stretch, two in its slot, and one in the list that's returned.
+  // A result takes two bytes in its slot, eight for its position, and one in the returned list.
   expect bytes_to_map(points, wanted) - bytes_to_map(fewer, wanted)
-    == 4 * (points.size - fewer.size)
+    == 11 * (points.size - fewer.size)
 }
 
 // Returns how much memory it takes to get a list for each point, where only one's isn't empty.
