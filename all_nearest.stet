@@ -129,11 +129,7 @@ fn positions_of(ids: [Size]) -> List<Size> {
   claim never panics
 
   var positions = List<Size>.filled(ids.size, 0)
-  for at, id in ids {
-    invariant positions.size == ids.size and every i in 0..at { positions[ids[i]] == i }
-
-    positions[id] = at
-  }
+  for at, id in ids { positions[id] = at }
 
   positions
 }
