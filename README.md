@@ -93,10 +93,10 @@ proved.stet states the three searches' claims in terms of your own keys and poin
 
 **Panics, ending and memory**
 - No index, sum or conversion in the package can fail, and its three calls of `panic` can't be reached. That leaves out your own `f`, and running out of memory or stack. Two of those calls are in `map_nearest`, so they too are proved only for the kinds of result above. The sort and the wider neighbour searches recurse, at most 9 and about 30 calls deep, but those depths aren't proved.
-- `Index.new`, `nearest` with its widening, each step of a box search and each of `map_nearest`'s searches always end. Keeping one more neighbour takes a bounded number of steps, however large the buffer is, but how soon a whole search ends isn't proved.
+- `Index.new`, `nearest` with its widening, each step of a box search and each of `map_nearest`'s searches always end. How soon isn't proved.
 - Nothing in the table allocates, apart from `Index.new` and `map_nearest`. That one's searches don't.
 
-The proofs take the claims of Stet's own libraries as given, including its sorts and parallel loops, and its way of counting steps. That an F32 holds every coordinate exactly is settled by trying each one as the package is built.
+The proofs take the claims of Stet's own libraries as given, including its sorts and parallel loops. That an F32 holds every coordinate exactly is settled by trying each one as the package is built.
 
 `stet add` still reports three calls of `panic`, one guard and six loops. The claims above cover the calls and the loops. It doesn't name the guard, but the only kind that's left unproved is the check of the stack. Adding the package proves its guards, which takes a minute or two, and your program's first build and first release prove some of them again. All three are cached.
 
@@ -107,6 +107,6 @@ The proofs take the claims of Stet's own libraries as given, including its sorts
 ## What's only tested
 - `map_nearest` gives each point its nearest, and puts each result at its point's id. Its search for eight points at once relies on sums of floats being exact, which the prover can't follow. Two tested claims compare it with `nearest` and with measuring every point. Other tests try its rounding margins, distances too long for those sums, and each way out of a full scratch list.
 - `map_nearest` allocates nothing for each bird but its result. Tests count the bytes, for small results and for a large one. The compiler refuses any copy of a result.
-- Fifty thousand birds get through several frames in seconds, and the demo works. `nearest` ranks a million in seconds.
+- Fifty thousand birds get through several frames in seconds, and the demo works. `nearest` ranks a million in seconds, whether they're scattered, packed or all in one cell.
 
 All the searches are also compared with checking every point, on generated inputs, on crowded cells, at the world's edges and middle, and for a sample of queries among 50,000 points. Whole frames of 50,000 and a million birds are compared by checksum with what the package's first, simpler version gave. slow/as_a_user.sh adds the package to a new program, and releases and runs that. The gate doesn't run it, so run it by hand, above all after changing a generic or `pub inline` function, or after `stet prove --prune`.

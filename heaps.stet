@@ -6,8 +6,6 @@
 
 part of morton
 
-import cost
-
 // Up to this size, keeping a buffer in order is quicker.
 const most_kept_in_order = 64
 
@@ -19,8 +17,8 @@ fn put_in_heap(candidate: Neighbour, edit heap: [Neighbour], top: Size) {
   claim is_heap_before(heap, top + 1) and are_different(heap[..=top])
   claim every at in 0..=top { heap[at] == candidate or (old heap)[..top].has(heap[at]) }
   claim heap[..=top].has(candidate) and every at in 0..top { heap[..=top].has((old heap)[at]) }
-  claim cost.steps() <= 64
   claim never panics
+  claim terminates
 
   heap[top] = candidate
   sink(edit heap, top)
@@ -32,14 +30,13 @@ fn sink(edit heap: [Neighbour], top: Size) {
 
   claim is_heap_before(heap, top + 1)
   claim is_permutation(heap[..=top], (old heap)[..=top])
-  claim cost.steps() <= 64
   claim never panics
+  claim terminates
 
   var at = top
   while 2 * at >= heap.size {
     // Only the one at `at` may be out of place, and each step doubles its distance from the end.
     invariant 0 <= at <= top and is_sinking(heap, at, top)
-    invariant cost.steps() <= u64(heap.size - at).bit_width()
     decreases at
 
     var child = 2 * at - heap.size

@@ -2,7 +2,6 @@
 
 part of morton
 
-import cost
 import masks
 
 pub data Neighbour { id: Size = 0, distance_squared: Int = 0 }
@@ -423,8 +422,6 @@ inline fn Search.insert(edit self, candidate: Neighbour, edit best: [Neighbour])
     if was.search.is_past(was.best, other) { @is_past(best, other) }
   }
 
-  // However large the buffer is, taking a point costs little.
-  claim cost.steps() <= 100
   claim never panics
   claim terminates
 
@@ -445,9 +442,10 @@ inline fn Search.insert(edit self, candidate: Neighbour, edit best: [Neighbour])
   if @count == best.size { @limit = best[@count - 1].distance_squared + 1 }
 }
 
-// Drops the last of these neighbours, and puts the candidate in its place among the others.
+// Drops the last of these neighbours, and puts the candidate in its place among the others. That
+// may move them all, so it's only for a small buffer.
 inline fn put_in_order(candidate: Neighbour, edit best: [Neighbour]) {
-  proved require best.size > 0
+  proved require 0 < best.size <= most_kept_in_order
 
   var at = best.size - 1
   while at > 0 and is_before(candidate, best[at - 1]) {

@@ -6,12 +6,19 @@ import random
 const point_count = 1_000_000
 
 fn main() {
+  rank("A scattered flock, from inside", width: 100_000, centre_at: 50_000)
+  rank("A packed flock, from the far side of the world", width: 100, centre_at: 2_000_000)
+  rank("A flock that's all in one cell", width: 1, centre_at: 9)
+}
+
+fn rank(title: Str, width: u32, centre_at: morton.Coordinate) {
+  Console.print(title)
   var rng = random.new(1)
   points = List.filled_by(point_count, _ => {
-    Point { x: u32(rng.below(100_000)), y: u32(rng.below(100_000)), z: u32(rng.below(100_000)) }
+    Point { x: u32(rng.below(width)), y: u32(rng.below(width)), z: u32(rng.below(width)) }
   })
 
-  (index, centre) = (Index.new(points), points[0])
+  (index, centre) = (Index.new(points), Point { x: centre_at, y: centre_at, z: centre_at })
   var all = List.filled_by(point_count, id => {
     p = points[id]
     (dx, dy, dz) = (Int(p.x) - centre.x, Int(p.y) - centre.y, Int(p.z) - centre.z)

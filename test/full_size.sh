@@ -21,7 +21,7 @@ test "$(grep -v ' ms\.$' "$work/first")" = "$(grep -v ' ms\.$' "$work/second")"
 "$work/bench"
 
 # Ranking a million points takes under a second. Moving each to its place in turn would take minutes.
-timeout 20 "$work/buffers"
+timeout 30 "$work/buffers"
 
 # These checksums cover every answer of every search. They came from the first version of the package,
 # which had no tree, and sorted and searched on one core.
