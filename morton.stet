@@ -21,6 +21,7 @@ part ranks
 part heaps
 part nearest
 part quick_nearest
+part in_range
 part scores
 part reach
 part squads
@@ -36,6 +37,7 @@ part proofs/heaps
 part proofs/nearest
 part proofs/listing
 part proofs/first_box
+part proofs/in_range
 
 // Three coordinates of 21 bits are the most that fit in a 64-bit key.
 pub const max_coordinate = (1 << 21) - 1

@@ -157,3 +157,40 @@ fn Index.nearest_list(self, centre: Point, wanted: Size, except: Size? = none) -
   found.truncate(count)
   found
 }
+
+// Seven birds, of which two share a cell and two more are exactly five cells from it.
+const seven_birds = [
+  at(10, 10, 10),
+  at(13, 14, 10),
+  at(10, 10, 15),
+  at(14, 14, 14),
+  at(10, 10, 10),
+  at(9, 10, 10),
+  at(15, 11, 10),
+]
+
+const corner_birds = [
+  at(0, 0, 0),
+  at(max_coordinate, max_coordinate, max_coordinate),
+  at(max_coordinate, 0, 0),
+]
+
+const largest_range: Size = 1 << 56
+
+// Writes each as id:squared distance.
+fn written(found: [Neighbour]) -> Text {
+  found.map(each => "{each.id}:{each.distance_squared}").join(", ")
+}
+
+// Measures every point, and keeps those in range, nearest first.
+fn plain_in_range(points: [Point], centre: Point, range: Size?) -> List<Neighbour> {
+  all = plain_nearest(points, centre, points.size, none)
+  cells = range else return all
+  all.filter(each => each.distance_squared <= i128(cells) * cells)
+}
+
+// Picks a range that just reaches one of the points, or falls just short of it.
+fn range_to_any(points: [Point], centre: Point, edit rng: random.Rng) -> Size {
+  squared = plain_nearest([points[rng.below(points.size)]], centre, 1, none)[0].distance_squared
+  squared.isqrt() + rng.below(2)
+}

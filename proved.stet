@@ -85,6 +85,69 @@ spec fn comes_before(points: [Point], a: Size, b: Size) -> Bool {
   first < second or (first == second and a < b)
 }
 
+pub fn all_in_range(points: [Point], centre: Point, range: Size) -> List<Neighbour> {
+  // Every bird in range is found, at its true distance, and no other.
+  claim every mate in result {
+    is_true(mate, points, centre) and mate.distance_squared <= range * range
+  }
+
+  claim every id, point in points {
+    if morton.distance_squared(point, centre) <= range * range { result.any(mate => mate.id == id) }
+  }
+
+  // Each comes once, by key and then by id.
+  claim every j in 0..result.size {
+    every i in 0..j { comes_before(points, result[i].id, result[j].id) }
+  }
+
+  claim terminates
+
+  index = Index.new(points)
+  prove every at, id in index.ids { morton.decode(index.keys[at]) == points[id] } by {
+    morton.decoding_undoes_encoding(points[id])
+  }
+
+  var found = List<Neighbour>()
+  for next in index.in_range(centre, range) {
+    invariant _rest.searches(index, centre)
+    invariant every mate in found {
+      is_true(mate, points, centre) and morton.is_in_range(mate, range)
+    }
+
+    invariant every j in 0..found.size {
+      every i in 0..j { comes_before(points, found[i].id, found[j].id) }
+    }
+
+    invariant every at, id in index.ids {
+      if _rest.owes(at) {
+        morton.is_in_range(index.seen(centre, at), range)
+          and every earlier in found { comes_before(points, earlier.id, id) }
+      } else {
+        if morton.is_in_range(index.seen(centre, at), range) { found.has(index.seen(centre, at)) }
+      }
+    }
+
+    decreases range_list(0, points.size).count(at => _rest.owes(at))
+
+    found.push(next)
+  }
+
+  prove every id, point in points {
+    if morton.distance_squared(point, centre) <= range * range { found.any(mate => mate.id == id) }
+  } by {
+    at = index.ids.find(id) else never
+    prove found.has(index.seen(centre, at))
+  }
+
+  found
+}
+
+// Whether this is a real bird at its true distance.
+spec fn is_true(mate: Neighbour, points: [Point], centre: Point) -> Bool {
+  mate.id < points.size
+    and mate.distance_squared == morton.distance_squared(points[mate.id], centre)
+}
+
 pub fn nearest_of(points: [Point], centre: Point, wanted: Size, except: Size?) -> List<Neighbour> {
   // Each is a real bird at its true distance, and isn't the one that's left out.
   claim every mate in result {

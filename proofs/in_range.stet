@@ -1,0 +1,62 @@
+// Why a round search passes over no point that's in range, and comes to an end.
+
+part of morton
+
+import masks
+
+spec fn Index.is_within_limit(self, search: Search, at: Int) -> Bool {
+  0 <= at < @ids.size and @seen(search.point, at).distance_squared < search.limit
+}
+
+// The first position that's under this child of a node, or else after the node.
+spec fn Tree.edge_of(self, number: Int, lane: Int) -> Int {
+  if 0 <= number < @nodes.size and 0 <= lane <= @nodes[number].width() {
+    @nodes[number].edges[lane]
+  } else {
+    @keys.size
+  }
+}
+
+spec fn InRange.walked(self) -> Int { @index.tree.edge_of(@node, @lane) }
+
+// While it passes no point, a walk may go up and then down. A child's number is below its parent's.
+spec fn InRange.moves_left(self) -> Int {
+  if @node >= @index.tree.nodes.size { return 0 }
+  if @lane == 0 { @node } else { 2 * @index.tree.nodes.size - @node }
+}
+
+proof fn passed_children_are_out_of_range(
+  index: Index,
+  search: Search,
+  number: Int,
+  lane: Int,
+  reached: u64,
+  ahead: u64,
+) {
+  require index.tree.marks_children(
+    Ball { centre: search.centre, reach: search.reach() },
+    number,
+    reached,
+  )
+
+  spec node = index.tree.nodes[number]
+
+  require 0 <= lane <= node.width()
+  require every k in 0..64 { has_bit(ahead, k) == (lane <= k and has_bit(reached, k)) }
+
+  spec next = if ahead == 0 { node.width() } else { masks.first_set_bit(ahead) }
+
+  claim lane <= next <= node.width()
+  claim every at in node.edges[lane]..node.edges[next] { not index.is_within_limit(search, at) }
+
+  node_is_sound(index.tree, number)
+  prove every at in node.edges[lane]..node.edges[next] {
+    not index.is_within_limit(search, at)
+  } by {
+    k = node.child_at(at)
+    prove lane <= k < next and not has_bit(reached, k)
+    if index.is_within_limit(search, at) {
+      rough_is_within_margin(index.keys[at], search.point, search.limit)
+    }
+  }
+}
