@@ -17,6 +17,7 @@ fn put_in_heap(candidate: Neighbour, edit heap: [Neighbour], top: Size) {
   claim is_heap_before(heap, top + 1) and are_different(heap[..=top])
   claim every at in 0..=top { heap[at] == candidate or (old heap)[..top].has(heap[at]) }
   claim heap[..=top].has(candidate) and every at in 0..top { heap[..=top].has((old heap)[at]) }
+  claim every at in top + 1..heap.size { heap[at] == (old heap)[at] }
   claim never panics
   claim terminates
 
@@ -30,6 +31,7 @@ fn sink(edit heap: [Neighbour], top: Size) {
 
   claim is_heap_before(heap, top + 1)
   claim is_permutation(heap[..=top], (old heap)[..=top])
+  claim every at in top + 1..heap.size { heap[at] == (old heap)[at] }
   claim never panics
   claim terminates
 
@@ -45,6 +47,24 @@ fn sink(edit heap: [Neighbour], top: Size) {
     heap.swap(at, child)
     at = child
   }
+}
+
+// Puts these in order, nearest first, however they're arranged. The front of a heap that isn't full
+// is no heap by itself.
+fn sort_neighbours(edit neighbours: [Neighbour]) {
+  proved require are_different(neighbours)
+
+  claim are_nearest_first(neighbours) and are_the_same(neighbours, old neighbours)
+  claim never panics
+  claim terminates
+
+  for top in 0..neighbours.size {
+    invariant is_heap_before(neighbours, top) and is_permutation(neighbours, old neighbours)
+
+    sink(edit neighbours, top)
+  }
+
+  sort_heap(edit neighbours)
 }
 
 // Puts a full heap in order, nearest first.

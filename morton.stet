@@ -22,6 +22,7 @@ part heaps
 part nearest
 part quick_nearest
 part in_range
+part in_sight
 part scores
 part reach
 part squads

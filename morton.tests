@@ -194,3 +194,18 @@ fn range_to_any(points: [Point], centre: Point, edit rng: random.Rng) -> Size {
   squared = plain_nearest([points[rng.below(points.size)]], centre, 1, none)[0].distance_squared
   squared.isqrt() + rng.below(2)
 }
+
+// Measures and tests every point.
+fn plain_in_sight(
+  points: [Point],
+  centre: Point,
+  wanted: Size,
+  except: Size?,
+  range: Size?,
+  counts: Test,
+) -> List<Neighbour> {
+  var all =
+    plain_in_range(points, centre, range).filter(each => except != each.id and counts(each.id))
+  all.truncate(wanted)
+  all
+}

@@ -86,7 +86,9 @@ pub simd fn Index.nearest(
   needed = wanted + Int(skipped < @ids.size)
   if needed > lanes or not @search_first_box(home, needed, edit search, edit found[..wanted]) {
     (search.count, search.limit) = (0, 0)
-    @widen(@first_radius(home, search.centre, needed), edit search, edit found[..wanted])
+    radius = @first_radius(home, search.centre, needed)
+    @widen(radius, past_every_distance, everyone, edit search, edit found[..wanted])
+    proof whole_world_is_enough(self, search, found[..wanted])
   }
 
   spec best = found[..wanted]
@@ -95,29 +97,40 @@ pub simd fn Index.nearest(
   wanted
 }
 
-// Searches ever wider boxes, until one fills the buffer.
-inline fn Index.widen(self, first_radius: Size, edit search: Search, edit best: [Neighbour]) {
-  proved require first_radius <= 2 * max_coordinate, search.is_new()
-  proved require 0 < best.size <= @ids.size - Int(search.skipped < @ids.size)
+// Searches ever wider boxes, until one fills the buffer or reaches the last limit.
+inline fn Index.widen(
+  self,
+  first_radius: Size,
+  last_limit: Int,
+  counts: Test,
+  edit search: Search,
+  edit best: [Neighbour],
+) {
+  proved require first_radius <= 2 * max_coordinate, last_limit <= past_every_distance
+  proved require search.is_new(), 0 < best.size <= @ids.size, 0 < last_limit
 
   claim search.point == old search.point and search.skipped == old search.skipped
-  claim @is_done(search, best)
+  claim @is_sound(search, best) and @are_past(search, best, 0, @ids.size)
+  claim search.limit == last_limit or (search.count == best.size and search.limit < last_limit)
+  claim search.heeds(best, counts)
+  claim every i in search.count..best.size { best[i] == (old best)[i] }
   claim never panics except ["deep recursion"]
   claim terminates
 
   var radius = first_radius
-  while search.count < best.size {
+  while search.count < best.size and search.limit < last_limit {
     invariant @is_sound(search, best) and @are_past(search, best, 0, @ids.size)
+    invariant search.heeds(best, counts) and search.limit <= last_limit
+    invariant every i in search.count..best.size { best[i] == (old best)[i] }
     invariant 0 <= radius <= 1 << 23 and search.limit <= (radius + 1) * (radius + 1)
-      or (search.count == best.size and 0 <= radius <= 1 << 24)
+      or ((search.count == best.size or search.limit == last_limit) and 0 <= radius <= 1 << 24)
     decreases (1 << 24) - radius
 
     // Anything beyond the box is at least radius + 1 away. So only points that are nearer than that
     // are taken, and once there are enough of them, no closer one can be left.
     search.floor = search.limit
-    search.limit = min((radius + 1) * (radius + 1), past_every_distance)
-    @scan_node(@tree.root(), edit search, edit best)
-    proof whole_world_is_enough(self, search, best)
+    search.limit = min((radius + 1) * (radius + 1), last_limit)
+    @scan_node(@tree.root(), counts, edit search, edit best)
     radius += radius / 2 + 1
   }
 }
@@ -131,6 +144,7 @@ type Search {
   count: Size = 0,
   floor: Int = 0,
   limit: Int = 0,
+  refused: ProofOnly<List<Size>> = proof_only([]),  // The ids that its test has turned down.
 }
   claim identical(@centre, Place.of(@point)) and 0 <= @limit <= past_every_distance
 
@@ -156,7 +170,13 @@ inline fn rough_cube_root(n: F64) -> F64 { F64.from_bits(n.bits() / 3 + ((1023 *
 // Offers the search each child that's in reach. The nearest goes first, since what's found there
 // may put the others out of reach.
 // allow(deep-input): each call goes down one level, and a tree has fewer than 30.
-simd fn Index.scan_node(self, number: Size, edit search: Search, edit best: [Neighbour]) {
+simd fn Index.scan_node(
+  self,
+  number: Size,
+  counts: Test,
+  edit search: Search,
+  edit best: [Neighbour],
+) {
   proved require number < @tree.nodes.size
   proved require @may_scan(search, best, @tree.nodes[number].start, @tree.nodes[number].end())
   decreases number
@@ -165,6 +185,7 @@ simd fn Index.scan_node(self, number: Size, edit search: Search, edit best: [Nei
   spec edges = @tree.nodes[number].edges
 
   claim @has_scanned(search, best, was, @tree.nodes[number].start, @tree.nodes[number].end())
+  claim if was.heeds(counts) { search.heeds(best, counts) }
   claim never panics except ["deep recursion"]
   claim terminates
 
@@ -180,6 +201,7 @@ simd fn Index.scan_node(self, number: Size, edit search: Search, edit best: [Nei
   var spent: u64 = 0
   for turn, rank in sorted {
     invariant @follows(search, best, was)
+    invariant if was.heeds(counts) { search.heeds(best, counts) }
     invariant every k in 0..node.width() {
       if has_bit(spent, k) or has_had_turn(ranks[k], sorted, turn) {
         @are_past(search, best, edges[k], edges[k + 1])
@@ -213,9 +235,9 @@ simd fn Index.scan_node(self, number: Size, edit search: Search, edit best: [Nei
     spec before = Progress { search, best }
     prove @may_scan(search, best, edges[lane], edges[lane + 1])
     if number < @tree.bottom_count {
-      @scan_run(number * lanes + lane, edit search, edit best)
+      @scan_run(number * lanes + lane, counts, edit search, edit best)
     } else {
-      @scan_node(node.first_child + lane, edit search, edit best)
+      @scan_node(node.first_child + lane, counts, edit search, edit best)
     }
 
     prove @has_scanned(search, best, before, edges[lane], edges[lane + 1])
@@ -278,24 +300,32 @@ fn Search.is_spent(self, cell: Place, id: Size, best: [Neighbour]) -> Bool {
     or (@count == best.size and not is_before(first, best[best.size - 1]))
 }
 
-inline fn Index.scan_run(self, run: Run, edit search: Search, edit best: [Neighbour]) {
+inline fn Index.scan_run(
+  self,
+  run: Run,
+  counts: Test,
+  edit search: Search,
+  edit best: [Neighbour],
+) {
   proved require @tree.is_run(run),
     @may_scan(search, best, @tree.run_start(run), @tree.run_end(run))
 
   spec was = Progress { search: old search, best: old best }
 
   claim @has_scanned(search, best, was, @tree.run_start(run), @tree.run_end(run))
+  claim if was.heeds(counts) { search.heeds(best, counts) }
   claim never panics
   claim terminates
 
   (start, size) = @tree.span_of(run)
-  @scan_points(start, size, edit search, edit best)
+  @scan_points(start, size, counts, edit search, edit best)
 }
 
 inline fn Index.scan_points(
   self,
   start: Size,
   count: Size,
+  counts: Test,
   edit search: Search,
   edit best: [Neighbour],
 ) {
@@ -306,12 +336,14 @@ inline fn Index.scan_points(
   spec was = Progress { search: old search, best: old best }
 
   claim @has_scanned(search, best, was, start, end)
+  claim if was.heeds(counts) { search.heeds(best, counts) }
   claim never panics
   claim terminates
 
   var near = @worth_measuring(start, count, search)
   while near != 0 {
     invariant @follows(search, best, was)
+    invariant if was.heeds(counts) { search.heeds(best, counts) }
     invariant every k in 0..64 {
       if has_bit(near, k) { start + k < end }
     }
@@ -333,9 +365,20 @@ inline fn Index.scan_points(
     neighbour = @neighbour_at(position, search)
     if neighbour.id != search.skipped
         and search.floor <= neighbour.distance_squared < search.limit {
-      @offer(neighbour, proof_only(position), edit search, edit best)
+      if @ask(counts, neighbour.id, proof_only(search.skipped)) {
+        @offer(neighbour, proof_only(position), edit search, edit best)
+      } else {
+        search.refused = proof_only(search.refused + [neighbour.id])
+      }
     }
   }
+}
+
+// A search only calls its test here, so this says what a test can be asked.
+inline fn Index.ask(self, counts: Test, id: Size, skipped: ProofOnly<Size>) -> Bool {
+  proved require id < @ids.size, id != skipped
+
+  counts(id)
 }
 
 // Sets bit k if the point at `start + k` is one of these, and may be within the search's limit.
@@ -403,6 +446,11 @@ inline fn Index.offer(
     position,
     position + 1,
   )
+  claim search.refused == old search.refused
+  claim every i in 0..search.count {
+    best[i] == candidate or (old search).keeps(old best, best[i])
+  }
+
   claim never panics
   claim terminates
 
@@ -418,6 +466,7 @@ inline fn Search.insert(edit self, candidate: Neighbour, edit best: [Neighbour])
 
   claim @is_ranking(best) and @is_later_than(was.search, best) and @is_past(best, candidate)
   claim every i in 0..@count { best[i] == candidate or was.keeps(best[i]) }
+  claim @refused == old @refused and every i in @count..best.size { best[i] == (old best)[i] }
   claim every other: Neighbour {
     if was.search.is_past(was.best, other) { @is_past(best, other) }
   }

@@ -25,6 +25,7 @@ inline fn Index.search_first_box(
   claim search.point == old search.point
     and search.skipped == old search.skipped
     and search.floor == 0
+    and search.refused.is_empty()
   claim if result { @is_done(search, best) }
   claim never panics
   claim terminates
@@ -60,6 +61,7 @@ inline fn Index.search_own_cell(
   claim search.point == old search.point
     and search.skipped == old search.skipped
     and search.floor == 0
+    and search.refused.is_empty()
   claim if result { @is_done(search, best) }
   claim never panics
   claim terminates
@@ -70,10 +72,10 @@ inline fn Index.search_own_cell(
   for half in 0..2 {
     spec end = min(start + half * lanes, @ids.size)
 
-    invariant @has_scanned(search, best, was, start, end)
+    invariant @has_scanned(search, best, was, start, end) and search.refused.is_empty()
 
     from = start + half * lanes
-    if from < @ids.size { @scan_points(from, lanes, edit search, edit best) }
+    if from < @ids.size { @scan_points(from, lanes, everyone, edit search, edit best) }
   }
 
   proof if search.count == best.size {
@@ -102,6 +104,7 @@ inline fn Index.search_runs(
   claim search.point == old search.point
     and search.skipped == old search.skipped
     and search.floor == 0
+    and search.refused.is_empty()
   claim @is_sound(search, best) and 0.0 <= result <= reach
   claim every at in 0..@ids.size {
     if rough(place_of(@keys[at]), centre) <= result {
@@ -246,11 +249,12 @@ inline fn Index.scan_runs(
 
   proved require @tree.covers(ball, runs, [], 0, @keys.size),
     @is_sound(search, best),
-    search.count == 0
+    search.count == 0,
+    search.refused.is_empty()
 
   spec was = Progress { search: old search, best: old best }
 
-  claim @follows(search, best, was)
+  claim @follows(search, best, was) and search.refused.is_empty()
   claim every at in 0..@ids.size {
     if @tree.is_in(ball, at) { search.is_past(best, @seen(search.point, at)) }
   }
@@ -259,7 +263,7 @@ inline fn Index.scan_runs(
   claim terminates
 
   for slot, run in runs {
-    invariant @follows(search, best, was)
+    invariant @follows(search, best, was) and search.refused.is_empty()
     invariant every i in 0..slot {
       @are_past(search, best, @tree.run_start(runs[i]), @tree.run_end(runs[i]))
     }
@@ -268,7 +272,7 @@ inline fn Index.scan_runs(
       @keeps_none_new(search, best, was, @tree.run_start(runs[i]), @tree.run_end(runs[i]))
     }
 
-    @scan_run(run, edit search, edit best)
+    @scan_run(run, everyone, edit search, edit best)
   }
 }
 
@@ -281,10 +285,11 @@ inline fn Index.offer_rivals(
 ) {
   proved require are_different_points(rivals, starts, @ids.size)
   proved require @is_sound(search, best), search.count == 0, search.limit == past_every_distance
+  proved require search.refused.is_empty()
 
   spec was = Progress { search: old search, best: old best }
 
-  claim @follows(search, best, was)
+  claim @follows(search, best, was) and search.refused.is_empty()
   claim every rank in rivals {
     search.is_past(best, @seen(search.point, position_of(rank, starts)))
   }
@@ -293,7 +298,7 @@ inline fn Index.offer_rivals(
   claim terminates
 
   for turn, rank in rivals {
-    invariant @follows(search, best, was)
+    invariant @follows(search, best, was) and search.refused.is_empty()
     invariant every i in 0..turn {
       search.is_past(best, @seen(search.point, position_of(rivals[i], starts)))
     }

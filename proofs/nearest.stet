@@ -13,6 +13,14 @@ spec fn Search.keeps(self, best: [Neighbour], neighbour: Neighbour) -> Bool {
   any i in 0..min(@count, best.size) { best[i] == neighbour }
 }
 
+// Whether the test accepts all that the search keeps, and none that it has refused.
+spec fn Search.heeds(self, best: [Neighbour], counts: Test) -> Bool {
+  (every i in 0..min(@count, best.size) { counts(best[i].id) })
+    and every id in @refused { not counts(id) }
+}
+
+spec fn Progress.heeds(self, counts: Test) -> Bool { @search.heeds(@best, counts) }
+
 // Whether the first `count` are in order, or in a large buffer are a heap with none in it twice.
 spec fn is_arranged(best: [Neighbour], count: Int) -> Bool {
   0 <= count <= best.size
@@ -38,6 +46,7 @@ spec fn Search.is_ranking(self, best: [Neighbour]) -> Bool {
 // Whether offering this point would change nothing.
 spec fn Search.is_past(self, best: [Neighbour], neighbour: Neighbour) -> Bool {
   neighbour.id == @skipped
+    or @refused.has(neighbour.id)
     or neighbour.distance_squared >= @limit
     or @keeps(best, neighbour)
     or (0 < @count == best.size and is_nearer(best[@count - 1], neighbour))
@@ -81,6 +90,7 @@ spec fn Index.follows(self, search: Search, best: [Neighbour], was: Progress) ->
   @is_sound(search, best)
     and best.size == was.best.size
     and search.is_later_than(was.search, best)
+    and (every i in search.count..best.size { best[i] == was.best[i] })
     and every at in 0..@ids.size {
       if was.search.is_past(was.best, @seen(search.point, at)) {
         search.is_past(best, @seen(search.point, at))
@@ -116,7 +126,9 @@ spec fn Index.has_scanned(
     and @keeps_none_new(search, best, was, to, @ids.size)
 }
 
-spec fn Search.is_new(self) -> Bool { @count == 0 and @floor == 0 and @limit == 0 }
+spec fn Search.is_new(self) -> Bool {
+  @count == 0 and @floor == 0 and @limit == 0 and @refused.is_empty()
+}
 
 spec fn Index.is_done(self, search: Search, best: [Neighbour]) -> Bool {
   @is_sound(search, best) and search.count == best.size and @are_past(search, best, 0, @ids.size)
@@ -129,7 +141,9 @@ proof fn done_means_nearest(
   sorted: [Neighbour],
   except: Size?,
 ) {
-  require index.is_done(search, best), search.skipped == (except else index.ids.size)
+  require index.is_done(search, best),
+    search.skipped == (except else index.ids.size),
+    search.refused.is_empty()
   require are_nearest_first(sorted), are_the_same(sorted, best)
 
   claim index.are_nearest(sorted, search.point, except)
@@ -138,10 +152,11 @@ proof fn done_means_nearest(
   prove every neighbour in sorted { not is_nearer(best[best.size - 1], neighbour) }
 }
 
-// This is why the widening ends: a box that has the whole world leaves no point out.
+// This is why the widening fills the buffer: a box that has the whole world leaves no point out.
 proof fn whole_world_is_enough(index: Index, search: Search, best: [Neighbour]) {
   require index.is_sound(search, best), index.are_past(search, best, 0, index.ids.size)
-  require best.size <= index.ids.size - Int(search.skipped < index.ids.size)
+  require best.size <= index.ids.size - Int(search.skipped < index.ids.size),
+    search.refused.is_empty()
 
   claim search.count == best.size or search.limit < past_every_distance
 

@@ -1,0 +1,55 @@
+// Finds the nearest points among those that are in range and pass a test of the caller's.
+
+part of morton
+
+// Says whether the point with this id counts.
+pub type Test = pure fn(Size) -> Bool
+
+pub inline fn everyone(_id: Size) -> Bool { true }
+
+pub spec fn is_in_sight(neighbour: Neighbour, except: Size?, range: Size?, counts: Test) -> Bool {
+  except != neighbour.id and is_in_range(neighbour, range) and counts(neighbour.id)
+}
+
+// Like `nearest`, but only finds points that are within `range` cells and that `counts` accepts. It
+// returns how many it found, and leaves the rest of the buffer alone. `counts` may be asked in any
+// order, but only about a point's id, and never about `except`. With no range, a test that refuses
+// nearly every point may have to try them all.
+pub simd fn Index.nearest_in_sight(
+  self,
+  centre: Point,
+  edit found: [Neighbour],
+  except: Size? = none,
+  range: Size? = none,
+  counts: Test = everyone,
+) -> Size {
+  claim result <= found.size and are_nearest_first(found[..result])
+  claim every neighbour in found[..result] {
+    @has_neighbour(centre, neighbour) and is_in_sight(neighbour, except, range, counts)
+  }
+
+  // A point that's in sight is only passed over if the buffer is full of nearer ones.
+  claim every at in 0..@ids.size {
+    other = @seen(centre, at)
+    if is_in_sight(other, except, range, counts) and not found[..result].has(other) {
+      result == found.size and every neighbour in found { is_nearer(neighbour, other) }
+    }
+  }
+
+  claim found[result..] == (old found)[result..]
+  claim never allocates
+  claim never panics except ["deep recursion"]
+  claim terminates
+
+  wanted = min(found.size, @ids.size)
+  if wanted == 0 { return 0 }
+
+  skipped = except else @ids.size
+  var search = Search { centre: Place.of(centre), point: proof_only(centre), skipped }
+  home = @tree.run_with(min(encode(centre), @keys[@keys.size - 1]))
+  radius = @first_radius(home, search.centre, min(wanted + 1, @ids.size))
+  @widen(radius, limit_of(range), counts, edit search, edit found[..wanted])
+
+  if wanted > most_kept_in_order { sort_neighbours(edit found[..search.count]) }
+  search.count
+}

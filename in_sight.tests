@@ -1,0 +1,103 @@
+import random
+
+const untouched = Neighbour { id: 1 << 40, distance_squared: -1 }
+
+// Returns what's found. It fails if the rest of the buffer changes, or the test is asked about an
+// id that it shouldn't be.
+fn Index.sighted(
+  self,
+  centre: Point,
+  wanted: Size,
+  except: Size? = none,
+  range: Size? = none,
+  counts: Test = everyone,
+) -> List<Neighbour> {
+  var found = List.filled(wanted, untouched)
+  count = @nearest_in_sight(centre, edit found, except, range, id => {
+    if id >= @ids.size or except == id { panic("the test was asked about {id}") }
+    counts(id)
+  })
+
+  expect found[count..].all(each => each == untouched)
+  found.truncate(count)
+  found
+}
+
+test "the nearest in range come first, and one that's refused makes way for the next" {
+  (index, centre) = (Index.new(seven_birds), at(10, 10, 10))
+  expect written(index.sighted(centre, 7, except: 0, range: 5)) == "4:0, 5:1, 1:25, 2:25"
+  expect written(index.sighted(centre, 3, except: 0, range: 5)) == "4:0, 5:1, 1:25"
+  expect written(index.sighted(centre, 3, except: 0, range: 5, counts: id => id != 1))
+    == "4:0, 5:1, 2:25"
+}
+
+test "a test works with or without a range, and may refuse everyone" {
+  (index, centre) = (Index.new(seven_birds), at(10, 10, 10))
+  expect written(index.sighted(centre, 3, except: 0, counts: id => id % 2 == 1))
+    == "5:1, 1:25, 3:48"
+  expect written(index.sighted(centre, 3, except: 0, range: 5, counts: id => id % 2 == 1))
+    == "5:1, 1:25"
+  expect index
+    .sighted(centre, 3, except: 0, range: each(none, some(5)), counts: _ => false)
+    .is_empty()
+}
+
+test "the nearest in range are exact right across the world" {
+  (index, origin) = (Index.new(corner_birds), at(0, 0, 0))
+  expect written(index.sighted(origin, 3, range: 2_097_150)) == "0:0"
+  expect written(index.sighted(origin, 3, range: each(2_097_151, 3_632_372)))
+    == "0:0, 2:4398042316801"
+  expect written(index.sighted(origin, 3, range: each(3_632_373, 1 << 32, largest_range)))
+    == "0:0, 2:4398042316801, 1:13194126950403"
+}
+
+test "a search goes past thousands that don't count, and sorts a large buffer that it can't fill" {
+  (index, origin) = (Index.new(List.filled_by(50_000, n => at(u32(n), 0, 0))), at(0, 0, 0))
+  expect index.sighted(origin, 7, except: 0, counts: id => id % 10_000 == 0).map(each => each.id)
+    == [10_000, 20_000, 30_000, 40_000]
+  expect index.sighted(origin, 100, except: 0, range: 140, counts: id => id % 2 == 0)
+    == List.filled_by(70, n => Neighbour { id: 2 * n + 2, distance_squared: (2 * n + 2).pow(2) })
+}
+
+test "with neither a range nor a test, it finds what `nearest` does" (
+  points: List<Point>,
+  centre: Point,
+  wanted: u8,
+  except: Size?,
+) {
+  index = Index.new(points)
+  var found = List.filled(wanted, Neighbour {})
+  count = index.nearest_in_sight(centre, edit found, except)
+  expect found[..count] == index.nearest_list(centre, wanted, except)[..]
+}
+
+test "a search in sight gives what checking every point does" (seed: u32, size: u8, wanted: u8) {
+  var rng = random.new(seed)
+  points = mixed_flock(1 + 2 * Int(size), edit rng)
+  (index, rarity) = (Index.new(points), 1 + rng.below(6))
+  for centre in [points[0], patches[rng.below(patches.size)].pick(edit rng)] {
+    range: Size? = if rng.below(3) == 0 { none } else { range_to_any(points, centre, edit rng) }
+    count = [wanted % 9, wanted][rng.below(2)]
+    expect index.sighted(centre, count, 0, range, id => id % rarity == 0)
+      == plain_in_sight(points, centre, count, 0, range, id => id % rarity == 0)
+  }
+}
+
+test "a crowded cell gives up its lowest ids that count" {
+  index = Index.new(List.filled(600, at(5, 5, 5)))
+  wanted = each(7, most_kept_in_order, most_kept_in_order + 1)
+  expect index
+      .sighted(at(5, 5, each(5, 9)), wanted, except: 500, range: 4, counts: id => id >= 500)
+      .map(each => each.id)
+    == List.filled_by(wanted, n => 501 + n)
+}
+
+test "a test is only asked about birds that are in range" {
+  index = Index.new(List.filled_by(2000, n => at(u32(n), 0, 0)))
+  expect index
+    .sighted(at(1000, 0, 0), 7, range: 30, counts: id => {
+      if not 970 <= id <= 1030 { panic("{id} is out of range") }
+      false
+    })
+    .is_empty()
+}
