@@ -23,10 +23,20 @@ pub fn Index.map_nearest<T: Owned>(
   claim result.size == @ids.size
   tested claim every at, id in @ids { identical(result[id], f(id, @flockmates_at(at, wanted))) }
 
+  @map_by_id<T>((index, from, edit slots) => index.map_stretch(from, wanted, f, edit slots))
+}
+
+// Fills each slot with the result for one of an index's points, from a position on.
+type Fill<T: Owned> = pure fn(Index, Size, edit [T?])
+
+// Returns the results in the order of their ids.
+fn Index.map_by_id<T: Owned>(self, fill: Fill<T>) -> List<T> {
+  claim result.size == @ids.size
+
   var (slots, positions) = if @ids.size < least_worth_sharing {
-    (@map_along_curve(wanted, f), positions_of(@ids))
+    (@map_along_curve<T>(fill), positions_of(@ids))
   } else {
-    parallel.both_complete(() => @map_along_curve(wanted, f), () => positions_of(@ids))
+    parallel.both_complete(() => @map_along_curve<T>(fill), () => positions_of(@ids))
   }
 
   take_each(edit slots, positions)
@@ -42,18 +52,14 @@ spec fn Index.flockmates_at(self, at: Size, wanted: Size) -> List<Neighbour> {
 }
 
 // Returns the results in the index's order, each in a slot that it can be moved out of.
-fn Index.map_along_curve<T: Owned>(
-  self,
-  wanted: Size,
-  f: pure fn(Size, [Neighbour]) -> T,
-) -> List<T?> {
+fn Index.map_along_curve<T: Owned>(self, fill: Fill<T>) -> List<T?> {
   claim result.size == @ids.size and every slot in result { slot is not none }
 
   var slots: List<T?> = parallel.filled_by(@ids.size, _ => none)
   slots.parallel_chunks(stretch_size, (from, edit stretch) => {
     invariant every at in 0..min(from, slots.size) { slots[at] is not none }
 
-    @map_stretch(from, min(wanted, @ids.size - 1), f, edit stretch)
+    fill(self, from, edit stretch)
   })
 
   slots
@@ -63,14 +69,15 @@ fn Index.map_along_curve<T: Owned>(
 fn Index.map_stretch<T: Owned>(
   self,
   from: Size,
-  wanted: Size,
+  most_wanted: Size,
   f: pure fn(Size, [Neighbour]) -> T,
   edit slots: [T?],
 ) {
-  require from + slots.size <= @ids.size, wanted < @ids.size
+  require from + slots.size <= @ids.size, from < @ids.size
 
   claim every slot in slots { slot is not none }
 
+  wanted = min(most_wanted, @ids.size - 1)
   var found = List.filled(squad_size * wanted, Neighbour {})
   var scratch = Scratch {}
   for start in 0..slots.size by squad_size {

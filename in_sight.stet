@@ -5,7 +5,11 @@ part of morton
 // Says whether the point with this id counts.
 pub type Test = pure fn(Size) -> Bool
 
+// Says whether the point with the first id can see the one with the second.
+pub type PairTest = pure fn(Size, Size) -> Bool
+
 pub inline fn everyone(_id: Size) -> Bool { true }
+pub inline fn every_pair(_watcher: Size, _other: Size) -> Bool { true }
 
 pub spec fn is_in_sight(neighbour: Neighbour, except: Size?, range: Size?, counts: Test) -> Bool {
   except != neighbour.id and is_in_range(neighbour, range) and counts(neighbour.id)
@@ -52,4 +56,67 @@ pub simd fn Index.nearest_in_sight(
 
   if wanted > most_kept_in_order { sort_neighbours(edit found[..search.count]) }
   search.count
+}
+
+// Like `map_nearest`, but a point's neighbours are what `nearest_in_sight` gives for it, with its
+// own id as `except` and `other => sees(id, other)` as the test. So some may get fewer than others.
+pub fn Index.map_nearest_in_sight<T: Owned>(
+  self,
+  wanted: Size,
+  f: pure fn(Size, [Neighbour]) -> T,
+  range: Size? = none,
+  sees: PairTest = every_pair,
+) -> List<T> {
+  claim result.size == @ids.size
+
+  @map_by_id<T>((index, from, edit slots) => {
+    index.map_stretch_in_sight(from, wanted, f, range, sees, edit slots)
+  })
+}
+
+fn Index.map_stretch_in_sight<T: Owned>(
+  self,
+  from: Size,
+  wanted: Size,
+  f: pure fn(Size, [Neighbour]) -> T,
+  range: Size?,
+  sees: PairTest,
+  edit slots: [T?],
+) {
+  require from + slots.size <= @ids.size
+
+  claim every slot in slots { slot is not none }
+
+  var found = List.filled(min(wanted, most_kept_in_order), Neighbour {})
+  for at in 0..slots.size {
+    invariant every done in 0..at { slots[done] is not none }
+
+    (centre, id) = (decode(@keys[from + at]), @ids[from + at])
+    count = @fill_in_sight(centre, id, wanted, range, other => sees(id, other), edit found)
+    slots[at] = some(f(id, found[..count]))
+  }
+}
+
+// Searches with a buffer that only grows to `wanted` as it's filled. Otherwise, asking for all
+// that are in a short range would cost each stretch a buffer as large as the flock.
+inline fn Index.fill_in_sight(
+  self,
+  centre: Point,
+  except: Size,
+  wanted: Size,
+  range: Size?,
+  counts: Test,
+  edit found: List<Neighbour>,
+) -> Size {
+  claim result <= found.size
+  claim terminates
+
+  most = min(wanted, @ids.size)
+  loop {
+    decreases most - found.size
+
+    count = @nearest_in_sight(centre, edit found, except, range, counts)
+    if count < found.size or found.size >= most { return count }
+    found.grow_to(min(2 * found.size + 1, most), Neighbour {})
+  }
 }

@@ -1,4 +1,5 @@
 import random
+import sim
 
 const untouched = Neighbour { id: 1 << 40, distance_squared: -1 }
 
@@ -100,4 +101,95 @@ test "a test is only asked about birds that are in range" {
       false
     })
     .is_empty()
+}
+
+test "every bird gets those that it can see, which needn't see it" {
+  all = Index.new(seven_birds).map_nearest_in_sight(
+    2,
+    (_, found) => written(found),
+    range: 5,
+    sees: (watcher, other) => seven_birds[other].x > seven_birds[watcher].x,
+  )
+  expect all == ["1:25", "6:13, 3:17", "", "", "1:25", "0:1, 4:1", ""]
+}
+
+fn is_friend(watcher: Size, other: Size) -> Bool { (watcher + 2 * other) % 5 < 3 }
+
+// Compares every point's answer with the single search, and a few with checking every point.
+fn expect_all_right_in_sight(points: [Point], wanted: Size, range: Size?) {
+  index = Index.new(points)
+  all = index.map_nearest_in_sight(
+    wanted,
+    (id, found) => (id, found.list()),
+    range,
+    (watcher, other) => {
+      if watcher == other or max(watcher, other) >= points.size {
+        panic("the test was asked about {watcher} and {other}")
+      }
+
+      is_friend(watcher, other)
+    },
+  )
+
+  expect all.size == points.size
+  for id, point in points {
+    expect all[id]
+      == (
+        id,
+        index.sighted(point, min(wanted, points.size), id, range, other => is_friend(id, other)),
+      )
+    if id % 256 == 0 {
+      expect all[id].1
+        == plain_in_sight(points, point, wanted, id, range, other => is_friend(id, other))
+    }
+  }
+}
+
+test "every bird gets what the single search gives it" (seed: u32, size: u8, wanted: u8) {
+  var rng = random.new(seed)
+  points = mixed_flock(1 + size / 3, edit rng)
+  range: Size? = if rng.below(3) == 0 { none } else { range_to_any(points, points[0], edit rng) }
+  expect_all_right_in_sight(points, wanted % 12, range)
+}
+
+test "a flock in sight may be empty, or smaller than what's asked for" {
+  expect_all_right_in_sight(
+    seven_birds[..each(0, 1, 2, 7)],
+    each(0, 7, 1 << 56),
+    each(none, some(0), some(largest_range)),
+  )
+}
+
+test "a bird gets all that it asks for, though the buffer has to grow" {
+  var rng = random.new(2)
+  expect_all_right_in_sight(
+    patches[1].scatter(230, edit rng),
+    each(65, 130, 1 << 40),
+    each(none, some(5)),
+  )
+}
+
+test "what birds see reaches their places, in a flock that's shared among the cores" {
+  var rng = random.new(4)
+  expect_all_right_in_sight(patches[2].scatter(least_worth_sharing + 5, edit rng), 2, 40)
+}
+
+fn bytes_to_map_in_sight(points: [Point], wanted: Size) -> Int {
+  index = Index.new(points)
+  sim.bytes_allocated(() => {
+    _ = index.map_nearest_in_sight(
+      wanted,
+      (_, found) => u8(found.size),
+      range: 100,
+      sees: is_friend,
+    )
+  })
+}
+
+test "more birds in sight cost no memory but their results, however many are asked for" {
+  var rng = random.new(9)
+  points = patches[2].scatter(2 * stretch_size, edit rng)
+  (fewer, wanted) = (points[..stretch_size + 100], each(7, 1 << 40))
+  expect bytes_to_map_in_sight(points, wanted) - bytes_to_map_in_sight(fewer, wanted)
+    == 11 * (points.size - fewer.size)
 }
