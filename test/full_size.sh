@@ -8,6 +8,7 @@ stet build demo/main.stet -o "$work/murmuration"
 stet build bench/main.stet -o "$work/bench"
 stet build bench/frames.stet -o "$work/frames"
 stet build bench/buffers.stet -o "$work/buffers"
+stet build bench/sight.stet -o "$work/sight"
 
 # Ten frames take about a tenth of a second. Comparing every pair would take far longer than this.
 timeout 10 "$work/murmuration" --frames 10 > "$work/first"
@@ -22,6 +23,9 @@ test "$(grep -v ' ms\.$' "$work/first")" = "$(grep -v ' ms\.$' "$work/second")"
 
 # Ranking a million points takes under a second. Moving each to its place in turn would take minutes.
 timeout 30 "$work/buffers"
+
+# Searches with a range take about ten seconds in all. They'd take hours if each tried the whole flock.
+timeout 120 "$work/sight"
 
 # These checksums cover every answer of every search. They came from the first version of the package,
 # which had no tree, and sorted and searched on one core.
