@@ -122,16 +122,24 @@ inline fn Index.widen(
     invariant @is_sound(search, best) and @are_past(search, best, 0, @ids.size)
     invariant search.heeds(best, counts) and search.limit <= last_limit
     invariant every i in search.count..best.size { best[i] == (old best)[i] }
-    invariant 0 <= radius <= 1 << 23 and search.limit <= (radius + 1) * (radius + 1)
-      or ((search.count == best.size or search.limit == last_limit) and 0 <= radius <= 1 << 24)
-    decreases (1 << 24) - radius
+    invariant 0 <= radius <= 1 << 25 and search.limit <= (radius + 1) * (radius + 1)
+      or ((search.count == best.size or search.limit == last_limit) and 0 <= radius <= 1 << 29)
+    decreases (1 << 29) - radius
 
     // Anything beyond the box is at least radius + 1 away. So only points that are nearer than that
     // are taken, and once there are enough of them, no closer one can be left.
     search.floor = search.limit
     search.limit = min((radius + 1) * (radius + 1), last_limit)
+    earlier = search.refusals
     @scan_node(@tree.root(), counts, edit search, edit best)
-    radius += radius / 2 + 1
+
+    // Each box measures again all that the earlier ones refused. So if it has added few to those,
+    // the next is far wider.
+    radius += if search.refusals -% earlier < earlier / 16 {
+      7 * radius + 1
+    } else {
+      radius / 2 + 1
+    }
   }
 }
 
@@ -144,6 +152,7 @@ type Search {
   count: Size = 0,
   floor: Int = 0,
   limit: Int = 0,
+  refusals: u64 = 0,                                // This only steers the widening.
   refused: ProofOnly<List<Size>> = proof_only([]),  // The ids that its test has turned down.
 }
   claim identical(@centre, Place.of(@point)) and 0 <= @limit <= past_every_distance
@@ -368,6 +377,7 @@ inline fn Index.scan_points(
       if @ask(counts, neighbour.id, proof_only(search.skipped)) {
         @offer(neighbour, proof_only(position), edit search, edit best)
       } else {
+        search.refusals +%= 1
         search.refused = proof_only(search.refused + [neighbour.id])
       }
     }
