@@ -1,6 +1,6 @@
 // A made-up murmuration. Each starling steers by its seven nearest flockmates, stays near the roost
 // and flees from a falcon. Lengths are in metres, and times in seconds.
-import morton { Box, Index, Neighbour, Point }
+import morton { Index, Neighbour, Point }
 import random
 import ./vector { Vector, vector }
 
@@ -42,8 +42,9 @@ pub fn Flock.advance(edit self) -> Size {
   index = Index.new(points)
 
   var is_afraid = List.filled(points.size, false)
-  danger = Box.around(cell_of(@falcon.position), fear_range * cells_per_metre)
-  for id in index.in_box(danger) { is_afraid[id] = true }
+  for near in index.in_range(cell_of(@falcon.position), fear_range * cells_per_metre) {
+    is_afraid[near.id] = true
+  }
 
   @starlings = index.map_nearest(flockmate_count, (id, flockmates) => {
     bird = @starlings[id]

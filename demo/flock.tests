@@ -25,3 +25,18 @@ test "a flock can have fewer birds than one starling watches" {
   for _ in 0..3 { _ = flock.advance() }
   expect flock.starlings.size == count
 }
+
+test "the falcon scares those within its range, and none in the corners of a cube" {
+  places = [
+    vector(14.0, 0.0, 0.0),
+    vector(8.0, 8.0, 8.0),
+    vector(9.0, 9.0, 9.0),
+    vector(0.0, -14.01, 0.0),
+  ]
+  var flock = Flock { starlings: places.map(eastbound), falcon: eastbound(vector(0.0, 0.0, 0.0)) }
+  expect flock.advance() == 2
+}
+
+fn eastbound(position: Vector) -> Bird {
+  Bird { position, velocity: vector(starling_speed, 0.0, 0.0) }
+}
