@@ -1,7 +1,8 @@
-// A made-up murmuration. Each starling steers by its seven nearest flockmates, stays near the roost
-// and flees from a falcon. Lengths are in metres, and times in seconds.
+// A made-up murmuration. Each starling steers by the seven nearest flockmates that it can see,
+// stays near the roost and flees from a falcon. Lengths are in metres, and times in seconds.
 import morton { Index, Neighbour, Point }
 import random
+import ./sight { Sight }
 import ./vector { Vector, vector }
 
 const flockmate_count = 7
@@ -15,10 +16,19 @@ const cells_per_metre = 1000
 
 pub data Bird { position: Vector, velocity: Vector }
 
-pub type Flock { pub readonly starlings: List<Bird>, pub readonly falcon: Bird, frame: Size = 0 }
+pub type Flock {
+  pub readonly starlings: List<Bird>,
+  pub readonly falcon: Bird,
+  // How many saw fewer than seven flockmates in the last frame.
+  pub readonly saw_too_few: Size = 0,
+  sight: Sight = Sight.new(),
+  frame: Size = 0,
+}
+
+data Move { bird: Bird, saw_too_few: Bool }
 
 // The birds start as a flat cloud, with about two cubic metres each.
-pub fn Flock.new(count: Size, seed: Int) -> Flock {
+pub fn Flock.new(count: Size, seed: Int, sight: Sight = Sight.new()) -> Flock {
   var rng = random.new(seed), starlings = List<Bird>()
   size = F64(count).cbrt()
   for _ in 0..count {
@@ -33,7 +43,7 @@ pub fn Flock.new(count: Size, seed: Int) -> Flock {
     velocity: vector(-falcon_speed, 0.0, 0.0),
   }
 
-  Flock { starlings, falcon }
+  Flock { starlings, falcon, sight }
 }
 
 // Moves every bird on by one frame, and returns how many starlings were near the falcon.
@@ -46,12 +56,18 @@ pub fn Flock.advance(edit self) -> Size {
     is_afraid[near.id] = true
   }
 
-  @starlings = index.map_nearest(flockmate_count, (id, flockmates) => {
+  moves = @watch(index, (id, flockmates) => {
     bird = @starlings[id]
     var force = flocking(bird, flockmates, @starlings).plus(homing(bird, F64(@frame) * frame_time))
     if is_afraid[id] { force = force.plus(fleeing(bird, @falcon)) }
-    bird.flown(force, starling_speed)
+    Move { bird: bird.flown(force, starling_speed), saw_too_few: flockmates.size < flockmate_count }
   })
+
+  @saw_too_few = 0
+  for id, move in moves {
+    @starlings[id] = move.bird
+    @saw_too_few += Int(move.saw_too_few)
+  }
 
   // The falcon picks a new starling to chase every few seconds.
   if not @starlings.is_empty() {
@@ -61,6 +77,18 @@ pub fn Flock.advance(edit self) -> Size {
 
   @frame += 1
   is_afraid.count(each => each)
+}
+
+// Returns each starling's move, given the nearest flockmates that it can see.
+fn Flock.watch(self, index: Index, steer: pure fn(Size, [Neighbour]) -> Move) -> List<Move> {
+  // This gives the same answers, and is quicker.
+  if @sight.is_unlimited() { return index.map_nearest(flockmate_count, steer) }
+
+  range: Size? = if @sight.range is some(metres) { metres * cells_per_metre } else { none }
+  index.map_nearest_in_sight(flockmate_count, steer, range, (watcher, other) => {
+    bird = @starlings[watcher]
+    not @sight.hides(bird.velocity, @starlings[other].position.minus(bird.position))
+  })
 }
 
 // A bird flies the way its flockmates do, closes up on them, and backs off from any that's too

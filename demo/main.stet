@@ -1,12 +1,15 @@
 import cli
 import ./flock { Flock }
 import ./picture
+import ./sight { Degrees, Metres, Sight }
 
-// Flies a murmuration, in which every starling watches its seven nearest flockmates.
+// Flies a murmuration, in which every starling watches the seven nearest flockmates it can see.
 data Options {
   birds: BirdCount = 50_000,  // how many starlings there are
   frames: Size = 60,          // how many frames to fly, at ten to the second
   seed: Int = 1,              // picks where the birds start
+  sight: Metres?,             // how many metres a starling can see, if there's a limit
+  blind: Degrees = 0,         // how many degrees wide the blind cone behind a starling is
 }
 
 // A much larger flock wouldn't have room to turn in a world that's 2 km wide.
@@ -16,7 +19,8 @@ Options is cli.Cli
 
 fn main() -> u8 {
   options = cli.read<Options>("murmuration") catch e { return cli.report(e) }
-  var flock = Flock.new(options.birds, options.seed), most_scared = 0
+  var flock = Flock.new(options.birds, options.seed, Sight.new(options.sight, options.blind))
+  var most_scared = 0
   start = Clock.monotonic()
   for _ in 0..options.frames { most_scared = max(most_scared, flock.advance()) }
   elapsed = Clock.monotonic() - start
@@ -26,5 +30,8 @@ fn main() -> u8 {
     "{options.birds.with_noun("starling", "starlings")} flew {options.frames.with_noun("frame", "frames")} in {elapsed.ms()} ms."
   )
   Console.print("Up to {most_scared} were near the falcon at once.")
+  Console.print(
+    "{flock.saw_too_few.with_noun("starling", "starlings")} saw fewer than seven flockmates in the last frame."
+  )
   0
 }
