@@ -41,21 +41,31 @@ pub simd fn Index.nearest_in_sight(
   }
 
   claim found[result..] == (old found)[result..]
-  claim never allocates
-  claim never panics except ["deep recursion"]
-  claim terminates
 
-  wanted = min(found.size, @ids.size)
-  if wanted == 0 { return 0 }
+  if found.is_empty() or @ids.is_empty() { return 0 }
 
   skipped = except else @ids.size
   var search = Search { centre: Place.of(centre), point: proof_only(centre), skipped }
   home = @tree.run_with(min(encode(centre), @keys[@keys.size - 1]))
-  radius = @first_radius(home, search.centre, min(wanted + 1, @ids.size))
-  @widen(radius, limit_of(range), counts, edit search, edit found[..wanted])
+  radius = @first_radius(home, search.centre, min(found.size + 1, @ids.size))
+  @widen(radius, limit_of(range), counts, edit search, edit found)
 
-  if wanted > most_kept_in_order { sort_neighbours(edit found[..search.count]) }
+  spec best = found
+  search.sort(edit found)
+  proof nothing_nearer_is_left(self, search, best, found[..search.count], limit_of(range))
   search.count
+}
+
+// Puts the best in order, whether or not they fill the buffer.
+inline fn Search.sort(self, edit best: [Neighbour]) {
+  proved require is_arranged(best, @count)
+
+  claim are_nearest_first(best[..@count]) and are_the_same(best[..@count], (old best)[..@count])
+  claim best[@count..] == (old best)[@count..]
+  claim never panics
+  claim terminates
+
+  if best.size > most_kept_in_order { sort_neighbours(edit best[..@count]) }
 }
 
 // Like `map_nearest`, but a point's neighbours are what `nearest_in_sight` gives for it, with its
@@ -109,7 +119,6 @@ inline fn Index.fill_in_sight(
   edit found: List<Neighbour>,
 ) -> Size {
   claim result <= found.size
-  claim terminates
 
   most = min(wanted, @ids.size)
   loop {

@@ -98,6 +98,9 @@ pub simd fn Index.nearest(
 }
 
 // Searches ever wider boxes, until one fills the buffer or reaches the last limit.
+//
+// A function that takes a test is built again for each of a user's, and our claims can't prove its
+// guards there. So these leave any index or sum that needs a claim to a helper that takes no test.
 inline fn Index.widen(
   self,
   first_radius: Size,
@@ -107,40 +110,51 @@ inline fn Index.widen(
   edit best: [Neighbour],
 ) {
   proved require first_radius <= 2 * max_coordinate, last_limit <= past_every_distance
-  proved require search.is_new(), 0 < best.size <= @ids.size, 0 < last_limit
+  proved require search.is_new(), best.size > 0, @ids.size > 0, last_limit > 0
 
   claim search.point == old search.point and search.skipped == old search.skipped
   claim @is_sound(search, best) and @are_past(search, best, 0, @ids.size)
   claim search.limit == last_limit or (search.count == best.size and search.limit < last_limit)
   claim search.heeds(best, counts)
   claim every i in search.count..best.size { best[i] == (old best)[i] }
-  claim never panics except ["deep recursion"]
-  claim terminates
 
   var radius = first_radius
   while search.count < best.size and search.limit < last_limit {
     invariant @is_sound(search, best) and @are_past(search, best, 0, @ids.size)
     invariant search.heeds(best, counts) and search.limit <= last_limit
     invariant every i in search.count..best.size { best[i] == (old best)[i] }
-    invariant 0 <= radius <= 1 << 25 and search.limit <= (radius + 1) * (radius + 1)
-      or ((search.count == best.size or search.limit == last_limit) and 0 <= radius <= 1 << 29)
+    invariant search.limit <= square(radius + 1) and radius <= 1 << 29
+    invariant radius <= 1 << 25 or search.count == best.size or search.limit == last_limit
     decreases (1 << 29) - radius
 
     // Anything beyond the box is at least radius + 1 away. So only points that are nearer than that
     // are taken, and once there are enough of them, no closer one can be left.
     search.floor = search.limit
-    search.limit = min((radius + 1) * (radius + 1), last_limit)
+    search.limit = min(nearest_beyond(radius), last_limit)
     earlier = search.refusals
     @scan_node(@tree.root(), counts, edit search, edit best)
-
-    // Each box measures again all that the earlier ones refused. So if it has added few to those,
-    // the next is far wider.
-    radius += if search.refusals -% earlier < earlier / 16 {
-      7 * radius + 1
-    } else {
-      radius / 2 + 1
-    }
+    radius = next_radius(radius, earlier, search.refusals -% earlier)
   }
+}
+
+inline fn nearest_beyond(radius: Size) -> Int {
+  proved require radius <= 1 << 25
+
+  claim result == square(radius + 1) and (radius < 1 << 22 or result > past_every_distance)
+  claim never panics
+
+  (radius + 1) * (radius + 1)
+}
+
+// Each box measures again all that the earlier ones refused. So if the last added few to those, the
+// next is far wider.
+inline fn next_radius(radius: Size, refused_earlier: u64, refused_last: u64) -> Size {
+  proved require radius <= 1 << 25
+
+  claim radius < result <= 8 * radius + 1 and square(radius + 1) <= square(result + 1)
+  claim never panics
+
+  radius + 1 + if refused_last < refused_earlier / 16 { 7 * radius } else { radius / 2 }
 }
 
 // One query's progress. The first `count` neighbours are the best so far. A point is only
@@ -195,10 +209,8 @@ simd fn Index.scan_node(
 
   claim @has_scanned(search, best, was, @tree.nodes[number].start, @tree.nodes[number].end())
   claim if was.heeds(counts) { search.heeds(best, counts) }
-  claim never panics except ["deep recursion"]
-  claim terminates
 
-  node = @tree.nodes[number]
+  spec node = @tree.nodes[number]
   distances = @tree.distances(number, search.centre)
   ranks = ranks_of(distances)
   sorted = in_order(ranks)
@@ -238,15 +250,15 @@ simd fn Index.scan_node(
     }
 
     lane = tag_of(rank)
-    if (spent >> lane) & 1 == 0 { spent |= @spent_children(number, lane, search, best) }
-    if (spent >> lane) & 1 == 1 { continue }
+    if not has_lane(spent, lane) { spent |= @spent_children(number, lane, search, best) }
+    if has_lane(spent, lane) { continue }
 
     spec before = Progress { search, best }
     prove @may_scan(search, best, edges[lane], edges[lane + 1])
     if number < @tree.bottom_count {
       @scan_run(number * lanes + lane, counts, edit search, edit best)
     } else {
-      @scan_node(node.first_child + lane, counts, edit search, edit best)
+      @scan_node(@tree.child_of(number, lane), counts, edit search, edit best)
     }
 
     prove @has_scanned(search, best, before, edges[lane], edges[lane + 1])
@@ -323,8 +335,6 @@ inline fn Index.scan_run(
 
   claim @has_scanned(search, best, was, @tree.run_start(run), @tree.run_end(run))
   claim if was.heeds(counts) { search.heeds(best, counts) }
-  claim never panics
-  claim terminates
 
   (start, size) = @tree.span_of(run)
   @scan_points(start, size, counts, edit search, edit best)
@@ -346,8 +356,6 @@ inline fn Index.scan_points(
 
   claim @has_scanned(search, best, was, start, end)
   claim if was.heeds(counts) { search.heeds(best, counts) }
-  claim never panics
-  claim terminates
 
   var near = @worth_measuring(start, count, search)
   while near != 0 {

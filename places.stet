@@ -135,6 +135,15 @@ inline fn lanes_below(keys: [u64], limit: u64) -> u16 {
   masks.bitmask_x16(k => keys[k] < limit)
 }
 
+inline fn has_lane(mask: u64, k: Size) -> Bool {
+  proved require k < lanes
+
+  claim result == has_bit(mask, k)
+  claim never panics
+
+  (mask >> k) & 1 == 1
+}
+
 // Sets bit k for each lane k that's less than n.
 inline fn bits_below(n: Int) -> u64 {
   claim every k in 0..64 { has_bit(result, k) == (k < n and k < lanes) }

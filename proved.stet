@@ -197,3 +197,84 @@ spec fn is_ahead(mate: Neighbour, id: Int, distance_squared: Int) -> Bool {
   mate.distance_squared < distance_squared
     or (mate.distance_squared == distance_squared and mate.id < id)
 }
+
+// Any test gives the same answers as some list of the ids that it hides.
+pub fn nearest_in_sight_of(
+  points: [Point],
+  centre: Point,
+  wanted: Size,
+  except: Size?,
+  range: Size?,
+  hidden: [Size],
+) -> List<Neighbour> {
+  // Each is a real bird at its true distance. None is out of range, refused or left out.
+  claim every mate in result {
+    is_true(mate, points, centre)
+      and qualifies(mate.id, mate.distance_squared, except, range, hidden)
+  }
+
+  // None comes twice, or after one that's farther off, or after one as near with a higher id.
+  claim every j, later in result {
+    every earlier in result[..j] {
+      earlier.id != later.id and is_ahead(earlier, later.id, later.distance_squared)
+    }
+  }
+
+  // A bird that qualifies is only passed over if there are enough that are ahead of it.
+  claim result.size <= wanted and every id, point in points {
+    distance_squared = morton.distance_squared(point, centre)
+    if qualifies(id, distance_squared, except, range, hidden)
+        and not result.any(mate => mate.id == id) {
+      result.size == wanted and every mate in result { is_ahead(mate, id, distance_squared) }
+    }
+  }
+
+  claim never panics except ["deep recursion"]
+  claim terminates
+
+  index = Index.new(points)
+  prove every at, id in index.ids { morton.decode(index.keys[at]) == points[id] } by {
+    morton.decoding_undoes_encoding(points[id])
+  }
+
+  var found = List.filled(wanted, Neighbour {})
+  count = look(index, centre, edit found, except, range, hidden)
+  prove every id, point in points {
+    index.has_neighbour(centre, Neighbour {
+      id,
+      distance_squared: morton.distance_squared(point, centre),
+    })
+  } by {
+    at = index.ids.find(id) else never
+    prove index.seen(centre, at).id == id
+  }
+
+  found.truncate(count)
+  found
+}
+
+// The search can't claim this for itself, since its caller's test may allocate.
+fn look(
+  index: Index,
+  centre: Point,
+  edit found: [Neighbour],
+  except: Size?,
+  range: Size?,
+  hidden: [Size],
+) -> Size {
+  claim never allocates
+
+  index.nearest_in_sight(centre, edit found, except, range, id => not hidden.has(id))
+}
+
+spec fn qualifies(
+  id: Size,
+  distance_squared: Int,
+  except: Size?,
+  range: Size?,
+  hidden: [Size],
+) -> Bool {
+  except != id
+    and not hidden.has(id)
+    and if range is some(cells) { distance_squared <= cells * cells } else { true }
+}

@@ -397,16 +397,26 @@ inline fn highest(row: Row) -> F32 {
 inline fn Tree.root(self) -> Size { @nodes.size - 1 }
 
 // Returns the position of a run's first point, and how many it has.
-inline fn Tree.span_of(self, run: Run) -> (Int, u16) {
+inline fn Tree.span_of(self, run: Run) -> (Size, u16) {
   proved require @is_run(run)
 
   claim result.0 == @run_start(run) and result.0 + result.1 == @run_end(run)
-  claim 0 <= result.0 and 1 <= result.1 <= lanes and result.0 + result.1 <= @keys.size
+  claim 1 <= result.1 <= lanes and result.0 + result.1 <= @keys.size
   claim never panics
 
   node = @nodes[run / lanes]
   k = run % lanes
   (node.start + node.offsets[k], node.offsets[k + 1] - node.offsets[k])
+}
+
+inline fn Tree.child_of(self, number: Size, k: Size) -> Size {
+  proved require @bottom_count <= number < @nodes.size, k < @nodes[number].width()
+
+  claim result == @nodes[number].first_child + k
+  claim never panics
+
+  proof node_is_sound(self, number)
+  @nodes[number].first_child + k
 }
 
 // Returns the position of the first point of a node's child.

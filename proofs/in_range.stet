@@ -50,13 +50,23 @@ proof fn passed_children_are_out_of_range(
   claim every at in node.edges[lane]..node.edges[next] { not index.is_within_limit(search, at) }
 
   node_is_sound(index.tree, number)
+  prove lane <= next <= node.width()
+  prove node.edges[0] <= node.edges[lane] and node.edges[next] <= node.end()
   prove every at in node.edges[lane]..node.edges[next] {
     not index.is_within_limit(search, at)
   } by {
     k = node.child_at(at)
     prove lane <= k < next and not has_bit(reached, k)
-    if index.is_within_limit(search, at) {
-      rough_is_within_margin(index.keys[at], search.point, search.limit)
-    }
+    out_of_reach_is_past_limit(index, search, at)
+  }
+}
+
+proof fn out_of_reach_is_past_limit(index: Index, search: Search, at: Int) {
+  require not index.tree.is_in(Ball { centre: search.centre, reach: search.reach() }, at)
+
+  claim not index.is_within_limit(search, at)
+
+  if index.is_within_limit(search, at) {
+    rough_is_within_margin(index.keys[at], search.point, search.limit)
   }
 }

@@ -152,6 +152,40 @@ proof fn done_means_nearest(
   prove every neighbour in sorted { not is_nearer(best[best.size - 1], neighbour) }
 }
 
+// What a search with a range and a test has found, once its widening has ended.
+proof fn nothing_nearer_is_left(
+  index: Index,
+  search: Search,
+  best: [Neighbour],
+  sorted: [Neighbour],
+  last_limit: Int,
+) {
+  require index.is_sound(search, best), index.are_past(search, best, 0, index.ids.size)
+  require search.limit == last_limit or (search.count == best.size and search.limit < last_limit)
+  require are_the_same(sorted, best[..search.count])
+
+  claim every neighbour in sorted {
+    search.keeps(best, neighbour)
+      and index.has_neighbour(search.point, neighbour)
+      and neighbour.id != search.skipped
+      and neighbour.distance_squared < last_limit
+  }
+
+  claim every at in 0..index.ids.size {
+    other = index.seen(search.point, at)
+    other.id == search.skipped
+      or search.refused.has(other.id)
+      or other.distance_squared >= last_limit
+      or sorted.has(other)
+      or (sorted.size == best.size and every neighbour in sorted { is_nearer(neighbour, other) })
+  }
+
+  if search.count == best.size {
+    if best.size > most_kept_in_order { root_is_farthest(best) }
+    prove every neighbour in sorted { not is_nearer(best[best.size - 1], neighbour) }
+  }
+}
+
 // This is why the widening fills the buffer: a box that has the whole world leaves no point out.
 proof fn whole_world_is_enough(index: Index, search: Search, best: [Neighbour]) {
   require index.is_sound(search, best), index.are_past(search, best, 0, index.ids.size)
