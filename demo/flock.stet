@@ -14,18 +14,18 @@ const fear_range = 14
 // With cells of a millimetre, the world is 2 km wide. The roost is in the middle of it.
 const cells_per_metre = 1000
 
-pub data Bird { position: Vector, velocity: Vector }
+pub data Bird {
+  position: Vector,
+  velocity: Vector,
+  saw_too_few: Bool = false,  // Whether it saw fewer than seven flockmates in the last frame.
+}
 
 pub type Flock {
   pub readonly starlings: List<Bird>,
   pub readonly falcon: Bird,
-  // How many saw fewer than seven flockmates in the last frame.
-  pub readonly saw_too_few: Size = 0,
   sight: Sight = Sight.new(),
   frame: Size = 0,
 }
-
-data Move { bird: Bird, saw_too_few: Bool }
 
 // The birds start as a flat cloud, with about two cubic metres each.
 pub fn Flock.new(count: Size, seed: Int, sight: Sight = Sight.new()) -> Flock {
@@ -56,18 +56,12 @@ pub fn Flock.advance(edit self) -> Size {
     is_afraid[near.id] = true
   }
 
-  moves = @watch(index, (id, flockmates) => {
+  @starlings = @watch(index, (id, flockmates) => {
     bird = @starlings[id]
     var force = flocking(bird, flockmates, @starlings).plus(homing(bird, F64(@frame) * frame_time))
     if is_afraid[id] { force = force.plus(fleeing(bird, @falcon)) }
-    Move { bird: bird.flown(force, starling_speed), saw_too_few: flockmates.size < flockmate_count }
+    Bird { ..bird.flown(force, starling_speed), saw_too_few: flockmates.size < flockmate_count }
   })
-
-  @saw_too_few = 0
-  for id, move in moves {
-    @starlings[id] = move.bird
-    @saw_too_few += Int(move.saw_too_few)
-  }
 
   // The falcon picks a new starling to chase every few seconds.
   if not @starlings.is_empty() {
@@ -79,8 +73,8 @@ pub fn Flock.advance(edit self) -> Size {
   is_afraid.count(each => each)
 }
 
-// Returns each starling's move, given the nearest flockmates that it can see.
-fn Flock.watch(self, index: Index, steer: pure fn(Size, [Neighbour]) -> Move) -> List<Move> {
+// Steers each starling by the nearest flockmates that it can see.
+fn Flock.watch(self, index: Index, steer: pure fn(Size, [Neighbour]) -> Bird) -> List<Bird> {
   // This gives the same answers, and is quicker.
   if @sight.is_unlimited() { return index.map_nearest(flockmate_count, steer) }
 

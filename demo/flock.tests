@@ -46,7 +46,7 @@ fn short_in_line(count: Size, sight: Sight) -> Size {
   starlings = List.filled_by(count, n => eastbound(vector(F64(n), 0.0, 0.0)))
   var flock = Flock { starlings, falcon: eastbound(vector(0.0, 99.0, 0.0)), sight }
   _ = flock.advance()
-  flock.saw_too_few
+  flock.starlings.count(bird => bird.saw_too_few)
 }
 
 test "a starling only watches those that are in range and not behind it" {

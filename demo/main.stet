@@ -30,8 +30,9 @@ fn main() -> u8 {
     "{options.birds.with_noun("starling", "starlings")} flew {options.frames.with_noun("frame", "frames")} in {elapsed.ms()} ms."
   )
   Console.print("Up to {most_scared} were near the falcon at once.")
+  too_few = flock.starlings.count(bird => bird.saw_too_few)
   Console.print(
-    "{flock.saw_too_few.with_noun("starling", "starlings")} saw fewer than seven flockmates in the last frame."
+    "{too_few.with_noun("starling", "starlings")} saw fewer than seven flockmates in the last frame."
   )
   0
 }
