@@ -28,7 +28,7 @@ pub spec fn is_in_range(neighbour: Neighbour, range: Size?) -> Bool {
 }
 
 // Returns a limit that just the squared distances in range are below.
-inline fn limit_of(range: Size?) -> Int {
+fn limit_of(range: Size?) -> Int {
   claim 0 < result <= past_every_distance
   claim every neighbour: Neighbour {
     if neighbour.distance_squared < past_every_distance {

@@ -46,9 +46,7 @@ pub simd fn Index.nearest_in_sight(
 
   skipped = except else @ids.size
   var search = Search { centre: Place.of(centre), point: proof_only(centre), skipped }
-  home = @tree.run_with(min(encode(centre), @keys[@keys.size - 1]))
-  radius = @first_radius(home, search.centre, min(found.size + 1, @ids.size))
-  @widen(radius, limit_of(range), counts, edit search, edit found)
+  @widen(@radius_to_find(found.size, centre), limit_of(range), counts, edit search, edit found)
 
   spec best = found
   search.sort(edit found)
@@ -56,8 +54,19 @@ pub simd fn Index.nearest_in_sight(
   search.count
 }
 
+// Guesses as if every point counted. This isn't inlined, so that it's built and proved just once.
+simd fn Index.radius_to_find(self, wanted: Size, centre: Point) -> Size {
+  proved require @ids.size > 0
+
+  claim result <= 2 * max_coordinate
+  claim never panics
+
+  home = @tree.run_with(min(encode(centre), @keys[@keys.size - 1]))
+  @first_radius(home, Place.of(centre), min(wanted + 1, @ids.size))
+}
+
 // Puts the best in order, whether or not they fill the buffer.
-inline fn Search.sort(self, edit best: [Neighbour]) {
+fn Search.sort(self, edit best: [Neighbour]) {
   proved require is_arranged(best, @count)
 
   claim are_nearest_first(best[..@count]) and are_the_same(best[..@count], (old best)[..@count])
@@ -125,7 +134,8 @@ inline fn Index.fill_in_sight(
     decreases most - found.size
 
     count = @nearest_in_sight(centre, edit found, except, range, counts)
-    if count < found.size or found.size >= most { return count }
+    if count < found.size { return count }
+    if found.size >= most { return found.size }
     found.grow_to(min(2 * found.size + 1, most), Neighbour {})
   }
 }

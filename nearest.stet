@@ -100,7 +100,8 @@ pub simd fn Index.nearest(
 // Searches ever wider boxes, until one fills the buffer or reaches the last limit.
 //
 // A function that takes a test is built again for each of a user's, and our claims can't prove its
-// guards there. So these leave any index or sum that needs a claim to a helper that takes no test.
+// guards there. Nor can they prove those of an `inline` helper. So each index or sum that needs a
+// claim is left to a helper that takes no test and isn't `inline`.
 inline fn Index.widen(
   self,
   first_radius: Size,
@@ -137,7 +138,7 @@ inline fn Index.widen(
   }
 }
 
-inline fn nearest_beyond(radius: Size) -> Int {
+fn nearest_beyond(radius: Size) -> Int {
   proved require radius <= 1 << 25
 
   claim result == square(radius + 1) and (radius < 1 << 22 or result > past_every_distance)
@@ -148,7 +149,7 @@ inline fn nearest_beyond(radius: Size) -> Int {
 
 // Each box measures again all that the earlier ones refused. So if the last added few to those, the
 // next is far wider.
-inline fn next_radius(radius: Size, refused_earlier: u64, refused_last: u64) -> Size {
+fn next_radius(radius: Size, refused_earlier: u64, refused_last: u64) -> Size {
   proved require radius <= 1 << 25
 
   claim radius < result <= 8 * radius + 1 and square(radius + 1) <= square(result + 1)
@@ -211,8 +212,8 @@ simd fn Index.scan_node(
   claim if was.heeds(counts) { search.heeds(best, counts) }
 
   spec node = @tree.nodes[number]
-  distances = @tree.distances(number, search.centre)
-  ranks = ranks_of(distances)
+  spec distances = @tree.distances(number, search.centre)
+  ranks = @tree.rank_children(number, search.centre)
   sorted = in_order(ranks)
   proof {
     node_is_sound(@tree, number)
@@ -256,7 +257,7 @@ simd fn Index.scan_node(
     spec before = Progress { search, best }
     prove @may_scan(search, best, edges[lane], edges[lane + 1])
     if number < @tree.bottom_count {
-      @scan_run(number * lanes + lane, counts, edit search, edit best)
+      @scan_run(@tree.child_of(number, lane), counts, edit search, edit best)
     } else {
       @scan_node(@tree.child_of(number, lane), counts, edit search, edit best)
     }
@@ -268,9 +269,18 @@ simd fn Index.scan_node(
   }
 }
 
+simd fn Tree.rank_children(self, number: Size, from: Place) -> Ranks {
+  proved require number < @nodes.size, @is_fitted(), is_place(from)
+
+  claim every k in 0..lanes { result[k] == rank_of(@distances(number, from)[k], k) }
+  claim never panics
+
+  ranks_of(@distances(number, from))
+}
+
 // Returns a bit for a child if it's all in one cell that the search can pass over, and for each
 // later child in that cell.
-inline fn Index.spent_children(
+simd fn Index.spent_children(
   self,
   number: Size,
   lane: Size,
@@ -400,7 +410,7 @@ inline fn Index.ask(self, counts: Test, id: Size, skipped: ProofOnly<Size>) -> B
 }
 
 // Sets bit k if the point at `start + k` is one of these, and may be within the search's limit.
-inline fn Index.worth_measuring(self, start: Size, count: Size, search: Search) -> u64 {
+simd fn Index.worth_measuring(self, start: Size, count: Size, search: Search) -> u64 {
   proved require count <= lanes, start < @ids.size
 
   claim every k in 0..64 {
@@ -431,8 +441,8 @@ inline fn Index.worth_measuring(self, start: Size, count: Size, search: Search) 
   lanes_within(distances, search.reach()) & bits_below(count)
 }
 
-inline fn Index.neighbour_at(self, position: Size, search: Search) -> Neighbour {
-  proved require position < @ids.size
+simd fn Index.neighbour_at(self, position: Int, search: Search) -> Neighbour {
+  proved require 0 <= position < @ids.size
 
   claim result == @seen(search.point, position)
   claim never panics
@@ -445,7 +455,7 @@ inline fn Index.neighbour_at(self, position: Size, search: Search) -> Neighbour 
 }
 
 // Keeps the point at this position, if it's among the best so far.
-inline fn Index.offer(
+simd fn Index.offer(
   self,
   candidate: Neighbour,
   position: ProofOnly<Int>,

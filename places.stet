@@ -135,7 +135,7 @@ inline fn lanes_below(keys: [u64], limit: u64) -> u16 {
   masks.bitmask_x16(k => keys[k] < limit)
 }
 
-inline fn has_lane(mask: u64, k: Size) -> Bool {
+fn has_lane(mask: u64, k: Size) -> Bool {
   proved require k < lanes
 
   claim result == has_bit(mask, k)

@@ -394,10 +394,17 @@ inline fn highest(row: Row) -> F32 {
   greatest(used)
 }
 
-inline fn Tree.root(self) -> Size { @nodes.size - 1 }
+fn Tree.root(self) -> Size {
+  proved require @nodes.size > 0
+
+  claim result == @nodes.size - 1
+  claim never panics
+
+  @nodes.size - 1
+}
 
 // Returns the position of a run's first point, and how many it has.
-inline fn Tree.span_of(self, run: Run) -> (Size, u16) {
+fn Tree.span_of(self, run: Run) -> (Size, u16) {
   proved require @is_run(run)
 
   claim result.0 == @run_start(run) and result.0 + result.1 == @run_end(run)
@@ -409,14 +416,16 @@ inline fn Tree.span_of(self, run: Run) -> (Size, u16) {
   (node.start + node.offsets[k], node.offsets[k + 1] - node.offsets[k])
 }
 
-inline fn Tree.child_of(self, number: Size, k: Size) -> Size {
-  proved require @bottom_count <= number < @nodes.size, k < @nodes[number].width()
+// Returns the number of a node's child, which at the bottom is a run.
+fn Tree.child_of(self, number: Size, k: Size) -> Size {
+  proved require number < @nodes.size, k < @nodes[number].width()
 
-  claim result == @nodes[number].first_child + k
+  claim result
+    == if number < @bottom_count { number * lanes + k } else { @nodes[number].first_child + k }
   claim never panics
 
   proof node_is_sound(self, number)
-  @nodes[number].first_child + k
+  if number < @bottom_count { number * lanes + k } else { @nodes[number].first_child + k }
 }
 
 // Returns the position of the first point of a node's child.

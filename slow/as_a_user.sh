@@ -42,6 +42,36 @@ fn main() {
   Console.print("{index.map_nearest(1, (id, _) => Ring { bird: id })[50].bird}")
   Console.print(index.map_nearest(9, (id, mates) => Log { name: "{id}", mates: mates.list() })[50].name)
   Console.print("{index.map_nearest(1, (id, _) => Frozen.of([F64(id); 4])).size}")
+
+  for near in index.in_range(birds[50], 1) { Console.print("near {near.id}") }
+  Console.print("{index.in_range(birds[0], 1 << 56).count()} {index.in_range(birds[0], 2).list().size}")
+
+  // It's also built again for each test, which may index, allocate or loop.
+  names = List.filled_by(100, id => "Bird {id}")
+  Console.print("{index.nearest_in_sight(birds[50], edit found, except: 50)}")
+  Console.print("{index.nearest_in_sight(birds[0], edit found, except: 0, range: 1)}")
+  _ = index.nearest_in_sight(birds[50], edit found, counts: id => names[id].lower_ascii().ends_with("d 7"))
+  Console.print("{found[0].id}")
+  Console.print("{index.map_nearest_in_sight(7, (_, mates) => mates.size, range: 2)[50]}")
+  logs = index.map_nearest_in_sight(
+    2,
+    (id, mates) => Log { name: names[id], mates: mates.list() },
+    range: 30,
+    sees: (watcher, other) => birds[other].x > birds[watcher].x and hailstones(other) > 100,
+  )
+
+  Console.print("{logs[50].mates.map(mate => mate.id)}")
+  Console.print("{index.map_nearest_in_sight(1, (id, _) => Ring { bird: id }, sees: (_, _) => false)[50].bird}")
+}
+
+fn hailstones(start: Int) -> Int {
+  var n = start, steps = 0
+  while n > 1 {
+    n = if n % 2 == 0 { n / 2 } else { 3 * n + 1 }
+    steps += 1
+  }
+
+  steps
 }
 END
 
@@ -66,5 +96,15 @@ east 1 true
 50
 50
 100
+near 49
+near 50
+near 51
+100 3
+2
+1
+7
+4
+[54, 55]
+50
 END
 diff expected printed
