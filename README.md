@@ -1,5 +1,5 @@
 # morton
-Morton keys for simulations in three dimensions. The package interleaves coordinates, steps between cells without decoding, searches sorted keys by box, and finds nearest neighbours without allocating. A key is 63 bits, so the world is 2,097,152 cells along each axis, and you choose how large a cell is.
+Morton keys for simulations in three dimensions. The package interleaves coordinates, steps between cells without decoding, searches by box or by range, and finds nearest neighbours without allocating, among all the birds or just those in sight. A key is 63 bits, so the world is 2,097,152 cells along each axis, and you choose how large a cell is.
 
 Add it to a project with `stet add PATH/TO/THIS/FOLDER starlings/morton`.
 
@@ -23,6 +23,25 @@ fn main() {
   // For every bird's flockmates, this is quicker than asking for each, and uses every core.
   closest = index.map_nearest(7, (_id, mates) => mates[0].id)
   Console.print("their closest flockmates are {closest}")
+
+  // A range is round, and is counted in cells. A test says which birds count.
+  for near in index.in_range(birds[0], 3) { Console.print("bird {near.id} is within 3 of bird 0") }
+  species = ["starling", "starling", "rook"]
+  seen = index.nearest_in_sight(birds[0], edit found, except: 0, range: 50, counts: id => {
+    species[id] == species[0]
+  })
+
+  Console.print("bird 0 watches {found[..seen].map(mate => mate.id)}")
+
+  // Here each bird only sees those to its east, so some lists are short or empty.
+  watched = index.map_nearest_in_sight(
+    7,
+    (_id, mates) => mates.map(mate => mate.id),
+    range: 35,
+    sees: (watcher, other) => birds[other].x > birds[watcher].x,
+  )
+
+  Console.print("looking east, they watch {watched}")
 }
 ```
 ```text
@@ -32,6 +51,10 @@ bird 1 is in the box
 bird 2 is at √5
 bird 1 is at √1310
 their closest flockmates are [2, 2, 0]
+bird 2 is within 3 of bird 0
+bird 0 is within 3 of bird 0
+bird 0 watches [1]
+looking east, they watch [[2], [], [1]]
 ```
 
 | Call | What it does |
@@ -44,16 +67,23 @@ their closest flockmates are [2, 2, 0]
 | `positions_in_box(keys, box)` | Yields the positions of the keys that are in the box. You have to keep the keys sorted: that isn't checked. |
 | `Index.new(points)` | Sorts a snapshot of the points, on every core if there are thousands. Looping over its `ids` visits them along the curve, which is kind to the cache. |
 | `index.in_box(box)` | Yields the ids in the box, by key and then by id. |
+| `index.in_range(centre, range)` | Yields each point in range, with its id and squared distance, by key and then by id. |
 | `index.nearest(centre, edit found, except)` | Fills `found` with the nearest points, by straight-line distance and then by id, and returns their number. It's tuned for small buffers. Ranking a whole million takes about half a second. |
 | `index.map_nearest(wanted, f)` | Returns `f(id, neighbours)` for every point, in the order of their ids. Each gets what `nearest` would give it, leaving itself out. Results are moved and never copied. It uses every core, and is quickest for up to eight neighbours. |
+| `index.nearest_in_sight(centre, edit found, except, range, counts)` | Like `nearest`, among the points that are in `range` and for which `counts(id)` is true. Either may be left out. If too few qualify, the rest of `found` is left alone. |
+| `index.map_nearest_in_sight(wanted, f, range, sees)` | Like `map_nearest`, but each point gets what `nearest_in_sight` would give it. The test is `sees(watcher, other)`, which needn't be mutual. It uses every core. |
 
 Queries only read an index, so many cores can share one.
+
+A range is a whole number of cells, from 0 to 2^56. A point is in range if its squared distance is at most the range squared, exactly, and nothing wraps at the edge of the world. Your test may read your own data. It may be asked in any order and more than once, but never about an id that's no point's, the one that's left out, or a point and itself.
+
+With a range, a search's cost follows the points in or near that range, even if your test refuses them all. **With no range, a test that refuses nearly everyone may have to try everyone.** That's about a tenth of a second for one search of a million birds, and for every bird at once it's every pair. So give a range if you can.
 
 ## The murmuration
 ```sh
 stet build demo/main.stet -o tmp/murmuration && tmp/murmuration
 ```
-This flies 50,000 starlings for 60 frames and draws them in text. Each steers by its seven nearest flockmates, and a box search finds those near the falcon, which is the V. Try `--frames 200`, `--birds 5000` or `--seed 2`. `Flock.advance` in demo/flock.stet is the part to copy.
+This flies 50,000 starlings for 60 frames and draws them in text. Each steers by the seven nearest flockmates that it can see, and a round search finds those near the falcon, which is the V. The last line says how many saw fewer than seven in the last frame. Try `--frames 200`, `--birds 5000`, `--seed 2` or `--sight 3 --blind 90`. `--sight` is how many metres a starling can see, from 0 to 4,000, with no limit by default. `--blind` is the full width of a cone straight behind it, from 0 to 180 degrees, which hides the birds that are strictly inside. `Flock.advance` and `Flock.watch` in demo/flock.stet are the parts to copy.
 
 ## Speed
 These are milliseconds for each frame of a flock that folds into sheets and clumps, on four cores of a shared Xeon with AVX-512. Its speed varied by a factor of two from hour to hour.
@@ -66,14 +96,15 @@ These are milliseconds for each frame of a flock that folds into sheets and clum
 | The seven nearest to 100 places, on one core | 0.1 | 0.2 |
 | 1,000 box searches, on one core | 0.7 | 2 |
 
-An index takes about 33 bytes for each point. While it runs, `map_nearest` needs room for its results twice over, and up to 16 bytes more for each. That whole program peaks at about 14 MB and 97 MB. A frame of the demo takes 8 ms on four cores, and 27 ms on one. To time those frames, then clouds, sheets, lines, clumps and a flock that's all in one cell, and then large buffers:
+An index takes about 33 bytes for each point. While it runs, `map_nearest` needs room for its results twice over, and up to 16 bytes more for each. That whole program peaks at about 14 MB and 97 MB. A frame of the demo takes 8 ms on four cores, and 27 ms on one. `map_nearest_in_sight` searches for one point at a time, so with no range or test it takes about 3.5 times as long as `map_nearest`, and 7 times with a test that refuses two birds in three. To time those frames, then clouds, sheets, lines, clumps and a flock that's all in one cell, then large buffers, and then ranges and tests:
 ```sh
 stet build bench/frames.stet -o tmp/frames && tmp/frames  # Try --birds 1000000 --frames 5.
 stet build bench/main.stet -o tmp/bench && tmp/bench
 stet build bench/buffers.stet -o tmp/buffers && tmp/buffers
+stet build bench/sight.stet -o tmp/sight && tmp/sight
 ```
 
-An index cuts the curve into runs of up to 16 points, and keeps a tree of their bounds (tree.stet). A box search uses it to make its jumps (in_box.stet). A neighbour search sizes its first box from the points beside it on the curve, and widens it if that doesn't hold enough (nearest.stet). It keeps a buffer of more than 64 as a heap (heaps.stet). `map_nearest` searches for eight points at once, one in each vector lane (squads.stet). Floats pick the candidates, but the distances that decide are exact. Floats can't pick well from far off, so `nearest` may measure a whole flock that's 20,000 times as far away as it's wide. For a million birds that takes half a millisecond.
+An index cuts the curve into runs of up to 16 points, and keeps a tree of their bounds (tree.stet). A box search uses it to make its jumps (in_box.stet), and a round search to pass over what's out of range (in_range.stet). A neighbour search sizes its first box from the points beside it on the curve, and widens it if that doesn't hold enough (nearest.stet). A search in sight widens in the same way, as far as its range (in_sight.stet). Either keeps a buffer of more than 64 as a heap (heaps.stet). `map_nearest` searches for eight points at once, one in each vector lane (squads.stet). Floats pick the candidates, but the distances that decide are exact. Floats can't pick well from far off, so `nearest` may measure a whole flock that's 20,000 times as far away as it's wide. For a million birds that takes half a millisecond.
 
 ## What's proved
 **Keys and boxes**
@@ -86,19 +117,21 @@ An index cuts the curve into runs of up to 16 points, and keeps a tree of their 
 - `positions_in_box` yields only keys that are in its box, each once and in order. If the keys are sorted, it misses none.
 - An index has every point once, under its own id, by key and then by id.
 - `in_box` yields the id of every point in the box and no other, each once, by key and then by id.
+- `in_range` yields every point in range and no other, each once and at its true distance, by key and then by id.
 - `nearest` gives what measuring every point would: as many as there's room for, at their true distances, nearest first, with ties to the lower id and without `except`. It leaves the rest of the buffer alone.
-- `map_nearest` returns one result for each point, for the kinds of result that the demo, benchmarks and tests ask for. **What's in them is only tested.**
+- `nearest_in_sight` gives what measuring and testing every point would, in the same order. A point that's out of range, refused or left out is never returned, and one that qualifies is only passed over if the buffer is full of nearer ones. It leaves the rest of the buffer alone, and never asks its test about `except` or an id that's no point's. Stet proves this for each test that this project passes, of which one hides any list of ids.
+- `map_nearest` and `map_nearest_in_sight` return one result for each point, for the kinds of result that the demo, benchmarks and tests ask for. **What's in them is only tested.**
 
-proved.stet states the three searches' claims in terms of your own keys and points. The lemmas are in proofs/.
+proved.stet states the five single searches' claims in terms of your own keys and points. The lemmas are in proofs/.
 
 **Panics, ending and memory**
-- No index, sum or conversion in the package can fail, and its three calls of `panic` can't be reached. That leaves out your own `f`, and running out of memory or stack. Two of those calls are in `map_nearest`, so they too are proved only for the kinds of result above. The sort and the wider neighbour searches recurse, at most 9 and about 30 calls deep, but those depths aren't proved.
-- `Index.new`, `nearest` with its widening, each step of a box search and each of `map_nearest`'s searches always end. How soon isn't proved.
-- Nothing in the table allocates, apart from `Index.new` and `map_nearest`. That one's searches don't.
+- No index, sum or conversion in the package can fail, and its three calls of `panic` can't be reached. That leaves out your own `f` and tests, and running out of memory or stack. Two of those calls are in what `map_nearest` and `map_nearest_in_sight` share, so they too are proved only for the kinds of result above. The sort and the wider neighbour searches recurse, at most 9 and about 30 calls deep, but those depths aren't proved.
+- `Index.new`, `nearest` with its widening, each step of a box search or a round search, and each of `map_nearest`'s searches always end. So does `nearest_in_sight`, with the test that hides a list of ids. How soon isn't proved.
+- Nothing in the table allocates, apart from `Index.new`, `map_nearest`, `map_nearest_in_sight` and whatever your own test does. Their searches don't.
 
 The proofs take the claims of Stet's own libraries as given, including its sorts and parallel loops. That an F32 holds every coordinate exactly is settled by trying each one as the package is built.
 
-`stet add` still reports three calls of `panic`, one guard and six loops. The claims above cover the calls and the loops. It doesn't name the guard, but the only kind that's left unproved is the check of the stack. Adding the package proves its guards, which takes a minute or two, and your program's first build and first release prove some of them again. All three are cached.
+`stet add` still reports three calls of `panic`, one guard and seven loops. The claims above cover the calls and the loops. It doesn't name the guard, but the only kind that's left unproved is the check of the stack. Adding the package proves its guards, which takes a minute or two, and your program's first build and first release prove some of them again. All three are cached.
 
 ## What's checked at run time
 - `nearest` tests that its first box was wide enough, and widens it if not, so the proof doesn't depend on that box. That it's seldom widened is only tested.
@@ -106,7 +139,9 @@ The proofs take the claims of Stet's own libraries as given, including its sorts
 
 ## What's only tested
 - `map_nearest` gives each point its nearest, and puts each result at its point's id. Its search for eight points at once relies on sums of floats being exact, which the prover can't follow. Two tested claims compare it with `nearest` and with measuring every point. Other tests try its rounding margins, distances too long for those sums, and each way out of a full scratch list.
-- `map_nearest` allocates nothing for each bird but its result. Tests count the bytes, for small results and for a large one. The compiler refuses any copy of a result.
+- `map_nearest_in_sight` gives each point what `nearest_in_sight` would, at its point's id, and never asks about a point and itself. Its buffer grows as lists fill it, and a search is then made again.
+- With a range, a search's cost follows the points in or near it. bench/sight.stet tries that on a million.
+- `map_nearest` and `map_nearest_in_sight` allocate nothing for each bird but its result. Tests count the bytes, for small results and, with `map_nearest`, for a large one. The compiler refuses any copy of a result.
 - Fifty thousand birds get through several frames in seconds, and the demo works. `nearest` ranks a million in seconds, whether they're scattered, packed or all in one cell.
 
-All the searches are also compared with checking every point, on generated inputs, on crowded cells, at the world's edges and middle, and for a sample of queries among 50,000 points. Whole frames of 50,000 and a million birds are compared by checksum with what the package's first, simpler version gave. slow/as_a_user.sh adds the package to a new program, and releases and runs that. The gate doesn't run it, so run it by hand, above all after changing a generic or `pub inline` function, or after `stet prove --prune`.
+All the searches are also compared with checking every point, on generated inputs, on crowded cells, at the world's edges and middle, and for a sample of queries among 50,000 points. Whole frames of 50,000 and a million birds are compared by checksum with what the package's first, simpler version gave. slow/as_a_user.sh adds the package to a new program, and releases and runs that. The gate doesn't run it, so run it by hand, above all after changing a function that's generic or `pub inline`, takes a test or is called by one that does, or after `stet prove --prune`.

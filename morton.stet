@@ -5,8 +5,8 @@
 
 pub module
 
-// A user's build and release prove these guards again. After changing a `pub inline` or generic
-// function, run slow/as_a_user.sh to see that they still can.
+// A user's build and release prove these guards again. After changing a function that's
+// `pub inline` or generic, or takes a test, run slow/as_a_user.sh to see that they still can.
 must only panic explicitly
 
 part boxes
