@@ -259,6 +259,7 @@ simd fn Index.scan_node(
     if number < @tree.bottom_count {
       @scan_run(@tree.child_of(number, lane), counts, edit search, edit best)
     } else {
+      // allow(may-not-terminate): `nearest` and proved.stet claim that it ends, for their tests.
       @scan_node(@tree.child_of(number, lane), counts, edit search, edit best)
     }
 
