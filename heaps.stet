@@ -59,6 +59,7 @@ fn sort_neighbours(edit neighbours: [Neighbour]) {
   claim terminates
 
   for top in 0..neighbours.size {
+    // The heap grows from the front, as it does in a search.
     invariant is_heap_before(neighbours, top) and is_permutation(neighbours, old neighbours)
 
     sink(edit neighbours, top)

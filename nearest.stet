@@ -371,6 +371,8 @@ inline fn Index.scan_points(
   var near = @worth_measuring(start, count, search)
   while near != 0 {
     invariant @follows(search, best, was)
+
+    // A point is only kept or refused on the test's word.
     invariant if was.heeds(counts) { search.heeds(best, counts) }
     invariant every k in 0..64 {
       if has_bit(near, k) { start + k < end }

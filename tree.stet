@@ -424,7 +424,6 @@ fn Tree.child_of(self, number: Size, k: Size) -> Size {
     == if number < @bottom_count { number * lanes + k } else { @nodes[number].first_child + k }
   claim never panics
 
-  proof node_is_sound(self, number)
   if number < @bottom_count { number * lanes + k } else { @nodes[number].first_child + k }
 }
 
