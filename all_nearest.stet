@@ -15,15 +15,23 @@ const fetch_ahead = 32
 // what `nearest` gives for it, with a buffer of `wanted` and its own id as `except`. For up to
 // eight, this is two to five times as quick as asking for each. It allocates, but not for each
 // point, and never copies a result.
+//
+// With `include_self`, each list also has its own point at distance 0, on top of the `wanted`. It
+// comes after any others in its cell that have lower ids.
 pub fn Index.map_nearest<T: Owned>(
   self,
   wanted: Size,
   f: pure fn(Size, [Neighbour]) -> T,
+  include_self: Bool = false,
 ) -> List<T> {
   claim result.size == @ids.size
-  tested claim every at, id in @ids { identical(result[id], f(id, @flockmates_at(at, wanted))) }
+  tested claim every at, id in @ids {
+    identical(result[id], f(id, @flockmates_at(at, wanted, include_self)))
+  }
 
-  @map_by_id<T>((index, from, edit slots) => index.map_stretch(from, wanted, f, edit slots))
+  @map_by_id<T>(
+    (index, from, edit slots) => index.map_stretch(from, wanted, f, include_self, edit slots)
+  )
 }
 
 // Fills each slot with the result for one of an index's points, from a position on.
@@ -43,12 +51,14 @@ fn Index.map_by_id<T: Owned>(self, fill: Fill<T>) -> List<T> {
 }
 
 // What `map_nearest` has to give the point at this position.
-spec fn Index.flockmates_at(self, at: Size, wanted: Size) -> List<Neighbour> {
+spec fn Index.flockmates_at(self, at: Size, wanted: Size, include_self: Bool) -> List<Neighbour> {
   require at < @ids.size
 
   var found = List.filled(min(wanted, @ids.size - 1), Neighbour {})
   _ = @nearest(decode(@keys[at]), edit found, except: @ids[at])
-  found
+  if not include_self { return found }
+  all = found + [Neighbour { id: @ids[at], distance_squared: 0 }]
+  all.sorted_by(each => (each.distance_squared, each.id))
 }
 
 // Returns the results in the index's order, each in a slot that it can be moved out of.
@@ -71,6 +81,7 @@ fn Index.map_stretch<T: Owned>(
   from: Size,
   most_wanted: Size,
   f: pure fn(Size, [Neighbour]) -> T,
+  include_self: Bool,
   edit slots: [T?],
 ) {
   require from + slots.size <= @ids.size, from < @ids.size
@@ -79,7 +90,7 @@ fn Index.map_stretch<T: Owned>(
 
   wanted = min(most_wanted, @ids.size - 1)
   var found = List.filled(squad_size * wanted, Neighbour {})
-  var scratch = Scratch {}
+  var scratch = Scratch {}, room = List<Neighbour>()
   for start in 0..slots.size by squad_size {
     invariant every done in 0..min(start, slots.size) { slots[done] is not none }
 
@@ -87,7 +98,8 @@ fn Index.map_stretch<T: Owned>(
     for at in start..min(start + squad_size, slots.size) {
       invariant every done in 0..at { slots[done] is not none }
 
-      slots[at] = some(f(@ids[from + at], found.chunk(at - start, wanted)))
+      mates = found.chunk(at - start, wanted)
+      slots[at] = some(result_for(@ids[from + at], mates, f, include_self, edit room))
     }
   }
 }

@@ -44,7 +44,11 @@ test "map_nearest keeps its claims on a small flock" {
   set_max_claim_steps(20_000_000)
   var rng = random.new(each(0..4))
   points = mixed_flock(120, edit rng)
-  all = Index.new(points).map_nearest(each(1, 7, 8, 9), (id, found) => (id, found.list()))
+  all = Index.new(points).map_nearest(
+    each(1, 7, 8, 9),
+    (id, found) => (id, found.list()),
+    include_self: each(false, true),
+  )
   expect all.size == points.size
 }
 
@@ -78,19 +82,21 @@ test "a first box is kept small for a stray, and never goes past where scores ar
 }
 
 // Returns how much memory it takes to get one byte for each point.
-fn bytes_to_map(points: [Point], wanted: Size) -> Int {
+fn bytes_to_map(points: [Point], wanted: Size, include_self: Bool) -> Int {
   index = Index.new(points)
-  sim.bytes_allocated(() => { _ = index.map_nearest(wanted, (_, found) => u8(found.size)) })
+  sim.bytes_allocated(() => {
+    _ = index.map_nearest(wanted, (_, found) => u8(found.size), include_self)
+  })
 }
 
 test "more birds in the same stretches cost no memory but their results" {
   // In the crowd, and for nine flockmates, birds are searched for one by one.
   var rng = random.new(9)
   points = each(patches[0], patches[2]).scatter(2 * stretch_size, edit rng)
-  (fewer, wanted) = (points[..stretch_size + 100], each(7, 9))
+  (fewer, wanted, include_self) = (points[..stretch_size + 100], each(7, 9), each(false, true))
 
   // A result takes two bytes in its slot, eight for its position, and one in the returned list.
-  expect bytes_to_map(points, wanted) - bytes_to_map(fewer, wanted)
+  expect bytes_to_map(points, wanted, include_self) - bytes_to_map(fewer, wanted, include_self)
     == 11 * (points.size - fewer.size)
 }
 

@@ -27,6 +27,7 @@ part scores
 part reach
 part squads
 part all_nearest
+part include_self
 
 part proofs/boxes
 part proofs/sorting
