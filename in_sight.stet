@@ -79,17 +79,19 @@ fn Search.sort(self, edit best: [Neighbour]) {
 
 // Like `map_nearest`, but a point's neighbours are what `nearest_in_sight` gives for it, with its
 // own id as `except` and `other => sees(id, other)` as the test. So some may get fewer than others.
+// With `include_self`, a point is in its own list whatever the range, and `sees` isn't asked.
 pub fn Index.map_nearest_in_sight<T: Owned>(
   self,
   wanted: Size,
   f: pure fn(Size, [Neighbour]) -> T,
   range: Size? = none,
   sees: PairTest = every_pair,
+  include_self: Bool = false,
 ) -> List<T> {
   claim result.size == @ids.size
 
   @map_by_id<T>((index, from, edit slots) => {
-    index.map_stretch_in_sight(from, wanted, f, range, sees, edit slots)
+    index.map_stretch_in_sight(from, wanted, f, range, sees, include_self, edit slots)
   })
 }
 
@@ -100,19 +102,20 @@ fn Index.map_stretch_in_sight<T: Owned>(
   f: pure fn(Size, [Neighbour]) -> T,
   range: Size?,
   sees: PairTest,
+  include_self: Bool,
   edit slots: [T?],
 ) {
   require from + slots.size <= @ids.size
 
   claim every slot in slots { slot is not none }
 
-  var found = List.filled(min(wanted, most_kept_in_order), Neighbour {})
+  var found = List.filled(min(wanted, most_kept_in_order), Neighbour {}), room = List<Neighbour>()
   for at in 0..slots.size {
     invariant every done in 0..at { slots[done] is not none }
 
     (centre, id) = (decode(@keys[from + at]), @ids[from + at])
     count = @fill_in_sight(centre, id, wanted, range, other => sees(id, other), edit found)
-    slots[at] = some(f(id, found[..count]))
+    slots[at] = some(result_for(id, found[..count], f, include_self, edit room))
   }
 }
 

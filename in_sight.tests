@@ -113,8 +113,6 @@ test "every bird gets those that it can see, which needn't see it" {
   expect all == ["1:25", "6:13, 3:17", "", "", "1:25", "0:1, 4:1", ""]
 }
 
-fn is_friend(watcher: Size, other: Size) -> Bool { (watcher + 2 * other) % 5 < 3 }
-
 // Compares every point's answer with the single search, and a few with checking every point.
 fn expect_all_right_in_sight(points: [Point], wanted: Size, range: Size?) {
   index = Index.new(points)
@@ -174,7 +172,7 @@ test "what birds see reaches their places, in a flock that's shared among the co
   expect_all_right_in_sight(patches[2].scatter(least_worth_sharing + 5, edit rng), 2, 40)
 }
 
-fn bytes_to_map_in_sight(points: [Point], wanted: Size) -> Int {
+fn bytes_to_map_in_sight(points: [Point], wanted: Size, include_self: Bool) -> Int {
   index = Index.new(points)
   sim.bytes_allocated(() => {
     _ = index.map_nearest_in_sight(
@@ -182,6 +180,7 @@ fn bytes_to_map_in_sight(points: [Point], wanted: Size) -> Int {
       (_, found) => u8(found.size),
       range: 100,
       sees: is_friend,
+      include_self: include_self,
     )
   })
 }
@@ -190,6 +189,8 @@ test "more birds in sight cost no memory but their results, however many are ask
   var rng = random.new(9)
   points = patches[2].scatter(2 * stretch_size, edit rng)
   (fewer, wanted) = (points[..stretch_size + 100], each(7, 1 << 40))
-  expect bytes_to_map_in_sight(points, wanted) - bytes_to_map_in_sight(fewer, wanted)
+  include_self = each(false, true)
+  expect bytes_to_map_in_sight(points, wanted, include_self)
+      - bytes_to_map_in_sight(fewer, wanted, include_self)
     == 11 * (points.size - fewer.size)
 }

@@ -9,8 +9,12 @@ const six_birds = [
   at(15, 11, 10),
 ]
 
+// Asks both ways, and fails if they differ.
 fn lists_with_self(points: [Point], wanted: Size) -> List<Text> {
-  Index.new(points).map_nearest(wanted, (_, found) => written(found), include_self: true)
+  index = Index.new(points)
+  all = index.map_nearest(wanted, (_, found) => written(found), include_self: true)
+  expect index.map_nearest_in_sight(wanted, (_, found) => written(found), include_self: true) == all
+  all
 }
 
 test "a bird is in its own list, and doesn't use up a place" {
@@ -28,6 +32,9 @@ test "a bird is only in its own list if that's asked for" {
   index = Index.new(six_birds)
   expect index.map_nearest(2, (_, found) => written(found))[0] == "4:1, 1:25"
   expect index.map_nearest(2, (_, found) => written(found), include_self: false)[0] == "4:1, 1:25"
+  expect index.map_nearest_in_sight(2, (_, found) => written(found))[0] == "4:1, 1:25"
+  expect index.map_nearest_in_sight(2, (_, found) => written(found), include_self: false)[0]
+    == "4:1, 1:25"
 }
 
 test "a bird gets itself, whether it wants no others or more than there are" {
@@ -65,5 +72,66 @@ test "including a bird adds it once, in order, and changes nothing else" (
   expect_only_self_added(
     index.map_nearest(wanted % 12, (_, found) => found.list(), include_self: true),
     index.map_nearest(wanted % 12, (_, found) => found.list()),
+  )
+}
+
+// It fails if the test is asked about a bird and itself.
+fn Index.lists_in_sight(
+  self,
+  wanted: Size,
+  range: Size?,
+  sees: PairTest = every_pair,
+  include_self: Bool = true,
+) -> List<List<Neighbour>> {
+  @map_nearest_in_sight(
+    wanted,
+    (_, found) => found.list(),
+    range,
+    (watcher, other) => {
+      if watcher == other { panic("the test was asked whether {watcher} sees itself") }
+      sees(watcher, other)
+    },
+    include_self,
+  )
+}
+
+test "a bird is in its own list, though its test would refuse it" {
+  all = Index.new(six_birds)
+    .lists_in_sight(2, 5, (watcher, other) => { six_birds[other].x > six_birds[watcher].x })
+
+  expect all.map(found => written(found))
+    == ["0:0, 1:25", "1:0, 5:13, 3:17", "2:0", "3:0", "4:0, 0:1", "5:0"]
+}
+
+test "a bird that sees no others still gets itself" {
+  index = Index.new(six_birds)
+  alone: List<Text> = ["0:0", "1:0", "2:0", "3:0", "4:0", "5:0"]
+  expect index.lists_in_sight(7, 4).map(found => found.size) == [2, 2, 1, 1, 2, 2]
+  expect index.lists_in_sight(7, 0).map(found => written(found)) == alone
+  expect index.lists_in_sight(7, each(none, some(4)), (_, _) => false).map(found => written(found))
+    == alone
+}
+
+test "including a bird in sight adds it once, in order, and changes nothing else" (
+  seed: u32,
+  size: u8,
+  wanted: u8,
+) {
+  var rng = random.new(seed)
+  points = mixed_flock(1 + size / 3, edit rng)
+  range: Size? = if rng.below(3) == 0 { none } else { range_to_any(points, points[0], edit rng) }
+  index = Index.new(points)
+  expect_only_self_added(
+    index.lists_in_sight(wanted % 12, range, is_friend),
+    index.lists_in_sight(wanted % 12, range, is_friend, include_self: false),
+  )
+}
+
+test "a bird in sight is added to a list whose buffer has had to grow" {
+  var rng = random.new(2)
+  (index, wanted) = (Index.new(patches[0].scatter(140, edit rng)), each(64, 65, 1 << 56))
+  expect_only_self_added(
+    index.lists_in_sight(wanted, none),
+    index.lists_in_sight(wanted, none, include_self: false),
   )
 }

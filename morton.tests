@@ -195,6 +195,8 @@ fn range_to_any(points: [Point], centre: Point, edit rng: random.Rng) -> Size {
   squared.isqrt() + rng.below(2)
 }
 
+fn is_friend(watcher: Size, other: Size) -> Bool { (watcher + 2 * other) % 5 < 3 }
+
 // Measures and tests every point.
 fn plain_in_sight(
   points: [Point],
