@@ -62,6 +62,19 @@ fn main() {
 
   Console.print("{logs[50].mates.map(mate => mate.id)}")
   Console.print("{index.map_nearest_in_sight(1, (id, _) => Ring { bird: id }, sees: (_, _) => false)[50].bird}")
+
+  // A bird may be in its own list.
+  Console.print("{index.map_nearest(2, (_, group) => group.map(bird => bird.id), include_self: true)[50]}")
+  Console.print("{index.map_nearest(0, (_, group) => Ring { bird: group[0].id }, include_self: true)[50].bird}")
+  middles = index.map_nearest_in_sight(
+    7,
+    (_, group) => group.sum(bird => Int(birds[bird.id].x)) / group.size,
+    range: 2,
+    sees: (watcher, other) => birds[other].x > birds[watcher].x,
+    include_self: true,
+  )
+
+  Console.print("{middles[50]} {middles[99]}")
 }
 
 fn hailstones(start: Int) -> Int {
@@ -106,5 +119,8 @@ near 51
 4
 [54, 55]
 50
+[50, 49, 51]
+50
+51 99
 END
 diff expected printed
