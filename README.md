@@ -42,6 +42,16 @@ fn main() {
   )
 
   Console.print("looking east, they watch {watched}")
+
+  // Either call can put each bird in its own list, on top of the seven. Then no list is empty.
+  middles = index.map_nearest_in_sight(
+    7,
+    (_id, group) => group.sum(bird => F64(birds[bird.id].x)) / F64(group.size),
+    range: 10,
+    include_self: true,
+  )
+
+  Console.print("their neighbourhoods' mean x are {middles}")
 }
 ```
 ```text
@@ -55,6 +65,7 @@ bird 2 is within 3 of bird 0
 bird 0 is within 3 of bird 0
 bird 0 watches [1]
 looking east, they watch [[2], [], [1]]
+their neighbourhoods' mean x are [5.5, 40, 5.5]
 ```
 
 | Call | What it does |
@@ -69,11 +80,13 @@ looking east, they watch [[2], [], [1]]
 | `index.in_box(box)` | Yields the ids in the box, by key and then by id. |
 | `index.in_range(centre, range)` | Yields each point in range, with its id and squared distance, by key and then by id. |
 | `index.nearest(centre, edit found, except)` | Fills `found` with the nearest points, by straight-line distance and then by id, and returns their number. It's tuned for small buffers. Ranking a whole million takes about half a second. |
-| `index.map_nearest(wanted, f)` | Returns `f(id, neighbours)` for every point, in the order of their ids. Each gets what `nearest` would give it, leaving itself out. Results are moved and never copied. It uses every core, and is quickest for up to eight neighbours. |
+| `index.map_nearest(wanted, f, include_self)` | Returns `f(id, neighbours)` for every point, in the order of their ids. Each gets what `nearest` would give it, leaving itself out unless you pass `include_self: true`. Results are moved and never copied. It uses every core, and is quickest for up to eight neighbours. |
 | `index.nearest_in_sight(centre, edit found, except, range, counts)` | Like `nearest`, among the points that are in `range` and for which `counts(id)` is true. Either may be left out. If too few qualify, the rest of `found` is left alone. |
-| `index.map_nearest_in_sight(wanted, f, range, sees)` | Like `map_nearest`, but each point gets what `nearest_in_sight` would give it. The test is `sees(watcher, other)`, which needn't be mutual. It uses every core. |
+| `index.map_nearest_in_sight(wanted, f, range, sees, include_self)` | Like `map_nearest`, but each point gets what `nearest_in_sight` would give it. The test is `sees(watcher, other)`, which needn't be mutual. It uses every core. |
 
 Queries only read an index, so many cores can share one.
+
+With `include_self: true`, each list also has its own point, at a squared distance of 0, whatever the range and test. It doesn't use up a place, so wanting seven gives up to eight. Ties go to the lower id as always, so **a point that shares its cell may not be first in its list.** Tell it by its id.
 
 A range is a whole number of cells, from 0 to 2^56. A point is in range if its squared distance is at most the range squared, exactly, and nothing wraps at the edge of the world. Your test may read your own data. It may be asked in any order and more than once, but never about an id that's no point's, the one that's left out, or a point and itself.
 
@@ -96,7 +109,7 @@ These are milliseconds for each frame of a flock that folds into sheets and clum
 | The seven nearest to 100 places, on one core | 0.1 | 0.2 |
 | 1,000 box searches, on one core | 0.7 | 2 |
 
-An index takes about 33 bytes for each point. While it runs, `map_nearest` needs room for its results twice over, and up to 16 bytes more for each. That whole program peaks at about 14 MB and 97 MB. A frame of the demo takes 8 ms on four cores, and 27 ms on one. `map_nearest_in_sight` searches for one point at a time, so with no range or test it takes about 3.5 times as long as `map_nearest`, and 7 times with a test that refuses two birds in three. To time those frames, then clouds, sheets, lines, clumps and a flock that's all in one cell, then large buffers, and then ranges and tests:
+An index takes about 33 bytes for each point. While it runs, `map_nearest` needs room for its results twice over, and up to 16 bytes more for each. That whole program peaks at about 14 MB and 97 MB. A frame of the demo takes 8 ms on four cores, and 27 ms on one. `map_nearest_in_sight` searches for one point at a time, so with no range or test it takes about 3.5 times as long as `map_nearest`, and 7 times with a test that refuses two birds in three. `include_self` adds up to about a tenth to either call. To time those frames, then clouds, sheets, lines, clumps and a flock that's all in one cell, then large buffers, and then ranges and tests:
 ```sh
 stet build bench/frames.stet -o tmp/frames && tmp/frames  # Try --birds 1000000 --frames 5.
 stet build bench/main.stet -o tmp/bench && tmp/bench
@@ -121,6 +134,7 @@ An index cuts the curve into runs of up to 16 points, and keeps a tree of their 
 - `nearest` gives what measuring every point would: as many as there's room for, at their true distances, nearest first, with ties to the lower id and without `except`. It leaves the rest of the buffer alone.
 - `nearest_in_sight` gives what measuring and testing every point would, in the same order. A point that's out of range, refused or left out is never returned, and one that qualifies is only passed over if the buffer is full of nearer ones. It leaves the rest of the buffer alone, and never asks its test about `except` or an id that's no point's. Stet proves this for each test that this project passes, of which one hides any list of ids.
 - `map_nearest` and `map_nearest_in_sight` return one result for each point, for the kinds of result that the demo, benchmarks and tests ask for. **What's in them is only tested.**
+- The step that `include_self` adds makes a list one longer. Given a list without the point, it puts the point in exactly once, at distance 0, and leaves the others as they were. If they were nearest first, so is the new list. That both calls give this step the right list, and pass its answer on, is only tested.
 
 proved.stet states the five single searches' claims in terms of your own keys and points. The lemmas are in proofs/.
 
@@ -140,8 +154,9 @@ The proofs take the claims of Stet's own libraries as given, including its sorts
 ## What's only tested
 - `map_nearest` gives each point its nearest, and puts each result at its point's id. Its search for eight points at once relies on sums of floats being exact, which the prover can't follow. Two tested claims compare it with `nearest` and with measuring every point. Other tests try its rounding margins, distances too long for those sums, and each way out of a full scratch list.
 - `map_nearest_in_sight` gives each point what `nearest_in_sight` would, at its point's id, and never asks about a point and itself. Its buffer grows as lists fill it, and a search is then made again.
+- With `include_self`, each point is in its own list once and in order, and the rest is the list that it gets without. Tests compare the two on generated flocks with shared cells, plain and in sight.
 - With a range, a search's cost follows the points in or near it. bench/sight.stet tries that on a million.
-- `map_nearest` and `map_nearest_in_sight` allocate nothing for each bird but its result. Tests count the bytes, for small results and, with `map_nearest`, for a large one. The compiler refuses any copy of a result.
+- `map_nearest` and `map_nearest_in_sight` allocate nothing for each bird but its result, with or without `include_self`. Tests count the bytes, for small results and, with `map_nearest`, for a large one. The compiler refuses any copy of a result.
 - Fifty thousand birds get through several frames in seconds, and the demo works. `nearest` ranks a million in seconds, whether they're scattered, packed or all in one cell.
 
 All the searches are also compared with checking every point, on generated inputs, on crowded cells, at the world's edges and middle, and for a sample of queries among 50,000 points. Whole frames of 50,000 and a million birds are compared by checksum with what the package's first, simpler version gave. slow/as_a_user.sh adds the package to a new program, and releases and runs that. The gate doesn't run it, so run it by hand, above all after changing a function that's generic or `pub inline`, takes a test or is called by one that does, or after `stet prove --prune`.
