@@ -132,20 +132,26 @@ An index cuts the curve into runs of up to 16 points, and keeps a tree of their 
 - `in_box` yields the id of every point in the box and no other, each once, by key and then by id.
 - `in_range` yields every point in range and no other, each once and at its true distance, by key and then by id.
 - `nearest` gives what measuring every point would: as many as there's room for, at their true distances, nearest first, with ties to the lower id and without `except`. It leaves the rest of the buffer alone.
-- `nearest_in_sight` gives what measuring and testing every point would, in the same order. A point that's out of range, refused or left out is never returned, and one that qualifies is only passed over if the buffer is full of nearer ones. It leaves the rest of the buffer alone, and never asks its test about `except` or an id that's no point's. Stet proves this for each test that this project passes, of which one hides any list of ids.
-- `map_nearest` and `map_nearest_in_sight` return one result for each point, for the kinds of result that the demo, benchmarks and tests ask for. **What's in them is only tested.**
-- The step that `include_self` adds makes a list one longer. Given a list without the point, it puts the point in exactly once, at distance 0, and leaves the others as they were. If they were nearest first, so is the new list. That both calls give this step the right list, and pass its answer on, is only tested.
+- `nearest_in_sight` gives what measuring and testing every point would, in the same order. A point that's out of range, refused or left out is never returned, and one that qualifies is only passed over if the buffer is full of nearer ones. It leaves the rest of the buffer alone.
+- At the one place where `nearest_in_sight` calls its test, it never asks about `except` or an id that's no point's. That it calls the test nowhere else isn't proved.
+- `map_nearest` and `map_nearest_in_sight` return one result for each point. **What's in them is only tested.**
+- `include_self` adds a point to its own list after the search. Given a list without the point, that step puts it in exactly once, at distance 0, and leaves the others as they were. If they were nearest first, so is the new list. That both calls give this step the right list, and pass its answer on, is only tested.
 
 proved.stet states the five single searches' claims in terms of your own keys and points. The lemmas are in proofs/.
 
 **Panics, ending and memory**
-- No index, sum or conversion in the package can fail, and its three calls of `panic` can't be reached. That leaves out your own `f` and tests, and running out of memory or stack. Two of those calls are in what `map_nearest` and `map_nearest_in_sight` share, so they too are proved only for the kinds of result above. The sort and the wider neighbour searches recurse, at most 9 and about 30 calls deep, but those depths aren't proved.
-- `Index.new`, `nearest` with its widening, each step of a box search or a round search, and each of `map_nearest`'s searches always end. So does `nearest_in_sight`, with the test that hides a list of ids. How soon isn't proved.
-- Nothing in the table allocates, apart from `Index.new`, `map_nearest`, `map_nearest_in_sight` and whatever your own test does. Their searches don't.
+- No index, sum or conversion in the package can fail, and its three calls of `panic` can't be reached. That leaves out your own `f` and tests, and running out of memory or stack. The sort and the wider neighbour searches recurse, at most 9 and about 30 calls deep, but those depths aren't proved.
+- `Index.new`, `nearest` with its widening, each step of a box search or a round search, and each of `map_nearest`'s searches always end. How soon isn't proved.
+- The calls on keys and boxes, the box and round searches, `nearest` and each of `map_nearest`'s searches never allocate.
+- `nearest_in_sight` always ends and never allocates, with a test that hides a list of ids. Neither is proved for other tests, or for `map_nearest_in_sight`'s searches.
+
+**Limits of the proofs**
+
+A call that takes an `f` or a test is proved for the ones that the demo, the benchmarks and proved.stet give it, and not for yours. The test in proved.stet hides any list of ids, so it can give the same answers as any test of yours.
 
 The proofs take the claims of Stet's own libraries as given, including its sorts and parallel loops. That an F32 holds every coordinate exactly is settled by trying each one as the package is built.
 
-`stet add` still reports three calls of `panic`, one guard and seven loops. The claims above cover the calls and the loops. It doesn't name the guard, but the only kind that's left unproved is the check of the stack. Adding the package proves its guards, which takes a minute or two, and your program's first build and first release prove some of them again. All three are cached.
+`stet add` still reports three calls of `panic`, one guard and seven loops. The claims above cover the calls and the loops, within the limits given there. It doesn't name the guard, but the only kind that's left unproved is the check of the stack. Adding the package proves its guards, which takes a minute or two, and your program's first build and first release prove some of them again. All three are cached.
 
 ## What's checked at run time
 - `nearest` tests that its first box was wide enough, and widens it if not, so the proof doesn't depend on that box. That it's seldom widened is only tested.
