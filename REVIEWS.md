@@ -25,3 +25,22 @@ Three things were said too broadly, and are corrected. The code was right in eac
 - That a test is never asked about `except` or an id that's no point's is proved at the one place that calls it. No claim rules out a second call. In a scratch copy, `nearest_in_sight` was made to ask about `except`, and `stet prove proved.stet` still passed.
 - That `nearest_in_sight` doesn't allocate is proved only with the test that hides a list of ids. No claim says it of `map_nearest_in_sight`'s searches.
 - No claim says that `map_nearest_in_sight` ends, so the claims don't cover the loops that `stet add` reports in every use.
+
+## 2027-01-07, at 7d40750
+**No bug was found.** This review looked where the one above didn't.
+
+### What was tried
+Apart from the demo, it was all run from separate projects that added the package.
+- Other builds. 100 flocks that mix shapes and scales were put through all six searches, and a sample of 14,441 birds matched checking every bird. The checksum of all the lists was the same from a plain build, on one core, and from a release, `--dev`, `--min`, `--no-avx512`, JavaScript and Wasm. Without AVX-512, 363,426 birds from 3,000 more flocks matched too. ARM, Mac and Windows weren't tried, as their runtimes aren't installed.
+- Flocks of 2^24, 2^24 + 1 and 40 million birds. Every list from `map_nearest` matched `map_nearest_in_sight`'s, and three birds of each matched checking every bird.
+- Twelve awkward shapes of a million birds, wanting 1 to 65. No call took two seconds. With an empty range inside a hollow flock, a thousand times the birds took under five times as long.
+- Frames that pass their deadline, or are stopped part way by a limit on CPU time or memory or a panic in `sees`. Each stopped or gave the right answer, and later calls were right.
+- A package built on this one, released for Python, and called from eight threads with small stacks and after a fork. A user's own tests and claims, a stored test, and one `map_nearest` inside another.
+- Coordinates, keys, steps, ranges and counts that are out of range, a `Point` read from JSON, and forging a `Box` or an index's keys. Each was refused.
+- The demo's 50,000 birds for 1,000 to 3,000 frames with limited sight, 180 long flights of a few birds, and the same flock on one, two and four cores.
+
+### For the owner to decide
+None of these gives a wrong answer, but each could surprise someone who has read README.md.
+1. **With no range, a test that accepts half the flock can be very slow too.** README.md only warns of one that refuses nearly everyone. Let each bird want seven of the other species, with 25,000 of each. Mixed in a cube 100,000 cells wide, `map_nearest_in_sight` took 22 ms. With one species moved 150,000 cells along x it took 6 s, and 29 s with twice the birds. Should the warning speak of the birds that are refused before enough are found?
+2. **`nearest` slows down much sooner over a flat flock than README.md says.** It gives half a millisecond, from 20,000 times the flock's width, and that held for a cube. For a sheet of 1,000 by 1,000 adjacent cells, a search from above took 0.001 ms at a height of 100, 0.9 ms at 100,000 and 5 ms at 2,000,000. That's 100 and 2,000 widths, and at those rates 50,000 searches would take 45 s and over four minutes. From the middle of a ring of a million it took 3 ms. Should README.md say so?
+3. **A program that says `must only panic explicitly` can't be released with the example's `found[..count]`.** After `nearest` or `nearest_in_sight`, `stet release` says "Can't prove `count <= 7`". `found.first_items(count)` works. This may be Stet's doing and not the package's, since a user's own claim that the count is at most seven is proved. Should the example use `first_items`?
