@@ -27,7 +27,11 @@ pub simd fn Index.nearest_in_sight(
   range: Size? = none,
   counts: Test = everyone,
 ) -> Size {
-  claim result <= found.size and are_nearest_first(found[..result])
+  // A user's program needs this to slice its buffer, and can only use it if it's quick to prove. So
+  // it follows from the slice in `Search.finish`, and needs no claim about the search.
+  claim result <= found.size
+
+  claim are_nearest_first(found[..result])
   claim every neighbour in found[..result] {
     @has_neighbour(centre, neighbour) and is_in_sight(neighbour, except, range, counts)
   }
@@ -49,9 +53,9 @@ pub simd fn Index.nearest_in_sight(
   @widen(@radius_to_find(found.size, centre), limit_of(range), counts, edit search, edit found)
 
   spec best = found
-  search.sort(edit found)
-  proof nothing_nearer_is_left(self, search, best, found[..search.count], limit_of(range))
-  search.count
+  count = search.finish(edit found)
+  proof nothing_nearer_is_left(self, search, best, found[..count], limit_of(range))
+  count
 }
 
 // Guesses as if every point counted. This isn't inlined, so that it's built and proved just once.
@@ -65,16 +69,20 @@ simd fn Index.radius_to_find(self, wanted: Size, centre: Point) -> Size {
   @first_radius(home, Place.of(centre), min(wanted + 1, @ids.size))
 }
 
-// Puts the best in order, whether or not they fill the buffer.
-fn Search.sort(self, edit best: [Neighbour]) {
+// Puts the best in order, whether or not they fill the buffer, and returns how many there are.
+fn Search.finish(self, edit best: [Neighbour]) -> Size {
   proved require is_arranged(best, @count)
 
+  claim result == @count and result <= best.size
   claim are_nearest_first(best[..@count]) and are_the_same(best[..@count], (old best)[..@count])
   claim best[@count..] == (old best)[@count..]
   claim never panics
   claim terminates
 
-  if best.size > most_kept_in_order { sort_neighbours(edit best[..@count]) }
+  is_heap = best.size > most_kept_in_order
+  edit kept = best[..@count]
+  if is_heap { sort_neighbours(edit kept) }
+  kept.size
 }
 
 // Like `map_nearest`, but a point's neighbours are what `nearest_in_sight` gives for it, with its

@@ -70,6 +70,9 @@ pub simd fn Index.nearest(
   edit found: [Neighbour],
   except: Size? = none,
 ) -> Size {
+  // A user's program needs this to slice its buffer, and can't get it from the next claim.
+  claim result <= found.size
+
   claim result == min(found.size, @count_except(except))
   claim @are_nearest(found[..result], centre, except)
   claim found[result..] == (old found)[result..]
