@@ -84,6 +84,14 @@ test "a search in sight gives what checking every point does" (seed: u32, size: 
   }
 }
 
+test "a search in sight from far off a sheet is right" (seed: u32, size: u8) {
+  var rng = random.new(seed)
+  (points, centre) = far_sheet(1 + 3 * Int(size), edit rng)
+  range: Size? = if rng.below(3) == 0 { none } else { range_to_any(points, centre, edit rng) }
+  expect Index.new(points).sighted(centre, 7, 0, range, id => id % 2 == 1)
+    == plain_in_sight(points, centre, 7, 0, range, id => id % 2 == 1)
+}
+
 test "a crowded cell gives up its lowest ids that count" {
   index = Index.new(List.filled(600, at(5, 5, 5)))
   wanted = each(7, most_kept_in_order, most_kept_in_order + 1)

@@ -136,6 +136,18 @@ fn shell(count: Size, radius: F64) -> List<Point> {
   points
 }
 
+// Scatters points over a small square that faces along any axis, and picks a place far off it.
+fn far_sheet(count: Size, edit rng: random.Rng) -> (List<Point>, Point) {
+  (axis, patch) = (rng.below(3), patches[1 + rng.below(3)])
+  level = patch.pick(edit rng).x
+  points = patch.scatter(count, edit rng).map(p => p.moved_to(axis, level))
+  (points, patch.pick(edit rng).moved_to(axis, u32(rng.below(1 << 21))))
+}
+
+fn Point.moved_to(self, axis: Size, level: Coordinate) -> Point {
+  [at(level, @y, @z), at(@x, level, @z), at(@x, @y, level)][axis]
+}
+
 // Measures every point, and sorts them all.
 fn plain_nearest(points: [Point], centre: Point, wanted: Size, except: Size?) -> List<Neighbour> {
   var all = List<Neighbour>()

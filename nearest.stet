@@ -215,16 +215,15 @@ simd fn Index.scan_node(
   claim if was.heeds(counts) { search.heeds(best, counts) }
 
   spec node = @tree.nodes[number]
-  spec distances = @tree.distances(number, search.centre)
-  ranks = @tree.rank_children(number, search.centre)
-  sorted = in_order(ranks)
+  turns = @order_children(number, search)
+  spec (ranks, sorted) = (turns.ranks, turns.sorted)
   proof {
     node_is_sound(@tree, number)
-    lanes_take_turns(distances, ranks, sorted)
+    lanes_take_turns(ranks, sorted)
   }
 
   var spent: u64 = 0
-  for turn, rank in sorted {
+  for turn, rank in turns.sorted {
     invariant @follows(search, best, was)
     invariant if was.heeds(counts) { search.heeds(best, counts) }
     invariant every k in 0..node.width() {
@@ -241,12 +240,12 @@ simd fn Index.scan_node(
     invariant @keeps_none_new(search, best, was, 0, node.start)
     invariant @keeps_none_new(search, best, was, node.end(), @ids.size)
 
-    proof rank_is_in_reach(self, number, distances, rank, search)
-    if distance_below(rank) > search.reach() {
+    proof rank_is_in_reach(self, number, turns.base, rank, search)
+    if search.falls_short_of(turns.base, rank) {
       prove every k in 0..node.width() {
         if ranks[k] >= rank { @are_past(search, best, edges[k], edges[k + 1]) }
       } by {
-        child_is_out_of_reach(self, number, k, distances[k], rank, search, best)
+        child_is_out_of_reach(self, number, k, turns.base, ranks[k], rank, search, best)
       }
 
       proof children_make_up_node(self, number, search, best)
@@ -273,13 +272,75 @@ simd fn Index.scan_node(
   }
 }
 
-simd fn Tree.rank_children(self, number: Size, from: Place) -> Ranks {
-  proved require number < @nodes.size, @is_fitted(), is_place(from)
+// The order in which a search takes a node's children. Each is ranked by how far its squared
+// distance is beyond `base`.
+type Turns { base: Size, sorted: Ranks, ranks: ProofOnly<Ranks> }
 
-  claim every k in 0..lanes { result[k] == rank_of(@distances(number, from)[k], k) }
+// Within this squared distance, ranks that tie are only a few cells apart.
+const least_blurred: F32 = 1e6
+
+// Ranks the children by their rough distances, unless those can't tell the nearest ones apart.
+simd fn Index.order_children(self, number: Size, search: Search) -> Turns {
+  proved require number < @tree.nodes.size
+
+  claim @are_turns(number, search.point, result)
   claim never panics
 
-  ranks_of(@distances(number, from))
+  distances = @tree.distances(number, search.centre)
+  ranks = ranks_of(distances)
+  sorted = in_order(ranks)
+  prove every k in 0..lanes { @is_rank_of_child(number, k, search.point, 0, ranks[k]) } by {
+    rough_rank_is_no_farther(self, number, k, search.point, distances[k])
+  }
+
+  // Two or three children often tie by chance, and cost little to try.
+  if distance_below(sorted[0]) >= least_blurred and sorted[3] <= last_rival(sorted[0]) {
+    return @order_exactly(number, search)
+  }
+
+  Turns { base: 0, sorted, ranks: proof_only(ranks) }
+}
+
+// A rank only keeps a distance's top 15 bits, and from far off a flat flock those are the same for
+// every bird. So this measures the children exactly, and counts from the nearest of them.
+simd fn Index.order_exactly(self, number: Size, search: Search) -> Turns {
+  proved require number < @tree.nodes.size
+
+  claim @are_turns(number, search.point, result)
+  claim never panics
+
+  var distances = [0; lanes]
+  for k in 0..lanes { distances[k] = @exact_distance_to_child(number, k, search) }
+  base = distances.min() else never
+  var beyond = [F32(0); lanes]
+  for k in 0..lanes { beyond[k] = F32(distances[k] - base) }
+  ranks = ranks_of(beyond)
+  prove every k in 0..lanes { @is_rank_of_child(number, k, search.point, base, ranks[k]) } by {
+    exact_rank_is_no_farther(self, number, k, search.point, base, distances[k])
+  }
+
+  Turns { base, sorted: in_order(ranks), ranks: proof_only(ranks) }
+}
+
+// Returns the squared distance from the centre to the bounds of a node's child, with no rounding.
+inline fn Index.exact_distance_to_child(
+  self,
+  number: Size,
+  k: masks.Lane16,
+  search: Search,
+) -> Int {
+  proved require number < @tree.nodes.size
+
+  claim @is_exact_distance_to_child(number, k, search.point, result)
+  claim never panics
+
+  proof bounds_are_truly_no_farther(self, number, k, search)
+  exact_distance(@tree.nodes[number].nearest_place(k, search.centre), search.centre)
+}
+
+// Whether a child with this rank is sure to be past the limit.
+fn Search.falls_short_of(self, base: Size, rank: u32) -> Bool {
+  distance_below(rank) > F32(@limit - base) * rounding_margin
 }
 
 // Returns a bit for a child if it's all in one cell that the search can pass over, and for each

@@ -83,6 +83,13 @@ test "distances that an F32 can't tell apart are still put in order" {
     == plain_nearest(points, at(0, 0, 0), wanted, none)
 }
 
+test "a search from far off a sheet is right" (seed: u32, size: u8, wanted: u8) {
+  var rng = random.new(seed)
+  (points, centre) = far_sheet(1 + 3 * Int(size), edit rng)
+  count = [wanted % 9, wanted][rng.below(2)]
+  expect Index.new(points).nearest_list(centre, count) == plain_nearest(points, centre, count, none)
+}
+
 fn expect_right_in_mixed_flock(seed: u32, size: u8, wanted: u8) {
   var rng = random.new(seed)
   points = mixed_flock(1 + 3 * Int(size), edit rng)

@@ -521,7 +521,20 @@ inline fn Node.distance_to_child(self, k: masks.Lane16, from: Place) -> F32 {
   )
 }
 
-inline fn gap(from: F32, low: F32, high: F32) -> F32 { lesser(greater(from, low), high) - from }
+inline fn gap(from: F32, low: F32, high: F32) -> F32 { nearest_between(from, low, high) - from }
+
+inline fn nearest_between(from: F32, low: F32, high: F32) -> F32 {
+  lesser(greater(from, low), high)
+}
+
+// Returns the place in the bounds of child k that's nearest to this one.
+inline fn Node.nearest_place(self, k: masks.Lane16, from: Place) -> Place {
+  Place {
+    x: nearest_between(from.x, @low.xs[k], @high.xs[k]),
+    y: nearest_between(from.y, @low.ys[k], @high.ys[k]),
+    z: nearest_between(from.z, @low.zs[k], @high.zs[k]),
+  }
+}
 
 // Sets bit k if all of child k's points are in this one cell.
 inline fn Node.children_at(self, cell: Place) -> u64 {

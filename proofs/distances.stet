@@ -251,6 +251,117 @@ proof fn rounding_keeps_order(a: Place, b: Place) {
   claim 0.0 <= squared(a.x, a.y, a.z) <= squared(b.x, b.y, b.z)
 }
 
+// Whether this is truly no farther than any point of a node's child, or out of reach if the lane is
+// empty.
+spec fn Index.is_exact_distance_to_child(
+  self,
+  number: Int,
+  k: Int,
+  centre: Point,
+  distance: Int,
+) -> Bool {
+  if not (0 <= number < @tree.nodes.size and 0 <= k) { return false }
+  node = @tree.nodes[number]
+  if k >= node.width() { return 1 << 61 <= distance <= 3 << 60 }
+  0 <= distance < past_every_distance and every at in node.edges[k]..node.edges[k + 1] {
+    distance <= @seen(centre, at).distance_squared
+  }
+}
+
+proof fn bounds_are_truly_no_farther(index: Index, number: Int, k: masks.Lane16, search: Search) {
+  require 0 <= number < index.tree.nodes.size
+
+  spec (node, from) = (index.tree.nodes[number], search.centre)
+  spec distance = exact_distance(node.nearest_place(k, from), from)
+
+  claim index.is_exact_distance_to_child(number, k, search.point, distance)
+
+  node_is_sound(index.tree, number)
+  if k < node.width() {
+    prove node.fits_child(k, index.keys)
+    prove every at in node.edges[k]..node.edges[k + 1] {
+      0 <= distance <= index.seen(search.point, at).distance_squared
+    } by {
+      inner_point_is_truly_no_nearer(from, node, k, place_of(index.keys[at]))
+      exact_distance_is_true(index.keys[at], place_of(index.keys[at]), search.point)
+    }
+
+    prove distance <= index.seen(search.point, node.edges[k]).distance_squared
+  } else {
+    prove node.is_unused(k)
+    nowhere_is_truly_far(node.nearest_place(k, from), from)
+  }
+}
+
+proof fn nowhere_is_truly_far(place: Place, from: Place) {
+  require is_nowhere(place), is_place(from)
+
+  claim 1 << 61 <= exact_distance(place, from) <= 3 << 60
+}
+
+proof fn inner_point_is_truly_no_nearer(from: Place, node: Node, k: masks.Lane16, point: Place) {
+  spec (low, high, nearest) = (node.low.at(k), node.high.at(k), node.nearest_place(k, from))
+
+  require is_place(from), is_place(low), is_place(high), is_inside(point, low, high)
+
+  claim 0 <= exact_distance(nearest, from) <= exact_distance(point, from)
+
+  inner_wide_gap_is_no_less(from.x, low.x, high.x, point.x)
+  inner_wide_gap_is_no_less(from.y, low.y, high.y, point.y)
+  inner_wide_gap_is_no_less(from.z, low.z, high.z, point.z)
+  wide_rounding_keeps_order(
+    F64(nearest.x) - F64(from.x),
+    F64(nearest.y) - F64(from.y),
+    F64(nearest.z) - F64(from.z),
+    F64(point.x) - F64(from.x),
+    F64(point.y) - F64(from.y),
+    F64(point.z) - F64(from.z),
+  )
+}
+
+proof fn inner_wide_gap_is_no_less(from: F32, low: F32, high: F32, inner: F32) {
+  require is_coordinate(from), is_coordinate(low), is_coordinate(high), low <= inner <= high
+
+  claim (F64(nearest_between(from, low, high)) - F64(from)).abs()
+    <= (F64(inner) - F64(from)).abs()
+    <= 1e7
+
+  if from < low {
+    prove 0.0 <= F64(low) - F64(from) <= F64(inner) - F64(from)
+  } else if from > high {
+    prove F64(inner) - F64(from) <= F64(high) - F64(from) <= 0.0
+  } else {
+    prove F64(nearest_between(from, low, high)) - F64(from) == 0.0
+  }
+}
+
+proof fn wide_rounding_keeps_order(ax: F64, ay: F64, az: F64, bx: F64, by_: F64, bz: F64) {
+  require ax.abs() <= bx.abs() <= 1e7, ay.abs() <= by_.abs() <= 1e7, az.abs() <= bz.abs() <= 1e7
+
+  spec a = ax.mul_add(ax, ay.mul_add(ay, az.mul_add(az, 0.5)))
+  spec b = bx.mul_add(bx, by_.mul_add(by_, bz.mul_add(bz, 0.5)))
+
+  claim 0 <= a.to_int_clamped() <= b.to_int_clamped()
+
+  prove 0.0 <= a <= b
+}
+
+proof fn whole_number_rounds_closely(n: Int) {
+  require 0 <= n <= 3 << 60
+
+  claim 0.0 <= F32(n) <= most_to_nowhere
+  claim if n >= 1 << 60 { F32(n) >= least_to_nowhere }
+}
+
+proof fn margin_keeps_order(a: Int, b: Int) {
+  require 0 <= a <= b <= past_every_distance
+
+  claim F32(a) <= F32(b) * rounding_margin and F32(a) * rounding_margin <= F32(b) * rounding_margin
+
+  prove 0.0 <= F32(a) <= F32(b)
+  prove F32(b) <= F32(b) * rounding_margin by { cases b == 0 }
+}
+
 proof fn nowhere_is_beyond_limit(dx: F32, dy: F32, dz: F32, limit: F32) {
   require 9e8 <= dx <= 1e9, 9e8 <= dy <= 1e9, 9e8 <= dz <= 1e9, 0.0 <= limit <= 1e16
 

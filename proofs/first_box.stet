@@ -17,6 +17,12 @@ spec fn is_reach(reach: F32) -> Bool {
   0.0 <= reach <= 1e15 and reach.bits() < most_near_rank + 2 * tag_count
 }
 
+spec fn are_ranks_of(ranks: Ranks, distances: Row) -> Bool {
+  every k in 0..lanes {
+    0.0 <= distances[k] <= most_to_nowhere and ranks[k] == rank_of(distances[k], k)
+  }
+}
+
 // If the first few lanes are real points, so are as many of the lowest ranks.
 proof fn enough_are_near(distances: Row, ranks: Ranks, sorted: Ranks, needed: Int) {
   require are_ranks_of(ranks, distances), is_reordering(sorted, ranks), is_in_order(sorted)

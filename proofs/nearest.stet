@@ -206,17 +206,89 @@ spec fn has_had_turn(rank: u32, sorted: Ranks, turn: Int) -> Bool {
   turn >= lanes or (turn >= 0 and rank < sorted[turn])
 }
 
-spec fn are_ranks_of(ranks: Ranks, distances: Row) -> Bool {
-  every k in 0..lanes {
-    0.0 <= distances[k] <= most_to_nowhere and ranks[k] == rank_of(distances[k], k)
+// Whether no point of child k is nearer than its rank says, counting from `base`. An empty lane's
+// rank is out of every search's reach.
+spec fn Index.is_rank_of_child(
+  self,
+  number: Int,
+  k: Int,
+  centre: Point,
+  base: Int,
+  rank: u32,
+) -> Bool {
+  if not (0 <= number < @tree.nodes.size and 0 <= k and 0 <= base <= 1 << 56) { return false }
+  node = @tree.nodes[number]
+  tag_of(rank) == k
+    and rank <= most_far_rank
+    and if k >= node.width() {
+      rank >= least_far_rank
+    } else {
+      every at in node.edges[k]..node.edges[k + 1] {
+        beyond = @seen(centre, at).distance_squared - base
+        0 <= beyond < 1 << 44 and distance_below(rank) <= F32(beyond) * rounding_margin
+      }
+    }
+}
+
+spec fn Index.are_turns(self, number: Int, centre: Point, turns: Turns) -> Bool {
+  is_reordering(turns.sorted, turns.ranks) and is_in_order(turns.sorted) and every k in 0..lanes {
+    @is_rank_of_child(number, k, centre, turns.base, turns.ranks[k])
+  }
+}
+
+proof fn rough_rank_is_no_farther(
+  index: Index,
+  number: Int,
+  k: masks.Lane16,
+  centre: Point,
+  distance: F32,
+) {
+  require index.tree.is_distance_to_child(number, k, Place.of(centre), distance)
+
+  claim index.is_rank_of_child(number, k, centre, 0, rank_of(distance, k))
+
+  rank_stands_for(distance, k)
+  node = index.tree.nodes[number]
+  if k < node.width() {
+    prove every at in node.edges[k]..node.edges[k + 1] {
+      distance <= F32(index.seen(centre, at).distance_squared) * rounding_margin
+    } by {
+      rough_is_within_margin(index.keys[at], centre, index.seen(centre, at).distance_squared)
+    }
+  }
+}
+
+proof fn exact_rank_is_no_farther(
+  index: Index,
+  number: Int,
+  k: masks.Lane16,
+  centre: Point,
+  base: Int,
+  distance: Int,
+) {
+  require index.is_exact_distance_to_child(number, k, centre, distance)
+  require 0 <= base <= distance, base < past_every_distance
+
+  claim index.is_rank_of_child(number, k, centre, base, rank_of(F32(distance - base), k))
+
+  beyond = distance - base
+  whole_number_rounds_closely(beyond)
+  rank_stands_for(F32(beyond), k)
+  node = index.tree.nodes[number]
+  if k < node.width() {
+    prove every at in node.edges[k]..node.edges[k + 1] {
+      F32(beyond) <= F32(index.seen(centre, at).distance_squared - base) * rounding_margin
+    } by {
+      margin_keeps_order(beyond, index.seen(centre, at).distance_squared - base)
+    }
   }
 }
 
 // Going through the sorted ranks visits each lane once.
-proof fn lanes_take_turns(distances: Row, ranks: Ranks, sorted: Ranks) {
-  require are_ranks_of(ranks, distances), is_reordering(sorted, ranks), is_in_order(sorted)
+proof fn lanes_take_turns(ranks: Ranks, sorted: Ranks) {
+  require every k in 0..lanes { tag_of(ranks[k]) == k }
+  require is_reordering(sorted, ranks), is_in_order(sorted)
 
-  claim every k in 0..lanes { tag_of(ranks[k]) == k and ranks[k] <= most_far_rank }
   claim every turn in 0..lanes {
     tag_of(sorted[turn]) < lanes and ranks[tag_of(sorted[turn])] == sorted[turn]
   }
@@ -230,26 +302,14 @@ proof fn lanes_take_turns(distances: Row, ranks: Ranks, sorted: Ranks) {
 
   claim every k in 0..lanes { ranks[k] >= sorted[0] }
   claim are_distinct(sorted)
-
-  prove every k in 0..lanes { tag_of(ranks[k]) == k and ranks[k] <= most_far_rank } by {
-    rank_stands_for(distances[k], k)
-  }
 }
 
 // No search reaches an empty lane.
-proof fn rank_is_in_reach(index: Index, number: Int, distances: Row, rank: u32, search: Search) {
-  require 0 <= number < index.tree.nodes.size, tag_of(rank) < lanes
-  require rank == rank_of(distances[tag_of(rank)], tag_of(rank))
-  require index.tree.is_distance_to_child(
-    number,
-    tag_of(rank),
-    search.centre,
-    distances[tag_of(rank)],
-  )
+proof fn rank_is_in_reach(index: Index, number: Int, base: Size, rank: u32, search: Search) {
+  require index.is_rank_of_child(number, tag_of(rank), search.point, base, rank)
 
-  claim distance_below(rank) > search.reach() or tag_of(rank) < index.tree.nodes[number].width()
+  claim search.falls_short_of(base, rank) or tag_of(rank) < index.tree.nodes[number].width()
 
-  rank_stands_for(distances[tag_of(rank)], tag_of(rank))
   higher_rank_is_no_nearer(rank, rank)
 }
 
@@ -257,24 +317,26 @@ proof fn child_is_out_of_reach(
   index: Index,
   number: Int,
   k: masks.Lane16,
-  distance: F32,
+  base: Size,
+  own_rank: u32,
   rank: u32,
   search: Search,
   best: [Neighbour],
 ) {
-  require 0 <= number < index.tree.nodes.size, k < index.tree.nodes[number].width()
-  require index.tree.is_distance_to_child(number, k, search.centre, distance)
-  require rank <= rank_of(distance, k), distance_below(rank) > search.reach()
+  require index.is_rank_of_child(number, k, search.point, base, own_rank)
+  require k < index.tree.nodes[number].width(), rank <= own_rank, search.falls_short_of(base, rank)
 
   spec edges = index.tree.nodes[number].edges
 
   claim index.are_past(search, best, edges[k], edges[k + 1])
 
-  rank_stands_for(distance, k)
+  higher_rank_is_no_nearer(rank, own_rank)
   prove every at in edges[k]..edges[k + 1] {
     index.seen(search.point, at).distance_squared >= search.limit
   } by {
-    rough_is_within_margin(index.keys[at], search.point, search.limit)
+    if index.seen(search.point, at).distance_squared < search.limit {
+      margin_keeps_order(index.seen(search.point, at).distance_squared - base, search.limit - base)
+    }
   }
 }
 
