@@ -124,7 +124,7 @@ inline fn InRange.walk(edit self) {
 
   (tree, number) = (@index.tree, @node)
   proof node_is_sound(tree, number)
-  reached = tree.children_in_reach(number, @search.centre, @search.reach())
+  reached = @index.children_in_range(number, @search)
   ahead = reached & ~bits_below(@lane)
   proof passed_children_are_out_of_range(@index, @search, number, @lane, reached, ahead)
   if ahead == 0 {
@@ -142,4 +142,29 @@ inline fn InRange.walk(edit self) {
     @index.prefetch_ids(start)
     (@lane, @run_start, @near) = (lane + 1, start, @index.worth_measuring(start, size, @search))
   }
+}
+
+// From far off, floats may let through a whole flock that's just out of range. So the nodes that
+// they aren't sure of are measured exactly. That would cost a run about as much as it saved.
+inline fn Index.children_in_range(self, number: Size, search: Search) -> u64 {
+  proved require number < @tree.nodes.size
+
+  claim @marks_children_in_range(search, number, result)
+  claim never panics
+
+  reached = @tree.children_in_reach(number, search.centre, search.reach())
+  proof reach_takes_in_range(self, search, number, reached)
+  if search.reach() < least_blurred or number < @tree.bottom_count { return reached }
+  sure = @tree.children_in_reach(number, search.centre, 0.99999 * search.reach())
+  if sure == reached { reached } else { @children_exactly_in_range(number, search) }
+}
+
+simd fn Index.children_exactly_in_range(self, number: Size, search: Search) -> u64 {
+  proved require number < @tree.nodes.size
+
+  claim @marks_children_in_range(search, number, result)
+  claim never panics
+
+  distances = @exact_distances(number, search)
+  masks.bitmask_x16(k => distances[k] < search.limit)
 }

@@ -53,6 +53,17 @@ test "a range tells apart distances that an F32 can't" {
   expect Index.new(points).in_range(at(0, 0, 0), 2_000_000).map(each => each.id) == [1, 2]
 }
 
+test "a round search from far off a sheet is right" (seed: u32, size: u8) {
+  var rng = random.new(seed)
+  (points, centre) = far_sheet(1 + 3 * Int(size), edit rng)
+  expect_right_round_search(
+    Index.new(points),
+    points,
+    centre,
+    range_to_any(points, centre, edit rng),
+  )
+}
+
 test "a round search that has ended stays ended" {
   var found = Index.new(seven_birds[..each(0, 7)]).in_range(at(0, 0, 0), 16)
   expect found.next() is none and found.next() is none

@@ -276,7 +276,7 @@ simd fn Index.scan_node(
 // distance is beyond `base`.
 type Turns { base: Size, sorted: Ranks, ranks: ProofOnly<Ranks> }
 
-// Within this squared distance, ranks that tie are only a few cells apart.
+// Within this squared distance, floats and ranks only blur points that are a few cells apart.
 const least_blurred: F32 = 1e6
 
 // Ranks the children by their rough distances, unless those can't tell the nearest ones apart.
@@ -309,8 +309,7 @@ simd fn Index.order_exactly(self, number: Size, search: Search) -> Turns {
   claim @are_turns(number, search.point, result)
   claim never panics
 
-  var distances = [0; lanes]
-  for k in 0..lanes { distances[k] = @exact_distance_to_child(number, k, search) }
+  distances = @exact_distances(number, search)
   base = distances.min() else never
   var beyond = [F32(0); lanes]
   for k in 0..lanes { beyond[k] = F32(distances[k] - base) }
@@ -322,20 +321,27 @@ simd fn Index.order_exactly(self, number: Size, search: Search) -> Turns {
   Turns { base, sorted: in_order(ranks), ranks: proof_only(ranks) }
 }
 
-// Returns the squared distance from the centre to the bounds of a node's child, with no rounding.
-inline fn Index.exact_distance_to_child(
-  self,
-  number: Size,
-  k: masks.Lane16,
-  search: Search,
-) -> Int {
+// Returns the squared distance from the centre to the bounds of each child, with no rounding.
+inline fn Index.exact_distances(self, number: Size, search: Search) -> [Int; lanes] {
   proved require number < @tree.nodes.size
 
-  claim @is_exact_distance_to_child(number, k, search.point, result)
+  claim every k in 0..lanes {
+    @is_exact_distance_to_child(number, k, search.point, result[k])
+  }
+
   claim never panics
 
-  proof bounds_are_truly_no_farther(self, number, k, search)
-  exact_distance(@tree.nodes[number].nearest_place(k, search.centre), search.centre)
+  node = @tree.nodes[number]
+  var row = [0; lanes]
+  for k in 0..lanes {
+    row[k] = exact_distance(node.nearest_place(k, search.centre), search.centre)
+  }
+
+  prove every k in 0..lanes { @is_exact_distance_to_child(number, k, search.point, row[k]) } by {
+    bounds_are_truly_no_farther(self, number, k, search)
+  }
+
+  row
 }
 
 // Whether a child with this rank is sure to be past the limit.

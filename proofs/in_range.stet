@@ -25,6 +25,34 @@ spec fn InRange.moves_left(self) -> Int {
   if @lane == 0 { @node } else { 2 * @index.tree.nodes.size - @node }
 }
 
+// Whether the mask has only children of this node, and each that has a point in range.
+spec fn Index.marks_children_in_range(self, search: Search, number: Int, mask: u64) -> Bool {
+  if not 0 <= number < @tree.nodes.size { return false }
+  node = @tree.nodes[number]
+  (every k in 0..64 {
+    if has_bit(mask, k) { k < node.width() }
+  })
+    and every k in 0..node.width() {
+      every at in node.edges[k]..node.edges[k + 1] {
+        if @is_within_limit(search, at) { has_bit(mask, k) }
+      }
+    }
+}
+
+proof fn reach_takes_in_range(index: Index, search: Search, number: Int, reached: u64) {
+  spec ball = Ball { centre: search.centre, reach: search.reach() }
+
+  require index.tree.marks_children(ball, number, reached)
+
+  claim index.marks_children_in_range(search, number, reached)
+
+  prove every at in 0..index.ids.size {
+    if index.is_within_limit(search, at) { index.tree.is_in(ball, at) }
+  } by {
+    rough_is_within_margin(index.keys[at], search.point, search.limit)
+  }
+}
+
 proof fn passed_children_are_out_of_range(
   index: Index,
   search: Search,
@@ -33,11 +61,7 @@ proof fn passed_children_are_out_of_range(
   reached: u64,
   ahead: u64,
 ) {
-  require index.tree.marks_children(
-    Ball { centre: search.centre, reach: search.reach() },
-    number,
-    reached,
-  )
+  require index.marks_children_in_range(search, number, reached)
 
   spec node = index.tree.nodes[number]
 
@@ -57,16 +81,5 @@ proof fn passed_children_are_out_of_range(
   } by {
     k = node.child_at(at)
     prove lane <= k < next and not has_bit(reached, k)
-    out_of_reach_is_past_limit(index, search, at)
-  }
-}
-
-proof fn out_of_reach_is_past_limit(index: Index, search: Search, at: Int) {
-  require not index.tree.is_in(Ball { centre: search.centre, reach: search.reach() }, at)
-
-  claim not index.is_within_limit(search, at)
-
-  if index.is_within_limit(search, at) {
-    rough_is_within_margin(index.keys[at], search.point, search.limit)
   }
 }
