@@ -109,15 +109,18 @@ These are milliseconds for each frame of a flock that folds into sheets and clum
 | The seven nearest to 100 places, on one core | 0.1 | 0.2 |
 | 1,000 box searches, on one core | 0.7 | 2 |
 
-An index takes about 33 bytes for each point. While it runs, `map_nearest` needs room for its results twice over, and up to 16 bytes more for each. That whole program peaks at about 14 MB and 97 MB. A frame of the demo takes 8 ms on four cores, and 27 ms on one. `map_nearest_in_sight` searches for one point at a time, so with no range or test it takes about 3.5 times as long as `map_nearest`, and 7 times with a test that refuses two birds in three. `include_self` adds up to about a tenth to either call. To time those frames, then clouds, sheets, lines, clumps and a flock that's all in one cell, then large buffers, and then ranges and tests:
+An index takes about 33 bytes for each point. While it runs, `map_nearest` needs room for its results twice over, and up to 16 bytes more for each. That whole program peaks at about 14 MB and 97 MB. A frame of the demo takes 8 ms on four cores, and 27 ms on one. `map_nearest_in_sight` searches for one point at a time, so with no range or test it takes about 3.5 times as long as `map_nearest`, and 7 times with a test that refuses two birds in three. `include_self` adds up to about a tenth to either call. To time those frames, then clouds, sheets, lines, clumps and a flock that's all in one cell, then large buffers, then ranges and tests, and then searches from far off:
 ```sh
 stet build bench/frames.stet -o tmp/frames && tmp/frames  # Try --birds 1000000 --frames 5.
 stet build bench/main.stet -o tmp/bench && tmp/bench
 stet build bench/buffers.stet -o tmp/buffers && tmp/buffers
 stet build bench/sight.stet -o tmp/sight && tmp/sight
+stet build bench/far.stet -o tmp/far && tmp/far
 ```
 
-An index cuts the curve into runs of up to 16 points, and keeps a tree of their bounds (tree.stet). A box search uses it to make its jumps (in_box.stet), and a round search to pass over what's out of range (in_range.stet). A neighbour search sizes its first box from the points beside it on the curve, and widens it if that doesn't hold enough (nearest.stet). A search in sight widens in the same way, as far as its range (in_sight.stet). Either keeps a buffer of more than 64 as a heap (heaps.stet). `map_nearest` searches for eight points at once, one in each vector lane (squads.stet). Floats pick the candidates, but the distances that decide are exact. Floats can't pick well from far off, so `nearest` may measure a whole flock that's 20,000 times as far away as it's wide. For a million birds that takes half a millisecond.
+An index cuts the curve into runs of up to 16 points, and keeps a tree of their bounds (tree.stet). A box search uses it to make its jumps (in_box.stet), and a round search to pass over what's out of range (in_range.stet). A neighbour search sizes its first box from the points beside it on the curve, and widens it if that doesn't hold enough (nearest.stet). A search in sight widens in the same way, as far as its range (in_sight.stet). Either keeps a buffer of more than 64 as a heap (heaps.stet). `map_nearest` searches for eight points at once, one in each vector lane (squads.stet). Floats pick the candidates, but the distances that decide are exact. From far off, where floats can't tell the bounds apart, those are measured exactly too.
+
+Distance alone doesn't slow a search. One for seven takes under 10 microseconds from any height off a sheet of a million that faces along an axis, plain or in sight. **At worst, a search measures every bird, which takes 5 to 10 ms for a million.** That happens at a place that's about as far from them all, such as the middle of a ring. Bounds are boxes, so it also happens far off a sheet that's slanted to the axes. A test that refuses birds adds its own cost, as above.
 
 ## What's proved
 **Keys and boxes**
@@ -162,6 +165,7 @@ The proofs take the claims of Stet's own libraries as given, including its sorts
 - `map_nearest_in_sight` gives each point what `nearest_in_sight` would, at its point's id, and never asks about a point and itself. Its buffer grows as lists fill it, and a search is then made again.
 - With `include_self`, each point is in its own list once and in order, and the rest is the list that it gets without. Tests compare the two on generated flocks with shared cells, plain and in sight.
 - With a range, a search's cost follows the points in or near it. bench/sight.stet tries that on a million.
+- A search for seven from any distance off a sheet of a million that faces along an axis takes at most half a millisecond. bench/far.stet tries that from 300 drawn places, plain, in sight and by round search.
 - `map_nearest` and `map_nearest_in_sight` allocate nothing for each bird but its result, with or without `include_self`. Tests count the bytes, for small results and, with `map_nearest`, for a large one. The compiler refuses any copy of a result.
 - Fifty thousand birds get through several frames in seconds, and the demo works. `nearest` ranks a million in seconds, whether they're scattered, packed or all in one cell.
 

@@ -1,5 +1,6 @@
 // Times single searches from far off a flat flock of a million, and checks what they find. Floats
 // can't tell those birds apart, so a search that went by floats would measure most of them.
+import math { tau }
 import morton { Index, Neighbour, Point }
 import random
 
@@ -10,6 +11,7 @@ fn main() {
   above_a_sheet()
   before_a_wall()
   off_any_sheet()
+  at_worst()
 }
 
 // Stops the program unless the search finds what's expected in time.
@@ -17,8 +19,12 @@ fn check(title: Str, expected: [Neighbour], search: fn(edit [Neighbour]) -> Size
   report(title, time_of(expected, search))
 }
 
-fn report(title: Str, time: Duration) {
+fn show(title: Str, time: Duration) {
   Console.print("{"{time.micros()}".pad_start(6)} µs  {title}")
+}
+
+fn report(title: Str, time: Duration) {
+  show(title, time)
   if time > time_limit { panic("that took more than half a millisecond") }
 }
 
@@ -176,6 +182,31 @@ fn slowest_from(centre: Point, index: Index, birds: [Point]) -> Duration {
   ]
 
   times.max() else never
+}
+
+// From these places no bounds can rule a bird out, so the time limit doesn't apply.
+fn at_worst() {
+  Console.print("Places that are about as far from every bird")
+  ring = List.filled_by(point_count, n => {
+    angle = tau * F64(n) / F64(point_count)
+    Point { x: on_ring(angle.cos()), y: on_ring(angle.sin()), z: 0 }
+  })
+
+  middle = Point { x: on_ring(0.0), y: on_ring(0.0), z: 0 }
+  show("the middle of a ring", slowest_from(middle, Index.new(ring), ring))
+
+  slanted = List.filled_by(point_count, n => Point {
+    x: u32(n % 1000),
+    y: u32(999 - n % 1000),
+    z: u32(n / 1000),
+  })
+
+  far_off = Point { x: 2_000_000, y: 2_000_000, z: 500 }
+  show("far off a slanted sheet", slowest_from(far_off, Index.new(slanted), slanted))
+}
+
+fn on_ring(part: F64) -> morton.Coordinate {
+  u32((1e6 + 1e6 * part).round().to_int_clamped(0, 2_000_000))
 }
 
 // Measures every bird, and keeps the nearest seven that count.
