@@ -18,6 +18,7 @@ None.
 12. If I ask for every bird at once and include the bird itself, each is in its own list exactly once, at a squared distance of 0.
 13. Taking it out of that list leaves exactly the list that I'd get without including it.
 14. A search for seven, from any distance off a sheet of a million that faces along an axis, takes at most half a millisecond, plain or in sight. It may measure every bird from a place that's about as far from them all.
+15. My program can be released with `must only panic explicitly` if it slices its buffer up to the count that either single neighbour search returned. My other indexes are mine to prove.
 
 ## Other rules
 - A bird isn't its own flockmate, but another bird in the same cell is, at distance 0.

@@ -84,7 +84,7 @@ their neighbourhoods' mean x are [5.5, 40, 5.5]
 | `index.nearest_in_sight(centre, edit found, except, range, counts)` | Like `nearest`, among the points that are in `range` and for which `counts(id)` is true. Either may be left out. If too few qualify, the rest of `found` is left alone. |
 | `index.map_nearest_in_sight(wanted, f, range, sees, include_self)` | Like `map_nearest`, but each point gets what `nearest_in_sight` would give it. The test is `sees(watcher, other)`, which needn't be mutual. It uses every core. |
 
-Queries only read an index, so many cores can share one.
+Queries only read an index, so many cores can share one. After either single neighbour search, a program that says `must only panic explicitly` can prove `found[..count]`, whether `found` is an array or a list.
 
 With `include_self: true`, each list also has its own point, at a squared distance of 0, whatever the range and test. It doesn't use up a place, so wanting seven gives up to eight. Ties go to the lower id as always, so **a point that shares its cell may not be first in its list.** Tell it by its id.
 
@@ -169,4 +169,4 @@ The proofs take the claims of Stet's own libraries as given, including its sorts
 - `map_nearest` and `map_nearest_in_sight` allocate nothing for each bird but its result, with or without `include_self`. Tests count the bytes, for small results and, with `map_nearest`, for a large one. The compiler refuses any copy of a result.
 - Fifty thousand birds get through several frames in seconds, and the demo works. `nearest` ranks a million in seconds, whether they're scattered, packed or all in one cell.
 
-All the searches are also compared with checking every point, on generated inputs, on crowded cells, at the world's edges and middle, and for a sample of queries among 50,000 points. Whole frames of 50,000 and a million birds are compared by checksum with what the package's first, simpler version gave. slow/as_a_user.sh adds the package to a new program, and releases and runs that. The gate doesn't run it, so run it by hand, above all after changing a function that's generic or `pub inline`, takes a test or is called by one that does, or after `stet prove --prune`.
+All the searches are also compared with checking every point, on generated inputs, on crowded cells, at the world's edges and middle, and for a sample of queries among 50,000 points. Whole frames of 50,000 and a million birds are compared by checksum with what the package's first, simpler version gave. slow/as_a_user.sh adds the package to a new program, and releases and runs that. slow/careful_user.sh does the same with one that has to prove each slice of its buffers. The gate doesn't run them, so run them by hand, above all after changing a function that's generic or `pub inline`, takes a test or is called by one that does, after changing how a search works out its count, or after `stet prove --prune`.
