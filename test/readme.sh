@@ -1,0 +1,49 @@
+#!/bin/sh
+# Runs README.md's own code for searching among one kind of bird, on 50,000 birds.
+set -e
+
+mkdir -p tmp
+work=$(mktemp -d tmp/readme.XXXXXX)
+trap 'rm -rf "$work"' EXIT
+
+# Prints README.md's nth block in this language.
+block() {
+  awk -v fence="\`\`\`$1" -v n="$2" '/^```/ { inside = $0 == fence && ++seen == n; next } inside' README.md |
+    sed 's,^import starlings/morton,import morton,'
+}
+
+# Builds and runs a program, and compares what it prints.
+check() {
+  stet build "$work/$1.stet" -o "$work/$1"
+  "$work/$1" > "$work/$1.printed"
+  diff "$work/$1.expected" "$work/$1.printed"
+}
+
+block stet 2 | sed '/^fn main/,$d' > "$work/kinds.stet"
+cat >> "$work/kinds.stet" <<'END'
+fn main() {
+  birds = List.filled_by(50_000, id => {
+    n = id % 25_000
+    x = 4000 * (n % 25) + 150_000 * (id / 25_000)
+    Point { x: u32(x), y: u32(4000 * (n / 25 % 25)), z: u32(2500 * (n / 625)) }
+  })
+
+  // These take about a tenth of a second. With one index and a test, they'd take half a minute.
+  start = Clock.monotonic()
+  of_second = nearest_of_kind(birds, id => id >= 25_000)
+  of_first = nearest_of_kind(birds, id => id < 25_000)
+  leaders = nearest_of_kind(birds, id => id % 10_000 == 0)
+  if Clock.monotonic() - start > 1s { panic("that took more than a second") }
+
+  for mates in [of_second[0], of_first[25_000], leaders[0], leaders[1]] {
+    Console.print(mates.map(mate => "{mate.id}:{mate.distance_squared}").join(", "))
+  }
+}
+END
+cat > "$work/kinds.expected" <<'END'
+25000:22500000000, 25625:22506250000, 25025:22516000000, 25650:22522250000, 26250:22525000000, 26275:22541000000, 26875:22556250000
+24:2916000000, 649:2922250000, 49:2932000000, 674:2938250000, 1274:2941000000, 1299:2957000000, 1899:2972250000
+10000:1600000000, 20000:6400000000, 30000:22900000000, 40000:26100000000
+0:16000000, 10000:1616000000, 20000:6416000000, 30000:21716000000, 40000:24916000000
+END
+check kinds
