@@ -1,5 +1,5 @@
 #!/bin/sh
-# Runs README.md's own code for searching among one kind of bird, on 50,000 birds.
+# Runs README.md's examples as they're shown, and then its code for one kind of bird on other flocks.
 set -e
 
 mkdir -p tmp
@@ -19,7 +19,13 @@ check() {
   diff "$work/$1.expected" "$work/$1.printed"
 }
 
-block stet 2 | sed '/^fn main/,$d' > "$work/kinds.stet"
+for n in $(seq "$(grep -c '^```stet$' README.md)"); do
+  block stet "$n" > "$work/example$n.stet"
+  block text "$n" > "$work/example$n.expected"
+  check "example$n"
+done
+
+{ echo 'import random'; block stet 2 | sed '/^fn main/,$d'; } > "$work/kinds.stet"
 cat >> "$work/kinds.stet" <<'END'
 fn main() {
   birds = List.filled_by(50_000, id => {
@@ -38,6 +44,22 @@ fn main() {
   for mates in [of_second[0], of_first[25_000], leaders[0], leaders[1]] {
     Console.print(mates.map(mate => "{mate.id}:{mate.distance_squared}").join(", "))
   }
+
+  for seed in 0..500 { compare_with_a_test(seed) }
+}
+
+// Draws a flock that may be crowded with ties, and a kind that may be none or all of it.
+fn compare_with_a_test(seed: Size) {
+  var rng = random.new(seed)
+  (size, width, share) = (rng.below(200), [2, 9, 1 << 21][rng.below(3)], rng.below(11))
+  birds = List.filled_by(size, _ => {
+    Point { x: u32(rng.below(width)), y: u32(rng.below(width)), z: u32(rng.below(width)) }
+  })
+
+  is_of_kind = List.filled_by(size, _ => rng.below(10) < share)
+  index = Index.new(birds)
+  expected = index.map_nearest_in_sight(7, (_, mates) => mates.list(), sees: (_, id) => is_of_kind[id])
+  if nearest_of_kind(birds, id => is_of_kind[id]) != expected { panic("an index of one kind differs") }
 }
 END
 cat > "$work/kinds.expected" <<'END'
