@@ -90,7 +90,48 @@ With `include_self: true`, each list also has its own point, at a squared distan
 
 A range is a whole number of cells, from 0 to 2^56. A point is in range if its squared distance is at most the range squared, exactly, and nothing wraps at the edge of the world. Your test may read your own data. It may be asked in any order and more than once, but never about an id that's no point's, the one that's left out, or a point and itself.
 
-With a range, a search's cost follows the points in or near that range, even if your test refuses them all. **With no range, a test that refuses nearly everyone may have to try everyone.** That's about a tenth of a second for one search of a million birds, and for every bird at once it's every pair. So give a range if you can.
+**Your test must be asked about every bird in range that's nearer than the last one found, and about all in range if too few qualify,** whatever share of the flock it accepts. With a range, a search's cost still follows the points in or near that range, even if your test refuses them all. With no range, it may try everyone. That's about a tenth of a second for one search of a million birds, and for every bird at once it's every pair. If two species of 25,000 fly apart and each bird wants seven of the other, the test must first refuse much of its own, and a frame takes about 7 s. So give a range if you can, and if the birds that you want may be rare or far away, give them an index of their own.
+
+## Searching among one kind of bird
+An index of just one kind needs no test, so it doesn't matter how many others are in the way. For those two species, or for following five leaders, all 50,000 lists then take a tenth of a second or less.
+
+```stet
+import starlings/morton { Index, Neighbour, Point }
+
+// Returns each bird's seven nearest of one kind, under their ids in the whole flock.
+fn nearest_of_kind(birds: [Point], is_of_kind: fn(Size) -> Bool) -> List<List<Neighbour>> {
+  // The kind's index has ids of its own. They're in the flock's order, so ties go the same way.
+  var flock_ids = List<Size>(), kind_ids = List<Size?>.filled(birds.size, none)
+  for id in 0..birds.size {
+    if is_of_kind(id) {
+      kind_ids[id] = flock_ids.size
+      flock_ids.push(id)
+    }
+  }
+
+  index = Index.new(flock_ids.map(id => birds[id]))
+  List.filled_by(birds.size, id => {
+    // `except` takes the watcher's id in the kind's index, which is none if it's of another kind.
+    var found = [Neighbour {}; 7]
+    count = index.nearest(birds[id], edit found, except: kind_ids[id])
+    found[..count].map(mate => Neighbour { ..mate, id: flock_ids[mate.id] })
+  })
+}
+
+fn main() {
+  species = ["starling", "rook", "starling", "rook"]
+  birds = [1, 2, 8, 9].map(x => Point { x: u32(x), y: 0, z: 0 })
+  for id, rooks in nearest_of_kind(birds, id => species[id] == "rook") {
+    Console.print("{species[id]} {id} watches rooks {rooks.map(rook => rook.id)}")
+  }
+}
+```
+```text
+starling 0 watches rooks [1, 3]
+rook 1 watches rooks [3]
+starling 2 watches rooks [3, 1]
+rook 3 watches rooks [1]
+```
 
 ## The murmuration
 ```sh
@@ -167,6 +208,7 @@ The proofs take the claims of Stet's own libraries as given, including its sorts
 - With a range, a search's cost follows the points in or near it. bench/sight.stet tries that on a million.
 - A search for seven from any distance off a sheet of a million that faces along an axis takes at most half a millisecond. bench/far.stet tries that from 300 drawn places, plain, in sight and by round search.
 - `map_nearest` and `map_nearest_in_sight` allocate nothing for each bird but its result, with or without `include_self`. Tests count the bytes, for small results and, with `map_nearest`, for a large one. The compiler refuses any copy of a result.
+- The examples above print what's shown, and `nearest_of_kind` gives what a test for that kind would. test/readme.sh runs them from this file.
 - Fifty thousand birds get through several frames in seconds, and the demo works. `nearest` ranks a million in seconds, whether they're scattered, packed or all in one cell.
 
 All the searches are also compared with checking every point, on generated inputs, on crowded cells, at the world's edges and middle, and for a sample of queries among 50,000 points. Whole frames of 50,000 and a million birds are compared by checksum with what the package's first, simpler version gave. slow/as_a_user.sh adds the package to a new program, and releases and runs that. slow/careful_user.sh does the same with one that has to prove each slice of its buffers. The gate doesn't run them, so run them by hand, above all after changing a function that's generic or `pub inline`, takes a test or is called by one that does, after changing how a search works out its count, or after `stet prove --prune`.

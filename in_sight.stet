@@ -17,8 +17,9 @@ pub spec fn is_in_sight(neighbour: Neighbour, except: Size?, range: Size?, count
 
 // Like `nearest`, but only finds points that are within `range` cells and that `counts` accepts. It
 // returns how many it found, and leaves the rest of the buffer alone. `counts` may be asked in any
-// order, but only about a point's id, and never about `except`. With no range, a test that refuses
-// nearly every point may have to try them all.
+// order, but only about a point's id, and never about `except`. It has to be asked about every
+// point in range that's nearer than the last one found, and about all in range if too few qualify.
+// So to search among one kind of point, which may be rare or far off, make an index of just those.
 pub simd fn Index.nearest_in_sight(
   self,
   centre: Point,

@@ -35,17 +35,25 @@ fn main() {
   })
 
   // These take about a tenth of a second. With one index and a test, they'd take half a minute.
-  start = Clock.monotonic()
-  of_second = nearest_of_kind(birds, id => id >= 25_000)
-  of_first = nearest_of_kind(birds, id => id < 25_000)
-  leaders = nearest_of_kind(birds, id => id % 10_000 == 0)
-  if Clock.monotonic() - start > 1s { panic("that took more than a second") }
-
+  of_second = timed(birds, id => id >= 25_000)
+  of_first = timed(birds, id => id < 25_000)
+  leaders = timed(birds, id => id % 10_000 == 0)
   for mates in [of_second[0], of_first[25_000], leaders[0], leaders[1]] {
     Console.print(mates.map(mate => "{mate.id}:{mate.distance_squared}").join(", "))
   }
 
   for seed in 0..500 { compare_with_a_test(seed) }
+}
+
+// Stops the program unless one of three tries is quick, since the machine may be busy.
+fn timed(birds: [Point], is_of_kind: fn(Size) -> Bool) -> List<List<Neighbour>> {
+  for _ in 0..3 {
+    start = Clock.monotonic()
+    lists = nearest_of_kind(birds, is_of_kind)
+    if Clock.monotonic() - start < 500ms { return lists }
+  }
+
+  panic("that took more than half a second")
 }
 
 // Draws a flock that may be crowded with ties, and a kind that may be none or all of it.
