@@ -77,8 +77,9 @@ fn sort_heap(edit heap: [Neighbour]) {
   claim terminates
 
   for from in 1..heap.size {
-    // The farthest have been moved to the front, in turn, and the rest are still a heap.
     invariant is_permutation(heap, old heap)
+
+    // The farthest have been moved to the front, in turn, and the rest are still a heap.
     invariant is_heap_before(heap[from - 1..], heap.size - from + 1)
     invariant every i in 0..from - 1 {
       every j in i..heap.size { not is_nearer(heap[i], heap[j]) }

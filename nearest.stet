@@ -225,6 +225,8 @@ simd fn Index.scan_node(
   var spent: u64 = 0
   for turn, rank in turns.sorted {
     invariant @follows(search, best, was)
+
+    // A point is only kept or refused on the test's word.
     invariant if was.heeds(counts) { search.heeds(best, counts) }
     invariant every k in 0..node.width() {
       if has_bit(spent, k) or has_had_turn(ranks[k], sorted, turn) {

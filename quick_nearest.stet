@@ -308,7 +308,6 @@ inline fn Index.offer_rivals(
     }
 
     position = starts[tag_of(rank) / lanes] + tag_of(rank) % lanes
-    prove position == position_of(rank, starts)
     neighbour = @neighbour_at(position, search)
     if neighbour.id != search.skipped {
       @offer(neighbour, proof_only(position), edit search, edit best)
@@ -384,8 +383,9 @@ inline fn Tree.list_runs(
 
   var next = 0
   while next < others.count {
-    // Whatever is in reach is in a listed run, or under a node that has yet to be opened.
     invariant 0 <= next <= others.count
+
+    // Whatever is in reach is in a listed run, or under a node that has yet to be opened.
     invariant @covers(ball, runs.list(), others.list()[next..], 0, @keys.size)
     decreases most_nodes + lanes - next
 

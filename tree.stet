@@ -64,8 +64,10 @@ fn Tree.shaped_for(keys: [Key]) -> Tree {
 
   var level_start = 0
   while nodes.size - level_start > 1 {
-    // Only the top level's nodes have no parents, and each of them is over one of the groups.
+    // Only the top level's nodes have no parents.
     invariant is_stack(nodes, bottom_count, level_start, keys)
+
+    // Each of them is over one of the groups.
     invariant groups.size - 1 == nodes.size - level_start
     decreases nodes.size - level_start
 
@@ -224,7 +226,6 @@ inline fn adopt(
 
   prove node.spans(keys)
   nodes.push(node)
-  prove every i in 0..below.size { nodes[i].spans(keys) }
 }
 
 fn last_of_each(keys: [Key], starts: [Size]) -> List<Key> {

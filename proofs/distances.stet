@@ -359,7 +359,6 @@ proof fn margin_keeps_order(a: Int, b: Int) {
   claim F32(a) <= F32(b) * rounding_margin and F32(a) * rounding_margin <= F32(b) * rounding_margin
 
   prove 0.0 <= F32(a) <= F32(b)
-  prove F32(b) <= F32(b) * rounding_margin by { cases b == 0 }
 }
 
 proof fn nowhere_is_beyond_limit(dx: F32, dy: F32, dz: F32, limit: F32) {

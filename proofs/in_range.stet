@@ -75,11 +75,5 @@ proof fn passed_children_are_out_of_range(
 
   node_is_sound(index.tree, number)
   prove lane <= next <= node.width()
-  prove node.edges[0] <= node.edges[lane] and node.edges[next] <= node.end()
-  prove every at in node.edges[lane]..node.edges[next] {
-    not index.is_within_limit(search, at)
-  } by {
-    k = node.child_at(at)
-    prove lane <= k < next and not has_bit(reached, k)
-  }
+  prove every at in node.edges[lane]..node.edges[next] { not index.is_within_limit(search, at) }
 }

@@ -162,7 +162,6 @@ proof fn siblings_cover_parent(
 
   node_is_sound(tree, outer)
   (from, to, added) = (tree.nodes[inner].start, tree.nodes[inner].end(), nodes[count..])
-  prove from == parent.edges[lane] and to == parent.edges[lane + 1]
   children_lie_in_node(tree, outer, siblings, added)
   prove every at in parent.start..parent.end() {
     if tree.is_in(ball, at) and not from <= at < to { tree.nodes_have(added, at) }

@@ -330,7 +330,6 @@ proof fn child_is_out_of_reach(
 
   claim index.are_past(search, best, edges[k], edges[k + 1])
 
-  higher_rank_is_no_nearer(rank, own_rank)
   prove every at in edges[k]..edges[k + 1] {
     index.seen(search.point, at).distance_squared >= search.limit
   } by {
