@@ -335,11 +335,11 @@ proof fn inner_wide_gap_is_no_less(from: F32, low: F32, high: F32, inner: F32) {
   }
 }
 
-proof fn wide_rounding_keeps_order(ax: F64, ay: F64, az: F64, bx: F64, by_: F64, bz: F64) {
-  require ax.abs() <= bx.abs() <= 1e7, ay.abs() <= by_.abs() <= 1e7, az.abs() <= bz.abs() <= 1e7
+proof fn wide_rounding_keeps_order(x1: F64, y1: F64, z1: F64, x2: F64, y2: F64, z2: F64) {
+  require x1.abs() <= x2.abs() <= 1e7, y1.abs() <= y2.abs() <= 1e7, z1.abs() <= z2.abs() <= 1e7
 
-  spec a = ax.mul_add(ax, ay.mul_add(ay, az.mul_add(az, 0.5)))
-  spec b = bx.mul_add(bx, by_.mul_add(by_, bz.mul_add(bz, 0.5)))
+  spec a = x1.mul_add(x1, y1.mul_add(y1, z1.mul_add(z1, 0.5)))
+  spec b = x2.mul_add(x2, y2.mul_add(y2, z2.mul_add(z2, 0.5)))
 
   claim 0 <= a.to_int_clamped() <= b.to_int_clamped()
 
