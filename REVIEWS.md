@@ -1,4 +1,5 @@
 # Reviews
+The owner has answered all the questions below. Keeping keys sorted is the caller's job, and a bird in its own list still comes after lower ids in its cell. README.md says how the others now stand.
 
 ## 2027-01-06, at 005b733
 **No bug was found.**
