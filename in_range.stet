@@ -154,7 +154,10 @@ inline fn Index.children_in_range(self, number: Size, search: Search) -> u64 {
 
   reached = @tree.children_in_reach(number, search.centre, search.reach())
   proof reach_takes_in_range(self, search, number, reached)
-  if search.reach() < least_blurred or number < @tree.bottom_count { return reached }
+  if reached == 0 or search.reach() < least_blurred or number < @tree.bottom_count {
+    return reached
+  }
+
   sure = @tree.children_in_reach(number, search.centre, 0.99999 * search.reach())
   if sure == reached { reached } else { @children_exactly_in_range(number, search) }
 }
