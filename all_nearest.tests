@@ -126,3 +126,9 @@ test "a result of none is still a result" {
   expect index.map_nearest(1, (_, found) => found.find_where(mate => mate.distance_squared == 1))
     == [0, none, 0]
 }
+
+test "a result may search the same index" {
+  index = Index.new(seven_birds)
+  expect index.map_nearest(1, (_, found) => index.in_range(seven_birds[found[0].id], 5).count())
+    == [5, 2, 5, 5, 5, 5, 5]
+}

@@ -39,3 +39,9 @@ test "a cell that fills several nodes is found whole, and a search that has ende
   for id in plain_in_box(points, at(0, 1, 9), at(0, 1, 9)) { expect found.next() == id }
   expect found.next() is none and found.next() is none
 }
+
+test "a cube around a cell has the birds in it, even with a radius of 0" {
+  index = Index.new(seven_birds)
+  expect index.in_box(Box.around(at(10, 10, 10), 0)).list() == [0, 4]
+  expect index.in_box(Box.around(at(10, 10, 10), 4)).list() == [5, 0, 4, 1, 3]
+}

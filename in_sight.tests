@@ -202,3 +202,20 @@ test "more birds in sight cost no memory but their results, however many are ask
       - bytes_to_map_in_sight(fewer, wanted, include_self)
     == 11 * (points.size - fewer.size)
 }
+
+test "a search with no room finds nothing, and never asks its test" {
+  var found = [untouched; 5]
+  count = Index.new(seven_birds)
+    .nearest_in_sight(seven_birds[3], edit found[1..1], counts: id => panic("asked about {id}"))
+  expect count == 0 and found == [untouched; 5]
+}
+
+test "a test may search the same index" {
+  index = Index.new(seven_birds)
+  all = index.map_nearest_in_sight(2, (_, found) => written(found), sees: (_, other) => {
+    index.in_range(seven_birds[other], 4).count() == 1
+  })
+
+  expect all
+    == ["2:25, 3:48", "3:17, 2:50", "3:33", "2:33", "2:25, 3:48", "2:26, 3:57", "3:26, 2:51"]
+}

@@ -135,3 +135,10 @@ test "a bird in sight is added to a list whose buffer has had to grow" {
     index.lists_in_sight(wanted, none, include_self: false),
   )
 }
+
+test "a bird's own list is exact right across the world" {
+  index = Index.new(corner_birds)
+  expect lists_with_self(corner_birds, 2)[1] == "1:0, 2:8796084633602, 0:13194126950403"
+  expect written(index.lists_in_sight(2, 2_965_820)[1]) == "1:0, 2:8796084633602"
+  expect written(index.lists_in_sight(2, 2_965_819)[1]) == "1:0"
+}

@@ -120,3 +120,19 @@ test "a search is right on both sides of the size where its buffer becomes a hea
   expect index.nearest_list(points[id], count, id) == plain_nearest(points, points[id], count, id)
   expect index.nearest_list(place, count) == plain_nearest(points, place, count, none)
 }
+
+test "a search that's given part of a buffer fills just that part" {
+  var found = [Neighbour { id: 99, distance_squared: 99 }; 5]
+  expect Index.new(seven_birds).nearest(seven_birds[3], edit found[1..3], except: 3) == 2
+  expect written(found) == "99:99, 1:17, 6:26, 99:99, 99:99"
+}
+
+test "a heap is filled from far above a sheet, which a range that only reaches the sheet misses" {
+  index = Index.new(List.filled_by(10_000, n => at(u32(n % 100), u32(n / 100), 0)))
+  var found = [Neighbour {}; 65]
+  centre = at(50, 50, 2_000_000)
+  expect index.nearest(centre, edit found, except: 5050) == 65
+  expect written(found[..2]) == "4950:4000000000001, 5049:4000000000001"
+  expect written(found[63..]) == "4854:4000000000020, 5246:4000000000020"
+  expect index.nearest_in_sight(centre, edit found, except: 5050, range: 2_000_000) == 0
+}
