@@ -23,10 +23,6 @@ pub type InRange {
     }
   }
 
-pub spec fn is_in_range(neighbour: Neighbour, range: Size?) -> Bool {
-  if range is some(cells) { neighbour.distance_squared <= square(cells) } else { true }
-}
-
 // Returns a limit that just the squared distances in range are below.
 fn limit_of(range: Size?) -> Int {
   claim 0 < result <= past_every_distance

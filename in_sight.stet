@@ -11,10 +11,6 @@ pub type PairTest = pure fn(Size, Size) -> Bool
 pub inline fn everyone(_id: Size) -> Bool { true }
 pub inline fn every_pair(_watcher: Size, _other: Size) -> Bool { true }
 
-pub spec fn is_in_sight(neighbour: Neighbour, except: Size?, range: Size?, counts: Test) -> Bool {
-  except != neighbour.id and is_in_range(neighbour, range) and counts(neighbour.id)
-}
-
 // Like `nearest`, but only finds points that are within `range` cells and that `counts` accepts. It
 // returns how many it found, and leaves the rest of the buffer alone. `counts` may be asked in any
 // order, but only about a point's id, and never about `except`. It has to be asked about every
@@ -57,17 +53,6 @@ pub simd fn Index.nearest_in_sight(
   count = search.finish(edit found)
   proof nothing_nearer_is_left(self, search, best, found[..count], limit_of(range))
   count
-}
-
-// Guesses as if every point counted. This isn't inlined, so that it's built and proved just once.
-simd fn Index.radius_to_find(self, wanted: Size, centre: Point) -> Size {
-  proved require @ids.size > 0
-
-  claim result <= 2 * max_coordinate
-  claim never panics
-
-  home = @tree.run_with(min(encode(centre), @keys[@keys.size - 1]))
-  @first_radius(home, Place.of(centre), min(wanted + 1, @ids.size))
 }
 
 // Puts the best in order, whether or not they fill the buffer, and returns how many there are.

@@ -18,7 +18,9 @@ part index
 part in_box
 part numbers
 part ranks
+part neighbours
 part heaps
+part widening
 part nearest
 part quick_nearest
 part in_range

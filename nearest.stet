@@ -1,64 +1,8 @@
-// Finds the points that are nearest to a place, by searching ever wider boxes around it.
+// Finds the points that are nearest to a place.
 
 part of morton
 
 import masks
-
-pub data Neighbour { id: Size = 0, distance_squared: Int = 0 }
-
-// The square of the straight-line distance between two cells.
-pub spec fn distance_squared(a: Point, b: Point) -> Int {
-  opaque
-
-  claim 0 <= result < 1 << 44
-
-  square(a.x - b.x) + square(a.y - b.y) + square(a.z - b.z)
-}
-
-spec fn square(n: Int) -> Int { n * n }
-
-// The point at this position of the index, as seen from the centre.
-pub spec fn Index.seen(self, centre: Point, at: Int) -> Neighbour {
-  if not 0 <= at < @ids.size { return Neighbour {} }
-  Neighbour { id: @ids[at], distance_squared: distance_squared(decode(@keys[at]), centre) }
-}
-
-pub spec fn Index.has_neighbour(self, centre: Point, neighbour: Neighbour) -> Bool {
-  any at in 0..@ids.size { neighbour == @seen(centre, at) }
-}
-
-// A tie goes to the lower id.
-pub spec fn is_nearer(a: Neighbour, b: Neighbour) -> Bool {
-  if a.distance_squared == b.distance_squared {
-    a.id < b.id
-  } else {
-    a.distance_squared < b.distance_squared
-  }
-}
-
-pub spec fn are_nearest_first(found: [Neighbour]) -> Bool {
-  every j in 0..found.size {
-    every i in 0..j { is_nearer(found[i], found[j]) }
-  }
-}
-
-// How many points there are, apart from `except`.
-pub spec fn Index.count_except(self, except: Size?) -> Int {
-  if except is some(id) and id < @ids.size { @ids.size - 1 } else { @ids.size }
-}
-
-// Whether these are points of the index at their true distances, nearest first and without
-// `except`, and every other point comes after them all.
-pub spec fn Index.are_nearest(self, found: [Neighbour], centre: Point, except: Size?) -> Bool {
-  are_nearest_first(found)
-    and (every neighbour in found { @has_neighbour(centre, neighbour) and except != neighbour.id })
-    and every at in 0..@ids.size {
-      other = @seen(centre, at)
-      except == other.id
-        or found.has(other)
-        or every neighbour in found { is_nearer(neighbour, other) }
-    }
-}
 
 // Fills `found` with the points nearest to `centre`, nearest first, and returns how many there are.
 // That's fewer than `found.size` only if the index runs out, and then the rest are left alone. Of
@@ -100,67 +44,6 @@ pub simd fn Index.nearest(
   wanted
 }
 
-// Searches ever wider boxes, until one fills the buffer or reaches the last limit.
-//
-// A function that takes a test is built again for each of a user's, and our claims can't prove its
-// guards there. Nor can they prove those of an `inline` helper. So each index or sum that needs a
-// claim is left to a helper that takes no test and isn't `inline`.
-inline fn Index.widen(
-  self,
-  first_radius: Size,
-  last_limit: Int,
-  counts: Test,
-  edit search: Search,
-  edit best: [Neighbour],
-) {
-  proved require first_radius <= 2 * max_coordinate, last_limit <= past_every_distance
-  proved require search.is_new(), best.size > 0, @ids.size > 0, last_limit > 0
-
-  claim search.point == old search.point and search.skipped == old search.skipped
-  claim @is_sound(search, best) and @are_past(search, best, 0, @ids.size)
-  claim search.limit == last_limit or (search.count == best.size and search.limit < last_limit)
-  claim search.heeds(best, counts)
-  claim every i in search.count..best.size { best[i] == (old best)[i] }
-
-  var radius = first_radius
-  while search.count < best.size and search.limit < last_limit {
-    invariant @is_sound(search, best) and @are_past(search, best, 0, @ids.size)
-    invariant search.heeds(best, counts) and search.limit <= last_limit
-    invariant every i in search.count..best.size { best[i] == (old best)[i] }
-    invariant search.limit <= square(radius + 1) and radius <= 1 << 29
-    invariant radius <= 1 << 25 or search.count == best.size or search.limit == last_limit
-    decreases (1 << 29) - radius
-
-    // Anything beyond the box is at least radius + 1 away. So only points that are nearer than that
-    // are taken, and once there are enough of them, no closer one can be left.
-    search.floor = search.limit
-    search.limit = min(nearest_beyond(radius), last_limit)
-    earlier = search.refusals
-    @scan_node(@tree.root(), counts, edit search, edit best)
-    radius = next_radius(radius, earlier, search.refusals -% earlier)
-  }
-}
-
-fn nearest_beyond(radius: Size) -> Int {
-  proved require radius <= 1 << 25
-
-  claim result == square(radius + 1) and (radius < 1 << 22 or result > past_every_distance)
-  claim never panics
-
-  (radius + 1) * (radius + 1)
-}
-
-// Each box measures again all that the earlier ones refused. So if the last added few to those, the
-// next is far wider.
-fn next_radius(radius: Size, refused_earlier: u64, refused_last: u64) -> Size {
-  proved require radius <= 1 << 25
-
-  claim radius < result <= 8 * radius + 1 and square(radius + 1) <= square(result + 1)
-  claim never panics
-
-  radius + 1 + if refused_last < refused_earlier / 16 { 7 * radius } else { radius / 2 }
-}
-
 // One query's progress. The first `count` neighbours are the best so far. A point is only
 // considered if its squared distance is in `floor..limit`, as earlier boxes took the nearer ones.
 type Search {
@@ -177,22 +60,6 @@ type Search {
 
 // A rough distance above this is sure to be past the limit.
 inline fn Search.reach(self) -> F32 { F32(@limit) * rounding_margin }
-
-// Guesses the radius that holds the needed points, from one that holds up to 8 of them. A bad guess
-// only costs time.
-inline fn Index.first_radius(self, home: Run, centre: Place, needed: Size) -> Size {
-  proved require 1 <= needed <= @ids.size, @tree.is_run(home), is_place(centre)
-
-  claim result <= 2 * max_coordinate
-  claim never panics
-
-  known = min(needed, 8)
-  radius = F64(@reach_along_curve(home, centre, known).sqrt())
-  (radius * rough_cube_root(F64(needed) / F64(known))).to_int_clamped(0, 2 * max_coordinate)
-}
-
-// Divides the exponent by three, which is right to within 6% and far quicker than `cbrt`.
-inline fn rough_cube_root(n: F64) -> F64 { F64.from_bits(n.bits() / 3 + ((1023 * 2 / 3) << 52)) }
 
 // Offers the search each child that's in reach. The nearest goes first, since what's found there
 // may put the others out of reach.
