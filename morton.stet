@@ -20,6 +20,8 @@ part numbers
 part ranks
 part neighbours
 part heaps
+part turns
+part scanning
 part widening
 part nearest
 part quick_nearest

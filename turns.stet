@@ -1,0 +1,54 @@
+// Orders a node's children for a neighbour search, nearest first.
+
+part of morton
+
+// The order in which a search takes a node's children. Each is ranked by how far its squared
+// distance is beyond `base`.
+type Turns { base: Size, sorted: Ranks, ranks: ProofOnly<Ranks> }
+
+// Ranks the children by their rough distances, unless those can't tell the nearest ones apart.
+simd fn Index.order_children(self, number: Size, search: Search) -> Turns {
+  proved require number < @tree.nodes.size
+
+  claim @are_turns(number, search.point, result)
+  claim never panics
+
+  distances = @tree.distances(number, search.centre)
+  ranks = ranks_of(distances)
+  sorted = in_order(ranks)
+  prove every k in 0..lanes { @is_rank_of_child(number, k, search.point, 0, ranks[k]) } by {
+    rough_rank_is_no_farther(self, number, k, search.point, distances[k])
+  }
+
+  // Two or three children often tie by chance, and cost little to try.
+  if distance_below(sorted[0]) >= least_blurred and sorted[3] <= last_rival(sorted[0]) {
+    return @order_exactly(number, search)
+  }
+
+  Turns { base: 0, sorted, ranks: proof_only(ranks) }
+}
+
+// A rank only keeps a distance's top 15 bits, and from far off a flat flock those are the same for
+// every bird. So this measures the children exactly, and counts from the nearest of them.
+simd fn Index.order_exactly(self, number: Size, search: Search) -> Turns {
+  proved require number < @tree.nodes.size
+
+  claim @are_turns(number, search.point, result)
+  claim never panics
+
+  distances = @exact_distances(number, search)
+  base = distances.min() else never
+  var beyond = [F32(0); lanes]
+  for k in 0..lanes { beyond[k] = F32(distances[k] - base) }
+  ranks = ranks_of(beyond)
+  prove every k in 0..lanes { @is_rank_of_child(number, k, search.point, base, ranks[k]) } by {
+    exact_rank_is_no_farther(self, number, k, search.point, base, distances[k])
+  }
+
+  Turns { base, sorted: in_order(ranks), ranks: proof_only(ranks) }
+}
+
+// Whether a child with this rank is sure to be past the limit.
+fn Search.falls_short_of(self, base: Size, rank: u32) -> Bool {
+  distance_below(rank) > F32(@limit - base) * rounding_margin
+}
