@@ -55,22 +55,6 @@ pub simd fn Index.nearest_in_sight(
   count
 }
 
-// Puts the best in order, whether or not they fill the buffer, and returns how many there are.
-fn Search.finish(self, edit best: [Neighbour]) -> Size {
-  proved require is_arranged(best, @count)
-
-  claim result == @count and result <= best.size
-  claim are_nearest_first(best[..@count]) and are_the_same(best[..@count], (old best)[..@count])
-  claim best[@count..] == (old best)[@count..]
-  claim never panics
-  claim terminates
-
-  is_heap = best.size > most_kept_in_order
-  edit kept = best[..@count]
-  if is_heap { sort_neighbours(edit kept) }
-  kept.size
-}
-
 // Like `map_nearest`, but a point's neighbours are what `nearest_in_sight` gives for it, with its
 // own id as `except` and `other => sees(id, other)` as the test. So some may get fewer than others.
 // With `include_self`, a point is in its own list whatever the range, and `sees` isn't asked.

@@ -19,7 +19,7 @@ part in_box
 part numbers
 part ranks
 part neighbours
-part heaps
+part buffer
 part turns
 part scanning
 part widening

@@ -129,92 +129,3 @@ simd fn Index.neighbour_at(self, position: Int, search: Search) -> Neighbour {
     distance_squared: exact_distance(@places.at(position), search.centre),
   }
 }
-
-// Keeps the point at this position, if it's among the best so far.
-simd fn Index.offer(
-  self,
-  candidate: Neighbour,
-  position: ProofOnly<Int>,
-  edit search: Search,
-  edit best: [Neighbour],
-) {
-  proved require 0 <= position < @ids.size, candidate == @seen(search.point, position)
-  proved require @is_sound(search, best), not search.keeps(best, candidate)
-  proved require candidate.id != search.skipped
-  proved require candidate.distance_squared < search.limit or search.count == best.size
-
-  claim @has_scanned(
-    search,
-    best,
-    Progress { search: old search, best: old best },
-    position,
-    position + 1,
-  )
-  claim search.refused == old search.refused
-  claim every i in 0..search.count {
-    best[i] == candidate or (old search).keeps(old best, best[i])
-  }
-
-  claim never panics
-  claim terminates
-
-  search.insert(candidate, edit best)
-}
-
-inline fn Search.insert(edit self, candidate: Neighbour, edit best: [Neighbour]) {
-  proved require @is_ranking(best), not @keeps(best, candidate)
-  proved require candidate.id != @skipped, 0 <= candidate.distance_squared
-  proved require candidate.distance_squared < @limit or @count == best.size
-
-  spec was = Progress { search: old self, best: old best }
-
-  claim @is_ranking(best) and @is_later_than(was.search, best) and @is_past(best, candidate)
-  claim every i in 0..@count { best[i] == candidate or was.keeps(best[i]) }
-  claim @refused == old @refused and every i in @count..best.size { best[i] == (old best)[i] }
-  claim every other: Neighbour {
-    if was.search.is_past(was.best, other) { @is_past(best, other) }
-  }
-
-  claim never panics
-  claim terminates
-
-  if @count < best.size {
-    @count += 1
-  } else if not is_before(candidate, best[@count - 1]) {
-    return
-  }
-
-  if best.size <= most_kept_in_order {
-    put_in_order(candidate, edit best[..@count])
-  } else {
-    proof if was.search.count == best.size { root_is_farthest(best) }
-    put_in_heap(candidate, edit best, @count - 1)
-    proof if @count == best.size { root_is_farthest(best) }
-  }
-
-  if @count == best.size { @limit = best[@count - 1].distance_squared + 1 }
-}
-
-// Drops the last of these neighbours, and puts the candidate in its place among the others. That
-// may move them all, so it's only for a small buffer.
-inline fn put_in_order(candidate: Neighbour, edit best: [Neighbour]) {
-  proved require 0 < best.size <= most_kept_in_order
-
-  var at = best.size - 1
-  while at > 0 and is_before(candidate, best[at - 1]) {
-    invariant 0 <= at < best.size and every i in 0..at { best[i] == (old best)[i] }
-    invariant every i in at + 1..best.size {
-      best[i] == (old best)[i - 1] and is_before(candidate, best[i])
-    }
-
-    best[at] = best[at - 1]
-    at -= 1
-  }
-
-  best[at] = candidate
-}
-
-inline fn is_before(a: Neighbour, b: Neighbour) -> Bool {
-  a.distance_squared < b.distance_squared
-    or (a.distance_squared == b.distance_squared and a.id < b.id)
-}
