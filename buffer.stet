@@ -84,9 +84,14 @@ fn Search.finish(self, edit best: [Neighbour]) -> Size {
   claim never panics
   claim terminates
 
-  is_heap = best.size > most_kept_in_order
+  room = best.size
   edit kept = best[..@count]
-  if is_heap { sort_neighbours(edit kept) }
+  if room > most_kept_in_order {
+    // The front of a heap that isn't full is no heap by itself.
+    if kept.size < room { make_heap(edit kept) }
+    sort_heap(edit kept)
+  }
+
   kept.size
 }
 
@@ -154,12 +159,12 @@ fn sink(edit heap: [Neighbour], top: Size) {
   }
 }
 
-// Puts these in order, nearest first, however they're arranged. The front of a heap that isn't full
-// is no heap by itself.
-fn sort_neighbours(edit neighbours: [Neighbour]) {
+// Arranges these as a full heap, whatever their order.
+fn make_heap(edit neighbours: [Neighbour]) {
   proved require are_different(neighbours)
 
-  claim are_nearest_first(neighbours) and are_the_same(neighbours, old neighbours)
+  claim is_heap_before(neighbours, neighbours.size) and are_different(neighbours)
+  claim are_the_same(neighbours, old neighbours)
   claim never panics
   claim terminates
 
@@ -169,8 +174,6 @@ fn sort_neighbours(edit neighbours: [Neighbour]) {
 
     sink(edit neighbours, top)
   }
-
-  sort_heap(edit neighbours)
 }
 
 // Puts a full heap in order, nearest first.

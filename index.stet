@@ -60,6 +60,17 @@ pub fn Index.new(points: [Point]) -> Index {
   Index { keys, ids, places, tree }
 }
 
+// Returns the run where a cell is on the curve, or would be. Past the last key, that's the last
+// run.
+inline fn Index.home_of(self, cell: Point) -> Run {
+  proved require @keys.size > 0
+
+  claim @is_home(result, cell)
+  claim never panics
+
+  @tree.run_with(min(encode(cell), @keys[@keys.size - 1]))
+}
+
 // Starts to fetch a run's ids, which take two cache lines, while its points are being tested.
 inline fn Index.prefetch_ids(self, start: Size) {
   @ids.prefetch(start)

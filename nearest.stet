@@ -27,7 +27,7 @@ pub simd fn Index.nearest(
   if wanted == 0 { return 0 }
 
   var search = Search { centre: Place.of(centre), point: proof_only(centre), skipped }
-  home = @tree.run_with(min(encode(centre), @keys[@keys.size - 1]))
+  home = @home_of(centre)
   needed = wanted + Int(skipped < @ids.size)
   if needed > lanes or not @search_first_box(home, needed, edit search, edit found[..wanted]) {
     (search.count, search.limit) = (0, 0)
@@ -37,9 +37,9 @@ pub simd fn Index.nearest(
   }
 
   spec best = found[..wanted]
-  if wanted > most_kept_in_order { sort_heap(edit found[..wanted]) }
+  count = search.finish(edit found[..wanted])
   proof done_means_nearest(self, search, best, found[..wanted], except)
-  wanted
+  count
 }
 
 // One query's progress. The first `count` neighbours are the best so far. A point is only

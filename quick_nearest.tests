@@ -47,11 +47,6 @@ test "the first box is wide enough, unless it reaches too many runs" (
   for id, point in points {
     var search = Search { centre: Place.of(point), point: proof_only(point), skipped: id }
     var found = List.filled(count, Neighbour {})
-    expect index.search_first_box(
-      index.tree.run_with(encode(point)),
-      count + 1,
-      edit search,
-      edit found,
-    )
+    expect index.search_first_box(index.home_of(point), count + 1, edit search, edit found)
   }
 }

@@ -70,8 +70,7 @@ simd fn Index.radius_to_find(self, wanted: Size, centre: Point) -> Size {
   claim result <= 2 * max_coordinate
   claim never panics
 
-  home = @tree.run_with(min(encode(centre), @keys[@keys.size - 1]))
-  @first_radius(home, Place.of(centre), min(wanted + 1, @ids.size))
+  @first_radius(@home_of(centre), Place.of(centre), min(wanted + 1, @ids.size))
 }
 
 // Guesses the radius that holds the needed points, from one that holds up to 8 of them. A bad guess
