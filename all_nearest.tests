@@ -74,7 +74,7 @@ test "nearly every point of an even flock is settled by its squad" {
   expect missed <= 4
 }
 
-test "a first box is kept small for a stray, and never goes past where scores are exact" {
+test "a first ball is kept small for a stray, and never goes past where scores are exact" {
   scoring = Scoring.for_ids(1_000_000)
   expect first_limits([10.0, 10.0, 10.0, 1e9, 10.0, 20.0, 10.0, 10.0], scoring)
     == [10.0, 10.0, 10.0, 80.0, 10.0, 20.0, 10.0, 10.0]

@@ -28,7 +28,7 @@ part quick_nearest
 part in_range
 part in_sight
 part scores
-part reach
+part squad_balls
 part squads
 part all_nearest
 part include_self
@@ -42,7 +42,7 @@ part proofs/ranks
 part proofs/heaps
 part proofs/nearest
 part proofs/listing
-part proofs/first_box
+part proofs/first_ball
 part proofs/in_range
 
 // Three coordinates of 21 bits are the most that fit in a 64-bit key.

@@ -29,7 +29,7 @@ pub simd fn Index.nearest(
   var search = Search { centre: Place.of(centre), point: proof_only(centre), skipped }
   home = @home_of(centre)
   needed = wanted + Int(skipped < @ids.size)
-  if needed > lanes or not @search_first_box(home, needed, edit search, edit found[..wanted]) {
+  if needed > lanes or not @search_first_ball(home, needed, edit search, edit found[..wanted]) {
     (search.count, search.limit) = (0, 0)
     radius = @first_radius(home, search.centre, needed)
     @widen(radius, past_every_distance, everyone, edit search, edit found[..wanted])
@@ -43,7 +43,7 @@ pub simd fn Index.nearest(
 }
 
 // One query's progress. The first `count` neighbours are the best so far. A point is only
-// considered if its squared distance is in `floor..limit`, as earlier boxes took the nearer ones.
+// considered if its squared distance is in `floor..limit`, as earlier balls took the nearer ones.
 type Search {
   centre: Place,
   point: ProofOnly<Point>,

@@ -1,4 +1,4 @@
-// The usual neighbour search, which has a small buffer and a first box that reaches only a few
+// The usual neighbour search, which has a small buffer and a first ball that reaches only a few
 // runs. It lists those runs and then ranks all their points at once, so that few of its branches
 // depend on the points.
 
@@ -10,9 +10,9 @@ import masks
 const most_runs = tag_count / lanes
 const most_nodes = 24
 
-// Fills `best` and returns true, unless the first box reaches too many runs. The centre lies in run
-// `home` of the curve. `needed` counts the skipped point too, if there is one.
-inline fn Index.search_first_box(
+// Fills `best` and returns true, unless the first ball reaches too many runs. The centre lies in
+// run `home` of the curve. `needed` counts the skipped point too, if there is one.
+inline fn Index.search_first_ball(
   self,
   home: Run,
   needed: Size,
@@ -37,7 +37,7 @@ inline fn Index.search_first_box(
   if not @tree.list_runs(home / lanes, search.centre, reach, edit runs) { return false }
   searched = @search_runs(runs.items[..runs.count], needed, reach, edit search, edit best)
 
-  // The box was chosen to be wide enough, but that isn't proved. If it weren't, it would be
+  // The ball was chosen to be wide enough, but that isn't proved. If it weren't, it would be
   // widened.
   if search.count < best.size or F32(search.limit - 1) * rounding_margin > searched { return false }
   prove every at in 0..@ids.size { search.is_past(best, @seen(search.point, at)) } by {
@@ -99,7 +99,7 @@ inline fn Index.search_runs(
 
   proved require 1 <= needed <= lanes, is_reach(reach), search.is_new(), best.size > 0
   proved require runs.size <= most_runs,
-    @tree.covers(Ball { centre, reach }, runs, [], 0, @keys.size)
+    @tree.covers(RoughBall { centre, reach }, runs, [], 0, @keys.size)
 
   claim search.point == old search.point
     and search.skipped == old search.skipped
@@ -131,7 +131,7 @@ inline fn Index.search_runs(
     search.limit = past_every_distance
     @offer_rivals(ranked[..rivals], starts, edit search, edit best)
     prove every at in 0..@ids.size {
-      if @tree.is_in(Ball { centre, reach }, at)
+      if @tree.is_in(RoughBall { centre, reach }, at)
           and rough(place_of(@keys[at]), centre) <= F32.from_bits(cutoff) {
         any i in 0..rivals { position_of(ranked[i], starts) == at }
       }
@@ -245,7 +245,7 @@ inline fn Index.scan_runs(
   edit search: Search,
   edit best: [Neighbour],
 ) {
-  spec ball = Ball { centre: old search.centre, reach }
+  spec ball = RoughBall { centre: old search.centre, reach }
 
   proved require @tree.covers(ball, runs, [], 0, @keys.size),
     @is_sound(search, best),
@@ -356,7 +356,7 @@ inline fn Tree.list_runs(
   reach: F32,
   edit runs: Numbers<most_runs>,
 ) -> Bool {
-  spec ball = Ball { centre, reach }
+  spec ball = RoughBall { centre, reach }
 
   proved require home < @bottom_count, @can_list(ball), runs.count == 0
 
@@ -406,7 +406,7 @@ inline fn Tree.climb(
   runs: ProofOnly<List<Int>>,
   edit others: Numbers<most_nodes>,
 ) -> Size {
-  spec ball = Ball { centre, reach }
+  spec ball = RoughBall { centre, reach }
 
   proved require inner < @nodes.size - 1, @can_list(ball), others.count <= most_nodes
   proved require @covers(ball, runs, others.list(), @nodes[inner].start, @nodes[inner].end())
@@ -443,7 +443,7 @@ inline fn Tree.open(
   edit others: Numbers<most_nodes>,
   edit runs: Numbers<most_runs>,
 ) {
-  spec ball = Ball { centre, reach }
+  spec ball = RoughBall { centre, reach }
 
   proved require next < others.count <= most_nodes, runs.count <= most_runs, @can_list(ball)
   proved require @covers(ball, runs.list(), others.list()[next..], 0, @keys.size)
@@ -466,9 +466,9 @@ inline fn Tree.open(
 }
 
 inline fn Tree.children_in_reach(self, number: Size, centre: Place, reach: F32) -> u64 {
-  proved require number < @nodes.size, @can_list(Ball { centre, reach })
+  proved require number < @nodes.size, @can_list(RoughBall { centre, reach })
 
-  claim @marks_children(Ball { centre, reach }, number, result)
+  claim @marks_children(RoughBall { centre, reach }, number, result)
   claim never panics
 
   distances = @distances(number, centre)

@@ -1,6 +1,6 @@
 import random
 
-// The first box gives up if either of its lists fills. These trees are over one crowded cell, so
+// The first ball gives up if either of its lists fills. These trees are over one crowded cell, so
 // every node is full and everything is in reach.
 
 fn crowded_tree(size: Size) -> Tree {
@@ -17,25 +17,25 @@ fn Tree.runs_listed(self) -> (Size, Bool) {
   (runs.count, is_whole)
 }
 
-test "the first box lists as many runs as a rank can tag, and gives up on more" {
+test "the first ball lists as many runs as a rank can tag, and gives up on more" {
   expect crowded_tree(most_runs * lanes).runs_listed() == (most_runs, true)
   expect crowded_tree(most_runs * lanes + 1).runs_listed() == (most_runs + 1, false)
   expect crowded_tree(4 * lanes * lanes).runs_listed() == (3 * lanes, false)
 }
 
-test "the first box gives up if it reaches too many nodes, on its way up or at the root" {
+test "the first ball gives up if it reaches too many nodes, on its way up or at the root" {
   // Two levels fill the list, while only the home node's runs have been listed.
   size = lanes * lanes * lanes * lanes + each(0, 1)
   expect crowded_tree(size).runs_listed() == (lanes, false)
 }
 
-test "a search from the middle of a shell is right, though its first box reaches too many runs" {
+test "a search from the middle of a shell is right, though its first ball reaches too many runs" {
   points = shell(1500, radius: 100_000.0)
   expect Index.new(points).nearest_list(shell_centre, 7)
     == plain_nearest(points, shell_centre, 7, none)
 }
 
-test "the first box is wide enough, unless it reaches too many runs" (
+test "the first ball is wide enough, unless it reaches too many runs" (
   seed: u32,
   size: u8,
   wanted: u8,
@@ -47,6 +47,6 @@ test "the first box is wide enough, unless it reaches too many runs" (
   for id, point in points {
     var search = Search { centre: Place.of(point), point: proof_only(point), skipped: id }
     var found = List.filled(count, Neighbour {})
-    expect index.search_first_box(index.home_of(point), count + 1, edit search, edit found)
+    expect index.search_first_ball(index.home_of(point), count + 1, edit search, edit found)
   }
 }

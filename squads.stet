@@ -14,7 +14,7 @@ const whole_squad: u64 = (1 << squad_size) - 1
 const flank = 16
 const window_size = flank + squad_size + flank
 
-// A squad whose boxes reach more than this is left to search one point at a time.
+// A squad whose balls reach more than this is left to search one point at a time.
 const most_squad_nodes = 112
 const most_squad_runs = 112
 const most_candidates = 464
@@ -28,8 +28,8 @@ type Scratch {
   sieve: Sieve = Sieve {},
 }
 
-// Searches the first box of each point from `start` on, and writes its neighbours to its share of
-// `found`. Returns a bit for each point whose box has to be widened, and whose share is no use.
+// Searches the first ball of each point from `start` on, and writes its neighbours to its share of
+// `found`. Returns a bit for each point whose ball has to be widened, and whose share is no use.
 simd fn Index.search_squad(
   self,
   start: Size,
@@ -63,7 +63,7 @@ simd fn Index.search_squad(
   }
 
   limits = first_limits(scoring.distances(row_of(best, wanted - 1)), scoring)
-  if not @list_candidates(start, Reach.of(@places, start, limits), edit scratch) {
+  if not @list_candidates(start, SquadBalls.of(@places, start, limits), edit scratch) {
     return whole_squad
   }
 
@@ -85,9 +85,9 @@ simd fn Index.search_squad(
   missed
 }
 
-// Chooses each point's first box, as a squared radius. What the window holds is always enough. But
+// Chooses each point's first ball, as a squared radius. What the window holds is always enough. But
 // where that's far more than is usual for the squad, the curve has jumped or the point is a stray,
-// and its box would bring in candidates that the others don't need.
+// and its ball would bring in candidates that the others don't need.
 inline fn first_limits(enough: Scores, scoring: Scoring) -> Scores {
   claim every limit in result { 0.0 <= limit <= 5e15 }
 
@@ -104,7 +104,12 @@ inline fn first_limits(enough: Scores, scoring: Scoring) -> Scores {
 
 // Lists the positions outside the window that any of the squad may reach, and returns false if
 // there are too many.
-inline fn Index.list_candidates(self, start: Size, reach: Reach, edit scratch: Scratch) -> Bool {
+inline fn Index.list_candidates(
+  self,
+  start: Size,
+  balls: SquadBalls,
+  edit scratch: Scratch,
+) -> Bool {
   proved require flank <= start, start + squad_size + flank <= @ids.size
 
   claim if result {
@@ -118,8 +123,8 @@ inline fn Index.list_candidates(self, start: Size, reach: Reach, edit scratch: S
   edit runs = scratch.runs
   edit positions = scratch.positions
   (runs.count, positions.count) = (0, 0)
-  scratch.sieve = Sieve.of(reach)
-  first_bottom = @tree.list_nodes(reach, edit nodes) else return false
+  scratch.sieve = Sieve.of(balls)
+  first_bottom = @tree.list_nodes(balls, edit nodes) else return false
 
   (from, to) = (start - flank, start + squad_size + flank)
   for number in nodes.items[first_bottom..nodes.count] {
@@ -129,7 +134,7 @@ inline fn Index.list_candidates(self, start: Size, reach: Reach, edit scratch: S
     if runs.is_overfull() { return false }
     proof node_is_sound(@tree, number)
     node = @tree.nodes[number]
-    reached = reach.children_of(node) & ~node.runs_among(from, to)
+    reached = balls.children_of(node) & ~node.runs_among(from, to)
     prove every k in 0..lanes { not has_bit(reached, k) or @tree.is_run(number * lanes + k) }
     runs.add_bits(number * lanes, reached)
   }
@@ -148,7 +153,7 @@ inline fn Index.list_candidates(self, start: Size, reach: Reach, edit scratch: S
 
 // Lists the nodes that touch the box around the balls, a level at a time. Returns where the bottom
 // ones start in the list, or none if there are too many.
-inline fn Tree.list_nodes(self, reach: Reach, edit nodes: Numbers<most_squad_nodes>) -> Size? {
+inline fn Tree.list_nodes(self, balls: SquadBalls, edit nodes: Numbers<most_squad_nodes>) -> Size? {
   proved require @keys.size > 0
 
   claim if result is some(first) {
@@ -159,7 +164,7 @@ inline fn Tree.list_nodes(self, reach: Reach, edit nodes: Numbers<most_squad_nod
   claim terminates
 
   (nodes.items[0], nodes.count) = (@root(), 1)
-  (low, high) = reach.bounds()
+  (low, high) = balls.bounds()
   var next = 0
   while next < nodes.count and nodes.items[next] >= @bottom_count {
     invariant @go_down_by_levels(nodes.list()[next..])

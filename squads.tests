@@ -6,7 +6,11 @@ import random
 // Returns which lists are overfull, after the squad at `start` has given up on balls of this size.
 fn Index.lists_that_fill(self, start: Size, limit: F64) -> (Bool, Bool, Bool) {
   var scratch = Scratch {}
-  expect not @list_candidates(start, Reach.of(@places, start, [limit; squad_size]), edit scratch)
+  expect not @list_candidates(
+    start,
+    SquadBalls.of(@places, start, [limit; squad_size]),
+    edit scratch,
+  )
   (scratch.nodes.is_overfull(), scratch.runs.is_overfull(), scratch.positions.is_overfull())
 }
 

@@ -1,8 +1,8 @@
-// Searches ever wider boxes around a place, until no nearer point can lie beyond them.
+// Searches ever wider balls around a place, until no nearer point can lie beyond them.
 
 part of morton
 
-// Searches ever wider boxes, until one fills the buffer or reaches the last limit.
+// Searches ever wider balls, until one fills the buffer or reaches the last limit.
 //
 // A function that takes a test is built again for each of a user's, and our claims can't prove its
 // guards there. Nor can they prove those of an `inline` helper. So each index or sum that needs a
@@ -33,8 +33,8 @@ inline fn Index.widen(
     invariant radius <= 1 << 25 or search.count == best.size or search.limit == last_limit
     decreases (1 << 29) - radius
 
-    // Anything beyond the box is at least radius + 1 away. So only points that are nearer than that
-    // are taken, and once there are enough of them, no closer one can be left.
+    // Anything beyond the ball is at least radius + 1 away. So only points that are nearer than
+    // that are taken, and once there are enough of them, no closer one can be left.
     search.floor = search.limit
     search.limit = min(nearest_beyond(radius), last_limit)
     earlier = search.refusals
@@ -52,8 +52,8 @@ fn nearest_beyond(radius: Size) -> Int {
   (radius + 1) * (radius + 1)
 }
 
-// Each box measures again all that the earlier ones refused. So if the last added few to those, the
-// next is far wider.
+// Each ball measures again all that the earlier ones refused. So if the last added few to those,
+// the next is far wider.
 fn next_radius(radius: Size, refused_earlier: u64, refused_last: u64) -> Size {
   proved require radius <= 1 << 25
 

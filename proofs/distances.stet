@@ -361,8 +361,8 @@ proof fn margin_keeps_order(a: Int, b: Int) {
   prove 0.0 <= F32(a) <= F32(b)
 }
 
-proof fn nowhere_is_beyond_limit(dx: F32, dy: F32, dz: F32, limit: F32) {
-  require 9e8 <= dx <= 1e9, 9e8 <= dy <= 1e9, 9e8 <= dz <= 1e9, 0.0 <= limit <= 1e16
+proof fn nowhere_is_out_of_reach(dx: F32, dy: F32, dz: F32, reach: F32) {
+  require 9e8 <= dx <= 1e9, 9e8 <= dy <= 1e9, 9e8 <= dz <= 1e9, 0.0 <= reach <= 1e16
 
-  claim dx.mul_add(dx, dy.mul_add(dy, dz.mul_add(dz, -limit))) > 0.0
+  claim dx.mul_add(dx, dy.mul_add(dy, dz.mul_add(dz, -reach))) > 0.0
 }

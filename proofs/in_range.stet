@@ -40,7 +40,7 @@ spec fn Index.marks_children_in_range(self, search: Search, number: Int, mask: u
 }
 
 proof fn reach_takes_in_range(index: Index, search: Search, number: Int, reached: u64) {
-  spec ball = Ball { centre: search.centre, reach: search.reach() }
+  spec ball = RoughBall { centre: search.centre, reach: search.reach() }
 
   require index.tree.marks_children(ball, number, reached)
 

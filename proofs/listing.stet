@@ -1,15 +1,15 @@
-// Why the first box's list of runs has every point that's in reach, and none twice.
+// Why the first ball's list of runs has every point that's in reach, and none twice.
 
 part of morton
 
 // The points whose rough distance from the centre is at most `reach`.
-spec data Ball { centre: Place, reach: F32 }
+spec data RoughBall { centre: Place, reach: F32 }
 
-spec fn Tree.can_list(self, ball: Ball) -> Bool {
+spec fn Tree.can_list(self, ball: RoughBall) -> Bool {
   @is_fitted() and is_place(ball.centre) and ball.reach < least_to_nowhere
 }
 
-spec fn Tree.is_in(self, ball: Ball, at: Int) -> Bool {
+spec fn Tree.is_in(self, ball: RoughBall, at: Int) -> Bool {
   0 <= at < @keys.size and rough(place_of(@keys[at]), ball.centre) <= ball.reach
 }
 
@@ -23,7 +23,7 @@ spec fn Tree.node_end(self, number: Int) -> Int {
 
 // Whether these runs and nodes lie in `from..to` without overlapping, and have all of the ball's
 // points that are there.
-spec fn Tree.covers(self, ball: Ball, runs: [Int], nodes: [Int], from: Int, to: Int) -> Bool {
+spec fn Tree.covers(self, ball: RoughBall, runs: [Int], nodes: [Int], from: Int, to: Int) -> Bool {
   (every run in runs {
     @is_run(run) and from <= @run_start(run) and @run_end(run) <= to
   })
@@ -59,7 +59,7 @@ spec fn Tree.nodes_have(self, nodes: [Int], at: Int) -> Bool {
 }
 
 // Whether the mask has only children of this node, and each that has a point of the ball.
-spec fn Tree.marks_children(self, ball: Ball, number: Int, mask: u64) -> Bool {
+spec fn Tree.marks_children(self, ball: RoughBall, number: Int, mask: u64) -> Bool {
   if not 0 <= number < @nodes.size { return false }
   node = @nodes[number]
   (every k in 0..64 {
@@ -72,7 +72,7 @@ spec fn Tree.marks_children(self, ball: Ball, number: Int, mask: u64) -> Bool {
     }
 }
 
-proof fn runs_cover_node(tree: Tree, ball: Ball, number: Int, near: u64, runs: [Int]) {
+proof fn runs_cover_node(tree: Tree, ball: RoughBall, number: Int, near: u64, runs: [Int]) {
   require 0 <= number < tree.bottom_count, tree.marks_children(ball, number, near)
   require lists_bits(runs, number * lanes, near)
 
@@ -117,7 +117,7 @@ proof fn children_lie_in_node(tree: Tree, number: Int, mask: u64, children: [Int
   node_is_sound(tree, number)
 }
 
-proof fn children_cover_node(tree: Tree, ball: Ball, number: Int, near: u64, children: [Int]) {
+proof fn children_cover_node(tree: Tree, ball: RoughBall, number: Int, near: u64, children: [Int]) {
   require tree.bottom_count <= number < tree.nodes.size, tree.marks_children(ball, number, near)
 
   spec node = tree.nodes[number]
@@ -137,7 +137,7 @@ proof fn children_cover_node(tree: Tree, ball: Ball, number: Int, near: u64, chi
 
 proof fn siblings_cover_parent(
   tree: Tree,
-  ball: Ball,
+  ball: RoughBall,
   inner: Int,
   near: u64,
   siblings: u64,

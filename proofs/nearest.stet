@@ -186,7 +186,7 @@ proof fn nothing_nearer_is_left(
   }
 }
 
-// This is why the widening fills the buffer: a box that has the whole world leaves no point out.
+// This is why the widening fills the buffer: a ball that has the whole world leaves no point out.
 proof fn whole_world_is_enough(index: Index, search: Search, best: [Neighbour]) {
   require index.is_sound(search, best), index.are_past(search, best, 0, index.ids.size)
   require best.size <= index.ids.size - Int(search.skipped < index.ids.size),

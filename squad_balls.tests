@@ -16,9 +16,9 @@ test "a point right at a ball's edge gets through every rough test" (
 
   var limits = [0.0; squad_size]
   limits[j] = F64(plain_nearest(all[8..], centres[j], 1, none)[0].distance_squared)
-  reach = Reach.of(places, 0, limits)
+  balls = SquadBalls.of(places, 0, limits)
   node = Index.new(all[8..]).tree.nodes[0]
-  (low, high) = reach.bounds()
-  expect Sieve.of(reach).sift(places, 8) == 0xffff
-  expect reach.children_of(node) == 1 and node.children_touching(low, high) == 1
+  (low, high) = balls.bounds()
+  expect Sieve.of(balls).sift(places, 8) == 0xffff
+  expect balls.children_of(node) == 1 and node.children_touching(low, high) == 1
 }

@@ -1,4 +1,4 @@
-// Why ranking the first box's points in vectors passes over none that the search wants.
+// Why ranking the first ball's points in vectors passes over none that the search wants.
 
 part of morton
 

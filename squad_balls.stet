@@ -7,29 +7,30 @@ import masks
 
 type Eight = [F32; squad_size]
 
-// A ball around each of the squad's points. A limit is its squared radius, with room for rounding.
-type Reach { xs: Eight, ys: Eight, zs: Eight, limits: Eight }
+// A ball around each of the squad's points. Its reach is its squared radius, with room for
+// rounding.
+type SquadBalls { xs: Eight, ys: Eight, zs: Eight, reaches: Eight }
   // So no ball comes anywhere near an empty lane's bounds.
   claim every j in 0..squad_size {
     is_coordinate(@xs[j])
       and is_coordinate(@ys[j])
       and is_coordinate(@zs[j])
-      and 0.0 <= @limits[j] <= 1e16
+      and 0.0 <= @reaches[j] <= 1e16
   }
 
-inline fn Reach.of(places: Places, start: Size, exact_limits: Scores) -> Reach {
+inline fn SquadBalls.of(places: Places, start: Size, limits: Scores) -> SquadBalls {
   proved require places.are_real(start, start + squad_size),
-    every limit in exact_limits { 0.0 <= limit <= 5e15 }
+    every limit in limits { 0.0 <= limit <= 5e15 }
 
   claim never panics
 
-  var limits = [F32(0); squad_size]
-  for k in 0..squad_size { limits[k] = F32(exact_limits[k]) * rounding_margin }
-  Reach {
+  var reaches = [F32(0); squad_size]
+  for k in 0..squad_size { reaches[k] = F32(limits[k]) * rounding_margin }
+  SquadBalls {
     xs: eight_from(places.xs, start),
     ys: eight_from(places.ys, start),
     zs: eight_from(places.zs, start),
-    limits,
+    reaches,
   }
 }
 
@@ -45,12 +46,12 @@ inline fn eight_from(axis: [F32], start: Size) -> Eight {
 }
 
 // Returns the corners of one box that holds all the balls.
-inline fn Reach.bounds(self) -> (Place, Place) {
+inline fn SquadBalls.bounds(self) -> (Place, Place) {
   claim not (result.1.x >= nowhere)
 
   // Rounding moves a side that's inside the world by less than the extra cell.
   var radii = [F32(0); squad_size]
-  for k in 0..squad_size { radii[k] = @limits[k].sqrt() + 1.0 }
+  for k in 0..squad_size { radii[k] = @reaches[k].sqrt() + 1.0 }
   (x, y, z) = (sides(@xs, radii), sides(@ys, radii), sides(@zs, radii))
   (Place { x: x.0, y: y.0, z: z.0 }, Place { x: x.1, y: y.1, z: z.1 })
 }
@@ -78,7 +79,7 @@ inline fn sides(centres: Eight, radii: Eight) -> (F32, F32) {
 }
 
 // Sets bit k if a ball reaches the bounds of child k.
-inline fn Reach.children_of(self, node: Node) -> u64 {
+inline fn SquadBalls.children_of(self, node: Node) -> u64 {
   claim every k in 0..64 {
     if has_bit(result, k) { k < lanes and not node.is_unused(k) }
   }
@@ -96,7 +97,7 @@ inline fn Reach.children_of(self, node: Node) -> u64 {
 }
 
 // Returns how far each child's bounds are beyond ball j, as a difference of squares.
-inline fn Reach.excess(self, j: Size, node: Node) -> Row {
+inline fn SquadBalls.excess(self, j: Size, node: Node) -> Row {
   proved require j < squad_size
 
   claim every k in 0..lanes { not node.is_unused(k) or result[k] > 0.0 }
@@ -108,16 +109,16 @@ inline fn Reach.excess(self, j: Size, node: Node) -> Row {
     dx = gap(@xs[j], node.low.xs[k], node.high.xs[k])
     dy = gap(@ys[j], node.low.ys[k], node.high.ys[k])
     dz = gap(@zs[j], node.low.zs[k], node.high.zs[k])
-    proof if node.is_unused(k) { nowhere_is_beyond_limit(dx, dy, dz, @limits[j]) }
-    row[k] = dx.mul_add(dx, dy.mul_add(dy, dz.mul_add(dz, -@limits[j])))
+    proof if node.is_unused(k) { nowhere_is_out_of_reach(dx, dy, dz, @reaches[j]) }
+    row[k] = dx.mul_add(dx, dy.mul_add(dy, dz.mul_add(dz, -@reaches[j])))
   }
 
   row
 }
 
 // Tests points in little over half the instructions that measuring them would take. With a point p
-// and a ball's centre c both counted from `origin`, |p - c|² <= limit is the same as
-// |p|² + p · -2c + (|c|² - limit) <= 0, and the terms in c are worked out just once.
+// and a ball's centre c both counted from `origin`, |p - c|² <= reach is the same as
+// |p|² + p · -2c + (|c|² - reach) <= 0, and the terms in c are worked out just once.
 type Sieve {
   origin: Place = Place { x: 0.0, y: 0.0, z: 0.0 },
   xs: Eight = [0.0; squad_size],
@@ -126,17 +127,17 @@ type Sieve {
   constants: Eight = [0.0; squad_size],
 }
 
-// For a point that's in reach, no term is above 8|c|² + 2 * limit, and a dozen roundings of that
-// come to less than this part of |c|² + limit.
+// For a point that's in reach, no term is above 8|c|² + 2 * reach, and a dozen roundings of that
+// come to less than this part of |c|² + reach.
 const sieve_margin: F32 = 1e-5
 
-inline fn Sieve.of(reach: Reach) -> Sieve {
-  var sieve = Sieve { origin: Place { x: reach.xs[0], y: reach.ys[0], z: reach.zs[0] } }
+inline fn Sieve.of(balls: SquadBalls) -> Sieve {
+  var sieve = Sieve { origin: Place { x: balls.xs[0], y: balls.ys[0], z: balls.zs[0] } }
   for j in 0..squad_size {
-    (x, y, z) = (reach.xs[j] - reach.xs[0], reach.ys[j] - reach.ys[0], reach.zs[j] - reach.zs[0])
+    (x, y, z) = (balls.xs[j] - balls.xs[0], balls.ys[j] - balls.ys[0], balls.zs[j] - balls.zs[0])
     (sieve.xs[j], sieve.ys[j], sieve.zs[j]) = (-2.0 * x, -2.0 * y, -2.0 * z)
     sieve.constants[j] =
-      (1.0 - sieve_margin) * squared(x, y, z) - (1.0 + sieve_margin) * reach.limits[j]
+      (1.0 - sieve_margin) * squared(x, y, z) - (1.0 + sieve_margin) * balls.reaches[j]
   }
 
   sieve
