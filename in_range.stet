@@ -25,16 +25,16 @@ pub type InRange {
 
 // Returns a limit that just the squared distances in range are below.
 fn limit_of(range: Size?) -> Int {
-  claim 0 < result <= past_every_distance
+  claim 0 < result <= past_every_square
   claim every neighbour: Neighbour {
-    if neighbour.distance_squared < past_every_distance {
+    if neighbour.distance_squared < past_every_square {
       is_in_range(neighbour, range) == (neighbour.distance_squared < result)
     }
   }
 
   claim never panics
 
-  if range is some(cells) and cells < 1 << 22 { cells * cells + 1 } else { past_every_distance }
+  if range is some(cells) and cells < 1 << 22 { cells * cells + 1 } else { past_every_square }
 }
 
 pub spec fn InRange.searches(self, index: Index, centre: Point) -> Bool {
@@ -164,6 +164,6 @@ simd fn Index.children_exactly_in_range(self, number: Size, search: Search) -> u
   claim @marks_children_in_range(search, number, result)
   claim never panics
 
-  distances = @exact_distances(number, search)
-  masks.bitmask_x16(k => distances[k] < search.limit)
+  squares = @exact_distances_squared(number, search)
+  masks.bitmask_x16(k => squares[k] < search.limit)
 }

@@ -32,7 +32,7 @@ pub simd fn Index.nearest(
   if needed > lanes or not @search_first_ball(home, needed, edit search, edit found[..wanted]) {
     (search.count, search.limit) = (0, 0)
     radius = @first_radius(home, search.centre, needed)
-    @widen(radius, past_every_distance, everyone, edit search, edit found[..wanted])
+    @widen(radius, past_every_square, everyone, edit search, edit found[..wanted])
     proof whole_world_is_enough(self, search, found[..wanted])
   }
 
@@ -54,20 +54,20 @@ type Search {
   refusals: u64 = 0,                                // This only steers the widening.
   refused: ProofOnly<List<Size>> = proof_only([]),  // The ids that its test has turned down.
 }
-  claim identical(@centre, Place.of(@point)) and 0 <= @limit <= past_every_distance
+  claim identical(@centre, Place.of(@point)) and 0 <= @limit <= past_every_square
 
-// A rough distance above this is sure to be past the limit.
+// A rough squared distance above this is sure to be past the limit.
 inline fn Search.reach(self) -> F32 { F32(@limit) * rounding_margin }
 
 // Within this squared distance, floats and ranks only blur points that are a few cells apart.
 const least_blurred: F32 = 1e6
 
 // Returns the squared distance from the centre to the bounds of each child, with no rounding.
-inline fn Index.exact_distances(self, number: Size, search: Search) -> [Int; lanes] {
+inline fn Index.exact_distances_squared(self, number: Size, search: Search) -> [Int; lanes] {
   proved require number < @tree.nodes.size
 
   claim every k in 0..lanes {
-    @is_exact_distance_to_child(number, k, search.point, result[k])
+    @is_exact_square_to_child(number, k, search.point, result[k])
   }
 
   claim never panics
@@ -75,10 +75,10 @@ inline fn Index.exact_distances(self, number: Size, search: Search) -> [Int; lan
   node = @tree.nodes[number]
   var row = [0; lanes]
   for k in 0..lanes {
-    row[k] = exact_distance(node.nearest_place(k, search.centre), search.centre)
+    row[k] = exact_distance_squared(node.nearest_place(k, search.centre), search.centre)
   }
 
-  prove every k in 0..lanes { @is_exact_distance_to_child(number, k, search.point, row[k]) } by {
+  prove every k in 0..lanes { @is_exact_square_to_child(number, k, search.point, row[k]) } by {
     bounds_are_truly_no_farther(self, number, k, search)
   }
 
@@ -99,22 +99,22 @@ simd fn Index.worth_measuring(self, start: Size, count: Size, search: Search) ->
 
   claim never panics
 
-  distances = @places.distances(start, search.centre)
+  squares = @places.distances_squared(start, search.centre)
   prove every k in 0..lanes {
-    if start + k >= @ids.size { distances[k] > search.reach() }
+    if start + k >= @ids.size { squares[k] > search.reach() }
   } by {
     rough_ranges(@places.at(start + k), search.centre)
   }
 
   prove every at in start..min(start + count, @ids.size) {
     if @seen(search.point, at).distance_squared < search.limit {
-      distances[at - start] <= search.reach()
+      squares[at - start] <= search.reach()
     }
   } by {
     rough_is_within_margin(@keys[at], search.point, search.limit)
   }
 
-  lanes_within(distances, search.reach()) & bits_below(count)
+  lanes_within(squares, search.reach()) & bits_below(count)
 }
 
 simd fn Index.neighbour_at(self, position: Int, search: Search) -> Neighbour {
@@ -126,6 +126,6 @@ simd fn Index.neighbour_at(self, position: Int, search: Search) -> Neighbour {
   proof exact_distance_is_true(@keys[position], @places.at(position), search.point)
   Neighbour {
     id: @ids[position],
-    distance_squared: exact_distance(@places.at(position), search.centre),
+    distance_squared: exact_distance_squared(@places.at(position), search.centre),
   }
 }

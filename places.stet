@@ -25,7 +25,7 @@ const padding = 48
 const nowhere: F32 = 1e9
 
 // No two cells have a squared distance as large as this.
-const past_every_distance = 1 << 44
+const past_every_square = 1 << 44
 
 // A rough squared distance is off by about 3 parts in 2^24 at most, so a limit that's multiplied by
 // this has room for the error.
@@ -66,7 +66,7 @@ inline fn Places.at(self, position: Size) -> Place {
 }
 
 // Returns the rough squared distances from a place to the points from `start` on.
-inline fn Places.distances(self, start: Size, from: Place) -> Row {
+inline fn Places.distances_squared(self, start: Size, from: Place) -> Row {
   proved require start + lanes <= @xs.size
 
   claim every k in 0..lanes { identical(result[k], rough(@at(start + k), from)) }
@@ -103,7 +103,7 @@ inline fn Places.between(self, start: Size, low: Place, high: Place) -> u64 {
 inline fn squared(dx: F32, dy: F32, dz: F32) -> F32 { dx.mul_add(dx, dy.mul_add(dy, dz * dz)) }
 
 // An F64 has room to spare for these squares, and the half makes the sum round to the nearest.
-inline fn exact_distance(a: Place, b: Place) -> Int {
+inline fn exact_distance_squared(a: Place, b: Place) -> Int {
   (dx, dy, dz) = (F64(a.x) - F64(b.x), F64(a.y) - F64(b.y), F64(a.z) - F64(b.z))
   dx.mul_add(dx, dy.mul_add(dy, dz.mul_add(dz, 0.5))).to_int_clamped()
 }

@@ -85,7 +85,7 @@ inline fn Index.search_own_cell(
   search.count == best.size
 }
 
-// Offers the search the nearest points of these runs. Returns a rough distance within which it has
+// Offers the search the nearest points of these runs. Returns a reach within which it has
 // passed over none that it wants.
 inline fn Index.search_runs(
   self,
@@ -125,10 +125,10 @@ inline fn Index.search_runs(
   rivals = count_within(ranked, cutoff)
   if (rivals == lanes) | (ranks_within(podium.third, cutoff) != 0) {
     // Some rivals may not be in `ranked`, because they tied or fell in one lane.
-    search.limit = F32.from_bits(cutoff).to_int_clamped(0, past_every_distance - 1) + 1
+    search.limit = F32.from_bits(cutoff).to_int_clamped(0, past_every_square - 1) + 1
     @scan_runs(runs, proof_only(reach), edit search, edit best)
   } else {
-    search.limit = past_every_distance
+    search.limit = past_every_square
     @offer_rivals(ranked[..rivals], starts, edit search, edit best)
     prove every at in 0..@ids.size {
       if @tree.is_in(RoughBall { centre, reach }, at)
@@ -222,7 +222,7 @@ inline fn Index.ranks_in_run(self, start: Size, size: u16, centre: Place, slot: 
 
   claim never panics
 
-  ranks = ranks_of(@places.distances(start, centre), slot * lanes)
+  ranks = ranks_of(@places.distances_squared(start, centre), slot * lanes)
   prove every k in 0..Int(size) {
     ranks[k] == @tree.rank_at(start + k, centre, slot * lanes + k)
       and tag_of(ranks[k]) == slot * lanes + k
@@ -284,7 +284,7 @@ inline fn Index.offer_rivals(
   edit best: [Neighbour],
 ) {
   proved require are_different_points(rivals, starts, @ids.size)
-  proved require @is_sound(search, best), search.count == 0, search.limit == past_every_distance
+  proved require @is_sound(search, best), search.count == 0, search.limit == past_every_square
   proved require search.refused.is_empty()
 
   spec was = Progress { search: old search, best: old best }
@@ -326,9 +326,9 @@ inline fn Index.reach_along_curve(self, home: Run, centre: Place, needed: Size) 
 
   (start, size) = @tree.span_of(home)
   from = max(min(start + size / 2 - 24, @ids.size - 48), 0)
-  behind = @places.distances(from, centre)
-  level = @places.distances(from + 16, centre)
-  ahead = @places.distances(from + 32, centre)
+  behind = @places.distances_squared(from, centre)
+  level = @places.distances_squared(from + 16, centre)
+  ahead = @places.distances_squared(from + 32, centre)
   var nearest = [F32(0); lanes]
   for k in 0..lanes { nearest[k] = lesser(lesser(behind[k], ahead[k]), level[k]) }
   prove every k in 0..lanes {
@@ -471,8 +471,8 @@ inline fn Tree.children_in_reach(self, number: Size, centre: Place, reach: F32) 
   claim @marks_children(RoughBall { centre, reach }, number, result)
   claim never panics
 
-  distances = @distances(number, centre)
-  lanes_within(distances, reach)
+  squares = @distances_squared(number, centre)
+  lanes_within(squares, reach)
 }
 
 inline fn without_bit(mask: u64, bit: masks.Lane16) -> u64 {

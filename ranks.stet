@@ -1,11 +1,11 @@
-// Sorts rough distances inside one vector, with no branch to mispredict.
+// Sorts rough squared distances inside one vector, with no branch to mispredict.
 
 part of morton
 
 import masks
 
-// A rank is a rough distance's bits, which sort as the distance does, with the lowest few replaced
-// by a tag that says whose distance it is.
+// A rank is a rough squared distance's bits, which sort as the distance does, with the lowest few
+// replaced by a tag that says whose distance it is.
 type Ranks = [u32; lanes]
 
 const tag_count = 512
@@ -14,14 +14,14 @@ const distance_bits: u32 = ((1 << 31) - 1) & ~tag_bits
 const last_rank = u32.max_value()
 
 // Gives lane k the tag `first_tag + k`.
-inline fn ranks_of(distances: Row, first_tag: Size = 0) -> Ranks {
+inline fn ranks_of(squares: Row, first_tag: Size = 0) -> Ranks {
   require first_tag <= tag_count - lanes
 
-  claim every k in 0..lanes { result[k] == rank_of(distances[k], first_tag + k) }
+  claim every k in 0..lanes { result[k] == rank_of(squares[k], first_tag + k) }
 
   var ranks = [u32(0); lanes]
   for k in 0..lanes {
-    ranks[k] = (distances[k].bits() & distance_bits) | (u32(first_tag) + u32(k))
+    ranks[k] = (squares[k].bits() & distance_bits) | (u32(first_tag) + u32(k))
   }
 
   ranks
@@ -29,8 +29,8 @@ inline fn ranks_of(distances: Row, first_tag: Size = 0) -> Ranks {
 
 inline fn tag_of(rank: u32) -> Size { Int(rank & tag_bits) }
 
-// The distance that a rank was made from is at least this.
-inline fn distance_below(rank: u32) -> F32 { F32.from_bits(rank & ~tag_bits) }
+// The squared distance that a rank was made from is at least this.
+inline fn distance_squared_below(rank: u32) -> F32 { F32.from_bits(rank & ~tag_bits) }
 
 // A point whose rank is higher than this is sure to be farther off than the one that has `rank`.
 // One more step leaves room for the rounding of both distances.

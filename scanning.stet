@@ -132,7 +132,7 @@ simd fn Index.spent_children(
 fn Search.is_spent(self, cell: Place, id: Size, best: [Neighbour]) -> Bool {
   require best.size > 0
 
-  first = Neighbour { id, distance_squared: exact_distance(cell, @centre) }
+  first = Neighbour { id, distance_squared: exact_distance_squared(cell, @centre) }
   first.distance_squared >= @limit
     or (@count == best.size and not is_before(first, best[best.size - 1]))
 }

@@ -30,7 +30,7 @@ inline fn Scoring.farthest_exact(self) -> F64 {
 }
 
 // Returns the squared distances, each plus a fraction that comes from the id.
-inline fn Scoring.distances(self, scores: Scores) -> Scores {
+inline fn Scoring.distances_squared(self, scores: Scores) -> Scores {
   var row = [0.0; squad_size]
   for k in 0..squad_size { row[k] = scores[k] - @of_id(0) }
   row

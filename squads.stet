@@ -62,7 +62,7 @@ simd fn Index.search_squad(
     keep_best(edit best, squad.scores(candidates, if j < flank / 8 { 8 * j } else { 8 * j + 8 }))
   }
 
-  limits = first_limits(scoring.distances(row_of(best, wanted - 1)), scoring)
+  limits = first_limits(scoring.distances_squared(row_of(best, wanted - 1)), scoring)
   if not @list_candidates(start, SquadBalls.of(@places, start, limits), edit scratch) {
     return whole_squad
   }
@@ -76,7 +76,7 @@ simd fn Index.search_squad(
   for at in 0..count by 8 { keep_best(edit best, squad.scores(scratch.candidates, at)) }
 
   scoring.write(best, wanted, edit found)
-  farthest = scoring.distances(row_of(best, wanted - 1))
+  farthest = scoring.distances_squared(row_of(best, wanted - 1))
   var missed: u64 = 0
   for k in 0..squad_size {
     missed |= if farthest[k] > limits[k] { u64(1) << k } else { 0 }

@@ -498,23 +498,23 @@ inline fn Tree.last_key_of(self, number: Size) -> Key {
 }
 
 // Returns the rough squared distance from a place to the bounds of each of a node's children.
-inline fn Tree.distances(self, number: Size, from: Place) -> Row {
+inline fn Tree.distances_squared(self, number: Size, from: Place) -> Row {
   proved require number < @nodes.size, @is_fitted(), is_place(from)
 
-  claim every k in 0..lanes { @is_distance_to_child(number, k, from, result[k]) }
+  claim every k in 0..lanes { @is_square_to_child(number, k, from, result[k]) }
   claim never panics
 
   node = @nodes[number]
   var row = [F32(0); lanes]
-  for k in 0..lanes { row[k] = node.distance_to_child(k, from) }
-  prove every k in 0..lanes { @is_distance_to_child(number, k, from, row[k]) } by {
+  for k in 0..lanes { row[k] = node.distance_squared_to_child(k, from) }
+  prove every k in 0..lanes { @is_square_to_child(number, k, from, row[k]) } by {
     bounds_are_no_farther(self, number, k, from)
   }
 
   row
 }
 
-inline fn Node.distance_to_child(self, k: masks.Lane16, from: Place) -> F32 {
+inline fn Node.distance_squared_to_child(self, k: masks.Lane16, from: Place) -> F32 {
   squared(
     gap(from.x, @low.xs[k], @high.xs[k]),
     gap(from.y, @low.ys[k], @high.ys[k]),

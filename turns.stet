@@ -13,15 +13,15 @@ simd fn Index.order_children(self, number: Size, search: Search) -> Turns {
   claim @are_turns(number, search.point, result)
   claim never panics
 
-  distances = @tree.distances(number, search.centre)
-  ranks = ranks_of(distances)
+  squares = @tree.distances_squared(number, search.centre)
+  ranks = ranks_of(squares)
   sorted = in_order(ranks)
   prove every k in 0..lanes { @is_rank_of_child(number, k, search.point, 0, ranks[k]) } by {
-    rough_rank_is_no_farther(self, number, k, search.point, distances[k])
+    rough_rank_is_no_farther(self, number, k, search.point, squares[k])
   }
 
   // Two or three children often tie by chance, and cost little to try.
-  if distance_below(sorted[0]) >= least_blurred and sorted[3] <= last_rival(sorted[0]) {
+  if distance_squared_below(sorted[0]) >= least_blurred and sorted[3] <= last_rival(sorted[0]) {
     return @order_exactly(number, search)
   }
 
@@ -36,13 +36,13 @@ simd fn Index.order_exactly(self, number: Size, search: Search) -> Turns {
   claim @are_turns(number, search.point, result)
   claim never panics
 
-  distances = @exact_distances(number, search)
-  base = distances.min() else never
+  squares = @exact_distances_squared(number, search)
+  base = squares.min() else never
   var beyond = [F32(0); lanes]
-  for k in 0..lanes { beyond[k] = F32(distances[k] - base) }
+  for k in 0..lanes { beyond[k] = F32(squares[k] - base) }
   ranks = ranks_of(beyond)
   prove every k in 0..lanes { @is_rank_of_child(number, k, search.point, base, ranks[k]) } by {
-    exact_rank_is_no_farther(self, number, k, search.point, base, distances[k])
+    exact_rank_is_no_farther(self, number, k, search.point, base, squares[k])
   }
 
   Turns { base, sorted: in_order(ranks), ranks: proof_only(ranks) }
@@ -50,5 +50,5 @@ simd fn Index.order_exactly(self, number: Size, search: Search) -> Turns {
 
 // Whether a child with this rank is sure to be past the limit.
 fn Search.falls_short_of(self, base: Size, rank: u32) -> Bool {
-  distance_below(rank) > F32(@limit - base) * rounding_margin
+  distance_squared_below(rank) > F32(@limit - base) * rounding_margin
 }

@@ -15,7 +15,7 @@ inline fn Index.widen(
   edit search: Search,
   edit best: [Neighbour],
 ) {
-  proved require first_radius <= 2 * max_coordinate, last_limit <= past_every_distance
+  proved require first_radius <= 2 * max_coordinate, last_limit <= past_every_square
   proved require search.is_new(), best.size > 0, @ids.size > 0, last_limit > 0
 
   claim search.point == old search.point and search.skipped == old search.skipped
@@ -36,17 +36,17 @@ inline fn Index.widen(
     // Anything beyond the ball is at least radius + 1 away. So only points that are nearer than
     // that are taken, and once there are enough of them, no closer one can be left.
     search.floor = search.limit
-    search.limit = min(nearest_beyond(radius), last_limit)
+    search.limit = min(least_square_beyond(radius), last_limit)
     earlier = search.refusals
     @scan_node(@tree.root(), counts, edit search, edit best)
     radius = next_radius(radius, earlier, search.refusals -% earlier)
   }
 }
 
-fn nearest_beyond(radius: Size) -> Int {
+fn least_square_beyond(radius: Size) -> Int {
   proved require radius <= 1 << 25
 
-  claim result == square(radius + 1) and (radius < 1 << 22 or result > past_every_distance)
+  claim result == square(radius + 1) and (radius < 1 << 22 or result > past_every_square)
   claim never panics
 
   (radius + 1) * (radius + 1)

@@ -26,7 +26,7 @@ proof fn float_is_exact(n: Coordinate, tried: ExactFloats) {
 proof fn exact_distance_is_true(key: Key, cell: Place, centre: Point) {
   require is_inside(place_of(key), cell, cell)
 
-  claim exact_distance(cell, Place.of(centre)) == distance_squared(decode(key), centre)
+  claim exact_distance_squared(cell, Place.of(centre)) == distance_squared(decode(key), centre)
 
   point = decode(key)
   gap_is_squared_closely(point.x, cell.x, centre.x)
@@ -85,8 +85,8 @@ proof fn only_one_cell_is_at_no_distance(key: Key, centre: Point) {
   unfold distance_squared(decode(key), centre)
 }
 
-// No rough distance within the world is above the first, and none to `nowhere` is outside the
-// others.
+// No rough squared distance within the world is above the first, and none to `nowhere` is outside
+// the others.
 const most_rough: F32 = 2e13
 const least_to_nowhere: F32 = 8e17
 const most_to_nowhere: F32 = 4e18
@@ -183,7 +183,7 @@ proof fn sum_rounds_three_times(dx: F32, dy: F32, dz: F32) {
 
 // Whether this is no farther than any point of a node's child, or out of reach if the lane is
 // empty.
-spec fn Tree.is_distance_to_child(self, number: Int, k: Int, from: Place, distance: F32) -> Bool {
+spec fn Tree.is_square_to_child(self, number: Int, k: Int, from: Place, distance: F32) -> Bool {
   if not (0 <= number < @nodes.size and 0 <= k) { return false }
   node = @nodes[number]
   if k >= node.width() { return least_to_nowhere <= distance <= most_to_nowhere }
@@ -197,14 +197,14 @@ proof fn bounds_are_no_farther(tree: Tree, number: Int, k: masks.Lane16, from: P
 
   spec node = tree.nodes[number]
 
-  claim tree.is_distance_to_child(number, k, from, node.distance_to_child(k, from))
+  claim tree.is_square_to_child(number, k, from, node.distance_squared_to_child(k, from))
 
   node_is_sound(tree, number)
   (low, high) = (node.low.at(k), node.high.at(k))
   if k < node.width() {
     prove node.fits_child(k, tree.keys)
     prove every at in node.edges[k]..node.edges[k + 1] {
-      0.0 <= distance_to_bounds(from, low, high) <= rough(place_of(tree.keys[at]), from)
+      0.0 <= distance_squared_to_bounds(from, low, high) <= rough(place_of(tree.keys[at]), from)
     } by {
       inner_point_is_no_nearer(from, low, high, place_of(tree.keys[at]))
     }
@@ -215,14 +215,14 @@ proof fn bounds_are_no_farther(tree: Tree, number: Int, k: masks.Lane16, from: P
   }
 }
 
-spec fn distance_to_bounds(from: Place, low: Place, high: Place) -> F32 {
+spec fn distance_squared_to_bounds(from: Place, low: Place, high: Place) -> F32 {
   squared(gap(from.x, low.x, high.x), gap(from.y, low.y, high.y), gap(from.z, low.z, high.z))
 }
 
 proof fn inner_point_is_no_nearer(from: Place, low: Place, high: Place, point: Place) {
   require is_place(from), is_place(low), is_place(high), is_inside(point, low, high)
 
-  claim 0.0 <= distance_to_bounds(from, low, high) <= rough(point, from)
+  claim 0.0 <= distance_squared_to_bounds(from, low, high) <= rough(point, from)
 
   inner_gap_is_no_less(from.x, low.x, high.x, point.x)
   inner_gap_is_no_less(from.y, low.y, high.y, point.y)
@@ -253,7 +253,7 @@ proof fn rounding_keeps_order(a: Place, b: Place) {
 
 // Whether this is truly no farther than any point of a node's child, or out of reach if the lane is
 // empty.
-spec fn Index.is_exact_distance_to_child(
+spec fn Index.is_exact_square_to_child(
   self,
   number: Int,
   k: Int,
@@ -263,7 +263,7 @@ spec fn Index.is_exact_distance_to_child(
   if not (0 <= number < @tree.nodes.size and 0 <= k) { return false }
   node = @tree.nodes[number]
   if k >= node.width() { return 1 << 61 <= distance <= 3 << 60 }
-  0 <= distance < past_every_distance and every at in node.edges[k]..node.edges[k + 1] {
+  0 <= distance < past_every_square and every at in node.edges[k]..node.edges[k + 1] {
     distance <= @seen(centre, at).distance_squared
   }
 }
@@ -272,9 +272,9 @@ proof fn bounds_are_truly_no_farther(index: Index, number: Int, k: masks.Lane16,
   require 0 <= number < index.tree.nodes.size
 
   spec (node, from) = (index.tree.nodes[number], search.centre)
-  spec distance = exact_distance(node.nearest_place(k, from), from)
+  spec distance = exact_distance_squared(node.nearest_place(k, from), from)
 
-  claim index.is_exact_distance_to_child(number, k, search.point, distance)
+  claim index.is_exact_square_to_child(number, k, search.point, distance)
 
   node_is_sound(index.tree, number)
   if k < node.width() {
@@ -296,7 +296,7 @@ proof fn bounds_are_truly_no_farther(index: Index, number: Int, k: masks.Lane16,
 proof fn nowhere_is_truly_far(place: Place, from: Place) {
   require is_nowhere(place), is_place(from)
 
-  claim 1 << 61 <= exact_distance(place, from) <= 3 << 60
+  claim 1 << 61 <= exact_distance_squared(place, from) <= 3 << 60
 }
 
 proof fn inner_point_is_truly_no_nearer(from: Place, node: Node, k: masks.Lane16, point: Place) {
@@ -304,7 +304,7 @@ proof fn inner_point_is_truly_no_nearer(from: Place, node: Node, k: masks.Lane16
 
   require is_place(from), is_place(low), is_place(high), is_inside(point, low, high)
 
-  claim 0 <= exact_distance(nearest, from) <= exact_distance(point, from)
+  claim 0 <= exact_distance_squared(nearest, from) <= exact_distance_squared(point, from)
 
   inner_wide_gap_is_no_less(from.x, low.x, high.x, point.x)
   inner_wide_gap_is_no_less(from.y, low.y, high.y, point.y)
@@ -354,7 +354,7 @@ proof fn whole_number_rounds_closely(n: Int) {
 }
 
 proof fn margin_keeps_order(a: Int, b: Int) {
-  require 0 <= a <= b <= past_every_distance
+  require 0 <= a <= b <= past_every_square
 
   claim F32(a) <= F32(b) * rounding_margin and F32(a) * rounding_margin <= F32(b) * rounding_margin
 

@@ -17,16 +17,16 @@ spec fn is_reach(reach: F32) -> Bool {
   0.0 <= reach <= 1e15 and reach.bits() < most_near_rank + 2 * tag_count
 }
 
-spec fn are_ranks_of(ranks: Ranks, distances: Row) -> Bool {
+spec fn are_ranks_of(ranks: Ranks, squares: Row) -> Bool {
   every k in 0..lanes {
-    0.0 <= distances[k] <= most_to_nowhere and ranks[k] == rank_of(distances[k], k)
+    0.0 <= squares[k] <= most_to_nowhere and ranks[k] == rank_of(squares[k], k)
   }
 }
 
 // If the first few lanes are real points, so are as many of the lowest ranks.
-proof fn enough_are_near(distances: Row, ranks: Ranks, sorted: Ranks, needed: Int) {
-  require are_ranks_of(ranks, distances), is_reordering(sorted, ranks), is_in_order(sorted)
-  require 1 <= needed <= lanes, every k in 0..needed { distances[k] <= most_rough }
+proof fn enough_are_near(squares: Row, ranks: Ranks, sorted: Ranks, needed: Int) {
+  require are_ranks_of(ranks, squares), is_reordering(sorted, ranks), is_in_order(sorted)
+  require 1 <= needed <= lanes, every k in 0..needed { squares[k] <= most_rough }
 
   claim sorted[needed - 1] < most_near_rank
 
@@ -87,7 +87,7 @@ proof fn rank_of_point(tree: Tree, at: Int, centre: Place, tag: Int) {
   spec rank = tree.rank_at(at, centre, tag)
 
   claim tag_of(rank) == tag and rank < most_near_rank
-  claim distance_below(rank) <= rough(place_of(tree.keys[at]), centre)
+  claim distance_squared_below(rank) <= rough(place_of(tree.keys[at]), centre)
 
   rough_ranges(place_of(tree.keys[at]), centre)
   rank_stands_for(rough(place_of(tree.keys[at]), centre), tag)

@@ -2,7 +2,7 @@
 
 part of morton
 
-// The points whose rough distance from the centre is at most `reach`.
+// The points whose rough squared distance from the centre is at most `reach`.
 spec data RoughBall { centre: Place, reach: F32 }
 
 spec fn Tree.can_list(self, ball: RoughBall) -> Bool {

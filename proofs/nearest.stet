@@ -192,9 +192,9 @@ proof fn whole_world_is_enough(index: Index, search: Search, best: [Neighbour]) 
   require best.size <= index.ids.size - Int(search.skipped < index.ids.size),
     search.refused.is_empty()
 
-  claim search.count == best.size or search.limit < past_every_distance
+  claim search.count == best.size or search.limit < past_every_square
 
-  if search.count < best.size and search.limit == past_every_distance {
+  if search.count < best.size and search.limit == past_every_square {
     kept = best[..search.count].map(neighbour => Int(neighbour.id))
     known = if search.skipped < index.ids.size { kept + [Int(search.skipped)] } else { kept }
 
@@ -225,7 +225,7 @@ spec fn Index.is_rank_of_child(
     } else {
       every at in node.edges[k]..node.edges[k + 1] {
         beyond = @seen(centre, at).distance_squared - base
-        0 <= beyond < 1 << 44 and distance_below(rank) <= F32(beyond) * rounding_margin
+        0 <= beyond < 1 << 44 and distance_squared_below(rank) <= F32(beyond) * rounding_margin
       }
     }
 }
@@ -243,7 +243,7 @@ proof fn rough_rank_is_no_farther(
   centre: Point,
   distance: F32,
 ) {
-  require index.tree.is_distance_to_child(number, k, Place.of(centre), distance)
+  require index.tree.is_square_to_child(number, k, Place.of(centre), distance)
 
   claim index.is_rank_of_child(number, k, centre, 0, rank_of(distance, k))
 
@@ -266,8 +266,8 @@ proof fn exact_rank_is_no_farther(
   base: Int,
   distance: Int,
 ) {
-  require index.is_exact_distance_to_child(number, k, centre, distance)
-  require 0 <= base <= distance, base < past_every_distance
+  require index.is_exact_square_to_child(number, k, centre, distance)
+  require 0 <= base <= distance, base < past_every_square
 
   claim index.is_rank_of_child(number, k, centre, base, rank_of(F32(distance - base), k))
 

@@ -22,7 +22,7 @@ proof fn rank_stands_for(distance: F32, tag: Int) {
   spec rank = rank_of(distance, tag)
 
   claim tag_of(rank) == tag and rank <= most_far_rank
-  claim distance_below(rank) <= distance
+  claim distance_squared_below(rank) <= distance
   claim if distance <= most_rough { rank < most_near_rank }
   claim if distance >= least_to_nowhere { rank >= least_far_rank }
 }
@@ -30,8 +30,8 @@ proof fn rank_stands_for(distance: F32, tag: Int) {
 proof fn higher_rank_is_no_nearer(a: u32, b: u32) {
   require a <= b <= most_far_rank
 
-  claim distance_below(a) <= distance_below(b)
-  claim if b >= least_far_rank { distance_below(b) >= 1e17 }
+  claim distance_squared_below(a) <= distance_squared_below(b)
+  claim if b >= least_far_rank { distance_squared_below(b) >= 1e17 }
 }
 
 // A rank that isn't a rival stands for a distance that's past the last rival.
@@ -41,7 +41,9 @@ proof fn past_last_rival(rank: u32, other: u32) {
   claim rank < last_rival(rank) < rank + 2 * tag_count
   claim F32.from_bits(last_rival(rank)).bits() == last_rival(rank)
   claim 0.0 <= F32.from_bits(last_rival(rank)) <= 1e15
-  claim if other > last_rival(rank) { distance_below(other) > F32.from_bits(last_rival(rank)) }
+  claim if other > last_rival(rank) {
+    distance_squared_below(other) > F32.from_bits(last_rival(rank))
+  }
 }
 
 spec fn has_rank(ranks: Ranks, rank: u32) -> Bool {
