@@ -54,12 +54,12 @@ pub inline fn Box.has(self, key: Key) -> Bool {
 }
 
 inline fn is_within(key: Key, low: Key, high: Key) -> Bool {
-  ((low & x_bits) <= (key & x_bits))
-    & ((key & x_bits) <= (high & x_bits))
-    & ((low & y_bits) <= (key & y_bits))
-    & ((key & y_bits) <= (high & y_bits))
-    & ((low & z_bits) <= (key & z_bits))
-    & ((key & z_bits) <= (high & z_bits))
+  ((low & x_mask) <= (key & x_mask))
+    & ((key & x_mask) <= (high & x_mask))
+    & ((low & y_mask) <= (key & y_mask))
+    & ((key & y_mask) <= (high & y_mask))
+    & ((low & z_mask) <= (key & z_mask))
+    & ((key & z_mask) <= (high & z_mask))
 }
 
 // Returns the first key in the box that's at least `key`, or none if the curve has left the box for
@@ -74,15 +74,15 @@ pub inline fn Box.next_key(self, key: Key) -> Key? {
   claim never panics
 
   strays =
-    stray_bits(self, key, x_bits) | stray_bits(self, key, y_bits) | stray_bits(self, key, z_bits)
+    stray_bits(self, key, x_mask) | stray_bits(self, key, y_mask) | stray_bits(self, key, z_mask)
   proof strays_mean_outside(self, key)
   if strays == 0 { return key }
 
   // A later key starts as this one does, and then has a 1 in place of a 0. That bit has to be high
   // enough to undo every stray bit, and the lowest such bit gives the earliest key.
-  raisable = raisable_bits(self, key, x_bits)
-    | raisable_bits(self, key, y_bits)
-    | raisable_bits(self, key, z_bits)
+  raisable = raisable_bits(self, key, x_mask)
+    | raisable_bits(self, key, y_mask)
+    | raisable_bits(self, key, z_mask)
   choices = raisable & ~(up_to_top_bit(strays) >> 1)
   prove every other: Key {
     if other > key and is_within(other, @low, @high) {
@@ -101,22 +101,22 @@ pub inline fn Box.next_key(self, key: Key) -> Key? {
   }
 
   // The bits below it are as low as the box allows.
-  max(start & x_bits, @low & x_bits)
-    | max(start & y_bits, @low & y_bits)
-    | max(start & z_bits, @low & z_bits)
+  max(start & x_mask, @low & x_mask)
+    | max(start & y_mask, @low & y_mask)
+    | max(start & z_mask, @low & z_mask)
 }
 
 // Returns the bits of one axis in which the key differs from the nearest cell of the box.
-inline fn stray_bits(box: Box, key: Key, axis_bits: u64) -> u64 {
-  bits = key & axis_bits
-  bits ^ min(max(bits, box.low & axis_bits), box.high & axis_bits)
+inline fn stray_bits(box: Box, key: Key, axis_mask: u64) -> u64 {
+  bits = key & axis_mask
+  bits ^ min(max(bits, box.low & axis_mask), box.high & axis_mask)
 }
 
 // Returns the zeros of one axis that can be set without passing the box's high side, if the bits
 // below are cleared.
-inline fn raisable_bits(box: Box, key: Key, axis_bits: u64) -> u64 {
-  bits = key & axis_bits
-  up_to_top_bit(bits ^ max(bits, box.high & axis_bits)) & axis_bits & ~key
+inline fn raisable_bits(box: Box, key: Key, axis_mask: u64) -> u64 {
+  bits = key & axis_mask
+  up_to_top_bit(bits ^ max(bits, box.high & axis_mask)) & axis_mask & ~key
 }
 
 // Sets every bit below the highest one that's set.

@@ -57,9 +57,9 @@ pub type Key = u64 where it < 1 << 63
 // How far a step goes along one axis.
 pub type Offset = Int where -1 <= it <= 1
 
-const x_bits: u64 = 0x1249_2492_4924_9249
-const y_bits: u64 = x_bits << 1
-const z_bits: u64 = x_bits << 2
+const x_mask: u64 = 0x1249_2492_4924_9249
+const y_mask: u64 = x_mask << 1
+const z_mask: u64 = x_mask << 2
 
 pub inline fn encode(point: Point) -> Key {
   claim every i in 0..21 {
@@ -99,20 +99,20 @@ pub inline fn step(key: Key, dx: Offset = 0, dy: Offset = 0, dz: Offset = 0) -> 
   claim never allocates
   claim never panics
 
-  x = try step_axis(key, x_bits, dx)
-  y = try step_axis(key, y_bits, dy)
-  z = try step_axis(key, z_bits, dz)
+  x = try step_axis(key, x_mask, dx)
+  y = try step_axis(key, y_mask, dy)
+  z = try step_axis(key, z_mask, dz)
   x | y | z
 }
 
 // Returns one axis's bits after the step. A borrow passes through the zeros between them, and a
 // carry does the same once those are filled with ones.
-inline fn step_axis(key: Key, axis_bits: u64, offset: Offset) -> u64? {
-  bits = key & axis_bits
+inline fn step_axis(key: Key, axis_mask: u64, offset: Offset) -> u64? {
+  bits = key & axis_mask
   if offset > 0 {
-    if bits == axis_bits { none } else { ((bits | ~axis_bits) +% 1) & axis_bits }
+    if bits == axis_mask { none } else { ((bits | ~axis_mask) +% 1) & axis_mask }
   } else if offset < 0 {
-    if bits == 0 { none } else { (bits - 1) & axis_bits }
+    if bits == 0 { none } else { (bits - 1) & axis_mask }
   } else {
     bits
   }
@@ -125,12 +125,12 @@ inline fn spread(coordinate: Coordinate) -> u64 {
   n = (n | (n <<% 16)) & 0x001f_0000_ff00_00ff
   n = (n | (n <<% 8)) & 0x100f_00f0_0f00_f00f
   n = (n | (n <<% 4)) & 0x10c3_0c30_c30c_30c3
-  (n | (n <<% 2)) & x_bits
+  (n | (n <<% 2)) & x_mask
 }
 
 // Moves bit 3i to bit i, and drops the bits in between.
 inline fn gather(bits: u64) -> Coordinate {
-  var n = bits & x_bits
+  var n = bits & x_mask
   n = (n | (n >> 2)) & 0x10c3_0c30_c30c_30c3
   n = (n | (n >> 4)) & 0x100f_00f0_0f00_f00f
   n = (n | (n >> 8)) & 0x001f_0000_ff00_00ff

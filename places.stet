@@ -15,11 +15,12 @@ type Row = [F32; lanes]
 type Place { x: F32, y: F32, z: F32 }
 
 // The coordinates of an index's points, in the same order as its keys. After them comes padding, so
-// that a whole window can be read from any position.
+// that a whole row or sample can be read from any position.
 type Places { xs: List<F32>, ys: List<F32>, zs: List<F32> }
   where xs.size == ys.size, xs.size == zs.size
 
-const padding = 48
+// The most that a search reads at once is the sample that sizes its first ball.
+const padding = sample_size
 
 // Padding and unused lanes hold a point that's too far outside the world for any search.
 const nowhere: F32 = 1e9

@@ -315,8 +315,11 @@ inline fn Index.offer_rivals(
   }
 }
 
-// Returns a rough squared distance that's sure to take in `needed` points, going by the 48 that are
-// next to the centre on the curve.
+// A first ball is sized from three rows of points. In a smaller index, the rest are `padding`.
+const sample_size = 3 * lanes
+
+// Returns a reach that's sure to take in `needed` points, going by a sample of those that are next
+// to the centre on the curve.
 inline fn Index.reach_along_curve(self, home: Run, centre: Place, needed: Size) -> F32 {
   require 1 <= needed <= lanes
   proved require needed <= @ids.size, @tree.is_run(home), is_place(centre)
@@ -325,18 +328,18 @@ inline fn Index.reach_along_curve(self, home: Run, centre: Place, needed: Size) 
   claim never panics
 
   (start, size) = @tree.span_of(home)
-  from = max(min(start + size / 2 - 24, @ids.size - 48), 0)
+  from = max(min(start + size / 2 - sample_size / 2, @ids.size - sample_size), 0)
   behind = @places.distances_squared(from, centre)
-  level = @places.distances_squared(from + 16, centre)
-  ahead = @places.distances_squared(from + 32, centre)
+  level = @places.distances_squared(from + lanes, centre)
+  ahead = @places.distances_squared(from + 2 * lanes, centre)
   var nearest = [F32(0); lanes]
   for k in 0..lanes { nearest[k] = lesser(lesser(behind[k], ahead[k]), level[k]) }
   prove every k in 0..lanes {
     0.0 <= nearest[k] <= most_to_nowhere and (k >= needed or nearest[k] <= most_rough)
   } by {
     rough_ranges(@places.at(from + k), centre)
-    rough_ranges(@places.at(from + 16 + k), centre)
-    rough_ranges(@places.at(from + 32 + k), centre)
+    rough_ranges(@places.at(from + lanes + k), centre)
+    rough_ranges(@places.at(from + 2 * lanes + k), centre)
   }
 
   ranks = ranks_of(nearest)

@@ -9,8 +9,8 @@ import masks
 type Ranks = [u32; lanes]
 
 const tag_count = 512
-const tag_bits: u32 = tag_count - 1
-const distance_bits: u32 = ((1 << 31) - 1) & ~tag_bits
+const tag_mask: u32 = tag_count - 1
+const distance_mask: u32 = ((1 << 31) - 1) & ~tag_mask
 const last_rank = u32.max_value()
 
 // Gives lane k the tag `first_tag + k`.
@@ -21,20 +21,20 @@ inline fn ranks_of(squares: Row, first_tag: Size = 0) -> Ranks {
 
   var ranks = [u32(0); lanes]
   for k in 0..lanes {
-    ranks[k] = (squares[k].bits() & distance_bits) | (u32(first_tag) + u32(k))
+    ranks[k] = (squares[k].bits() & distance_mask) | (u32(first_tag) + u32(k))
   }
 
   ranks
 }
 
-inline fn tag_of(rank: u32) -> Size { Int(rank & tag_bits) }
+inline fn tag_of(rank: u32) -> Size { Int(rank & tag_mask) }
 
 // The squared distance that a rank was made from is at least this.
-inline fn distance_squared_below(rank: u32) -> F32 { F32.from_bits(rank & ~tag_bits) }
+inline fn distance_squared_below(rank: u32) -> F32 { F32.from_bits(rank & ~tag_mask) }
 
 // A point whose rank is higher than this is sure to be farther off than the one that has `rank`.
 // One more step leaves room for the rounding of both distances.
-inline fn last_rival(rank: u32) -> u32 { (rank | tag_bits) + tag_count }
+inline fn last_rival(rank: u32) -> u32 { (rank | tag_mask) + tag_count }
 
 // Sets bit k if lane k is at most the limit.
 inline fn ranks_within(ranks: Ranks, limit: u32) -> u16 {

@@ -16,7 +16,7 @@ test "a rank's rivals take in every point that's as near, however they were roun
 }
 
 test "a distance that's rounded up into the next step of the ranks is still a rival" {
-  edge = F32(1e12).bits() | tag_bits
+  edge = F32(1e12).bits() | tag_mask
   nearer = ranks_of([F32.from_bits(edge); lanes])[0]
   expect ranks_of([F32.from_bits(edge + 6); lanes], tag_count - lanes)[15] <= last_rival(nearer)
 }

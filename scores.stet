@@ -6,7 +6,7 @@ part of morton
 // and then the id, and its exponent is chosen so that adding 1 adds 1 to the distance. So adding
 // squares to an id's score is exact. A distance that doesn't fit gives a rounded score that's above
 // all the exact ones.
-type Scoring { id_bits: Int } where 0 <= id_bits <= 52
+type Scoring { id_bit_count: Int } where 0 <= id_bit_count <= 52
 
 const most_scores = 8
 const no_score = 1e30
@@ -15,11 +15,13 @@ const no_score = 1e30
 type Scores = [F64; squad_size]
 type ScoreRows = [Scores; most_scores]
 
-inline fn Scoring.for_ids(count: Size) -> Scoring { Scoring { id_bits: u64(count).bit_width() } }
+inline fn Scoring.for_ids(count: Size) -> Scoring {
+  Scoring { id_bit_count: u64(count).bit_width() }
+}
 
 // Returns the score of a point that's at no distance.
 inline fn Scoring.of_id(self, id: Size) -> F64 {
-  F64.from_bits((u64(1023 + 52 - @id_bits) << 52) | u64(id))
+  F64.from_bits((u64(1023 + 52 - @id_bit_count) << 52) | u64(id))
 }
 
 // With a million points, this is the square of 65,536 cells.
@@ -47,8 +49,8 @@ inline fn Scoring.write(self, best: ScoreRows, wanted: Size, edit found: [Neighb
 
   for k in 0..squad_size {
     for j, edit neighbour in found.chunk(k, wanted) {
-      id = stored[j][k] & ((u64(1) << @id_bits) - 1)
-      neighbour = Neighbour { id: Int(id), distance_squared: Int(stored[j][k] >> @id_bits) }
+      id = stored[j][k] & ((u64(1) << @id_bit_count) - 1)
+      neighbour = Neighbour { id: Int(id), distance_squared: Int(stored[j][k] >> @id_bit_count) }
     }
   }
 }

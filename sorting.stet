@@ -307,7 +307,7 @@ simd fn sort_into(loose_keys: [Key], loose_ids: [Size], edit keys: [Key], edit i
   order.grow_to(keys.size, 0)
   for at, key in loose_keys {
     invariant every i in 0..at {
-      packing.place_of(order[i]) == i and packing.is_packed(order[i], loose_keys)
+      packing.position_of(order[i]) == i and packing.is_packed(order[i], loose_keys)
     }
 
     order[at] = packing.pack(key, at)
@@ -334,17 +334,17 @@ simd fn sort_into(loose_keys: [Key], loose_ids: [Size], edit keys: [Key], edit i
 
   for at, n in order {
     invariant every i in 0..at {
-      keys[i] == loose_keys[packing.place_of(order[i])]
-        and ids[i] == loose_ids[packing.place_of(order[i])]
+      keys[i] == loose_keys[packing.position_of(order[i])]
+        and ids[i] == loose_ids[packing.position_of(order[i])]
     }
 
-    (keys[at], ids[at]) = (loose_keys[packing.place_of(n)], loose_ids[packing.place_of(n)])
+    (keys[at], ids[at]) = (loose_keys[packing.position_of(n)], loose_ids[packing.position_of(n)])
   }
 }
 
-// Plain numbers sort fastest. So each has a key's distance from the first, and below that its place
-// in the list. If both don't fit, the key's lowest bits are dropped.
-type Packing { first: Key, place_bits: Shift, dropped: Shift }
+// Plain numbers sort fastest. So each has a key's distance from the first, and below that its
+// position in the list. If both don't fit, the key's lowest bits are dropped.
+type Packing { first: Key, position_bit_count: Shift, dropped: Shift }
 
 type Shift = Int where 0 <= it <= 57
 
@@ -360,27 +360,29 @@ inline fn Packing.for_keys(keys: [Key]) -> Packing {
     (first, last) = (min(first, Int(key)), max(last, Int(key)))
   }
 
-  place_bits = u64(keys.size).bit_width()
-  dropped = max(u64(last - first).bit_width() + place_bits - 64, 0)
+  position_bit_count = u64(keys.size).bit_width()
+  dropped = max(u64(last - first).bit_width() + position_bit_count - 64, 0)
   prove every at, key in keys {
-    Packing { first: u64(first), place_bits, dropped }.fits(key, at)
+    Packing { first: u64(first), position_bit_count, dropped }.fits(key, at)
   } by {
-    enough_is_dropped(key - u64(first), u64(last - first), place_bits, dropped)
+    enough_is_dropped(key - u64(first), u64(last - first), position_bit_count, dropped)
   }
 
-  Packing { first: u64(first), place_bits, dropped }
+  Packing { first: u64(first), position_bit_count, dropped }
 }
 
-inline fn Packing.pack(self, key: Key, place: Size) -> u64 {
-  proved require @fits(key, place)
+inline fn Packing.pack(self, key: Key, position: Size) -> u64 {
+  proved require @fits(key, position)
 
-  claim @place_of(result) == place and result >> @place_bits == @rough(key)
+  claim @position_of(result) == position and result >> @position_bit_count == @rough(key)
 
-  proof packs_side_by_side((key - @first) >> @dropped, u64(place), @place_bits)
-  (((key - @first) >> @dropped) << @place_bits) | u64(place)
+  proof packs_side_by_side((key - @first) >> @dropped, u64(position), @position_bit_count)
+  (((key - @first) >> @dropped) << @position_bit_count) | u64(position)
 }
 
-inline fn Packing.place_of(self, n: u64) -> Int { Int(n & ((u64(1) << @place_bits) - 1)) }
+inline fn Packing.position_of(self, n: u64) -> Int {
+  Int(n & ((u64(1) << @position_bit_count) - 1))
+}
 
 // Sorts each group of numbers whose keys differ only in the bits that were dropped.
 inline fn Packing.settle_ties(self, edit order: [u64], keys: [Key]) {
@@ -402,7 +404,8 @@ inline fn Packing.settle_ties(self, edit order: [u64], keys: [Key]) {
     decreases order.size - from
 
     var end = from + 1
-    while end < order.size and order[end] >> @place_bits == order[from] >> @place_bits {
+    while end < order.size
+        and order[end] >> @position_bit_count == order[from] >> @position_bit_count {
       invariant from < end <= order.size
 
       end += 1
@@ -424,7 +427,7 @@ inline fn Packing.settle_ties(self, edit order: [u64], keys: [Key]) {
 inline fn Packing.sort_group(self, edit group: [u64], keys: [Key]) {
   proved require is_rising(group)
   proved require every n in group {
-    @is_packed(n, keys) and n >> @place_bits == group[0] >> @place_bits
+    @is_packed(n, keys) and n >> @position_bit_count == group[0] >> @position_bit_count
   }
 
   claim every j in 0..group.size {
@@ -436,8 +439,8 @@ inline fn Packing.sort_group(self, edit group: [u64], keys: [Key]) {
   }
 
   prove every j in 0..group.size {
-    every i in 0..j { @place_of(group[i]) < @place_of(group[j]) }
+    every i in 0..j { @position_of(group[i]) < @position_of(group[j]) }
   }
 
-  group.sort_by_int(n => Int(keys[@place_of(n)]))
+  group.sort_by_int(n => Int(keys[@position_of(n)]))
 }

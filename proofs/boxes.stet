@@ -2,14 +2,14 @@
 
 part of morton
 
-spec fn is_axis(axis_bits: u64) -> Bool {
-  axis_bits == x_bits or axis_bits == y_bits or axis_bits == z_bits
+spec fn is_axis(axis_mask: u64) -> Bool {
+  axis_mask == x_mask or axis_mask == y_mask or axis_mask == z_mask
 }
 
 spec fn is_one_bit(n: u64) -> Bool { n != 0 and n & (n -% 1) == 0 }
 
-spec fn is_between_on(axis_bits: u64, key: u64, low: u64, high: u64) -> Bool {
-  low & axis_bits <= key & axis_bits <= high & axis_bits
+spec fn is_between_on(axis_mask: u64, key: u64, low: u64, high: u64) -> Bool {
+  low & axis_mask <= key & axis_mask <= high & axis_mask
 }
 
 // The bits of `n` from the bit `raised` up.
@@ -20,43 +20,43 @@ spec fn top_bit(n: u64) -> u64 { up_to_top_bit(n) ^ (up_to_top_bit(n) >> 1) }
 // These are `choices` in `next_key`, and the key that it returns for one of them.
 spec fn choices_of(box: Box, key: Key) -> u64 {
   strays =
-    stray_bits(box, key, x_bits) | stray_bits(box, key, y_bits) | stray_bits(box, key, z_bits)
+    stray_bits(box, key, x_mask) | stray_bits(box, key, y_mask) | stray_bits(box, key, z_mask)
   raisable_of(box, key) & ~(up_to_top_bit(strays) >> 1)
 }
 
 spec fn raisable_of(box: Box, key: Key) -> u64 {
-  raisable_bits(box, key, x_bits)
-    | raisable_bits(box, key, y_bits)
-    | raisable_bits(box, key, z_bits)
+  raisable_bits(box, key, x_mask)
+    | raisable_bits(box, key, y_mask)
+    | raisable_bits(box, key, z_mask)
 }
 
 spec fn landing(box: Box, key: Key, raised: u64) -> u64 {
   start = from_bit(key | raised, raised)
-  max(start & x_bits, box.low & x_bits)
-    | max(start & y_bits, box.low & y_bits)
-    | max(start & z_bits, box.low & z_bits)
+  max(start & x_mask, box.low & x_mask)
+    | max(start & y_mask, box.low & y_mask)
+    | max(start & z_mask, box.low & z_mask)
 }
 
 // What makes a bit a choice, as far as one axis is concerned.
-spec fn suits_axis(box: Box, key: Key, raised: u64, axis_bits: u64) -> Bool {
-  stray_bits(box, key, axis_bits) >> 1 < raised
-    and (raised & axis_bits == 0 or raisable_bits(box, key, axis_bits) & raised != 0)
+spec fn suits_axis(box: Box, key: Key, raised: u64, axis_mask: u64) -> Bool {
+  stray_bits(box, key, axis_mask) >> 1 < raised
+    and (raised & axis_mask == 0 or raisable_bits(box, key, axis_mask) & raised != 0)
 }
 
 proof fn strays_mean_outside(box: Box, key: Key) {
   spec strays =
-    stray_bits(box, key, x_bits) | stray_bits(box, key, y_bits) | stray_bits(box, key, z_bits)
+    stray_bits(box, key, x_mask) | stray_bits(box, key, y_mask) | stray_bits(box, key, z_mask)
 
   claim (strays == 0) == is_within(key, box.low, box.high)
 
-  no_strays_between(box, key, y_bits)
-  no_strays_between(box, key, z_bits)
+  no_strays_between(box, key, y_mask)
+  no_strays_between(box, key, z_mask)
 }
 
-proof fn no_strays_between(box: Box, key: Key, axis_bits: u64) {
-  require is_axis(axis_bits)
+proof fn no_strays_between(box: Box, key: Key, axis_mask: u64) {
+  require is_axis(axis_mask)
 
-  claim (stray_bits(box, key, axis_bits) == 0) == is_between_on(axis_bits, key, box.low, box.high)
+  claim (stray_bits(box, key, axis_mask) == 0) == is_between_on(axis_mask, key, box.low, box.high)
 }
 
 proof fn choice_suits_axes(box: Box, key: Key, raised: u64) {
@@ -65,35 +65,35 @@ proof fn choice_suits_axes(box: Box, key: Key, raised: u64) {
   claim (choices_of(box, key) & raised != 0)
     == (raised < 1 << 63
       and key & raised == 0
-      and suits_axis(box, key, raised, x_bits)
-      and suits_axis(box, key, raised, y_bits)
-      and suits_axis(box, key, raised, z_bits))
+      and suits_axis(box, key, raised, x_mask)
+      and suits_axis(box, key, raised, y_mask)
+      and suits_axis(box, key, raised, z_mask))
 
   choice_is_above_strays(
-    stray_bits(box, key, x_bits),
-    stray_bits(box, key, y_bits),
-    stray_bits(box, key, z_bits),
+    stray_bits(box, key, x_mask),
+    stray_bits(box, key, y_mask),
+    stray_bits(box, key, z_mask),
     raisable_of(box, key),
     raised,
   )
   (x, y, z) = (
-    raisable_bits(box, key, x_bits),
-    raisable_bits(box, key, y_bits),
-    raisable_bits(box, key, z_bits),
+    raisable_bits(box, key, x_mask),
+    raisable_bits(box, key, y_mask),
+    raisable_bits(box, key, z_mask),
   )
   bit_has_one_axis(x, y, z, key, raised)
 }
 
 proof fn bit_has_one_axis(x: u64, y: u64, z: u64, key: u64, raised: u64) {
   require is_one_bit(raised)
-  require x & x_bits & ~key == x, y & y_bits & ~key == y, z & z_bits & ~key == z
+  require x & x_mask & ~key == x, y & y_mask & ~key == y, z & z_mask & ~key == z
 
   claim ((x | y | z) & raised != 0)
     == (raised < 1 << 63
       and key & raised == 0
-      and (raised & x_bits == 0 or x & raised != 0)
-      and (raised & y_bits == 0 or y & raised != 0)
-      and (raised & z_bits == 0 or z & raised != 0)) by bits
+      and (raised & x_mask == 0 or x & raised != 0)
+      and (raised & y_mask == 0 or y & raised != 0)
+      and (raised & z_mask == 0 or z & raised != 0)) by bits
 }
 
 proof fn landing_by_axes(box: Box, key: Key, raised: u64) {
@@ -101,15 +101,15 @@ proof fn landing_by_axes(box: Box, key: Key, raised: u64) {
   spec next = landing(box, key, raised)
 
   claim next < 1 << 63 by bits
-  claim next & x_bits == max(start & x_bits, box.low & x_bits) by bits
-  claim next & y_bits == max(start & y_bits, box.low & y_bits) by bits
-  claim next & z_bits == max(start & z_bits, box.low & z_bits) by bits
+  claim next & x_mask == max(start & x_mask, box.low & x_mask) by bits
+  claim next & y_mask == max(start & y_mask, box.low & y_mask) by bits
+  claim next & z_mask == max(start & z_mask, box.low & z_mask) by bits
 }
 
 proof fn same_start_by_axes(next: Key, start: Key, raised: u64) {
-  require from_bit(next & x_bits, raised) == start & x_bits
-  require from_bit(next & y_bits, raised) == start & y_bits
-  require from_bit(next & z_bits, raised) == start & z_bits
+  require from_bit(next & x_mask, raised) == start & x_mask
+  require from_bit(next & y_mask, raised) == start & y_mask
+  require from_bit(next & z_mask, raised) == start & z_mask
 
   claim from_bit(next, raised) == start by bits
 }
@@ -124,9 +124,9 @@ proof fn choice_lands_inside(box: Box, key: Key, raised: u64) {
 
   choice_suits_axes(box, key, raised)
   landing_by_axes(box, key, raised)
-  raising_reaches_box(box, key, raised, x_bits)
-  raising_reaches_box(box, key, raised, y_bits)
-  raising_reaches_box(box, key, raised, z_bits)
+  raising_reaches_box(box, key, raised, x_mask)
+  raising_reaches_box(box, key, raised, y_mask)
+  raising_reaches_box(box, key, raised, z_mask)
   same_start_by_axes(next, from_bit(key | raised, raised), raised)
   lower_bit_is_earlier(key, next, next, raised, raised)
 }
@@ -141,9 +141,9 @@ proof fn lowest_choice_is_first(box: Box, key: Key, other: Key) {
 
   differing = top_bit(key ^ other)
   first_difference(key, other)
-  later_key_is_a_choice(box, key, other, differing, x_bits)
-  later_key_is_a_choice(box, key, other, differing, y_bits)
-  later_key_is_a_choice(box, key, other, differing, z_bits)
+  later_key_is_a_choice(box, key, other, differing, x_mask)
+  later_key_is_a_choice(box, key, other, differing, y_mask)
+  later_key_is_a_choice(box, key, other, differing, z_mask)
   choice_suits_axes(box, key, differing)
   prove choices & differing != 0
   lowest_choice(choices, differing)
@@ -154,33 +154,33 @@ proof fn lowest_choice_is_first(box: Box, key: Key, other: Key) {
 }
 
 // If a bit may be raised and no stray bit is above it, the keys that start that way reach the box.
-proof fn raising_reaches_box(box: Box, key: Key, raised: u64, axis_bits: u64) {
-  require is_axis(axis_bits), is_one_bit(raised), key & raised == 0
-  require suits_axis(box, key, raised, axis_bits)
+proof fn raising_reaches_box(box: Box, key: Key, raised: u64, axis_mask: u64) {
+  require is_axis(axis_mask), is_one_bit(raised), key & raised == 0
+  require suits_axis(box, key, raised, axis_mask)
 
-  spec start = from_bit(key | raised, raised) & axis_bits
+  spec start = from_bit(key | raised, raised) & axis_mask
 
-  claim start <= box.high & axis_bits by bits
-  claim from_bit(max(start, box.low & axis_bits), raised) == start by bits
+  claim start <= box.high & axis_mask by bits
+  claim from_bit(max(start, box.low & axis_mask), raised) == start by bits
 }
 
 // A later key of the box first differs from this one at a bit that may be raised.
-proof fn later_key_is_a_choice(box: Box, key: Key, other: Key, raised: u64, axis_bits: u64) {
-  require is_axis(axis_bits), is_one_bit(raised), key & raised == 0
+proof fn later_key_is_a_choice(box: Box, key: Key, other: Key, raised: u64, axis_mask: u64) {
+  require is_axis(axis_mask), is_one_bit(raised), key & raised == 0
   require from_bit(other, raised) == from_bit(key | raised, raised)
-  require is_between_on(axis_bits, other, box.low, box.high)
+  require is_between_on(axis_mask, other, box.low, box.high)
 
-  claim stray_bits(box, key, axis_bits) >> 1 < raised by bits
-  claim raised & axis_bits == 0 or raisable_bits(box, key, axis_bits) & raised != 0 by {
-    if raised & axis_bits != 0 {
-      (bits, top) = (key & axis_bits, box.high & axis_bits)
+  claim stray_bits(box, key, axis_mask) >> 1 < raised by bits
+  claim raised & axis_mask == 0 or raisable_bits(box, key, axis_mask) & raised != 0 by {
+    if raised & axis_mask != 0 {
+      (bits, top) = (key & axis_mask, box.high & axis_mask)
       prove bits < top and raised <= bits ^ top by bits
       is_up_to_top_bit(bits ^ top, raised)
-      keeps_bit(up_to_top_bit(bits ^ top), axis_bits, key, raised)
+      keeps_bit(up_to_top_bit(bits ^ top), axis_mask, key, raised)
     }
   }
 
-  claim from_bit(key | raised, raised) & axis_bits <= other & axis_bits by bits
+  claim from_bit(key | raised, raised) & axis_mask <= other & axis_mask by bits
 }
 
 proof fn first_difference(key: Key, other: Key) {
@@ -209,7 +209,7 @@ proof fn choice_is_above_strays(x: u64, y: u64, z: u64, raisable: u64, raised: u
 }
 
 proof fn order_by_axes(a: Key, b: Key) {
-  claim if a & x_bits <= b & x_bits and a & y_bits <= b & y_bits and a & z_bits <= b & z_bits {
+  claim if a & x_mask <= b & x_mask and a & y_mask <= b & y_mask and a & z_mask <= b & z_mask {
     a <= b
   } by bits
 }
@@ -229,8 +229,8 @@ proof fn is_up_to_top_bit(n: u64, bit: u64) {
   claim up_to_top_bit(n) & bit != 0 by bits
 }
 
-proof fn keeps_bit(n: u64, axis_bits: u64, key: u64, bit: u64) {
-  require is_one_bit(bit), n & bit != 0, axis_bits & bit != 0, key & bit == 0
+proof fn keeps_bit(n: u64, axis_mask: u64, key: u64, bit: u64) {
+  require is_one_bit(bit), n & bit != 0, axis_mask & bit != 0, key & bit == 0
 
-  claim n & axis_bits & ~key & bit != 0 by bits
+  claim n & axis_mask & ~key & bit != 0 by bits
 }

@@ -7,7 +7,7 @@ import masks
 spec fn rank_of(distance: F32, tag: Int) -> u32 {
   opaque
 
-  (distance.bits() & distance_bits) | u32.wrap(tag)
+  (distance.bits() & distance_mask) | u32.wrap(tag)
 }
 
 // No rank of a distance within the world is above the first, and that of one to `nowhere` is

@@ -187,28 +187,30 @@ proof fn home_has_room(homes: [u8], at: Int) {
 // What's left of a key in its packed number.
 spec fn Packing.rough(self, key: Key) -> u64 { (key -% @first) >> @dropped }
 
-spec fn Packing.fits(self, key: Key, place: Int) -> Bool {
-  @first <= key and @rough(key) <= u64.max_value() >> @place_bits and 0 <= place < 1 << @place_bits
+spec fn Packing.fits(self, key: Key, position: Int) -> Bool {
+  @first <= key
+    and @rough(key) <= u64.max_value() >> @position_bit_count
+    and 0 <= position < 1 << @position_bit_count
 }
 
 // Whether the number stands for one of these keys.
 spec fn Packing.is_packed(self, n: u64, keys: [Key]) -> Bool {
-  0 <= @place_of(n) < keys.size
-    and @first <= keys[@place_of(n)]
-    and n >> @place_bits == @rough(keys[@place_of(n)])
+  0 <= @position_of(n) < keys.size
+    and @first <= keys[@position_of(n)]
+    and n >> @position_bit_count == @rough(keys[@position_of(n)])
 }
 
 spec fn Packing.is_before(self, a: u64, b: u64, keys: [Key]) -> Bool {
-  (i, j) = (@place_of(a), @place_of(b))
+  (i, j) = (@position_of(a), @position_of(b))
   0 <= i < keys.size
     and 0 <= j < keys.size
     and (keys[i] < keys[j] or (keys[i] == keys[j] and i < j))
 }
 
-proof fn enough_is_dropped(gap: u64, widest: u64, place_bits: Shift, dropped: Shift) {
-  require gap <= widest, dropped >= widest.bit_width() + place_bits - 64
+proof fn enough_is_dropped(gap: u64, widest: u64, position_bit_count: Shift, dropped: Shift) {
+  require gap <= widest, dropped >= widest.bit_width() + position_bit_count - 64
 
-  claim gap >> dropped <= u64.max_value() >> place_bits by bits
+  claim gap >> dropped <= u64.max_value() >> position_bit_count by bits
 }
 
 proof fn packs_side_by_side(high: u64, low: u64, bits: Shift) {
@@ -231,13 +233,13 @@ proof fn shift_keeps_order(a: u64, b: u64, bits: Shift) {
 proof fn packed_order(packing: Packing, a: u64, b: u64, keys: [Key]) {
   require a <= b, packing.is_packed(a, keys), packing.is_packed(b, keys)
 
-  spec is_tie = a >> packing.place_bits == b >> packing.place_bits
+  spec is_tie = a >> packing.position_bit_count == b >> packing.position_bit_count
 
-  claim a >> packing.place_bits <= b >> packing.place_bits
-  claim if a < b and is_tie { packing.place_of(a) < packing.place_of(b) }
+  claim a >> packing.position_bit_count <= b >> packing.position_bit_count
+  claim if a < b and is_tie { packing.position_of(a) < packing.position_of(b) }
   claim if a < b and (packing.dropped == 0 or not is_tie) { packing.is_before(a, b, keys) }
 
-  (first, second) = (keys[packing.place_of(a)], keys[packing.place_of(b)])
+  (first, second) = (keys[packing.position_of(a)], keys[packing.position_of(b)])
   if second <= first {
     shift_keeps_order(second - packing.first, first - packing.first, packing.dropped)
   }
