@@ -17,10 +17,10 @@ simd fn Index.offer(
   edit search: Search,
   edit best: [Neighbour],
 ) {
-  proved require 0 <= position < @ids.size, candidate == @seen(search.point, position)
+  proved require 0 <= position < @ids.size, candidate == @seen(search.ball.point, position)
   proved require @is_sound(search, best), not search.keeps(best, candidate)
   proved require candidate.id != search.skipped
-  proved require candidate.distance_squared < search.limit or search.count == best.size
+  proved require candidate.distance_squared < search.ball.limit or search.count == best.size
 
   claim @has_scanned(
     search,
@@ -43,7 +43,7 @@ simd fn Index.offer(
 inline fn Search.insert(edit self, candidate: Neighbour, edit best: [Neighbour]) {
   proved require @is_ranking(best), not @keeps(best, candidate)
   proved require candidate.id != @skipped, 0 <= candidate.distance_squared
-  proved require candidate.distance_squared < @limit or @count == best.size
+  proved require candidate.distance_squared < @ball.limit or @count == best.size
 
   spec was = Progress { search: old self, best: old best }
 
@@ -71,7 +71,7 @@ inline fn Search.insert(edit self, candidate: Neighbour, edit best: [Neighbour])
     proof if @count == best.size { root_is_farthest(best) }
   }
 
-  if @count == best.size { @limit = best[@count - 1].distance_squared + 1 }
+  if @count == best.size { @ball.limit = best[@count - 1].distance_squared + 1 }
 }
 
 // Puts the best in order, whether or not they fill the buffer, and returns how many there are.

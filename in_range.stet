@@ -10,7 +10,7 @@ import masks
 // The points that are in range of a centre, in the index's order. Loop over it with `for`.
 pub type InRange {
   index: read Index,
-  search: Search,  // Only its centre and limit are used.
+  ball: Ball,
   node: Size,      // This is past the root when the walk is over.
   lane: Size = 0,  // The node's children from here on haven't been looked at.
   run_start: Size = 0,
@@ -23,27 +23,13 @@ pub type InRange {
     }
   }
 
-// Returns a limit that just the squared distances in range are below.
-fn limit_of(range: Size?) -> Int {
-  claim 0 < result <= past_every_square
-  claim every neighbour: Neighbour {
-    if neighbour.distance_squared < past_every_square {
-      is_in_range(neighbour, range) == (neighbour.distance_squared < result)
-    }
-  }
-
-  claim never panics
-
-  if range is some(cells) and cells < 1 << 22 { cells * cells + 1 } else { past_every_square }
-}
-
 pub spec fn InRange.searches(self, index: Index, centre: Point) -> Bool {
-  identical(@index, index) and @search.point == centre
+  identical(@index, index) and @ball.point == centre
 }
 
 // Whether the point at this position of the index is in range, and the search has yet to yield it.
 pub spec fn InRange.owes(self, at: Int) -> Bool {
-  @index.is_within_limit(@search, at) and (has_bit(@near, at - @run_start) or @walked() <= at)
+  @index.is_within_limit(@ball, at) and (has_bit(@near, at - @run_start) or @walked() <= at)
 }
 
 // Yields each point whose squared distance from `centre` is at most `range` squared, by key and
@@ -54,28 +40,21 @@ pub fn Index.in_range(self, centre: Point, range: Size) -> InRange {
   claim never allocates
   claim never panics
 
-  search = Search {
-    centre: Place.of(centre),
-    point: proof_only(centre),
-    skipped: @ids.size,
-    limit: limit_of(range),
-  }
-
   InRange {
     index: self,
-    search,
+    ball: Ball.around(centre, limit_of(range)),
     node: if @ids.is_empty() { @tree.nodes.size } else { @tree.root() },
   }
 }
 
 pub InRange is Iterator {
   simd fn next(edit self) -> Neighbour? {
-    claim identical(@index, old @index) and identical(@search, old @search)
+    claim identical(@index, old @index) and identical(@ball, old @ball)
 
     // It yields the point at the first position that it owed, and then owes just the others.
     claim if result is some(neighbour) {
       any at in 0..@index.ids.size {
-        @index.seen(@search.point, at) == neighbour
+        @index.seen(@ball.point, at) == neighbour
           and (old self).owes(at)
           and every other in 0..@index.ids.size {
             (old self).owes(other) == (other == at or @owes(other))
@@ -99,8 +78,8 @@ pub InRange is Iterator {
       } else {
         position = @run_start + masks.first_set_bit(@near)
         @near = masks.clear_first_set_bit(@near)
-        neighbour = @index.neighbour_at(position, @search)
-        if neighbour.distance_squared < @search.limit { return neighbour }
+        neighbour = @index.neighbour_at(position, @ball)
+        if neighbour.distance_squared < @ball.limit { return neighbour }
       }
     }
 
@@ -112,7 +91,7 @@ pub InRange is Iterator {
 inline fn InRange.walk(edit self) {
   proved require @near == 0, @node < @index.tree.nodes.size
 
-  claim identical(@index, old @index) and identical(@search, old @search)
+  claim identical(@index, old @index) and identical(@ball, old @ball)
   claim every at in 0..@index.ids.size { @owes(at) == (old self).owes(at) }
   claim (old self).walked() <= @walked() <= @index.ids.size
   claim (old self).walked() < @walked() or 0 <= @moves_left() < (old self).moves_left()
@@ -120,9 +99,9 @@ inline fn InRange.walk(edit self) {
 
   (tree, number) = (@index.tree, @node)
   proof node_is_sound(tree, number)
-  reached = @index.children_in_range(number, @search)
+  reached = @index.children_in_range(number, @ball)
   ahead = reached & ~bits_below(@lane)
-  proof passed_children_are_out_of_range(@index, @search, number, @lane, reached, ahead)
+  proof passed_children_are_out_of_range(@index, @ball, number, @lane, reached, ahead)
   if ahead == 0 {
     if number == tree.root() {
       @node = tree.nodes.size
@@ -136,34 +115,37 @@ inline fn InRange.walk(edit self) {
     lane = masks.first_set_bit(ahead)
     (start, size) = tree.span_of(number * lanes + lane)
     @index.prefetch_ids(start)
-    (@lane, @run_start, @near) = (lane + 1, start, @index.worth_measuring(start, size, @search))
+    (@lane, @run_start, @near) = (lane + 1, start, @index.worth_measuring(start, size, @ball))
   }
 }
+
+// A reach is above its limit by `rounding_margin`. This part of it is below the limit by about nine
+// times as much, so what floats put within it is in range. Only speed depends on the figure, since
+// every point is measured exactly before it's yielded.
+const sure_part_of_reach: F32 = 0.99999
 
 // From far off, floats may let through a whole flock that's just out of range. So the nodes that
 // they aren't sure of are measured exactly. That would cost a run about as much as it saved.
-inline fn Index.children_in_range(self, number: Size, search: Search) -> u64 {
+inline fn Index.children_in_range(self, number: Size, ball: Ball) -> u64 {
   proved require number < @tree.nodes.size
 
-  claim @marks_children_in_range(search, number, result)
+  claim @marks_children_in_range(ball, number, result)
   claim never panics
 
-  reached = @tree.children_in_reach(number, search.centre, search.reach())
-  proof reach_takes_in_range(self, search, number, reached)
-  if reached == 0 or search.reach() < least_blurred or number < @tree.bottom_count {
-    return reached
-  }
+  reached = @tree.children_in_reach(number, ball.centre, ball.reach())
+  proof reach_takes_in_range(self, ball, number, reached)
+  if reached == 0 or ball.reach() < least_blurred or number < @tree.bottom_count { return reached }
 
-  sure = @tree.children_in_reach(number, search.centre, 0.99999 * search.reach())
-  if sure == reached { reached } else { @children_exactly_in_range(number, search) }
+  sure = @tree.children_in_reach(number, ball.centre, sure_part_of_reach * ball.reach())
+  if sure == reached { reached } else { @children_exactly_in_range(number, ball) }
 }
 
-simd fn Index.children_exactly_in_range(self, number: Size, search: Search) -> u64 {
+simd fn Index.children_exactly_in_range(self, number: Size, ball: Ball) -> u64 {
   proved require number < @tree.nodes.size
 
-  claim @marks_children_in_range(search, number, result)
+  claim @marks_children_in_range(ball, number, result)
   claim never panics
 
-  squares = @exact_distances_squared(number, search)
-  masks.bitmask_x16(k => squares[k] < search.limit)
+  squares = @exact_distances_squared(number, ball)
+  masks.bitmask_x16(k => squares[k] < ball.limit)
 }

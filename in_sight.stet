@@ -45,8 +45,7 @@ pub simd fn Index.nearest_in_sight(
 
   if found.is_empty() or @ids.is_empty() { return 0 }
 
-  skipped = except else @ids.size
-  var search = Search { centre: Place.of(centre), point: proof_only(centre), skipped }
+  var search = Search.new(centre, skipped: except else @ids.size)
   @widen(@radius_to_find(found.size, centre), limit_of(range), counts, edit search, edit found)
 
   spec best = found

@@ -19,6 +19,8 @@ part in_box
 part numbers
 part ranks
 part neighbours
+part balls
+part search
 part buffer
 part turns
 part scanning

@@ -20,9 +20,12 @@ inline fn Index.search_first_ball(
   edit best: [Neighbour],
 ) -> Bool {
   require 1 <= needed <= lanes
-  proved require needed <= @ids.size, @is_home(home, search.point), search.is_new(), best.size > 0
+  proved require needed <= @ids.size,
+    @is_home(home, search.ball.point),
+    search.is_new(),
+    best.size > 0
 
-  claim search.point == old search.point
+  claim search.ball.point == old search.ball.point
     and search.skipped == old search.skipped
     and search.floor == 0
     and search.refused.is_empty()
@@ -30,19 +33,22 @@ inline fn Index.search_first_ball(
   claim never panics
   claim terminates
 
-  reach = @reach_along_curve(home, search.centre, needed)
+  reach = @reach_along_curve(home, search.ball.centre, needed)
   if reach < 1.0 { return @search_own_cell(home, edit search, edit best) }
 
   var runs = Numbers<most_runs> {}
-  if not @tree.list_runs(home / lanes, search.centre, reach, edit runs) { return false }
+  if not @tree.list_runs(home / lanes, search.ball.centre, reach, edit runs) { return false }
   searched = @search_runs(runs.items[..runs.count], needed, reach, edit search, edit best)
 
   // The ball was chosen to be wide enough, but that isn't proved. If it weren't, it would be
   // widened.
-  if search.count < best.size or F32(search.limit - 1) * rounding_margin > searched { return false }
-  prove every at in 0..@ids.size { search.is_past(best, @seen(search.point, at)) } by {
-    if @seen(search.point, at).distance_squared < search.limit {
-      rough_is_within_margin(@keys[at], search.point, search.limit - 1)
+  if search.count < best.size or F32(search.ball.limit - 1) * rounding_margin > searched {
+    return false
+  }
+
+  prove every at in 0..@ids.size { search.is_past(best, @seen(search.ball.point, at)) } by {
+    if @seen(search.ball.point, at).distance_squared < search.ball.limit {
+      rough_is_within_margin(@keys[at], search.ball.point, search.ball.limit - 1)
     }
   }
 
@@ -56,9 +62,9 @@ inline fn Index.search_own_cell(
   edit search: Search,
   edit best: [Neighbour],
 ) -> Bool {
-  proved require @is_home(home, search.point), search.is_new(), best.size > 0
+  proved require @is_home(home, search.ball.point), search.is_new(), best.size > 0
 
-  claim search.point == old search.point
+  claim search.ball.point == old search.ball.point
     and search.skipped == old search.skipped
     and search.floor == 0
     and search.refused.is_empty()
@@ -66,7 +72,7 @@ inline fn Index.search_own_cell(
   claim never panics
   claim terminates
 
-  search.limit = 1
+  search.ball.limit = 1
   start = @tree.span_of(home).0
   spec was = Progress { search, best }
   for half in 0..2 {
@@ -95,20 +101,20 @@ inline fn Index.search_runs(
   edit search: Search,
   edit best: [Neighbour],
 ) -> F32 {
-  spec centre = old search.centre
+  spec centre = old search.ball.centre
 
   proved require 1 <= needed <= lanes, is_reach(reach), search.is_new(), best.size > 0
   proved require runs.size <= most_runs,
     @tree.covers(RoughBall { centre, reach }, runs, [], 0, @keys.size)
 
-  claim search.point == old search.point
+  claim search.ball.point == old search.ball.point
     and search.skipped == old search.skipped
     and search.floor == 0
     and search.refused.is_empty()
   claim @is_sound(search, best) and 0.0 <= result <= reach
   claim every at in 0..@ids.size {
     if rough(place_of(@keys[at]), centre) <= result {
-      search.is_past(best, @seen(search.point, at))
+      search.is_past(best, @seen(search.ball.point, at))
     }
   }
 
@@ -116,7 +122,7 @@ inline fn Index.search_runs(
   claim terminates
 
   var starts = [0; most_runs]
-  podium = @rank_runs(runs, search.centre, edit starts)
+  podium = @rank_runs(runs, search.ball.centre, edit starts)
 
   // Short runs only fill the first few lanes, so these may be fewer than are needed.
   ranked = podium.lowest()
@@ -125,10 +131,10 @@ inline fn Index.search_runs(
   rivals = count_within(ranked, cutoff)
   if (rivals == lanes) | (ranks_within(podium.third, cutoff) != 0) {
     // Some rivals may not be in `ranked`, because they tied or fell in one lane.
-    search.limit = F32.from_bits(cutoff).to_int_clamped(0, past_every_square - 1) + 1
+    search.ball.limit = F32.from_bits(cutoff).to_int_clamped(0, past_every_square - 1) + 1
     @scan_runs(runs, proof_only(reach), edit search, edit best)
   } else {
-    search.limit = past_every_square
+    search.ball.limit = past_every_square
     @offer_rivals(ranked[..rivals], starts, edit search, edit best)
     prove every at in 0..@ids.size {
       if @tree.is_in(RoughBall { centre, reach }, at)
@@ -245,7 +251,7 @@ inline fn Index.scan_runs(
   edit search: Search,
   edit best: [Neighbour],
 ) {
-  spec ball = RoughBall { centre: old search.centre, reach }
+  spec ball = RoughBall { centre: old search.ball.centre, reach }
 
   proved require @tree.covers(ball, runs, [], 0, @keys.size),
     @is_sound(search, best),
@@ -256,7 +262,7 @@ inline fn Index.scan_runs(
 
   claim @follows(search, best, was) and search.refused.is_empty()
   claim every at in 0..@ids.size {
-    if @tree.is_in(ball, at) { search.is_past(best, @seen(search.point, at)) }
+    if @tree.is_in(ball, at) { search.is_past(best, @seen(search.ball.point, at)) }
   }
 
   claim never panics
@@ -284,14 +290,14 @@ inline fn Index.offer_rivals(
   edit best: [Neighbour],
 ) {
   proved require are_different_points(rivals, starts, @ids.size)
-  proved require @is_sound(search, best), search.count == 0, search.limit == past_every_square
+  proved require @is_sound(search, best), search.count == 0, search.ball.limit == past_every_square
   proved require search.refused.is_empty()
 
   spec was = Progress { search: old search, best: old best }
 
   claim @follows(search, best, was) and search.refused.is_empty()
   claim every rank in rivals {
-    search.is_past(best, @seen(search.point, position_of(rank, starts)))
+    search.is_past(best, @seen(search.ball.point, position_of(rank, starts)))
   }
 
   claim never panics
@@ -300,15 +306,15 @@ inline fn Index.offer_rivals(
   for turn, rank in rivals {
     invariant @follows(search, best, was) and search.refused.is_empty()
     invariant every i in 0..turn {
-      search.is_past(best, @seen(search.point, position_of(rivals[i], starts)))
+      search.is_past(best, @seen(search.ball.point, position_of(rivals[i], starts)))
     }
 
     invariant every i in turn..rivals.size {
-      not search.keeps(best, @seen(search.point, position_of(rivals[i], starts)))
+      not search.keeps(best, @seen(search.ball.point, position_of(rivals[i], starts)))
     }
 
     position = starts[tag_of(rank) / lanes] + tag_of(rank) % lanes
-    neighbour = @neighbour_at(position, search)
+    neighbour = @neighbour_at(position, search.ball)
     if neighbour.id != search.skipped {
       @offer(neighbour, proof_only(position), edit search, edit best)
     }
@@ -466,16 +472,6 @@ inline fn Tree.open(
     spec added = others.list()[old others.count..]
     proof { children_cover_node(self, ball, number, near, added) }
   }
-}
-
-inline fn Tree.children_in_reach(self, number: Size, centre: Place, reach: F32) -> u64 {
-  proved require number < @nodes.size, @can_list(RoughBall { centre, reach })
-
-  claim @marks_children(RoughBall { centre, reach }, number, result)
-  claim never panics
-
-  squares = @distances_squared(number, centre)
-  lanes_within(squares, reach)
 }
 
 inline fn without_bit(mask: u64, bit: masks.Lane16) -> u64 {

@@ -45,7 +45,7 @@ test "the first ball is wide enough, unless it reaches too many runs" (
   (points, count) = (mixed_flock(lanes + Int(size) / 3, edit rng), 1 + wanted % (lanes - 1))
   index = Index.new(points)
   for id, point in points {
-    var search = Search { centre: Place.of(point), point: proof_only(point), skipped: id }
+    var search = Search.new(point, skipped: id)
     var found = List.filled(count, Neighbour {})
     expect index.search_first_ball(index.home_of(point), count + 1, edit search, edit found)
   }

@@ -25,7 +25,7 @@ simd fn Index.scan_node(
   claim if was.heeds(counts) { search.heeds(best, counts) }
 
   spec node = @tree.nodes[number]
-  turns = @order_children(number, search)
+  turns = @order_children(number, search.ball)
   spec (ranks, sorted) = (turns.ranks, turns.sorted)
   proof {
     node_is_sound(@tree, number)
@@ -52,8 +52,8 @@ simd fn Index.scan_node(
     invariant @keeps_none_new(search, best, was, 0, node.start)
     invariant @keeps_none_new(search, best, was, node.end(), @ids.size)
 
-    proof rank_is_in_reach(self, number, turns.base, rank, search)
-    if search.falls_short_of(turns.base, rank) {
+    proof rank_is_in_reach(self, number, turns.base, rank, search.ball)
+    if search.ball.falls_short_of(turns.base, rank) {
       prove every k in 0..node.width() {
         if ranks[k] >= rank { @are_past(search, best, edges[k], edges[k + 1]) }
       } by {
@@ -111,12 +111,12 @@ simd fn Index.spent_children(
   if cell != node.high.at(lane) { return 0 }
   first = @tree.start_of(number, lane)
   prove node.fits_child(lane, @keys) and is_inside(place_of(@keys[first]), cell, cell)
-  proof exact_distance_is_true(@keys[first], cell, search.point)
+  proof exact_distance_is_true(@keys[first], cell, search.ball.point)
   if not search.is_spent(cell, @ids[first], best) { return 0 }
 
   prove every k in lane..node.width() {
     every at in edges[k]..edges[k + 1] {
-      if node.is_all_in(k, cell) { search.is_past(best, @seen(search.point, at)) }
+      if node.is_all_in(k, cell) { search.is_past(best, @seen(search.ball.point, at)) }
     }
   } by {
     prove node.fits_child(k, @keys) and is_inside(place_of(@keys[at]), cell, cell)
@@ -132,8 +132,8 @@ simd fn Index.spent_children(
 fn Search.is_spent(self, cell: Place, id: Size, best: [Neighbour]) -> Bool {
   require best.size > 0
 
-  first = Neighbour { id, distance_squared: exact_distance_squared(cell, @centre) }
-  first.distance_squared >= @limit
+  first = Neighbour { id, distance_squared: exact_distance_squared(cell, @ball.centre) }
+  first.distance_squared >= @ball.limit
     or (@count == best.size and not is_before(first, best[best.size - 1]))
 }
 
@@ -173,7 +173,7 @@ inline fn Index.scan_points(
   claim @has_scanned(search, best, was, start, end)
   claim if was.heeds(counts) { search.heeds(best, counts) }
 
-  var near = @worth_measuring(start, count, search)
+  var near = @worth_measuring(start, count, search.ball)
   while near != 0 {
     invariant @follows(search, best, was)
 
@@ -184,12 +184,13 @@ inline fn Index.scan_points(
     }
 
     invariant every at in start..end {
-      has_bit(near, at - start) or search.is_past(best, @seen(search.point, at))
+      has_bit(near, at - start) or search.is_past(best, @seen(search.ball.point, at))
     }
 
     invariant every at in 0..@ids.size {
-      if search.keeps(best, @seen(search.point, at)) {
-        was.keeps(@seen(search.point, at)) or (start <= at < end and not has_bit(near, at - start))
+      if search.keeps(best, @seen(search.ball.point, at)) {
+        was.keeps(@seen(search.ball.point, at))
+          or (start <= at < end and not has_bit(near, at - start))
       }
     }
 
@@ -197,9 +198,9 @@ inline fn Index.scan_points(
 
     position = start + masks.first_set_bit(near)
     near = masks.clear_first_set_bit(near)
-    neighbour = @neighbour_at(position, search)
+    neighbour = @neighbour_at(position, search.ball)
     if neighbour.id != search.skipped
-        and search.floor <= neighbour.distance_squared < search.limit {
+        and search.floor <= neighbour.distance_squared < search.ball.limit {
       if @ask(counts, neighbour.id, proof_only(search.skipped)) {
         @offer(neighbour, proof_only(position), edit search, edit best)
       } else {

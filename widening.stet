@@ -18,25 +18,26 @@ inline fn Index.widen(
   proved require first_radius <= 2 * max_coordinate, last_limit <= past_every_square
   proved require search.is_new(), best.size > 0, @ids.size > 0, last_limit > 0
 
-  claim search.point == old search.point and search.skipped == old search.skipped
+  claim search.ball.point == old search.ball.point and search.skipped == old search.skipped
   claim @is_sound(search, best) and @are_past(search, best, 0, @ids.size)
-  claim search.limit == last_limit or (search.count == best.size and search.limit < last_limit)
+  claim search.ball.limit == last_limit
+    or (search.count == best.size and search.ball.limit < last_limit)
   claim search.heeds(best, counts)
   claim every i in search.count..best.size { best[i] == (old best)[i] }
 
   var radius = first_radius
-  while search.count < best.size and search.limit < last_limit {
+  while search.count < best.size and search.ball.limit < last_limit {
     invariant @is_sound(search, best) and @are_past(search, best, 0, @ids.size)
-    invariant search.heeds(best, counts) and search.limit <= last_limit
+    invariant search.heeds(best, counts) and search.ball.limit <= last_limit
     invariant every i in search.count..best.size { best[i] == (old best)[i] }
-    invariant search.limit <= square(radius + 1) and radius <= 1 << 29
-    invariant radius <= 1 << 25 or search.count == best.size or search.limit == last_limit
+    invariant search.ball.limit <= square(radius + 1) and radius <= 1 << 29
+    invariant radius <= 1 << 25 or search.count == best.size or search.ball.limit == last_limit
     decreases (1 << 29) - radius
 
     // Anything beyond the ball is at least radius + 1 away. So only points that are nearer than
     // that are taken, and once there are enough of them, no closer one can be left.
-    search.floor = search.limit
-    search.limit = min(least_square_beyond(radius), last_limit)
+    search.floor = search.ball.limit
+    search.ball.limit = min(least_square_beyond(radius), last_limit)
     earlier = search.refusals
     @scan_node(@tree.root(), counts, edit search, edit best)
     radius = next_radius(radius, earlier, search.refusals -% earlier)

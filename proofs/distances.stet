@@ -268,25 +268,25 @@ spec fn Index.is_exact_square_to_child(
   }
 }
 
-proof fn bounds_are_truly_no_farther(index: Index, number: Int, k: masks.Lane16, search: Search) {
+proof fn bounds_are_truly_no_farther(index: Index, number: Int, k: masks.Lane16, ball: Ball) {
   require 0 <= number < index.tree.nodes.size
 
-  spec (node, from) = (index.tree.nodes[number], search.centre)
+  spec (node, from) = (index.tree.nodes[number], ball.centre)
   spec distance = exact_distance_squared(node.nearest_place(k, from), from)
 
-  claim index.is_exact_square_to_child(number, k, search.point, distance)
+  claim index.is_exact_square_to_child(number, k, ball.point, distance)
 
   node_is_sound(index.tree, number)
   if k < node.width() {
     prove node.fits_child(k, index.keys)
     prove every at in node.edges[k]..node.edges[k + 1] {
-      0 <= distance <= index.seen(search.point, at).distance_squared
+      0 <= distance <= index.seen(ball.point, at).distance_squared
     } by {
       inner_point_is_truly_no_nearer(from, node, k, place_of(index.keys[at]))
-      exact_distance_is_true(index.keys[at], place_of(index.keys[at]), search.point)
+      exact_distance_is_true(index.keys[at], place_of(index.keys[at]), ball.point)
     }
 
-    prove distance <= index.seen(search.point, node.edges[k]).distance_squared
+    prove distance <= index.seen(ball.point, node.edges[k]).distance_squared
   } else {
     prove node.is_unused(k)
     nowhere_is_truly_far(node.nearest_place(k, from), from)

@@ -39,20 +39,25 @@ proof fn enough_are_near(squares: Row, ranks: Ranks, sorted: Ranks, needed: Int)
 proof fn own_cell_is_enough(index: Index, home: Int, end: Int, search: Search, best: [Neighbour]) {
   spec start = index.tree.run_start(home)
 
-  require index.is_home(home, search.point),
+  require index.is_home(home, search.ball.point),
     index.is_sound(search, best),
     start <= end <= index.ids.size
-  require search.count == best.size, search.limit <= 1, index.are_past(search, best, start, end)
-  require every at in end..index.ids.size { not search.keeps(best, index.seen(search.point, at)) }
+  require search.count == best.size,
+    search.ball.limit <= 1,
+    index.are_past(search, best, start, end)
+  require every at in end..index.ids.size {
+    not search.keeps(best, index.seen(search.ball.point, at))
+  }
 
   claim index.are_past(search, best, 0, index.ids.size)
 
   last = best[best.size - 1]
-  prove index.has_neighbour(search.point, last)
+  prove index.has_neighbour(search.ball.point, last)
   prove every at in 0..index.ids.size {
-    (index.seen(search.point, at).distance_squared == 0) == (index.keys[at] == encode(search.point))
+    (index.seen(search.ball.point, at).distance_squared == 0)
+      == (index.keys[at] == encode(search.ball.point))
   } by {
-    only_one_cell_is_at_no_distance(index.keys[at], search.point)
+    only_one_cell_is_at_no_distance(index.keys[at], search.ball.point)
   }
 }
 

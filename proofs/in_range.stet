@@ -4,8 +4,8 @@ part of morton
 
 import masks
 
-spec fn Index.is_within_limit(self, search: Search, at: Int) -> Bool {
-  0 <= at < @ids.size and @seen(search.point, at).distance_squared < search.limit
+spec fn Index.is_within_limit(self, ball: Ball, at: Int) -> Bool {
+  0 <= at < @ids.size and @seen(ball.point, at).distance_squared < ball.limit
 }
 
 // The first position that's under this child of a node, or else after the node.
@@ -26,7 +26,7 @@ spec fn InRange.moves_left(self) -> Int {
 }
 
 // Whether the mask has only children of this node, and each that has a point in range.
-spec fn Index.marks_children_in_range(self, search: Search, number: Int, mask: u64) -> Bool {
+spec fn Index.marks_children_in_range(self, ball: Ball, number: Int, mask: u64) -> Bool {
   if not 0 <= number < @tree.nodes.size { return false }
   node = @tree.nodes[number]
   (every k in 0..64 {
@@ -34,34 +34,34 @@ spec fn Index.marks_children_in_range(self, search: Search, number: Int, mask: u
   })
     and every k in 0..node.width() {
       every at in node.edges[k]..node.edges[k + 1] {
-        if @is_within_limit(search, at) { has_bit(mask, k) }
+        if @is_within_limit(ball, at) { has_bit(mask, k) }
       }
     }
 }
 
-proof fn reach_takes_in_range(index: Index, search: Search, number: Int, reached: u64) {
-  spec ball = RoughBall { centre: search.centre, reach: search.reach() }
+proof fn reach_takes_in_range(index: Index, ball: Ball, number: Int, reached: u64) {
+  spec rough_ball = RoughBall { centre: ball.centre, reach: ball.reach() }
 
-  require index.tree.marks_children(ball, number, reached)
+  require index.tree.marks_children(rough_ball, number, reached)
 
-  claim index.marks_children_in_range(search, number, reached)
+  claim index.marks_children_in_range(ball, number, reached)
 
   prove every at in 0..index.ids.size {
-    if index.is_within_limit(search, at) { index.tree.is_in(ball, at) }
+    if index.is_within_limit(ball, at) { index.tree.is_in(rough_ball, at) }
   } by {
-    rough_is_within_margin(index.keys[at], search.point, search.limit)
+    rough_is_within_margin(index.keys[at], ball.point, ball.limit)
   }
 }
 
 proof fn passed_children_are_out_of_range(
   index: Index,
-  search: Search,
+  ball: Ball,
   number: Int,
   lane: Int,
   reached: u64,
   ahead: u64,
 ) {
-  require index.marks_children_in_range(search, number, reached)
+  require index.marks_children_in_range(ball, number, reached)
 
   spec node = index.tree.nodes[number]
 
@@ -71,9 +71,9 @@ proof fn passed_children_are_out_of_range(
   spec next = if ahead == 0 { node.width() } else { masks.first_set_bit(ahead) }
 
   claim lane <= next <= node.width()
-  claim every at in node.edges[lane]..node.edges[next] { not index.is_within_limit(search, at) }
+  claim every at in node.edges[lane]..node.edges[next] { not index.is_within_limit(ball, at) }
 
   node_is_sound(index.tree, number)
   prove lane <= next <= node.width()
-  prove every at in node.edges[lane]..node.edges[next] { not index.is_within_limit(search, at) }
+  prove every at in node.edges[lane]..node.edges[next] { not index.is_within_limit(ball, at) }
 }

@@ -38,49 +38,49 @@ spec fn Search.is_ranking(self, best: [Neighbour]) -> Bool {
     and @count <= best.size
     and is_arranged(best, @count)
     and (every i in 0..@count {
-      best[i].id != @skipped and 0 <= best[i].distance_squared < @limit
+      best[i].id != @skipped and 0 <= best[i].distance_squared < @ball.limit
     })
-    and (@count < best.size or @limit == best[@count - 1].distance_squared + 1)
+    and (@count < best.size or @ball.limit == best[@count - 1].distance_squared + 1)
 }
 
 // Whether offering this point would change nothing.
 spec fn Search.is_past(self, best: [Neighbour], neighbour: Neighbour) -> Bool {
   neighbour.id == @skipped
     or @refused.has(neighbour.id)
-    or neighbour.distance_squared >= @limit
+    or neighbour.distance_squared >= @ball.limit
     or @keeps(best, neighbour)
     or (0 < @count == best.size and is_nearer(best[@count - 1], neighbour))
 }
 
 spec fn Search.is_later_than(self, was: Search, best: [Neighbour]) -> Bool {
-  @point == was.point
+  @ball.point == was.ball.point
     and @skipped == was.skipped
     and @floor == was.floor
     and was.count <= @count
-    and @limit <= was.limit
-    and (@limit == was.limit or @count == best.size)
+    and @ball.limit <= was.ball.limit
+    and (@ball.limit == was.ball.limit or @count == best.size)
 }
 
 // Whether the best so far are real points, and all that are below the floor have been dealt with.
 spec fn Index.is_sound(self, search: Search, best: [Neighbour]) -> Bool {
   search.is_ranking(best)
-    and (every i in 0..search.count { @has_neighbour(search.point, best[i]) })
+    and (every i in 0..search.count { @has_neighbour(search.ball.point, best[i]) })
     and every at in 0..@ids.size {
-      if @seen(search.point, at).distance_squared < search.floor {
-        search.is_past(best, @seen(search.point, at))
+      if @seen(search.ball.point, at).distance_squared < search.floor {
+        search.is_past(best, @seen(search.ball.point, at))
       }
     }
 }
 
 spec fn Index.are_past(self, search: Search, best: [Neighbour], from: Int, to: Int) -> Bool {
-  every at in from..to { search.is_past(best, @seen(search.point, at)) }
+  every at in from..to { search.is_past(best, @seen(search.ball.point, at)) }
 }
 
 // Whether scanning these positions would offer no point that the search already has.
 spec fn Index.may_scan(self, search: Search, best: [Neighbour], from: Int, to: Int) -> Bool {
   @is_sound(search, best) and every at in from..to {
-    if search.keeps(best, @seen(search.point, at)) {
-      @seen(search.point, at).distance_squared < search.floor
+    if search.keeps(best, @seen(search.ball.point, at)) {
+      @seen(search.ball.point, at).distance_squared < search.floor
     }
   }
 }
@@ -92,8 +92,8 @@ spec fn Index.follows(self, search: Search, best: [Neighbour], was: Progress) ->
     and search.is_later_than(was.search, best)
     and (every i in search.count..best.size { best[i] == was.best[i] })
     and every at in 0..@ids.size {
-      if was.search.is_past(was.best, @seen(search.point, at)) {
-        search.is_past(best, @seen(search.point, at))
+      if was.search.is_past(was.best, @seen(search.ball.point, at)) {
+        search.is_past(best, @seen(search.ball.point, at))
       }
     }
 }
@@ -107,7 +107,7 @@ spec fn Index.keeps_none_new(
   to: Int,
 ) -> Bool {
   every at in from..to {
-    if search.keeps(best, @seen(search.point, at)) { was.keeps(@seen(search.point, at)) }
+    if search.keeps(best, @seen(search.ball.point, at)) { was.keeps(@seen(search.ball.point, at)) }
   }
 }
 
@@ -127,7 +127,7 @@ spec fn Index.has_scanned(
 }
 
 spec fn Search.is_new(self) -> Bool {
-  @count == 0 and @floor == 0 and @limit == 0 and @refused.is_empty()
+  @count == 0 and @floor == 0 and @ball.limit == 0 and @refused.is_empty()
 }
 
 spec fn Index.is_done(self, search: Search, best: [Neighbour]) -> Bool {
@@ -146,7 +146,7 @@ proof fn done_means_nearest(
     search.refused.is_empty()
   require are_nearest_first(sorted), are_the_same(sorted, best)
 
-  claim index.are_nearest(sorted, search.point, except)
+  claim index.are_nearest(sorted, search.ball.point, except)
 
   if best.size > most_kept_in_order { root_is_farthest(best) }
   prove every neighbour in sorted { not is_nearer(best[best.size - 1], neighbour) }
@@ -161,18 +161,19 @@ proof fn nothing_nearer_is_left(
   last_limit: Int,
 ) {
   require index.is_sound(search, best), index.are_past(search, best, 0, index.ids.size)
-  require search.limit == last_limit or (search.count == best.size and search.limit < last_limit)
+  require search.ball.limit == last_limit
+    or (search.count == best.size and search.ball.limit < last_limit)
   require are_the_same(sorted, best[..search.count])
 
   claim every neighbour in sorted {
     search.keeps(best, neighbour)
-      and index.has_neighbour(search.point, neighbour)
+      and index.has_neighbour(search.ball.point, neighbour)
       and neighbour.id != search.skipped
       and neighbour.distance_squared < last_limit
   }
 
   claim every at in 0..index.ids.size {
-    other = index.seen(search.point, at)
+    other = index.seen(search.ball.point, at)
     other.id == search.skipped
       or search.refused.has(other.id)
       or other.distance_squared >= last_limit
@@ -192,9 +193,9 @@ proof fn whole_world_is_enough(index: Index, search: Search, best: [Neighbour]) 
   require best.size <= index.ids.size - Int(search.skipped < index.ids.size),
     search.refused.is_empty()
 
-  claim search.count == best.size or search.limit < past_every_square
+  claim search.count == best.size or search.ball.limit < past_every_square
 
-  if search.count < best.size and search.limit == past_every_square {
+  if search.count < best.size and search.ball.limit == past_every_square {
     kept = best[..search.count].map(neighbour => Int(neighbour.id))
     known = if search.skipped < index.ids.size { kept + [Int(search.skipped)] } else { kept }
 
@@ -305,10 +306,10 @@ proof fn lanes_take_turns(ranks: Ranks, sorted: Ranks) {
 }
 
 // No search reaches an empty lane.
-proof fn rank_is_in_reach(index: Index, number: Int, base: Size, rank: u32, search: Search) {
-  require index.is_rank_of_child(number, tag_of(rank), search.point, base, rank)
+proof fn rank_is_in_reach(index: Index, number: Int, base: Size, rank: u32, ball: Ball) {
+  require index.is_rank_of_child(number, tag_of(rank), ball.point, base, rank)
 
-  claim search.falls_short_of(base, rank) or tag_of(rank) < index.tree.nodes[number].width()
+  claim ball.falls_short_of(base, rank) or tag_of(rank) < index.tree.nodes[number].width()
 
   higher_rank_is_no_nearer(rank, rank)
 }
@@ -323,18 +324,23 @@ proof fn child_is_out_of_reach(
   search: Search,
   best: [Neighbour],
 ) {
-  require index.is_rank_of_child(number, k, search.point, base, own_rank)
-  require k < index.tree.nodes[number].width(), rank <= own_rank, search.falls_short_of(base, rank)
+  require index.is_rank_of_child(number, k, search.ball.point, base, own_rank)
+  require k < index.tree.nodes[number].width(),
+    rank <= own_rank,
+    search.ball.falls_short_of(base, rank)
 
   spec edges = index.tree.nodes[number].edges
 
   claim index.are_past(search, best, edges[k], edges[k + 1])
 
   prove every at in edges[k]..edges[k + 1] {
-    index.seen(search.point, at).distance_squared >= search.limit
+    index.seen(search.ball.point, at).distance_squared >= search.ball.limit
   } by {
-    if index.seen(search.point, at).distance_squared < search.limit {
-      margin_keeps_order(index.seen(search.point, at).distance_squared - base, search.limit - base)
+    if index.seen(search.ball.point, at).distance_squared < search.ball.limit {
+      margin_keeps_order(
+        index.seen(search.ball.point, at).distance_squared - base,
+        search.ball.limit - base,
+      )
     }
   }
 }
