@@ -2,6 +2,8 @@
 
 import ./morton { Box, Index, Key, Neighbour, Point }
 
+part proofs/proved
+
 pub fn all_positions_in_box(keys: [Key], box: Box) -> List<Size> {
   // Only keys in the box are found, each once, and in order.
   claim every at in result { at < keys.size and box.has(keys[at]) }
@@ -51,10 +53,7 @@ pub fn all_ids_in_box(points: [Point], box: Box) -> List<Size> {
   claim terminates
 
   index = Index.new(points)
-  prove every at, id in index.ids { box.has(index.keys[at]) == box.covers(points[id]) } by {
-    morton.decoding_undoes_encoding(points[id])
-  }
-
+  proof keys_decode_to_points(index, points)
   var found = List<Size>()
   for next in index.in_box(box) {
     invariant _rest.searches(index, box)
@@ -103,10 +102,7 @@ pub fn all_in_range(points: [Point], centre: Point, range: Size) -> List<Neighbo
   claim terminates
 
   index = Index.new(points)
-  prove every at, id in index.ids { morton.decode(index.keys[at]) == points[id] } by {
-    morton.decoding_undoes_encoding(points[id])
-  }
-
+  proof keys_decode_to_points(index, points)
   var found = List<Neighbour>()
   for next in index.in_range(centre, range) {
     invariant _rest.searches(index, centre)
@@ -150,11 +146,7 @@ spec fn is_true(mate: Neighbour, points: [Point], centre: Point) -> Bool {
 
 pub fn nearest_of(points: [Point], centre: Point, wanted: Size, except: Size?) -> List<Neighbour> {
   // Each is a real bird at its true distance, and isn't the one that's left out.
-  claim every mate in result {
-    mate.id < points.size
-      and mate.distance_squared == morton.distance_squared(points[mate.id], centre)
-      and except != mate.id
-  }
+  claim every mate in result { is_true(mate, points, centre) and except != mate.id }
 
   // None comes twice, or after one that's farther off, or after one as near with a higher id.
   claim every j, later in result {
@@ -173,22 +165,10 @@ pub fn nearest_of(points: [Point], centre: Point, wanted: Size, except: Size?) -
   claim result.size == min(wanted, points.size - Int(except is some(id) and id < points.size))
 
   index = Index.new(points)
-  prove every at, id in index.ids { morton.decode(index.keys[at]) == points[id] } by {
-    morton.decoding_undoes_encoding(points[id])
-  }
-
+  proof keys_decode_to_points(index, points)
   var found = List.filled(wanted, Neighbour {})
   count = index.nearest(centre, edit found, except)
-  prove every id, point in points {
-    index.has_neighbour(centre, Neighbour {
-      id,
-      distance_squared: morton.distance_squared(point, centre),
-    })
-  } by {
-    at = index.ids.find(id) else never
-    prove index.seen(centre, at).id == id
-  }
-
+  proof every_point_is_a_neighbour(index, points, centre)
   found.truncate(count)
   found
 }
@@ -233,22 +213,10 @@ pub fn nearest_in_sight_of(
   claim terminates
 
   index = Index.new(points)
-  prove every at, id in index.ids { morton.decode(index.keys[at]) == points[id] } by {
-    morton.decoding_undoes_encoding(points[id])
-  }
-
+  proof keys_decode_to_points(index, points)
   var found = List.filled(wanted, Neighbour {})
   count = look(index, centre, edit found, except, range, hidden)
-  prove every id, point in points {
-    index.has_neighbour(centre, Neighbour {
-      id,
-      distance_squared: morton.distance_squared(point, centre),
-    })
-  } by {
-    at = index.ids.find(id) else never
-    prove index.seen(centre, at).id == id
-  }
-
+  proof every_point_is_a_neighbour(index, points, centre)
   found.truncate(count)
   found
 }
