@@ -1,5 +1,8 @@
 import random
 import sim
+import ./helpers/answers { nearest_list }
+import ./helpers/flocks { at, mixed_flock, patches, seven_birds }
+import ./helpers/plain { plain_nearest }
 
 // Compares every point's answer with `nearest`, and a few of them with measuring every point.
 fn expect_all_right(points: [Point], wanted: Size) {
@@ -7,7 +10,7 @@ fn expect_all_right(points: [Point], wanted: Size) {
   all = index.map_nearest(wanted, (id, found) => (id, found.list()))
   expect all.size == points.size
   for id, point in points {
-    expect all[id] == (id, index.nearest_list(point, wanted, id))
+    expect all[id] == (id, nearest_list(index, point, wanted, id))
     if id % 64 == 0 { expect all[id].1 == plain_nearest(points, point, wanted, id) }
   }
 }

@@ -1,4 +1,6 @@
 import random
+import ./helpers/flocks { at, patches }
+import ./helpers/plain { plain_in_box }
 
 fn expect_same_as_plain(points: [Point], a: Point, b: Point) {
   sorted = points.sorted_by(point => encode(point))

@@ -1,3 +1,5 @@
+import ./helpers/flocks { at }
+
 test "a box includes both corners, given in either order" {
   box = Box.between(at(5, 2, 9), at(3, 4, 9))
   expect box.has(encode(at(3, 2, 9))) and box.has(encode(at(5, 4, 9)))

@@ -1,4 +1,6 @@
 import random
+import ./helpers/flocks { at, mixed_flock, patches, seven_birds }
+import ./helpers/plain { plain_encode, plain_in_box }
 
 test "points are found in the order of their keys, and then of their ids" {
   index = Index.new([at(1, 1, 0), at(9, 0, 0), at(0, 1, 0), at(1, 1, 0), at(1, 0, 0)])

@@ -1,4 +1,9 @@
 import random
+import ./helpers/answers { written }
+import ./helpers/flocks {
+  at, corner_birds, far_sheet, largest_range, mixed_flock, patches, range_to_any, seven_birds,
+}
+import ./helpers/plain { plain_in_range }
 
 fn expect_right_round_search(index: Index, points: [Point], centre: Point, range: Size) {
   expected = plain_in_range(points, centre, range)

@@ -1,5 +1,11 @@
 import random
 import sim
+import ./helpers/answers { nearest_list, written }
+import ./helpers/flocks {
+  at, corner_birds, far_sheet, is_friend, largest_range, mixed_flock, patches, range_to_any,
+  seven_birds,
+}
+import ./helpers/plain { plain_in_sight }
 
 const untouched = Neighbour { id: 1 << 40, distance_squared: -1 }
 
@@ -69,7 +75,7 @@ test "with neither a range nor a test, it finds what `nearest` does" (
   index = Index.new(points)
   var found = List.filled(wanted, Neighbour {})
   count = index.nearest_in_sight(centre, edit found, except)
-  expect found[..count] == index.nearest_list(centre, wanted, except)[..]
+  expect found[..count] == nearest_list(index, centre, wanted, except)[..]
 }
 
 test "a search in sight gives what checking every point does" (seed: u32, size: u8, wanted: u8) {

@@ -1,4 +1,6 @@
 import random
+import ./helpers/answers { written }
+import ./helpers/flocks { at, corner_birds, is_friend, mixed_flock, patches, range_to_any }
 
 const six_birds = [
   at(10, 10, 10),

@@ -1,8 +1,11 @@
 import random
+import ./helpers/answers { nearest_list, written }
+import ./helpers/flocks { at, far_sheet, mixed_flock, patches, seven_birds }
+import ./helpers/plain { plain_nearest }
 
 test "the nearest come first, and a tie goes to the lower id" {
   index = Index.new([at(9, 5, 5), at(5, 5, 7), at(5, 5, 5), at(3, 5, 5), at(5, 6, 5), at(5, 5, 5)])
-  expect index.nearest_list(at(5, 5, 5), 3, except: 2) == [
+  expect nearest_list(index, at(5, 5, 5), 3, except: 2) == [
     Neighbour { id: 5, distance_squared: 0 },
     Neighbour { id: 4, distance_squared: 1 },
     Neighbour { id: 1, distance_squared: 4 },
@@ -19,7 +22,7 @@ test "when the points run out, the rest of the buffer is left alone" {
 
 test "a neighbour is found at the far corner of the world" {
   top: Coordinate = max_coordinate
-  expect Index.new([at(top, top, top)]).nearest_list(at(0, 0, 0), 7)
+  expect nearest_list(Index.new([at(top, top, top)]), at(0, 0, 0), 7)
     == [Neighbour { id: 0, distance_squared: 3 * max_coordinate * max_coordinate }]
 }
 
@@ -30,7 +33,7 @@ test "a search gives what checking every point does" (
   except: u8?,
 ) {
   skipped = except.map(id => Size(id))
-  expect Index.new(points).nearest_list(centre, wanted, skipped)
+  expect nearest_list(Index.new(points), centre, wanted, skipped)
     == plain_nearest(points, centre, wanted, skipped)
 }
 
@@ -41,7 +44,7 @@ test "birds find their flockmates, in a crowd or far apart" {
   points = patch.scatter(each(16, 17, 32, 33, 400), edit rng)
   index = Index.new(points)
   for id in 0..16 {
-    expect index.nearest_list(points[id], wanted, id)
+    expect nearest_list(index, points[id], wanted, id)
       == plain_nearest(points, points[id], wanted, id)
   }
 }
@@ -52,7 +55,7 @@ test "a search from outside a flock, or between two, is right" {
   index = Index.new(points)
   for patch in patches {
     centre = patch.pick(edit rng)
-    expect index.nearest_list(centre, 7) == plain_nearest(points, centre, 7, none)
+    expect nearest_list(index, centre, 7) == plain_nearest(points, centre, 7, none)
   }
 }
 
@@ -65,7 +68,7 @@ test "crowded cells give up their lowest ids, wherever they lie on the curve" {
   index = Index.new(points)
   wanted = each(1, 7, 32, 120, 300)
   for centre in [at(top - 1, top, top), cells[0], cells[2], at(0, 0, 0)] {
-    expect index.nearest_list(centre, wanted, 31) == plain_nearest(points, centre, wanted, 31)
+    expect nearest_list(index, centre, wanted, 31) == plain_nearest(points, centre, wanted, 31)
   }
 }
 
@@ -79,7 +82,7 @@ test "distances that an F32 can't tell apart are still put in order" {
   }
 
   wanted = each(1, 7, 20)
-  expect Index.new(points).nearest_list(at(0, 0, 0), wanted)
+  expect nearest_list(Index.new(points), at(0, 0, 0), wanted)
     == plain_nearest(points, at(0, 0, 0), wanted, none)
 }
 
@@ -87,7 +90,8 @@ test "a search from far off a sheet is right" (seed: u32, size: u8, wanted: u8) 
   var rng = random.new(seed)
   (points, centre) = far_sheet(1 + 3 * Int(size), edit rng)
   count = [wanted % 9, wanted][rng.below(2)]
-  expect Index.new(points).nearest_list(centre, count) == plain_nearest(points, centre, count, none)
+  expect nearest_list(Index.new(points), centre, count)
+    == plain_nearest(points, centre, count, none)
 }
 
 fn expect_right_in_mixed_flock(seed: u32, size: u8, wanted: u8) {
@@ -98,8 +102,9 @@ fn expect_right_in_mixed_flock(seed: u32, size: u8, wanted: u8) {
     id = rng.below(points.size)
     place = patches[rng.below(patches.size)].pick(edit rng)
     count = wanted % 20
-    expect index.nearest_list(points[id], count, id) == plain_nearest(points, points[id], count, id)
-    expect index.nearest_list(place, count) == plain_nearest(points, place, count, none)
+    expect nearest_list(index, points[id], count, id)
+      == plain_nearest(points, points[id], count, id)
+    expect nearest_list(index, place, count) == plain_nearest(points, place, count, none)
   }
 }
 
@@ -117,8 +122,8 @@ test "a search is right on both sides of the size where its buffer becomes a hea
   index = Index.new(points)
   (id, place) = (rng.below(points.size), patches[rng.below(patches.size)].pick(edit rng))
   count = most_kept_in_order + [0, 1, rng.below(points.size)][rng.below(3)]
-  expect index.nearest_list(points[id], count, id) == plain_nearest(points, points[id], count, id)
-  expect index.nearest_list(place, count) == plain_nearest(points, place, count, none)
+  expect nearest_list(index, points[id], count, id) == plain_nearest(points, points[id], count, id)
+  expect nearest_list(index, place, count) == plain_nearest(points, place, count, none)
 }
 
 test "a search that's given part of a buffer fills just that part" {

@@ -1,4 +1,7 @@
 import random
+import ./helpers/answers { nearest_list }
+import ./helpers/flocks { at, mixed_flock, shell, shell_centre }
+import ./helpers/plain { plain_nearest }
 
 // The first ball gives up if either of its lists fills. These trees are over one crowded cell, so
 // every node is full and everything is in reach.
@@ -31,7 +34,7 @@ test "the first ball gives up if it reaches too many nodes, on its way up or at 
 
 test "a search from the middle of a shell is right, though its first ball reaches too many runs" {
   points = shell(1500, radius: 100_000.0)
-  expect Index.new(points).nearest_list(shell_centre, 7)
+  expect nearest_list(Index.new(points), shell_centre, 7)
     == plain_nearest(points, shell_centre, 7, none)
 }
 

@@ -1,4 +1,5 @@
 import random
+import ./helpers/flocks { at, mixed_flock, patches }
 
 fn expect_sorted(points: [Point], bucket_size: Size) {
   expected = List.filled_by(points.size, id => (encode(points[id]), id)).sorted()

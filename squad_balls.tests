@@ -1,3 +1,6 @@
+import ./helpers/flocks { at }
+import ./helpers/plain { plain_nearest }
+
 test "a point right at a ball's edge gets through every rough test" (
   centres: [Point; 8],
   point: Point,

@@ -1,4 +1,7 @@
 import random
+import ./helpers/answers { nearest_list }
+import ./helpers/flocks { at, patches, shell, shell_centre }
+import ./helpers/plain { plain_nearest }
 
 // Each of a squad's lists can fill up. A flock here fills just one of them, so that the way out for
 // that list is all that stands between the squad and a wrong answer.
@@ -58,7 +61,7 @@ test "neighbours on either side of where scores stop being exact are right" (see
     missed = index.search_squad(start, 7, edit found, edit scratch)
     for k, id in index.ids[start..start + squad_size] {
       if (missed >> k) & 1 == 1 { continue }
-      expect found.chunk(k, 7) == index.nearest_list(sparse[id], 7, id)[..]
+      expect found.chunk(k, 7) == nearest_list(index, sparse[id], 7, id)[..]
       settled += 1
     }
   }

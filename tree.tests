@@ -1,4 +1,5 @@
 import random
+import ./helpers/flocks { at, patches }
 
 // Checks each child of a node against its points, and returns the position after the last of them.
 fn Index.expect_exact_bounds(self, number: Size, start: Size, points: [Point]) -> Size {
