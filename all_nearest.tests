@@ -1,7 +1,7 @@
 import random
 import sim
 import ./helpers/answers { nearest_list }
-import ./helpers/flocks { at, mixed_flock, patches, seven_birds }
+import ./helpers/flocks { Patch, at, mixed_flock, seven_birds }
 import ./helpers/plain { plain_nearest }
 
 // Compares every point's answer with `nearest`, and a few of them with measuring every point.
@@ -30,7 +30,7 @@ test "a flock may be empty, or smaller than what's asked for" {
 
 test "every point gets its own neighbours, in a crowd or far apart" {
   var rng = random.new(3)
-  expect_all_right(each(patches).scatter(each(39, 40, 203), edit rng), each(1, 7, 8, 9))
+  expect_all_right(each(Patch.all).scatter(each(39, 40, 203), edit rng), each(1, 7, 8, 9))
 }
 
 test "every point gets its own neighbours among sheets, clumps and strays" (
@@ -69,7 +69,7 @@ test "a squad that reaches too many points leaves them to be searched one by one
 
 test "nearly every point of an even flock is settled by its squad" {
   var rng = random.new(5), found = [Neighbour {}; 7 * squad_size], scratch = Scratch {}, missed = 0
-  index = Index.new(patches[2].scatter(432, edit rng))
+  index = Index.new(Patch.roomy_middle.scatter(432, edit rng))
   for start in flank..416 by squad_size {
     missed += index.search_squad(start, 7, edit found, edit scratch).count_ones()
   }
@@ -95,7 +95,7 @@ fn bytes_to_map(points: [Point], wanted: Size, include_self: Bool) -> Int {
 test "more birds in the same stretches cost no memory but their results" {
   // In the crowd, and for nine flockmates, birds are searched for one by one.
   var rng = random.new(9)
-  points = each(patches[0], patches[2]).scatter(2 * stretch_size, edit rng)
+  points = each(Patch.crowded_origin, Patch.roomy_middle).scatter(2 * stretch_size, edit rng)
   (fewer, wanted, include_self) = (points[..stretch_size + 100], each(7, 9), each(false, true))
 
   // A result takes two bytes in its slot, eight for its position, and one in the returned list.
@@ -112,7 +112,7 @@ fn Index.bytes_to_map_lists(self, owner: Size, size: Size) -> Int {
 
 test "a large result is allocated once, whichever bird it belongs to" {
   var rng = random.new(10)
-  index = Index.new(patches[2].scatter(200, edit rng))
+  index = Index.new(Patch.roomy_middle.scatter(200, edit rng))
   owner = index.ids[each(0, 1, 199)]
   expect index.bytes_to_map_lists(owner, 10_000) - index.bytes_to_map_lists(owner, 0) == 10_000
 }

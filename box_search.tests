@@ -1,5 +1,5 @@
 import random
-import ./helpers/flocks { at, patches }
+import ./helpers/flocks { Patch, at }
 import ./helpers/plain { plain_in_box }
 
 fn expect_same_as_plain(points: [Point], a: Point, b: Point) {
@@ -13,7 +13,7 @@ test "a box search finds what checking every key does" (points: List<Point>, a: 
 }
 
 test "a box search is right among many keys, close together or far apart" {
-  patch = each(patches)
+  patch = each(Patch.all)
   var rng = random.new(each(0..4))
   points = patch.scatter(600, edit rng)
   for _ in 0..10 {

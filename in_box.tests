@@ -1,5 +1,5 @@
 import random
-import ./helpers/flocks { at, mixed_flock, patches, seven_birds }
+import ./helpers/flocks { Patch, at, mixed_flock, seven_birds }
 import ./helpers/plain { plain_encode, plain_in_box }
 
 test "points are found in the order of their keys, and then of their ids" {
@@ -12,7 +12,7 @@ test "an empty index has nothing in any box" (a: Point, b: Point) {
 }
 
 test "an index finds the points that checking every one does" {
-  patch = each(patches)
+  patch = each(Patch.all)
   var rng = random.new(each(0..4))
   points = patch.scatter(600, edit rng)
   index = Index.new(points)

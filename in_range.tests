@@ -1,7 +1,8 @@
 import random
 import ./helpers/answers { written }
 import ./helpers/flocks {
-  at, corner_birds, far_sheet, largest_range, mixed_flock, patches, range_to_any, seven_birds,
+  Patch, any_patch, at, corner_birds, far_sheet, largest_range, mixed_flock, range_to_any,
+  seven_birds,
 }
 import ./helpers/plain { plain_in_range }
 
@@ -41,14 +42,14 @@ test "a round search is right among sheets, clumps and strays" (seed: u32, size:
   var rng = random.new(seed)
   points = mixed_flock(1 + 3 * Int(size), edit rng)
   index = Index.new(points)
-  for centre in [points[0], patches[rng.below(patches.size)].pick(edit rng)] {
+  for centre in [points[0], any_patch(edit rng).pick(edit rng)] {
     expect_right_round_search(index, points, centre, range_to_any(points, centre, edit rng))
   }
 }
 
 test "a round search climbs in and out of a tree with several levels" {
   var rng = random.new(1)
-  points = each(patches[0], patches[2]).scatter(4500, edit rng)
+  points = each(Patch.crowded_origin, Patch.roomy_middle).scatter(4500, edit rng)
   index = Index.new(points)
   expect_right_round_search(index, points, points[0], range_to_any(points, points[0], edit rng))
 }

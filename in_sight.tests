@@ -2,8 +2,8 @@ import random
 import sim
 import ./helpers/answers { nearest_list, written }
 import ./helpers/flocks {
-  at, corner_birds, far_sheet, is_friend, largest_range, mixed_flock, patches, range_to_any,
-  seven_birds,
+  Patch, any_patch, at, corner_birds, far_sheet, is_friend, largest_range, mixed_flock,
+  range_or_none, seven_birds,
 }
 import ./helpers/plain { plain_in_sight }
 
@@ -82,8 +82,8 @@ test "a search in sight gives what checking every point does" (seed: u32, size: 
   var rng = random.new(seed)
   points = mixed_flock(1 + 2 * Int(size), edit rng)
   (index, rarity) = (Index.new(points), 1 + rng.below(6))
-  for centre in [points[0], patches[rng.below(patches.size)].pick(edit rng)] {
-    range: Size? = if rng.below(3) == 0 { none } else { range_to_any(points, centre, edit rng) }
+  for centre in [points[0], any_patch(edit rng).pick(edit rng)] {
+    range = range_or_none(points, centre, edit rng)
     count = [wanted % 9, wanted][rng.below(2)]
     expect index.sighted(centre, count, 0, range, id => id % rarity == 0)
       == plain_in_sight(points, centre, count, 0, range, id => id % rarity == 0)
@@ -93,7 +93,7 @@ test "a search in sight gives what checking every point does" (seed: u32, size: 
 test "a search in sight from far off a sheet is right" (seed: u32, size: u8) {
   var rng = random.new(seed)
   (points, centre) = far_sheet(1 + 3 * Int(size), edit rng)
-  range: Size? = if rng.below(3) == 0 { none } else { range_to_any(points, centre, edit rng) }
+  range = range_or_none(points, centre, edit rng)
   expect Index.new(points).sighted(centre, 7, 0, range, id => id % 2 == 1)
     == plain_in_sight(points, centre, 7, 0, range, id => id % 2 == 1)
 }
@@ -160,7 +160,7 @@ fn expect_all_right_in_sight(points: [Point], wanted: Size, range: Size?) {
 test "every bird gets what the single search gives it" (seed: u32, size: u8, wanted: u8) {
   var rng = random.new(seed)
   points = mixed_flock(1 + size / 3, edit rng)
-  range: Size? = if rng.below(3) == 0 { none } else { range_to_any(points, points[0], edit rng) }
+  range = range_or_none(points, points[0], edit rng)
   expect_all_right_in_sight(points, wanted % 12, range)
 }
 
@@ -175,7 +175,7 @@ test "a flock in sight may be empty, or smaller than what's asked for" {
 test "a bird gets all that it asks for, though the buffer has to grow" {
   var rng = random.new(2)
   expect_all_right_in_sight(
-    patches[1].scatter(230, edit rng),
+    Patch.crowded_middle.scatter(230, edit rng),
     each(65, 130, 1 << 40),
     each(none, some(5)),
   )
@@ -183,7 +183,7 @@ test "a bird gets all that it asks for, though the buffer has to grow" {
 
 test "what birds see reaches their places, in a flock that's shared among the cores" {
   var rng = random.new(4)
-  expect_all_right_in_sight(patches[2].scatter(least_worth_sharing + 5, edit rng), 2, 40)
+  expect_all_right_in_sight(Patch.roomy_middle.scatter(least_worth_sharing + 5, edit rng), 2, 40)
 }
 
 fn bytes_to_map_in_sight(points: [Point], wanted: Size, include_self: Bool) -> Int {
@@ -201,7 +201,7 @@ fn bytes_to_map_in_sight(points: [Point], wanted: Size, include_self: Bool) -> I
 
 test "more birds in sight cost no memory but their results, however many are asked for" {
   var rng = random.new(9)
-  points = patches[2].scatter(2 * stretch_size, edit rng)
+  points = Patch.roomy_middle.scatter(2 * stretch_size, edit rng)
   (fewer, wanted) = (points[..stretch_size + 100], each(7, 1 << 40))
   include_self = each(false, true)
   expect bytes_to_map_in_sight(points, wanted, include_self)

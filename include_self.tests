@@ -1,6 +1,6 @@
 import random
 import ./helpers/answers { written }
-import ./helpers/flocks { at, corner_birds, is_friend, mixed_flock, patches, range_to_any }
+import ./helpers/flocks { Patch, at, corner_birds, is_friend, mixed_flock, range_or_none }
 
 const six_birds = [
   at(10, 10, 10),
@@ -121,7 +121,7 @@ test "including a bird in sight adds it once, in order, and changes nothing else
 ) {
   var rng = random.new(seed)
   points = mixed_flock(1 + size / 3, edit rng)
-  range: Size? = if rng.below(3) == 0 { none } else { range_to_any(points, points[0], edit rng) }
+  range = range_or_none(points, points[0], edit rng)
   index = Index.new(points)
   expect_only_self_added(
     index.lists_in_sight(wanted % 12, range, is_friend),
@@ -131,7 +131,7 @@ test "including a bird in sight adds it once, in order, and changes nothing else
 
 test "a bird in sight is added to a list whose buffer has had to grow" {
   var rng = random.new(2)
-  (index, wanted) = (Index.new(patches[0].scatter(140, edit rng)), each(64, 65, 1 << 56))
+  (index, wanted) = (Index.new(Patch.crowded_origin.scatter(140, edit rng)), each(64, 65, 1 << 56))
   expect_only_self_added(
     index.lists_in_sight(wanted, none),
     index.lists_in_sight(wanted, none, include_self: false),

@@ -1,6 +1,6 @@
 import random
 import ./helpers/answers { nearest_list, written }
-import ./helpers/flocks { at, far_sheet, mixed_flock, patches, seven_birds }
+import ./helpers/flocks { Patch, any_patch, at, far_sheet, mixed_flock, seven_birds }
 import ./helpers/plain { plain_nearest }
 
 test "the nearest come first, and a tie goes to the lower id" {
@@ -38,7 +38,7 @@ test "a search gives what checking every point does" (
 }
 
 test "birds find their flockmates, in a crowd or far apart" {
-  patch = each(patches)
+  patch = each(Patch.all)
   wanted = each(1, 7, 40)
   var rng = random.new(wanted)
   points = patch.scatter(each(16, 17, 32, 33, 400), edit rng)
@@ -51,9 +51,9 @@ test "birds find their flockmates, in a crowd or far apart" {
 
 test "a search from outside a flock, or between two, is right" {
   var rng = random.new(1)
-  points = each(patches).scatter(150, edit rng) + each(patches).scatter(5, edit rng)
+  points = each(Patch.all).scatter(150, edit rng) + each(Patch.all).scatter(5, edit rng)
   index = Index.new(points)
-  for patch in patches {
+  for patch in Patch.all {
     centre = patch.pick(edit rng)
     expect nearest_list(index, centre, 7) == plain_nearest(points, centre, 7, none)
   }
@@ -100,7 +100,7 @@ fn expect_right_in_mixed_flock(seed: u32, size: u8, wanted: u8) {
   index = Index.new(points)
   for _ in 0..3 {
     id = rng.below(points.size)
-    place = patches[rng.below(patches.size)].pick(edit rng)
+    place = any_patch(edit rng).pick(edit rng)
     count = wanted % 20
     expect nearest_list(index, points[id], count, id)
       == plain_nearest(points, points[id], count, id)
@@ -120,7 +120,7 @@ test "a search is right on both sides of the size where its buffer becomes a hea
   var rng = random.new(seed)
   points = mixed_flock(3 * most_kept_in_order, edit rng)
   index = Index.new(points)
-  (id, place) = (rng.below(points.size), patches[rng.below(patches.size)].pick(edit rng))
+  (id, place) = (rng.below(points.size), any_patch(edit rng).pick(edit rng))
   count = most_kept_in_order + [0, 1, rng.below(points.size)][rng.below(3)]
   expect nearest_list(index, points[id], count, id) == plain_nearest(points, points[id], count, id)
   expect nearest_list(index, place, count) == plain_nearest(points, place, count, none)

@@ -1,5 +1,5 @@
 import random
-import ./helpers/flocks { at, mixed_flock, patches }
+import ./helpers/flocks { Patch, at, mixed_flock }
 
 fn expect_sorted(points: [Point], bucket_size: Size) {
   expected = List.filled_by(points.size, id => (encode(points[id]), id)).sorted()
@@ -25,6 +25,6 @@ test "a bucket is collected from several batches" {
 test "keys that differ only in their lowest bits are sorted when the world's corners are there too" {
   top: Coordinate = max_coordinate
   var rng = random.new(7)
-  points = patches[0].scatter(50, edit rng) + [at(top, top, top), at(top - 1, top, top)]
+  points = Patch.crowded_origin.scatter(50, edit rng) + [at(top, top, top), at(top - 1, top, top)]
   expect_sorted(points, usual_bucket_size)
 }

@@ -1,6 +1,6 @@
 import random
 import ./helpers/answers { nearest_list }
-import ./helpers/flocks { at, patches, shell, shell_centre }
+import ./helpers/flocks { Patch, at, shell, shell_centre }
 import ./helpers/plain { plain_nearest }
 
 // Each of a squad's lists can fill up. A flock here fills just one of them, so that the way out for
@@ -53,7 +53,7 @@ test "neighbours on either side of where scores stop being exact are right" (see
   // The crowd makes the ids long, so scores are only exact as far as 370,000 cells. That's about
   // how far the others are from their seventh flockmates.
   var rng = random.new(seed)
-  sparse = patches[4].scatter(400, edit rng)
+  sparse = Patch.whole_world.scatter(400, edit rng)
   index = Index.new(sparse + List.filled(1 << 14, at(0, 0, 0)))
   var found = [Neighbour {}; 7 * squad_size], scratch = Scratch {}, settled = 0
   starts = List.filled_by(40, n => (1 << 14) + 4 * flank + n * squad_size)

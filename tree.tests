@@ -1,5 +1,5 @@
 import random
-import ./helpers/flocks { at, patches }
+import ./helpers/flocks { Patch, at }
 
 // Checks each child of a node against its points, and returns the position after the last of them.
 fn Index.expect_exact_bounds(self, number: Size, start: Size, points: [Point]) -> Size {
@@ -30,14 +30,14 @@ fn Index.expect_exact_bounds(self, number: Size, start: Size, points: [Point]) -
 
 test "the tree covers every point, and has the exact bounds and last key of each child" {
   var rng = random.new(1)
-  points = each(patches).scatter(each(1, 16, 17, 33, 257, 900), edit rng)
+  points = each(Patch.all).scatter(each(1, 16, 17, 33, 257, 900), edit rng)
   index = Index.new(points)
   expect index.expect_exact_bounds(index.tree.root(), 0, points) == points.size
 }
 
 test "a key leads to the run that has its first point" {
   var rng = random.new(2)
-  index = Index.new(each(patches).scatter(each(1, 16, 257), edit rng))
+  index = Index.new(each(Patch.all).scatter(each(1, 16, 257), edit rng))
   for key in index.keys {
     (start, size) = index.tree.span_of(index.tree.run_with(key))
     expect start <= index.keys.count(other => other < key) < start + size

@@ -23,17 +23,17 @@ pub const corner_birds = [
   at(max_coordinate, 0, 0),
 ]
 
-// A cube of the world to scatter points in. A small one gives ties and shared cells.
-pub data Patch { start: Int, width: Int }
+// A cube of the world to scatter points in. A small one gives ties and shared cells. These lie at
+// both ends of the world and across its middle, where the curve jumps farthest.
+pub table Patch  | start: Int      | width: Int {
+  crowded_origin | 0               | 3
+  crowded_middle | (1 << 20) - 4   | 8
+  roomy_middle   | (1 << 20) - 300 | 700
+  far_corner     | (1 << 21) - 40  | 40
+  whole_world    | 0               | 1 << 21
+}
 
-// These lie at both ends of the world and across its middle, where the curve jumps farthest.
-pub const patches = [
-  Patch { start: 0, width: 3 },
-  Patch { start: (1 << 20) - 4, width: 8 },
-  Patch { start: (1 << 20) - 300, width: 700 },
-  Patch { start: (1 << 21) - 40, width: 40 },
-  Patch { start: 0, width: 1 << 21 },
-]
+pub fn any_patch(edit rng: random.Rng) -> Patch { Patch.all[rng.below(Patch.all.size)] }
 
 pub fn Patch.pick(self, edit rng: random.Rng) -> Point {
   at(
@@ -54,7 +54,7 @@ pub fn Patch.scatter(self, count: Size, edit rng: random.Rng) -> List<Point> {
 pub fn mixed_flock(count: Size, edit rng: random.Rng) -> List<Point> {
   var points = List<Point>()
   while points.size < count {
-    patch = patches[rng.below(patches.size)]
+    patch = any_patch(edit rng)
     (anchor, shape) = (patch.pick(edit rng), rng.below(4))
     for p in patch.scatter(1 + rng.below(count / 2 + 1), edit rng) {
       points.push([p, at(p.x, p.y, anchor.z), at(anchor.x, p.y, anchor.z), anchor][shape])
@@ -83,7 +83,7 @@ pub fn shell(count: Size, radius: F64) -> List<Point> {
 
 // Scatters points over a small square that faces along any axis, and picks a place far off it.
 pub fn far_sheet(count: Size, edit rng: random.Rng) -> (List<Point>, Point) {
-  (axis, patch) = (rng.below(3), patches[1 + rng.below(3)])
+  (axis, patch) = (rng.below(3), [Patch.crowded_middle, :roomy_middle, :far_corner][rng.below(3)])
   level = patch.pick(edit rng).x
   points = patch.scatter(count, edit rng).map(p => moved_to(p, axis, level))
   (points, moved_to(patch.pick(edit rng), axis, u32(rng.below(1 << 21))))
@@ -101,4 +101,10 @@ pub fn range_to_any(points: [Point], centre: Point, edit rng: random.Rng) -> Siz
   squared.isqrt() + rng.below(2)
 }
 
+// Picks such a range, or one time in three no range at all.
+pub fn range_or_none(points: [Point], centre: Point, edit rng: random.Rng) -> Size? {
+  if rng.below(3) == 0 { none } else { range_to_any(points, centre, edit rng) }
+}
+
+// A test that accepts three pairs in five, and isn't mutual.
 pub fn is_friend(watcher: Size, other: Size) -> Bool { (watcher + 2 * other) % 5 < 3 }
