@@ -1,6 +1,6 @@
 import random
 import sim
-import ./helpers/answers { nearest_list }
+import ./helpers/answers { expect_only_results_take_memory, nearest_list }
 import ./helpers/flocks { Patch, at, mixed_flock, seven_birds }
 import ./helpers/plain { plain_nearest }
 
@@ -84,23 +84,14 @@ test "a first ball is kept small for a stray, and never goes past where scores a
   expect first_limits([1e12; squad_size], scoring) == [65_536.0 * 65_536.0 - 1.0; squad_size]
 }
 
-// Returns how much memory it takes to get one byte for each point.
-fn bytes_to_map(points: [Point], wanted: Size, include_self: Bool) -> Int {
-  index = Index.new(points)
-  sim.bytes_allocated(() => {
-    _ = index.map_nearest(wanted, (_, found) => u8(found.size), include_self)
-  })
-}
-
 test "more birds in the same stretches cost no memory but their results" {
   // In the crowd, and for nine flockmates, birds are searched for one by one.
   var rng = random.new(9)
   points = each(Patch.crowded_origin, Patch.roomy_middle).scatter(2 * stretch_size, edit rng)
-  (fewer, wanted, include_self) = (points[..stretch_size + 100], each(7, 9), each(false, true))
-
-  // A result takes two bytes in its slot, eight for its position, and one in the returned list.
-  expect bytes_to_map(points, wanted, include_self) - bytes_to_map(fewer, wanted, include_self)
-    == 11 * (points.size - fewer.size)
+  (wanted, include_self) = (each(7, 9), each(false, true))
+  expect_only_results_take_memory(points, few: stretch_size + 100, map: index => {
+    index.map_nearest(wanted, (_, found) => u8(found.size), include_self)
+  })
 }
 
 // Returns how much memory it takes to get a list for each point, where only one's isn't empty.

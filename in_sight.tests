@@ -1,6 +1,5 @@
 import random
-import sim
-import ./helpers/answers { nearest_list, written }
+import ./helpers/answers { expect_only_results_take_memory, lists_in_sight, nearest_list, written }
 import ./helpers/flocks {
   Patch, any_patch, at, corner_birds, far_sheet, is_friend, largest_range, mixed_flock,
   range_or_none, seven_birds,
@@ -130,28 +129,13 @@ test "every bird gets those that it can see, which needn't see it" {
 // Compares every point's answer with the single search, and a few with checking every point.
 fn expect_all_right_in_sight(points: [Point], wanted: Size, range: Size?) {
   index = Index.new(points)
-  all = index.map_nearest_in_sight(
-    wanted,
-    (id, found) => (id, found.list()),
-    range,
-    (watcher, other) => {
-      if watcher == other or max(watcher, other) >= points.size {
-        panic("the test was asked about {watcher} and {other}")
-      }
-
-      is_friend(watcher, other)
-    },
-  )
-
+  all = lists_in_sight(index, wanted, range, is_friend)
   expect all.size == points.size
   for id, point in points {
     expect all[id]
-      == (
-        id,
-        index.sighted(point, min(wanted, points.size), id, range, other => is_friend(id, other)),
-      )
+      == index.sighted(point, min(wanted, points.size), id, range, other => is_friend(id, other))
     if id % 256 == 0 {
-      expect all[id].1
+      expect all[id]
         == plain_in_sight(points, point, wanted, id, range, other => is_friend(id, other))
     }
   }
@@ -186,27 +170,13 @@ test "what birds see reaches their places, in a flock that's shared among the co
   expect_all_right_in_sight(Patch.roomy_middle.scatter(least_worth_sharing + 5, edit rng), 2, 40)
 }
 
-fn bytes_to_map_in_sight(points: [Point], wanted: Size, include_self: Bool) -> Int {
-  index = Index.new(points)
-  sim.bytes_allocated(() => {
-    _ = index.map_nearest_in_sight(
-      wanted,
-      (_, found) => u8(found.size),
-      range: 100,
-      sees: is_friend,
-      include_self: include_self,
-    )
-  })
-}
-
 test "more birds in sight cost no memory but their results, however many are asked for" {
   var rng = random.new(9)
   points = Patch.roomy_middle.scatter(2 * stretch_size, edit rng)
-  (fewer, wanted) = (points[..stretch_size + 100], each(7, 1 << 40))
-  include_self = each(false, true)
-  expect bytes_to_map_in_sight(points, wanted, include_self)
-      - bytes_to_map_in_sight(fewer, wanted, include_self)
-    == 11 * (points.size - fewer.size)
+  (wanted, include_self) = (each(7, 1 << 40), each(false, true))
+  expect_only_results_take_memory(points, few: stretch_size + 100, map: index => {
+    index.map_nearest_in_sight(wanted, (_, found) => u8(found.size), 100, is_friend, include_self)
+  })
 }
 
 test "a search with no room finds nothing, and never asks its test" {

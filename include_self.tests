@@ -1,5 +1,5 @@
 import random
-import ./helpers/answers { written }
+import ./helpers/answers { lists_in_sight, written }
 import ./helpers/flocks { Patch, at, corner_birds, is_friend, mixed_flock, range_or_none }
 
 const six_birds = [
@@ -77,29 +77,14 @@ test "including a bird adds it once, in order, and changes nothing else" (
   )
 }
 
-// It fails if the test is asked about a bird and itself.
-fn Index.lists_in_sight(
-  self,
-  wanted: Size,
-  range: Size?,
-  sees: PairTest = every_pair,
-  include_self: Bool = true,
-) -> List<List<Neighbour>> {
-  @map_nearest_in_sight(
-    wanted,
-    (_, found) => found.list(),
-    range,
-    (watcher, other) => {
-      if watcher == other { panic("the test was asked whether {watcher} sees itself") }
-      sees(watcher, other)
-    },
-    include_self,
-  )
-}
-
 test "a bird is in its own list, though its test would refuse it" {
-  all = Index.new(six_birds)
-    .lists_in_sight(2, 5, (watcher, other) => { six_birds[other].x > six_birds[watcher].x })
+  all = lists_in_sight(
+    Index.new(six_birds),
+    2,
+    5,
+    (watcher, other) => six_birds[other].x > six_birds[watcher].x,
+    include_self: true,
+  )
 
   expect all.map(found => written(found))
     == ["0:0, 1:25", "1:0, 5:13, 3:17", "2:0", "3:0", "4:0, 0:1", "5:0"]
@@ -108,9 +93,11 @@ test "a bird is in its own list, though its test would refuse it" {
 test "a bird that sees no others still gets itself" {
   index = Index.new(six_birds)
   alone: List<Text> = ["0:0", "1:0", "2:0", "3:0", "4:0", "5:0"]
-  expect index.lists_in_sight(7, 4).map(found => found.size) == [2, 2, 1, 1, 2, 2]
-  expect index.lists_in_sight(7, 0).map(found => written(found)) == alone
-  expect index.lists_in_sight(7, each(none, some(4)), (_, _) => false).map(found => written(found))
+  expect lists_in_sight(index, 7, 4, include_self: true).map(found => found.size)
+    == [2, 2, 1, 1, 2, 2]
+  expect lists_in_sight(index, 7, 0, include_self: true).map(found => written(found)) == alone
+  expect lists_in_sight(index, 7, each(none, some(4)), (_, _) => false, include_self: true)
+      .map(found => written(found))
     == alone
 }
 
@@ -124,8 +111,8 @@ test "including a bird in sight adds it once, in order, and changes nothing else
   range = range_or_none(points, points[0], edit rng)
   index = Index.new(points)
   expect_only_self_added(
-    index.lists_in_sight(wanted % 12, range, is_friend),
-    index.lists_in_sight(wanted % 12, range, is_friend, include_self: false),
+    lists_in_sight(index, wanted % 12, range, is_friend, include_self: true),
+    lists_in_sight(index, wanted % 12, range, is_friend),
   )
 }
 
@@ -133,14 +120,15 @@ test "a bird in sight is added to a list whose buffer has had to grow" {
   var rng = random.new(2)
   (index, wanted) = (Index.new(Patch.crowded_origin.scatter(140, edit rng)), each(64, 65, 1 << 56))
   expect_only_self_added(
-    index.lists_in_sight(wanted, none),
-    index.lists_in_sight(wanted, none, include_self: false),
+    lists_in_sight(index, wanted, none, include_self: true),
+    lists_in_sight(index, wanted, none),
   )
 }
 
 test "a bird's own list is exact right across the world" {
   index = Index.new(corner_birds)
   expect lists_with_self(corner_birds, 2)[1] == "1:0, 2:8796084633602, 0:13194126950403"
-  expect written(index.lists_in_sight(2, 2_965_820)[1]) == "1:0, 2:8796084633602"
-  expect written(index.lists_in_sight(2, 2_965_819)[1]) == "1:0"
+  expect written(lists_in_sight(index, 2, 2_965_820, include_self: true)[1])
+    == "1:0, 2:8796084633602"
+  expect written(lists_in_sight(index, 2, 2_965_819, include_self: true)[1]) == "1:0"
 }
