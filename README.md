@@ -153,9 +153,10 @@ These are milliseconds for each frame of a flock that folds into sheets and clum
 An index takes about 33 bytes for each point. While it runs, `map_nearest` needs room for its results twice over, and up to 16 bytes more for each. That whole program peaks at about 14 MB and 97 MB. A frame of the demo takes 8 ms on four cores, and 27 ms on one. `map_nearest_in_sight` searches for one point at a time, so with no range or test it takes about 3.5 times as long as `map_nearest`, and 7 times with a test that refuses two birds in three. `include_self` adds up to about a tenth to either call. To time those frames, then clouds, sheets, lines, clumps and a flock that's all in one cell, then large buffers, then ranges and tests, and then searches from far off:
 ```sh
 stet build bench/frames.stet -o tmp/frames && tmp/frames  # Try --birds 1000000 --frames 5.
-stet build bench/main.stet -o tmp/bench && tmp/bench
+stet build bench/shapes.stet -o tmp/shapes && tmp/shapes
 stet build bench/buffers.stet -o tmp/buffers && tmp/buffers
 stet build bench/sight.stet -o tmp/sight && tmp/sight
+stet build bench/include_self.stet -o tmp/include_self && tmp/include_self
 stet build bench/far.stet -o tmp/far && tmp/far
 ```
 
