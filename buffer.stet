@@ -6,6 +6,8 @@
 
 part of morton
 
+import hint
+
 // Up to this size, keeping a buffer in order is quicker.
 const most_kept_in_order = 64
 
@@ -87,9 +89,7 @@ fn Search.finish(self, edit best: [Neighbour]) -> Size {
   room = best.size
   edit kept = best[..@count]
   if room > most_kept_in_order {
-    // The front of a heap that isn't full is no heap by itself.
-    if kept.size < room { make_heap(edit kept) }
-    sort_heap(edit kept)
+    if kept.size == room { sort_heap(edit kept) } else { sort_neighbours(edit kept) }
   }
 
   kept.size
@@ -159,21 +159,25 @@ fn sink(edit heap: [Neighbour], top: Size) {
   }
 }
 
-// Arranges these as a full heap, whatever their order.
-fn make_heap(edit neighbours: [Neighbour]) {
+// Puts these in order, nearest first, however they're arranged. The front of a heap that isn't full
+// is no heap by itself.
+fn sort_neighbours(edit neighbours: [Neighbour]) {
   proved require are_different(neighbours)
 
-  claim is_heap_before(neighbours, neighbours.size) and are_different(neighbours)
-  claim are_the_same(neighbours, old neighbours)
+  claim are_nearest_first(neighbours) and are_the_same(neighbours, old neighbours)
   claim never panics
   claim terminates
 
+  // This keeps `Search.finish` small enough to be inlined, so a small buffer pays for no call.
+  hint.no_inline()
   for top in 0..neighbours.size {
     // The heap grows from the front, as it does in a search.
     invariant is_heap_before(neighbours, top) and is_permutation(neighbours, old neighbours)
 
     sink(edit neighbours, top)
   }
+
+  sort_heap(edit neighbours)
 }
 
 // Puts a full heap in order, nearest first.
