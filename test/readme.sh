@@ -25,7 +25,8 @@ for n in $(seq "$(grep -c '^```stet$' README.md)"); do
   check "example$n"
 done
 
-{ echo 'import random'; block stet 2 | sed '/^fn main/,$d'; } > "$work/kinds.stet"
+of_kind=$(grep -l '^fn nearest_of_kind' "$work"/example*.stet)
+{ echo 'import random'; sed '/^fn main/,$d' "$of_kind"; } > "$work/kinds.stet"
 cat >> "$work/kinds.stet" <<'END'
 fn main() {
   birds = List.filled_by(50_000, id => {
