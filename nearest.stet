@@ -37,7 +37,10 @@ pub simd fn Index.nearest(
   }
 
   spec best = found[..wanted]
-  count = search.finish(edit found[..wanted])
+  _ = search.finish(edit found[..wanted])
   proof done_means_nearest(self, search, best, found[..wanted], except)
-  count
+
+  // This is the search's count, but a user's release can prove its bounds without the search's
+  // claims.
+  wanted
 }
