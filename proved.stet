@@ -165,7 +165,6 @@ pub fn nearest_of(points: [Point], centre: Point, wanted: Size, except: Size?) -
   claim result.size == min(wanted, points.size - Int(except is some(id) and id < points.size))
 
   index = Index.new(points)
-  proof keys_decode_to_points(index, points)
   var found = List.filled(wanted, Neighbour {})
   count = index.nearest(centre, edit found, except)
   proof every_point_is_a_neighbour(index, points, centre)
@@ -213,7 +212,6 @@ pub fn nearest_in_sight_of(
   claim terminates
 
   index = Index.new(points)
-  proof keys_decode_to_points(index, points)
   var found = List.filled(wanted, Neighbour {})
   count = look(index, centre, edit found, except, range, hidden)
   proof every_point_is_a_neighbour(index, points, centre)

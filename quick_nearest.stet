@@ -392,8 +392,6 @@ inline fn Tree.list_runs(
 
   var next = 0
   while next < others.count {
-    invariant 0 <= next <= others.count
-
     // Whatever is in reach is in a listed run, or under a node that has yet to be opened.
     invariant @covers(ball, runs.list(), others.list()[next..], 0, @keys.size)
     decreases most_nodes + lanes - next

@@ -72,8 +72,4 @@ proof fn passed_children_are_out_of_range(
 
   claim lane <= next <= node.width()
   claim every at in node.edges[lane]..node.edges[next] { not index.is_within_limit(ball, at) }
-
-  node_is_sound(index.tree, number)
-  prove lane <= next <= node.width()
-  prove every at in node.edges[lane]..node.edges[next] { not index.is_within_limit(ball, at) }
 }
