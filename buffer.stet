@@ -6,8 +6,6 @@
 
 part of morton
 
-import hint
-
 // Up to this size, keeping a buffer in order is quicker.
 const most_kept_in_order = 64
 
@@ -168,8 +166,6 @@ fn sort_neighbours(edit neighbours: [Neighbour]) {
   claim never panics
   claim terminates
 
-  // This keeps `Search.finish` small enough to be inlined, so a small buffer pays for no call.
-  hint.no_inline()
   for top in 0..neighbours.size {
     // The heap grows from the front, as it does in a search.
     invariant is_heap_before(neighbours, top) and is_permutation(neighbours, old neighbours)
